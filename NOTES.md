@@ -1,0 +1,18 @@
+# Notes
+
+## Open questions
+SPEC.md leaves these open. Each has the answer that the package gives today.
+- **Does "the most specific matches" mean all matches in order, or only the winners?** Both are offered. `matches` ranks them all, and `most_specific` keeps those that no other match is a strict instance of.
+- **How do two patterns rank when neither is an instance of the other?** The one with more symbols and repeats of variables comes first, and then the one that was stored earlier.
+- **Can one pattern have several outcomes?** No. Storing it again, under any variable names, replaces the outcome and returns the old one.
+
+## Rules that must always hold
+1. A query finds exactly the patterns that I'd find by trying each stored pattern in turn, each one once, whatever I've added and removed before.
+2. A variable that appears twice only matches two equal subtrees.
+3. If I fill a match's bindings into the general side, I get the specific side back exactly.
+4. Patterns that differ only in their variables' names are the same pattern, and no others are.
+5. A strict instance always ranks ahead of its generalization, whichever I stored first.
+6. Removing a pattern leaves every other pattern as it was, and keeps nothing of the removed one.
+
+## Other rules
+- An index numbers its tree's nodes with 32 bits, so it holds about four billion of them, and panics beyond that.

@@ -1,0 +1,2 @@
+# patterntree
+An index of tree patterns, as SPEC.md describes.
