@@ -1,0 +1,72 @@
+// Trees of symbols and variables, which serve both as patterns and as queries.
+//
+// Nothing here recurses, so a term can be as deep as memory allows.
+
+// A symbol with its children, of which a constant has none, or a variable with its name.
+pub type Term<S: Key + Copy + Owned> = symbol(S, List<Term<S>>) | variable(Text)
+
+// Gives a subtree for each variable's name. It borrows both, so no subtree is ever copied.
+pub type Bindings<S: Key + Copy + Owned> = Map<Str, read Term<S>>
+
+pub fn Term.children(self) -> [Term<S>] {
+  match self {
+    :symbol(_, children) => children
+    :variable(_) => []
+  }
+}
+
+// Lists this term and all that it contains in reading order, so each comes before its children. A
+// subterm's place in this list is called its position.
+internal fn Term.subterms(self) -> List<read Term<S>> {
+  var found = List<read Term<S>>(), pending = List<read Term<S>>()
+  pending.push(self)
+  while pending.pop() is some(term) {
+    found.push(term)
+    for child in reverse term.children() { pending.push(child) }
+  }
+
+  found
+}
+
+// Gives the same answer as `==`, which can run out of stack on a deep term.
+pub fn Term.equals(self, other: Term<S>) -> Bool {
+  if not @has_same_root(other) { return false }
+
+  var pending = List<([Term<S>], [Term<S>])>(), left = @children(), right = other.children()
+  loop {
+    for at, child in left {
+      if not child.has_same_root(right[at]) { return false }
+      if not child.children().is_empty() { pending.push((child.children(), right[at].children())) }
+    }
+
+    (left, right) = pending.pop() else return true
+  }
+}
+
+fn Term.has_same_root(self, other: Term<S>) -> Bool {
+  match self {
+    :symbol(symbol, children) => other is :symbol(other_symbol, others)
+      and children.size == others.size
+      and symbol == other_symbol
+    :variable(name) => other is :variable(other_name) and name == other_name
+  }
+}
+
+// Returns a copy with each bound variable replaced by its subtree. Other variables stay, and so do
+// any that are inside those subtrees.
+pub fn Term.substitute(self, bindings: Bindings<S>) -> Term<S> {
+  // Going backward leaves each symbol's children on top of the stack, with the first one last.
+  var built = List<Term<S>>()
+  for term in reverse @subterms() {
+    match term {
+      :variable(name) => built.push(bindings.get(name) else term)
+      :symbol(symbol, children) => {
+        var new_children = built.split_off(built.size - children.size)
+        new_children.reverse()
+        built.push(:symbol(symbol, new_children))
+      }
+    }
+  }
+
+  built.pop() else panic("the root is built last")
+}
