@@ -70,3 +70,35 @@ pub fn Term.substitute(self, bindings: Bindings<S>) -> Term<S> {
 
   built.pop() else panic("the root is built last")
 }
+
+// Prints a term as in `pair(?x, nil)`. Symbols and names are written as they are, with no quoting.
+pub Term<S: Key + Copy + Owned + Shown> is Shown {
+  fn text(self) -> Text {
+    // For each parenthesis that's open, this counts the children that aren't finished.
+    var text = "", unfinished = List<Int>()
+    for term in @subterms() {
+      match term {
+        :symbol(symbol, _) => text.add("{symbol}")
+        :variable(name) => text.add("?{name}")
+      }
+
+      if not term.children().is_empty() {
+        text.add("(")
+        unfinished.push(term.children().size)
+        continue
+      }
+
+      while unfinished.pop() is some(count) {
+        if count > 1 {
+          text.add(", ")
+          unfinished.push(count - 1)
+          break
+        }
+
+        text.add(")")
+      }
+    }
+
+    text
+  }
+}
