@@ -1,0 +1,26 @@
+// Each pattern's outcome is its place in the list.
+fn index_of(patterns: [Str]) -> Index<Text, Int> {
+  var index = Index<Text, Int>.new()
+  for at, pattern in patterns { index.insert(parse(pattern), at) }
+  index
+}
+
+fn listed(index: Index<Text, Int>) -> List<Text> {
+  index.entries().map(entry => "{entry.pattern} -> {entry.outcome}")
+}
+
+test "a pattern is found under any variable names" {
+  index = index_of(["pair(?x, ?x)", "pair(?x, ?y)"])
+  expect index.size == 2
+  expect index.get(parse("pair(?b, ?b)"))?.outcome == 0
+  expect index.get(parse("pair(?y, ?x)"))?.outcome == 1
+  expect index.get(parse(each("pair(a, a)", "pair(?x)", "pair", "?x"))) is none
+}
+
+test "storing a pattern again replaces its names and its outcome, and keeps its place" {
+  var index = index_of(["f(?x, ?x)", "g"])
+  expect index.insert(parse("f(?y, ?y)"), 7) == 0
+  expect index.insert(parse("f(?y, ?z)"), 8) is none
+  expect index.size == 3
+  expect listed(index) == ["f(?y, ?y) -> 7", "g -> 1", "f(?y, ?z) -> 8"]
+}
