@@ -53,6 +53,13 @@ pub fn Index.insert(edit self, take pattern: Term<S>, take outcome: Outcome) -> 
   replaced.outcome
 }
 
+// Removes a pattern, under any variable names, and returns its outcome if it was there.
+pub fn Index.remove(edit self, pattern: Term<S>) -> ignorable Outcome? {
+  removed = try @trie.remove(shape_of(pattern).steps)
+  @size -= 1
+  removed.outcome
+}
+
 // Looks up this very pattern, under any variable names. It does no matching.
 pub fn Index.get(self, pattern: Term<S>) -> Entry<S, Outcome>? {
   from self

@@ -24,3 +24,13 @@ test "storing a pattern again replaces its names and its outcome, and keeps its 
   expect index.size == 3
   expect listed(index) == ["f(?y, ?y) -> 7", "g -> 1", "f(?y, ?z) -> 8"]
 }
+
+test "a pattern is removed under any variable names, and its neighbors stay" {
+  var index = index_of(["f(?x, a)", "f(?x, ?x)", "f(?x, ?y)"])
+  expect index.remove(parse("f(?x, b)")) is none
+  expect index.remove(parse("f(?z, ?z)")) == 1 and index.remove(parse("f(?z, ?z)")) is none
+  expect index.size == 2
+
+  index.insert(parse("f(?x, ?x)"), 3)
+  expect listed(index) == ["f(?x, a) -> 0", "f(?x, ?y) -> 2", "f(?x, ?x) -> 3"]
+}

@@ -7,6 +7,7 @@ import ./shapes { Step }
 
 pub type Trie<S: Key + Copy + Owned, T: Owned> {
   nodes: List<Node<S, T>>,
+  vacant: List<NodeId>,  // Nodes that were removed, and can be used again.
 
   // Finds a node's child by its symbol, and then by the parent and the number of children. The
   // symbol has a Map of its own so that a query can look it up without copying it.
@@ -29,7 +30,7 @@ type Node<S: Key + Copy + Owned, T: Owned> {
   value: Box<T>? = none,
 }
 
-pub fn Trie.new() -> Trie<S, T> { Trie { nodes: [Node {}], symbol_edges: Map() } }
+pub fn Trie.new() -> Trie<S, T> { Trie { nodes: [Node {}], vacant: [], symbol_edges: Map() } }
 
 pub fn Trie.get(self, key: [Step<S>]) -> read T? {
   from self
@@ -43,6 +44,19 @@ pub fn Trie.put(edit self, key: [Step<S>], take value: T) -> T? {
   for step in key { at = @child(at, step) else @add_child(at, step) }
   replaced = try replace(edit @nodes[at].value, Box.of(value))
   replaced.value
+}
+
+// Takes a value out, along with the nodes that led to nothing else.
+pub fn Trie.remove(edit self, key: [Step<S>]) -> T? {
+  var at = try @find(key)
+  removed = try @nodes[at].value.take()
+  while at != root and @nodes[at].is_leaf() {
+    parent = @nodes[at].parent
+    @remove_leaf(at)
+    at = parent
+  }
+
+  removed.value
 }
 
 // Lists the values in no particular order.
@@ -74,10 +88,14 @@ fn Trie.symbol_child(self, parent: NodeId, symbol: S, arity: Size) -> NodeId? {
 }
 
 fn Trie.add_child(edit self, parent: NodeId, step: Step<S>) -> NodeId {
-  child = NodeId(@nodes.size)
+  child = @vacant.pop() else {
+    @nodes.push(Node {})
+    NodeId(@nodes.size - 1)
+  }
+
   next = @nodes[parent].replace_first_child(step, child)
   if next is some(sibling) { @nodes[sibling].previous = child }
-  @nodes.push(Node { step, parent, next })
+  @nodes[child] = Node { step, parent, next }
 
   if step is :symbol(symbol, arity) {
     @symbol_edges.get_or_insert(symbol, Map()).put((parent, arity), child)
@@ -85,6 +103,25 @@ fn Trie.add_child(edit self, parent: NodeId, step: Step<S>) -> NodeId {
 
   child
 }
+
+fn Trie.remove_leaf(edit self, leaf: NodeId) {
+  Node { step, parent, previous, next, .. } = replace(edit @nodes[leaf], Node {})
+  @vacant.push(leaf)
+  if next is some(sibling) { @nodes[sibling].previous = previous }
+  if previous is some(sibling) {
+    @nodes[sibling].next = next
+  } else {
+    @nodes[parent].replace_first_child(step, next)
+  }
+
+  if step is :symbol(symbol, arity) {
+    edit edges = @symbol_edges[symbol]
+    edges.swap_remove((parent, arity))
+    if edges.is_empty() { @symbol_edges.swap_remove(symbol) }
+  }
+}
+
+fn Node.is_leaf(self) -> Bool { @first_symbol is none and @first_variable is none }
 
 // Replaces the head of the list that a child with this step belongs in, and returns the old head.
 fn Node.replace_first_child(edit self, step: Step<S>, child: NodeId?) -> ignorable NodeId? {
