@@ -6,7 +6,7 @@ import scan
 import ./notation
 import ./shapes { shape_of }
 import ./terms
-import ./trie { Trie }
+import ./trie { Generalization, Trie }
 
 pub type Term<S: Key + Copy + Owned> = terms.Term<S>
 pub type Bindings<S: Key + Copy + Owned> = terms.Bindings<S>
@@ -23,17 +23,29 @@ pub type Index<S: Key + Copy + Owned, Outcome: Owned> {
   pub readonly size: Size,
 }
 
-// `sequence` gives the order in which the patterns were stored.
+// `variables` has each name with the position where it first appears, and `sequence` gives the
+// order in which the patterns were stored.
 type Stored<S: Key + Copy + Owned, Outcome: Owned> {
   pattern: Term<S>,
   outcome: Outcome,
+  variables: List<(Text, Size)>,
+  specificity: Int,
   sequence: Int,
 }
+
+type Hit<S: Key + Copy + Owned, Outcome: Owned> = Generalization<S, Stored<S, Outcome>>
 
 // A stored pattern, with the variable names that it was stored under, and its outcome.
 pub data Entry<S: Key + Copy + Owned, Outcome: Owned> {
   pattern: read Term<S>,
   outcome: read Outcome,
+}
+
+// A stored pattern that a query found, with its outcome and the bindings that make the two equal.
+pub data Match<S: Key + Copy + Owned, Outcome: Owned> {
+  pattern: read Term<S>,
+  outcome: read Outcome,
+  bindings: Bindings<S>,
 }
 
 pub fn Index.new() -> Index<S, Outcome> { Index { trie: Trie.new(), next_sequence: 0, size: 0 } }
@@ -42,10 +54,14 @@ pub fn Index.new() -> Index<S, Outcome> { Index { trie: Trie.new(), next_sequenc
 // The pattern then keeps its place in the order, but takes the new names, which the new outcome may
 // refer to.
 pub fn Index.insert(edit self, take pattern: Term<S>, take outcome: Outcome) -> ignorable Outcome? {
-  steps = shape_of(pattern).steps
+  shape = shape_of(pattern)
+  variables = shape.variables.map((name, position) => (copy name, position))
+  specificity = shape.specificity()
+  steps = take shape.steps
   sequence = @trie.get(steps)?.sequence else @next_sequence
   @next_sequence += 1
-  replaced = @trie.put(steps, Stored { pattern, outcome, sequence }) else {
+  stored = Stored { pattern, outcome, variables, specificity, sequence }
+  replaced = @trie.put(steps, stored) else {
     @size += 1
     return none
   }
@@ -74,6 +90,35 @@ pub fn Index.entries(self) -> List<Entry<S, Outcome>> {
   var entries = List<Entry<S, Outcome>>()
   for stored in take all { entries.push(stored.entry()) }
   entries
+}
+
+// Finds every stored pattern that matches the subject, most specific first. The bindings are for
+// the pattern's variables. A variable in the subject is like a constant that no pattern mentions.
+pub fn Index.matches(self, subject: Term<S>) -> List<Match<S, Outcome>> {
+  to_matches(@ranked_hits(subject))
+}
+
+fn Index.ranked_hits(self, subject: Term<S>) -> List<Hit<S, Outcome>> {
+  var hits = @trie.generalizations(subject)
+  hits.sort_by(hit => hit.value.rank())
+  hits
+}
+
+fn to_matches<S: Key + Copy + Owned, Outcome: Owned>(
+  take hits: List<Hit<S, Outcome>>,
+) -> List<Match<S, Outcome>> {
+  var matches = List<Match<S, Outcome>>()
+  for hit in take hits { matches.push(hit.value.bind(take hit.subtrees)) }
+  matches
+}
+
+// The lower rank comes first.
+fn Stored.rank(self) -> (Int, Int) { (-@specificity, @sequence) }
+
+fn Stored.bind(self, take subtrees: List<read Term<S>>) -> Match<S, Outcome> {
+  var bindings = Bindings<S>()
+  for (name, position) in @variables { bindings.put(name, subtrees[position]) }
+  Match { pattern: @pattern, outcome: @outcome, bindings }
 }
 
 fn Stored.entry(self) -> Entry<S, Outcome> { Entry { pattern: @pattern, outcome: @outcome } }

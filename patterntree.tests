@@ -34,3 +34,48 @@ test "a pattern is removed under any variable names, and its neighbors stay" {
   index.insert(parse("f(?x, ?x)"), 3)
   expect listed(index) == ["f(?x, a) -> 0", "f(?x, ?y) -> 2", "f(?x, ?x) -> 3"]
 }
+
+fn described(found: Match<Text, Int>) -> Text {
+  "{found.pattern}" + found.bindings.map((name, term) => " {name}={term}").join("")
+}
+
+fn matching(index: Index<Text, Int>, subject: Str) -> List<Text> {
+  index.matches(parse(subject)).map(described)
+}
+
+test "a repeated variable matches only equal subtrees" {
+  index = index_of(["pair(?x, ?x)"])
+  expect matching(index, "pair(f(a, b), f(a, b))") == ["pair(?x, ?x) x=f(a, b)"]
+  expect matching(index, each("pair(f(a, b), f(a, c))", "pair(f(a), f(a, a))", "pair(a, a, a)"))
+    == []
+}
+
+test "an instance outranks its generalization, whichever was stored first" {
+  var patterns: List<Str> = ["?x", "pair(?x, ?y)", "pair(?x, ?x)", "pair(f(?x), f(?x))"]
+  if each(false, true) { patterns.reverse() }
+  expect matching(index_of(patterns), "pair(f(a), f(a))") == [
+    "pair(f(?x), f(?x)) x=a",
+    "pair(?x, ?x) x=f(a)",
+    "pair(?x, ?y) x=f(a) y=f(a)",
+    "?x x=pair(f(a), f(a))",
+  ]
+}
+
+test "equally specific matches are in the order that they were stored" {
+  expect matching(index_of(["f(a, ?x)", "f(?x, a)"]), "f(a, a)") == ["f(a, ?x) x=a", "f(?x, a) x=a"]
+  expect matching(index_of(["f(?x, a)", "f(a, ?x)"]), "f(a, a)") == ["f(?x, a) x=a", "f(a, ?x) x=a"]
+}
+
+test "a subject's variables are never bound, even if a pattern has the same names" {
+  index = index_of(["f(?x, ?x)", "f(?y, ?x)", "f(x, ?y)"])
+  expect matching(index, "f(?x, ?y)") == ["f(?y, ?x) y=?x x=?y"]
+  expect matching(index, "f(?y, ?y)") == ["f(?x, ?x) x=?y", "f(?y, ?x) y=?y x=?y"]
+}
+
+test "reading resumes at the right place after a nested pattern" {
+  index = index_of(["f(g(h(?x)), g(?y, h(?z)), ?x)", "f(?x, g(?y, ?z), a)"])
+  expect matching(index, "f(g(h(a)), g(b, h(c)), a)")
+    == ["f(g(h(?x)), g(?y, h(?z)), ?x) x=a y=b z=c", "f(?x, g(?y, ?z), a) x=g(h(a)) y=b z=h(c)"]
+}
+
+expect matching(index_of([]), "a") == []

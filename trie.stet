@@ -3,7 +3,10 @@
 // Every key spells one whole term, so no key is the beginning of another. Values are therefore at
 // the leaves, and every leaf has one.
 
+part generalizations
+
 import ./shapes { Step }
+import ./terms { Term }
 
 pub type Trie<S: Key + Copy + Owned, T: Owned> {
   nodes: List<Node<S, T>>,
