@@ -1,0 +1,121 @@
+// Compares the package with trying every stored pattern in turn.
+
+import patterntree { Bindings, Index, Match }
+import random
+import ./plain { Answer, PlainIndex, Rule, Tree, is_strict_instance }
+
+const names: List<Text> = ["x", "y", "z"]
+
+// The package and the plain version, which are given the same changes.
+type Both { index: Index<Int, Int>, plain: PlainIndex }
+
+fn Both.new() -> Both { Both { index: Index.new(), plain: PlainIndex {} } }
+
+fn Both.insert(edit self, pattern: Tree, outcome: Int) {
+  expect @index.insert(pattern, outcome) == @plain.insert(pattern, outcome)
+}
+
+fn Both.remove(edit self, pattern: Tree) { expect @index.remove(pattern) == @plain.remove(pattern) }
+
+fn Both.check_contents(self) {
+  expect @index.size == @plain.rules.size
+  expect @index.entries().map(entry => Rule { pattern: entry.pattern, outcome: entry.outcome })
+    == @plain.rules
+}
+
+fn Both.check_query(self, query: Tree) {
+  expect @index.get(query)?.outcome == @plain.find(query).map(at => @plain.rules[at].outcome)
+
+  matches = @index.matches(query)
+  expect matches.map(to_answer) == @plain.matches(query)
+  expect matches.all(found => found.pattern.substitute(found.bindings) == query)
+  check_ranking(matches)
+}
+
+// This asks about instances directly, so it doesn't depend on how the ranks are worked out.
+fn check_ranking(matches: [Match<Int, Int>]) {
+  for at, later in matches {
+    expect not matches[..at].any(earlier => is_strict_instance(later.pattern, earlier.pattern))
+  }
+}
+
+fn to_answer(found: Match<Int, Int>) -> Answer {
+  var bindings = Map<Text, Tree>()
+  for name, subtree in found.bindings { bindings.put(name, subtree) }
+  Answer { rule: Rule { pattern: found.pattern, outcome: found.outcome }, bindings }
+}
+
+// There are few symbols and names, so terms overlap often. Each symbol has several arities.
+fn random_term(edit rng: random.Rng, depth: Int) -> Tree {
+  if rng.below(3) == 0 { return :variable(names[rng.below(names.size)]) }
+
+  arity = if depth == 0 { 0 } else { rng.below(4) }
+  :symbol(rng.below(2), List.filled_by(arity, _ => random_term(edit rng, depth - 1)))
+}
+
+// This may rename variables, merge them or fill them in.
+fn random_instance(edit rng: random.Rng, term: Tree) -> Tree {
+  subtrees = names.map(_ => random_term(edit rng, rng.below(2)))
+  var bindings = Bindings<Int>()
+  for at, name in names {
+    if rng.below(2) == 0 { bindings.put(name, subtrees[at]) }
+  }
+
+  term.substitute(bindings)
+}
+
+// Replaces some subtrees with variables. Names may clash, which makes a near miss.
+fn random_blur(edit rng: random.Rng, term: Tree) -> Tree {
+  if rng.below(5) == 0 { return :variable(names[rng.below(names.size)]) }
+
+  :symbol(symbol, children) = term else return term
+  :symbol(symbol, children.map(child => random_blur(edit rng, child)))
+}
+
+// Unrelated terms seldom match, so most are made from a stored pattern.
+fn related_term(edit rng: random.Rng, rules: [Rule]) -> Tree {
+  if rules.is_empty() { return random_term(edit rng, 3) }
+
+  stored = rules[rng.below(rules.size)].pattern
+  match rng.below(6) {
+    0 => random_term(edit rng, 3)
+    1 => stored
+    2 | 3 => random_instance(edit rng, stored)
+    else => random_blur(edit rng, stored)
+  }
+}
+
+test "it agrees through any mix of changes and queries" (seed: u64) {
+  var rng = random.new(seed), both = Both.new()
+  for outcome in 0..60 {
+    term = related_term(edit rng, both.plain.rules)
+    if rng.below(3) == 0 { both.remove(term) } else { both.insert(term, outcome) }
+    both.check_contents()
+    both.check_query(related_term(edit rng, both.plain.rules))
+  }
+}
+
+// Every term with this many subterms, from one symbol of any arity up to two, a second constant and
+// two variables.
+fn all_terms(size: Int) -> List<Tree> {
+  if size == 1 {
+    return [:variable("x"), :variable("y"), :symbol(0, []), :symbol(1, [])]
+  }
+
+  var terms: List<Tree> = all_terms(size - 1).map(child => :symbol(0, [child]))
+  for left_size in 1..size - 1 {
+    for left in all_terms(left_size) {
+      for right in all_terms(size - 1 - left_size) { terms.push(:symbol(0, [left, right])) }
+    }
+  }
+
+  terms
+}
+
+test "it agrees on every small term, with all of them stored" {
+  terms = [1, 2, 3, 4, 5].flat_map(all_terms)
+  var both = Both.new()
+  for outcome, term in terms { both.insert(term, outcome) }
+  both.check_contents()
+  for term in terms { both.check_query(term) }
+}

@@ -1,0 +1,88 @@
+// A slow and obvious index, written from SPEC.md. It uses none of the package's functions.
+
+import patterntree { Term }
+
+pub type Tree = Term<Int>
+pub type Substitution = Map<Text, Tree>
+pub data Rule { pattern: Tree, outcome: Int }
+pub data Answer { rule: Rule, bindings: Substitution }
+
+// The rules are in the order that they were stored.
+pub data PlainIndex { rules: List<Rule> = [] }
+
+// Returns the bindings that turn the general term into the specific one, if there are any.
+pub fn match_terms(general: Tree, specific: Tree) -> Substitution? {
+  var bindings = Substitution()
+  if extend(edit bindings, general, specific) { bindings } else { none }
+}
+
+fn extend(edit bindings: Substitution, general: Tree, specific: Tree) -> Bool {
+  match general {
+    :variable(name) => bindings.get_or_insert(name, specific) == specific
+    :symbol(symbol, children) => {
+      :symbol(other_symbol, others) = specific else return false
+      if symbol != other_symbol or children.size != others.size { return false }
+      for at, child in children {
+        if not extend(edit bindings, child, others[at]) { return false }
+      }
+
+      true
+    }
+  }
+}
+
+pub fn is_instance(specific: Tree, general: Tree) -> Bool {
+  match_terms(general, specific) is not none
+}
+
+pub fn is_strict_instance(specific: Tree, general: Tree) -> Bool {
+  is_instance(specific, general) and not is_instance(general, specific)
+}
+
+// Two patterns differ only in their variables' names if each is an instance of the other.
+pub fn PlainIndex.find(self, pattern: Tree) -> Int? {
+  @rules.find_where(
+    rule => is_instance(rule.pattern, pattern) and is_instance(pattern, rule.pattern)
+  )
+}
+
+pub fn PlainIndex.insert(edit self, pattern: Tree, outcome: Int) -> Int? {
+  at = @find(pattern) else {
+    @rules.push(Rule { pattern, outcome })
+    return none
+  }
+
+  replace(edit @rules[at], Rule { pattern, outcome }).outcome
+}
+
+pub fn PlainIndex.remove(edit self, pattern: Tree) -> Int? {
+  @rules.remove(try @find(pattern)).outcome
+}
+
+pub fn PlainIndex.matches(self, subject: Tree) -> List<Answer> {
+  ranked(@rules.filter_map(rule => Answer {
+    rule,
+    bindings: try match_terms(rule.pattern, subject),
+  }))
+}
+
+// The sort is stable, so ties stay in the order that they were stored.
+fn ranked(answers: [Answer]) -> List<Answer> {
+  answers.sorted_by(
+    answer => Set.of(names_in(answer.rule.pattern)).size - size_of(answer.rule.pattern)
+  )
+}
+
+fn names_in(term: Tree) -> List<Text> {
+  match term {
+    :variable(name) => [name]
+    :symbol(_, children) => children.flat_map(names_in)
+  }
+}
+
+fn size_of(term: Tree) -> Int {
+  match term {
+    :variable(_) => 1
+    :symbol(_, children) => 1 + children.sum(size_of)
+  }
+}
