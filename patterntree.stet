@@ -98,6 +98,34 @@ pub fn Index.matches(self, subject: Term<S>) -> List<Match<S, Outcome>> {
   to_matches(@ranked_hits(subject))
 }
 
+// Finds the matches that no other match is a strict instance of, in the order of `matches`. If
+// there are several, the stored patterns are ambiguous about this subject.
+pub fn Index.most_specific(self, subject: Term<S>) -> List<Match<S, Outcome>> {
+  hits = @ranked_hits(subject)
+  lowest = hits.last()?.value.specificity
+
+  // An instance comes before its generalizations, so each is ruled out before the loop reaches it.
+  var winners = List<Hit<S, Outcome>>(), ruled_out = Set<Int>()
+  for hit in take hits {
+    stored = hit.value
+    if ruled_out.has(stored.sequence) { continue }
+    if stored.specificity != lowest {
+      for general in @trie.generalizations(stored.pattern) { ruled_out.add(general.value.sequence) }
+    }
+
+    winners.push(hit)
+  }
+
+  to_matches(winners)
+}
+
+// Returns the first of `matches`, without ranking or binding the rest.
+pub fn Index.best_match(self, subject: Term<S>) -> Match<S, Outcome>? {
+  var hits = @trie.generalizations(subject)
+  best = hits.swap_remove(try hits.find_min_by(hit => hit.value.rank()))
+  best.value.bind(take best.subtrees)
+}
+
 fn Index.ranked_hits(self, subject: Term<S>) -> List<Hit<S, Outcome>> {
   var hits = @trie.generalizations(subject)
   hits.sort_by(hit => hit.value.rank())

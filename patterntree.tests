@@ -79,3 +79,19 @@ test "reading resumes at the right place after a nested pattern" {
 }
 
 expect matching(index_of([]), "a") == []
+
+test "the most specific matches are those with no strict instance among the rest" {
+  var index = index_of(["?x", "f(?x, ?y)", "f(?x, b)", "f(g(a), ?y)", "f(g(?x), ?y)"])
+  subject = parse("f(g(a), b)")
+  expect index.most_specific(subject).map(found => found.outcome) == [3, 2]
+  expect index.best_match(subject).map(described) == "f(g(a), ?y) y=b"
+
+  index.insert(parse("f(g(a), b)"), 5)
+  expect index.most_specific(subject).map(found => found.outcome) == [5]
+}
+
+test "with no match, there's no best one" {
+  index = index_of(["f(?x, ?x)"])
+  subject = parse("f(a, b)")
+  expect index.most_specific(subject).is_empty() and index.best_match(subject) is none
+}

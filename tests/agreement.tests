@@ -30,6 +30,9 @@ fn Both.check_query(self, query: Tree) {
   expect matches.map(to_answer) == @plain.matches(query)
   expect matches.all(found => found.pattern.substitute(found.bindings) == query)
   check_ranking(matches)
+
+  expect @index.most_specific(query).map(to_answer) == @plain.most_specific(query)
+  expect @index.best_match(query).map(to_answer) == @plain.matches(query).first()
 }
 
 // This asks about instances directly, so it doesn't depend on how the ranks are worked out.

@@ -66,6 +66,13 @@ pub fn PlainIndex.matches(self, subject: Tree) -> List<Answer> {
   }))
 }
 
+pub fn PlainIndex.most_specific(self, subject: Tree) -> List<Answer> {
+  all = @matches(subject)
+  all.filter(
+    answer => not all.any(other => is_strict_instance(other.rule.pattern, answer.rule.pattern))
+  )
+}
+
 // The sort is stable, so ties stay in the order that they were stored.
 fn ranked(answers: [Answer]) -> List<Answer> {
   answers.sorted_by(
