@@ -126,6 +126,23 @@ pub fn Index.best_match(self, subject: Term<S>) -> Match<S, Outcome>? {
   best.value.bind(take best.subtrees)
 }
 
+// Finds every stored pattern that the query generalizes, most specific first. The bindings are for
+// the query's variables, and are subtrees of the stored pattern.
+pub fn Index.instances(self, query: Term<S>) -> List<Match<S, Outcome>> {
+  shape = shape_of(query)
+  var hits = @trie.instances(shape.steps), matches = List<Match<S, Outcome>>()
+  hits.sort_by(hit => hit.value.rank())
+  for hit in take hits {
+    stored = hit.value
+    subtrees = stored.pattern.subterms()
+    var bindings = Bindings<S>()
+    for name, position in shape.variables { bindings.put(name, subtrees[hit.positions[position]]) }
+    matches.push(Match { pattern: stored.pattern, outcome: stored.outcome, bindings })
+  }
+
+  matches
+}
+
 fn Index.ranked_hits(self, subject: Term<S>) -> List<Hit<S, Outcome>> {
   var hits = @trie.generalizations(subject)
   hits.sort_by(hit => hit.value.rank())

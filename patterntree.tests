@@ -95,3 +95,22 @@ test "with no match, there's no best one" {
   subject = parse("f(a, b)")
   expect index.most_specific(subject).is_empty() and index.best_match(subject) is none
 }
+
+fn instances_of(index: Index<Text, Int>, query: Str) -> List<Text> {
+  index.instances(parse(query)).map(described)
+}
+
+test "a query finds the patterns that it generalizes, most specific first" {
+  index = index_of(["?x", "f(?a, ?b)", "f(g(?a), b)", "f(a)", "g(a, b)"])
+  expect instances_of(index, "f(?p, ?q)") == ["f(g(?a), b) p=g(?a) q=b", "f(?a, ?b) p=?a q=?b"]
+  expect instances_of(index, "f(a, ?q)") == []
+  expect instances_of(index, "?all").size == 5
+}
+
+test "a query's repeated variable needs equal subtrees, with the same variables in them" {
+  index = index_of(["f(?x, ?y)", "f(?x, ?x)", "f(g(?x, ?y), g(?y, ?x))", "f(g(?x, ?y), g(?x, ?y))"])
+  expect instances_of(index, "f(?x, ?x)")
+    == ["f(g(?x, ?y), g(?x, ?y)) x=g(?x, ?y)", "f(?x, ?x) x=?x"]
+}
+
+expect instances_of(index_of([]), "?x") == []

@@ -8,6 +8,11 @@ pub type Step<S: Key + Copy + Owned> =
   | fresh            // It can be anything, since this is a variable's first appearance.
   | repeat(Size)     // It equals the subtree at this earlier position.
 
+// How many children the step opens, which later steps then read.
+pub fn Step.arity(self) -> Size {
+  if self is :symbol(_, arity) { arity } else { 0 }
+}
+
 // There's a step for each position. `variables` says where each name first appears.
 pub data Shape<S: Key + Copy + Owned> { steps: List<Step<S>>, variables: Map<Str, Size> }
 

@@ -3,7 +3,7 @@
 // Every key spells one whole term, so no key is the beginning of another. Values are therefore at
 // the leaves, and every leaf has one.
 
-part generalizations
+part generalizations, instances
 
 import ./shapes { Step }
 import ./terms { Term }

@@ -33,6 +33,11 @@ fn Both.check_query(self, query: Tree) {
 
   expect @index.most_specific(query).map(to_answer) == @plain.most_specific(query)
   expect @index.best_match(query).map(to_answer) == @plain.matches(query).first()
+
+  instances = @index.instances(query)
+  expect instances.map(to_answer) == @plain.instances(query)
+  expect instances.all(found => query.substitute(found.bindings) == found.pattern)
+  check_ranking(instances)
 }
 
 // This asks about instances directly, so it doesn't depend on how the ranks are worked out.

@@ -73,6 +73,10 @@ pub fn PlainIndex.most_specific(self, subject: Tree) -> List<Answer> {
   )
 }
 
+pub fn PlainIndex.instances(self, query: Tree) -> List<Answer> {
+  ranked(@rules.filter_map(rule => Answer { rule, bindings: try match_terms(query, rule.pattern) }))
+}
+
 // The sort is stable, so ties stay in the order that they were stored.
 fn ranked(answers: [Answer]) -> List<Answer> {
   answers.sorted_by(
