@@ -1,0 +1,74 @@
+// Sizes and shapes that generated tests don't reach.
+
+import patterntree { Index, Term, parse }
+
+fn nested(depth: Size, inner: Str) -> Text { "s(".repeat(depth) + inner + ")".repeat(depth) }
+
+test "terms are far deeper than the stack" {
+  depth = 200_000
+  deep = nested(depth, "?x")
+  ground = nested(depth, "z")
+  var index = Index<Text, Int>.new()
+  index.insert(parse("f({deep}, {deep})"), 0)
+  index.insert(parse("f(?y, ?y)"), 1)
+
+  subject = parse("f({ground}, {ground})")
+  matches = index.matches(subject)
+  expect matches.map(found => found.outcome) == [0, 1]
+  expect "{matches[1].bindings["y"]}" == ground
+  expect matches[0].pattern.substitute(matches[0].bindings).equals(subject)
+  expect index.most_specific(subject).size == 1
+  expect index.matches(parse("f({ground}, {nested(depth, "a")})")).is_empty()
+  expect index.instances(parse("f(?a, ?a)")).size == 2
+  expect index.remove(parse("f({deep}, {deep})")) == 0
+}
+
+test "a pattern has 50,000 variables, each used twice" {
+  count = 50_000
+  pattern: Term<Int> = :symbol(0, List.filled_by(2 * count, at => :variable("v{at % count}")))
+  subject: Term<Int> = :symbol(0, List.filled_by(2 * count, at => :symbol(at % count, [])))
+  var index = Index<Int, Bool>.new()
+  index.insert(pattern, true)
+
+  found = try index.best_match(subject)
+  expect found.bindings.size == count and pattern.substitute(found.bindings) == subject
+  expect index.instances(pattern).size == 1
+}
+
+test "one node has 20,000 children, and half are removed" {
+  var index = Index<Text, Int>.new()
+  for n in 0..20_000 { index.insert(parse("f({n}, ?x, ?x)"), n) }
+  for n in 0..20_000 by 2 { expect index.remove(parse("f({n}, ?y, ?y)")) == n }
+  for n in 0..20_000 {
+    expect index.best_match(parse("f({n}, a, a)"))?.outcome == (if n % 2 == 1 { n } else { none })
+  }
+
+  left: List<Int> = index.instances(parse("f(?n, ?v, ?v)")).map(found => found.outcome)
+  expect left == List.filled_by(10_000, n => 2 * n + 1)
+}
+
+// Bit n of the mask says whether child n is the constant or a variable of its own.
+fn masked(mask: Int, width: Size) -> Term<Int> {
+  :symbol(0, List.filled_by(width, at => if (mask >> at) % 2 == 1 {
+    :symbol(1, [])
+  } else {
+    :variable("v{at}")
+  }))
+}
+
+test "thousands of patterns all match one subject" {
+  var index = Index<Int, Int>.new()
+  for mask in 0..4095 { index.insert(masked(mask, 12), mask) }
+  subject = masked(4095, 12)
+
+  // One of these is an instance of another if it has all of the other's bits.
+  masks = index.matches(subject).map(found => found.outcome)
+  places = Map.of_pairs(List.filled_by(masks.size, at => (masks[at], at)))
+  expect masks.size == 4095 and places.size == 4095
+  for mask, place in places {
+    for bit in 0..12 { expect places[mask & ~(1 << bit)] >= place }
+  }
+
+  expect index.most_specific(subject).map(found => 4095 - found.outcome)
+    == List.filled_by(12, at => 2048 >> at)
+}
