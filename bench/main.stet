@@ -7,6 +7,7 @@ const query_count = 2000
 const names: List<Text> = ["x", "y", "z"]
 
 // There are 40 symbols, of which 10 are constants.
+// allow(may-not-terminate): each call has a smaller depth.
 fn random_term(edit rng: random.Rng, depth: Int, has_variables: Bool) -> Term<Text> {
   if depth == 0 { return :symbol("c{rng.below(10)}", []) }
 
