@@ -45,3 +45,17 @@ pub spec fn constraint_count(all: [Text?]) -> Int {
   last = all[all.size - 1]
   constraint_count(earlier) + if last is none or earlier.has(last) { 1 } else { 0 }
 }
+
+// The name at a term's own position.
+pub spec fn root_name<S: Key + Copy + Owned>(term: Term<S>) -> Text? {
+  if term is :variable(name) { name } else { none }
+}
+
+// The names in a stack of terms, which is read from its end.
+pub spec fn stacked_names<S: Key + Copy + Owned>(stack: [read Term<S>]) -> [Text?] {
+  if stack.size == 0 {
+    []
+  } else {
+    names(stack[stack.size - 1]) + stacked_names(stack[..stack.size - 1])
+  }
+}

@@ -2,8 +2,12 @@
 
 pub module
 
+part proofs/order
+
 import scan
+import ./meaning { constraint_count, is_strict_instance, names }
 import ./notation
+import ./proofs/ranking { strict_instance_has_more_constraints }
 import ./shapes { shape_of }
 import ./terms
 import ./trie { Generalization, Trie }
@@ -32,6 +36,7 @@ type Stored<S: Key + Copy + Owned, Outcome: Owned> {
   specificity: Int,
   sequence: Int,
 }
+  claim @specificity == constraint_count(names(@pattern))
 
 type Hit<S: Key + Copy + Owned, Outcome: Owned> = Generalization<S, Stored<S, Outcome>>
 
@@ -95,18 +100,30 @@ pub fn Index.entries(self) -> List<Entry<S, Outcome>> {
 // Finds every stored pattern that matches the subject, most specific first. The bindings are for
 // the pattern's variables. A variable in the subject is like a constant that no pattern mentions.
 pub fn Index.matches(self, subject: Term<S>) -> List<Match<S, Outcome>> {
-  to_matches(@ranked_hits(subject))
+  claim is_ranked(result)
+
+  matches = to_matches(@ranked_hits(subject))
+  proof descending_is_ranked(matches)
+  matches
 }
 
 // Finds the matches that no other match is a strict instance of, in the order of `matches`. If
 // there are several, the stored patterns are ambiguous about this subject.
 pub fn Index.most_specific(self, subject: Term<S>) -> List<Match<S, Outcome>> {
+  claim is_ranked(result)
+
   hits = @ranked_hits(subject)
   lowest = hits.last()?.value.specificity
 
   // An instance comes before its generalizations, so each is ruled out before the loop reaches it.
   var winners = List<Hit<S, Outcome>>(), ruled_out = Set<Int>()
-  for hit in take hits {
+  spec ranked = hits
+  for at, hit in take hits {
+    invariant is_descending(winners)
+    invariant every winner in winners {
+      every later in at..ranked.size { winner.value.specificity >= ranked[later].value.specificity }
+    }
+
     stored = hit.value
     if ruled_out.has(stored.sequence) { continue }
     if stored.specificity != lowest {
@@ -116,7 +133,9 @@ pub fn Index.most_specific(self, subject: Term<S>) -> List<Match<S, Outcome>> {
     winners.push(hit)
   }
 
-  to_matches(winners)
+  matches = to_matches(winners)
+  proof descending_is_ranked(matches)
+  matches
 }
 
 // Returns the first of `matches`, without ranking or binding the rest.
@@ -129,6 +148,8 @@ pub fn Index.best_match(self, subject: Term<S>) -> Match<S, Outcome>? {
 // Finds every stored pattern that the query generalizes, most specific first. The bindings are for
 // the query's variables, and are subtrees of the stored pattern.
 pub fn Index.instances(self, query: Term<S>) -> List<Match<S, Outcome>> {
+  claim is_ranked(result)
+
   shape = shape_of(query)
   var hits = @trie.instances(shape.steps), matches = List<Match<S, Outcome>>()
   hits.sort_by(hit => hit.value.rank())
@@ -140,10 +161,13 @@ pub fn Index.instances(self, query: Term<S>) -> List<Match<S, Outcome>> {
     matches.push(Match { pattern: stored.pattern, outcome: stored.outcome, bindings })
   }
 
+  proof descending_is_ranked(matches)
   matches
 }
 
 fn Index.ranked_hits(self, subject: Term<S>) -> List<Hit<S, Outcome>> {
+  claim is_descending(result)
+
   var hits = @trie.generalizations(subject)
   hits.sort_by(hit => hit.value.rank())
   hits
@@ -152,6 +176,9 @@ fn Index.ranked_hits(self, subject: Term<S>) -> List<Hit<S, Outcome>> {
 fn to_matches<S: Key + Copy + Owned, Outcome: Owned>(
   take hits: List<Hit<S, Outcome>>,
 ) -> List<Match<S, Outcome>> {
+  claim result.size == (old hits).size
+  claim every at in 0..result.size { identical(result[at].pattern, (old hits)[at].value.pattern) }
+
   var matches = List<Match<S, Outcome>>()
   for hit in take hits { matches.push(hit.value.bind(take hit.subtrees)) }
   matches
@@ -167,3 +194,12 @@ fn Stored.bind(self, take subtrees: List<read Term<S>>) -> Match<S, Outcome> {
 }
 
 fn Stored.entry(self) -> Entry<S, Outcome> { Entry { pattern: @pattern, outcome: @outcome } }
+
+// Whether no match is a strict instance of an earlier one.
+pub spec fn is_ranked<S: Key + Copy + Owned, Outcome: Owned>(matches: [Match<S, Outcome>]) -> Bool {
+  every later in 0..matches.size {
+    every earlier in 0..later {
+      not is_strict_instance(matches[later].pattern, matches[earlier].pattern)
+    }
+  }
+}

@@ -1,5 +1,6 @@
 // A pattern's shape is what's left of it once its variables' names are forgotten.
 
+import ./meaning { constraint_count, names }
 import ./terms { Term }
 
 // What a pattern asks of the subtree at one position.
@@ -17,8 +18,16 @@ pub fn Step.arity(self) -> Size {
 pub data Shape<S: Key + Copy + Owned> { steps: List<Step<S>>, variables: Map<Str, Size> }
 
 pub fn shape_of<S: Key + Copy + Owned>(pattern: Term<S>) -> Shape<S> {
+  claim result.specificity() == constraint_count(names(pattern))
+
   var steps = List<Step<S>>(), variables = Map<Str, Size>()
   for position, term in pattern.subterms() {
+    invariant steps.count(step => step is not :fresh)
+      == constraint_count(names(pattern)[..position])
+    invariant every name: Text {
+      variables.has(name) == names(pattern)[..position].has(some(name))
+    }
+
     match term {
       :symbol(symbol, children) => steps.push(:symbol(symbol, children.size))
       :variable(name) => if variables.get(name) is some(first) {
