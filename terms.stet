@@ -42,11 +42,20 @@ internal fn Term.subterms(self) -> List<read Term<S>> {
 
 // Gives the same answer as `==`, which can run out of stack on a deep term.
 pub fn Term.equals(self, other: Term<S>) -> Bool {
+  claim result == (self == other)
+
   if not @has_same_root(other) { return false }
 
   var pending = List<([Term<S>], [Term<S>])>(), left = @children(), right = other.children()
   loop {
+    invariant left.size == right.size and every pair in pending { pair.0.size == pair.1.size }
+    invariant (self == other) == (left == right and every pair in pending { pair.0 == pair.1 })
+
     for at, child in left {
+      invariant every pair in pending { pair.0.size == pair.1.size }
+      invariant (self == other)
+        == (left[at..] == right[at..] and every pair in pending { pair.0 == pair.1 })
+
       if not child.has_same_root(right[at]) { return false }
       if not child.children().is_empty() { pending.push((child.children(), right[at].children())) }
     }
