@@ -140,8 +140,23 @@ pub fn Index.most_specific(self, subject: Term<S>) -> List<Match<S, Outcome>> {
 
 // Returns the first of `matches`, without ranking or binding the rest.
 pub fn Index.best_match(self, subject: Term<S>) -> Match<S, Outcome>? {
+  claim if @matches(subject) returns all {
+    match result {
+      none => all.is_empty()
+      some(found) => not all.is_empty()
+        and every other in all { not is_strict_instance(other.pattern, found.pattern) }
+    }
+  }
+
   var hits = @trie.generalizations(subject)
-  best = hits.swap_remove(try hits.find_min_by(hit => hit.value.rank()))
+  at = try hits.find_min_by(hit => hit.value.rank())
+  prove every hit in hits {
+    not is_strict_instance(hit.value.pattern, hits[at].value.pattern)
+  } by {
+    strict_instance_has_more_constraints(hit.value.pattern, hits[at].value.pattern)
+  }
+
+  best = hits.swap_remove(at)
   best.value.bind(take best.subtrees)
 }
 
@@ -167,6 +182,7 @@ pub fn Index.instances(self, query: Term<S>) -> List<Match<S, Outcome>> {
 
 fn Index.ranked_hits(self, subject: Term<S>) -> List<Hit<S, Outcome>> {
   claim is_descending(result)
+  claim is_permutation(result, @trie.generalizations(subject))
 
   var hits = @trie.generalizations(subject)
   hits.sort_by(hit => hit.value.rank())
