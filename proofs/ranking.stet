@@ -37,7 +37,6 @@ proof fn instance_is_expansion<S: Key + Copy + Owned>(
     }
 
     children_expand(children, by_name, others)
-    flat_map_join([none], children.flat_map(child => names(child)), mark => piece(by_name, mark))
   }
 }
 
@@ -54,11 +53,6 @@ proof fn children_expand<S: Key + Copy + Owned>(
   if children.size > 0 {
     last = children.size - 1
     children_expand(children[..last], by_name, others[..last])
-    flat_map_join(
-      children[..last].flat_map(child => names(child)),
-      names(children[last]),
-      mark => piece(by_name, mark),
-    )
   }
 }
 
@@ -68,21 +62,7 @@ proof fn count_of_join(before: [Text?], added: [Text?]) {
     constraint_count(before + added) > constraint_count(before)
   }
 
-  if added.size > 0 {
-    count_of_join(before, added[..added.size - 1])
-    prove (before + added)[..before.size + added.size - 1] == before + added[..added.size - 1]
-  }
-}
-
-proof fn piece_is_inside<S: Key + Copy + Owned>(
-  by_name: Substitution<S>,
-  all: [Text?],
-  mark: Text?,
-) {
-  require all.has(mark)
-  claim expanded(by_name, all).has(piece(by_name, mark)[0])
-
-  if all[all.size - 1] != mark { piece_is_inside(by_name, all[..all.size - 1], mark) }
+  if added.size > 0 { count_of_join(before, added[..added.size - 1]) }
 }
 
 // Whether this position's variable is renamed, and `inverse` names it back.
@@ -121,12 +101,8 @@ proof fn expansion_adds_constraints<S: Key + Copy + Owned>(by_name: Substitution
     earlier = all[..all.size - 1]
     last = all[all.size - 1]
     expansion_adds_constraints(by_name, earlier)
-    prove expanded(by_name, all) == expanded(by_name, earlier) + piece(by_name, last)
     count_of_join(expanded(by_name, earlier), piece(by_name, last))
-    if earlier.has(last) { piece_is_inside(by_name, earlier, last) }
-    prove every mark in earlier { expanded(by_name, earlier).has(piece(by_name, mark)[0]) } by {
-      piece_is_inside(by_name, earlier, mark)
-    }
+    prove every mark in earlier { expanded(by_name, earlier).has(piece(by_name, mark)[0]) }
   }
 }
 
@@ -159,15 +135,7 @@ proof fn names_fit<S: Key + Copy + Owned>(term: Term<S>) {
 
   if term is :symbol(_, children) {
     prove every child in children { all_fit(names(child)) } by { names_fit(child) }
-    joined_names_fit(children)
   }
-}
-
-proof fn joined_names_fit<S: Key + Copy + Owned>(terms: [Term<S>]) {
-  require every term in terms { all_fit(names(term)) }
-  claim all_fit(terms.flat_map(term => names(term)))
-
-  if terms.size > 0 { joined_names_fit(terms[..terms.size - 1]) }
 }
 
 proof fn adds_constraints_or_renames<S: Key + Copy + Owned>(
@@ -213,7 +181,6 @@ pub proof fn repeating_is_strict(x: Term<Int>, y: Term<Int>) {
     SpecMap<Text, Term<Int>>().with_entry("x", x).with_entry("y", x),
     pair(x, x),
   )
-  prove every by_name: Substitution<Int> { not turns_into(pair(x, x), by_name, pair(x, y)) }
 }
 
 spec fn pair(left: Term<Int>, right: Term<Int>) -> Term<Int> { :symbol(0, [left, right]) }
