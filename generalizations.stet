@@ -50,7 +50,7 @@ fn Trie.push_matching_children(self, parent: NodeId, path: [Place<S>], edit pend
   var variable_child = @nodes[parent].first_variable
   while variable_child is some(node) {
     child = @nodes[node]
-    if child.step is not :repeat(first) or path[first].term.equals(term) {
+    if child.step is not :repeat(first) or path[first].term.is_equal_to(term) {
       pending.push(Branch { node, position })
     }
 

@@ -40,8 +40,9 @@ internal fn Term.subterms(self) -> List<read Term<S>> {
   found
 }
 
-// Gives the same answer as `==`, which can run out of stack on a deep term.
-pub fn Term.equals(self, other: Term<S>) -> Bool {
+// Gives the same answer as `==`, which can run out of stack on a deep term. It isn't named
+// `equals`, since a type's `==` can go by a method of that name, and the claim would say nothing.
+pub fn Term.is_equal_to(self, other: Term<S>) -> Bool {
   claim result == (self == other)
 
   if not @has_same_root(other) { return false }
@@ -49,6 +50,8 @@ pub fn Term.equals(self, other: Term<S>) -> Bool {
   var pending = List<([Term<S>], [Term<S>])>(), left = @children(), right = other.children()
   loop {
     invariant left.size == right.size and every pair in pending { pair.0.size == pair.1.size }
+
+    // The terms are equal if the lists of children that are still to be compared are.
     invariant (self == other) == (left == right and every pair in pending { pair.0 == pair.1 })
 
     for at, child in left {

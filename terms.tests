@@ -9,11 +9,11 @@ test "subterms are listed in reading order" {
   expect found[3] == :variable("x")
 }
 
-test "equals agrees with ==" (a: Term<Bool>, b: Term<Bool>, common: Term<Bool>) {
-  expect a.equals(a) and a.equals(b) == (a == b)
+test "is_equal_to agrees with ==" (a: Term<Bool>, b: Term<Bool>, common: Term<Bool>) {
+  expect a.is_equal_to(a) and a.is_equal_to(b) == (a == b)
 
   left: Term<Bool> = :symbol(true, [common, :symbol(false, [a]), common])
-  expect left.equals(:symbol(true, [common, :symbol(false, [b]), common])) == (a == b)
+  expect left.is_equal_to(:symbol(true, [common, :symbol(false, [b]), common])) == (a == b)
 }
 
 test "variables are all replaced at once, and unbound ones stay" {

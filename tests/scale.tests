@@ -16,7 +16,7 @@ test "terms are far deeper than the stack" {
   matches = index.matches(subject)
   expect matches.map(found => found.outcome) == [0, 1]
   expect "{matches[1].bindings["y"]}" == ground
-  expect matches[0].pattern.substitute(matches[0].bindings).equals(subject)
+  expect matches[0].pattern.substitute(matches[0].bindings).is_equal_to(subject)
   expect index.most_specific(subject).size == 1
   expect index.matches(parse("f({ground}, {nested(depth, "a")})")).is_empty()
   expect index.instances(parse("f(?a, ?a)")).size == 2
