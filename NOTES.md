@@ -12,7 +12,9 @@ SPEC.md leaves these open. Each has the answer that the package gives today.
 3. If I fill a match's bindings into the general side, I get the specific side back exactly.
 4. Patterns that differ only in their variables' names are the same pattern, and no others are.
 5. A strict instance always ranks ahead of its generalization, whichever I stored first.
-6. Removing a pattern leaves every other pattern as it was, and keeps nothing of the removed one.
+6. Removing a pattern leaves every other pattern as it was, and its memory is used again.
 
 ## Other rules
 - An index numbers its tree's nodes with 32 bits, so it holds about four billion of them, and panics beyond that.
+- An index keeps the room that its tree needed at its largest, for later patterns.
+- `parse` reads `f()` as the constant `f`. Printing doesn't quote, so a symbol that has a space, a comma, a parenthesis or a question mark in it doesn't read back.
