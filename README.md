@@ -66,7 +66,7 @@ bench/main.stet times random patterns over 40 Text symbols. These are microsecon
 - `best_match` returns something exactly when `matches` does, and none of those matches is a strict instance of what it returns.
 - `is_equal_to`, which compares the subtrees of a repeated variable when matching a subject, agrees with `==`.
 
-The proofs are checked for the symbol types that the demo and the benchmark use, and cover calls that return.
+The code is generic, and the proofs are checked with Text symbols. They cover calls that return.
 
 ## What's only tested
 Which patterns a query finds, their bindings, the order of ties, storing and removing, and that only variable names are ignored. All of that is compared with trying each pattern in turn (tests/plain.tests), through random changes and on every small term. Other tests cover `parse`, printing, terms 200,000 deep, and thousands of patterns that all match at once. Indexes into the tree are checked at run time.
