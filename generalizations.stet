@@ -5,12 +5,6 @@
 
 part of trie
 
-// A pattern's value, and the subtree of the subject that's matched at each of its positions.
-pub data Generalization<S: Key + Copy + Owned, T: Owned> {
-  value: read T,
-  subtrees: List<read Term<S>>,
-}
-
 // A subtree of the subject, with enough to find the next one in constant time.
 type Place<S: Key + Copy + Owned> {
   term: read Term<S>,
@@ -22,8 +16,10 @@ type Place<S: Key + Copy + Owned> {
 type Branch { node: NodeId, position: Size }
 
 // The results are in no particular order.
-pub fn Trie.generalizations(self, subject: Term<S>) -> List<Generalization<S, T>> {
-  var found = List<Generalization<S, T>>(), pending = List<Branch>()
+pub fn Trie.generalizations(self, subject: Term<S>) -> List<read T> {
+  from self
+
+  var found = List<read T>(), pending = List<Branch>()
 
   // For each step from the root to the current node, the part of the subject that it matched.
   var path: List<Place<S>> = [Place { term: subject, later_siblings: [], resume: none }]
@@ -32,7 +28,7 @@ pub fn Trie.generalizations(self, subject: Term<S>) -> List<Generalization<S, T>
     path.truncate(branch.position + 1)
     node = @nodes[branch.node]
     if node.value is some(boxed) {
-      found.push(Generalization { value: boxed.value, subtrees: path.map(place => place.term) })
+      found.push(boxed.value)
       continue
     }
 

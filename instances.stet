@@ -6,10 +6,6 @@
 
 part of trie
 
-// A pattern's value, and for each position of the query, the position in the pattern that it's
-// matched with.
-pub data Instance<T: Owned> { value: read T, positions: List<Size> }
-
 // Where the search has got to.
 type Walk {
   // The root and the nodes after it, so the step at position n leads from nodes[n] to nodes[n + 1].
@@ -26,17 +22,17 @@ type Walk {
 type Choice { child: NodeId, depth: Size, started: Size, unread: Size }
 
 // The results are in no particular order.
-pub fn Trie.instances(self, query: [Step<S>]) -> List<Instance<T>> {
+pub fn Trie.instances(self, query: [Step<S>]) -> List<read T> {
   from self
 
-  var found = List<Instance<T>>(), walk = Walk { nodes: [root] }, choices = List<Choice>()
+  var found = List<read T>(), walk = Walk { nodes: [root] }, choices = List<Choice>()
   loop {
     if @follow(query, edit walk) {
       if walk.unread > 0 {
         @push_choices(walk, edit choices)
       } else {
         boxed = @nodes[walk.last()].value else panic("a whole term ends at a leaf")
-        found.push(Instance { value: boxed.value, positions: walk.starts })
+        found.push(boxed.value)
       }
     }
 

@@ -5,12 +5,13 @@ pub module
 part proofs/order
 
 import scan
+import ./bindings { bind }
 import ./meaning { constraint_count, is_strict_instance, names }
 import ./notation
 import ./proofs/ranking { strict_instance_has_more_constraints }
 import ./shapes { shape_of }
 import ./terms
-import ./trie { Generalization, Trie }
+import ./trie { Trie }
 
 pub type Term<S: Key + Copy + Owned> = terms.Term<S>
 pub type Bindings<S: Key + Copy + Owned> = terms.Bindings<S>
@@ -27,18 +28,15 @@ pub type Index<S: Key + Copy + Owned, Outcome: Owned> {
   pub readonly size: Size,
 }
 
-// `variables` has each name with the position where it first appears, and `sequence` gives the
-// order in which the patterns were stored.
+// `sequence` gives the order in which the patterns were stored.
 type Stored<S: Key + Copy + Owned, Outcome: Owned> {
   pattern: Term<S>,
   outcome: Outcome,
-  variables: List<(Text, Size)>,
+  variable_count: Size,
   specificity: Int,
   sequence: Int,
 }
   claim @specificity == constraint_count(names(@pattern))
-
-type Hit<S: Key + Copy + Owned, Outcome: Owned> = Generalization<S, Stored<S, Outcome>>
 
 // A stored pattern, with the variable names that it was stored under, and its outcome.
 pub data Entry<S: Key + Copy + Owned, Outcome: Owned> {
@@ -60,12 +58,12 @@ pub fn Index.new() -> Index<S, Outcome> { Index { trie: Trie.new(), next_sequenc
 // refer to.
 pub fn Index.insert(edit self, take pattern: Term<S>, take outcome: Outcome) -> ignorable Outcome? {
   shape = shape_of(pattern)
-  variables = shape.variables.map((name, position) => (copy name, position))
+  variable_count = shape.variables.size
   specificity = shape.specificity()
   steps = take shape.steps
   sequence = @trie.get(steps)?.sequence else @next_sequence
   @next_sequence += 1
-  stored = Stored { pattern, outcome, variables, specificity, sequence }
+  stored = Stored { pattern, outcome, variable_count, specificity, sequence }
   replaced = @trie.put(steps, stored) else {
     @size += 1
     return none
@@ -102,7 +100,7 @@ pub fn Index.entries(self) -> List<Entry<S, Outcome>> {
 pub fn Index.matches(self, subject: Term<S>) -> List<Match<S, Outcome>> {
   claim is_ranked(result)
 
-  matches = to_matches(@ranked_hits(subject))
+  matches = to_matches(@ranked_hits(subject), subject)
   proof descending_is_ranked(matches)
   matches
 }
@@ -113,27 +111,25 @@ pub fn Index.most_specific(self, subject: Term<S>) -> List<Match<S, Outcome>> {
   claim is_ranked(result)
 
   hits = @ranked_hits(subject)
-  lowest = hits.last()?.value.specificity
+  lowest = hits.last()?.specificity
 
   // An instance comes before its generalizations, so each is ruled out before the loop reaches it.
-  var winners = List<Hit<S, Outcome>>(), ruled_out = Set<Int>()
-  spec ranked = hits
-  for at, hit in take hits {
+  var winners = List<read Stored<S, Outcome>>(), ruled_out = Set<Int>()
+  for at, hit in hits {
     invariant is_descending(winners)
     invariant every winner in winners {
-      every later in at..ranked.size { winner.value.specificity >= ranked[later].value.specificity }
+      every later in at..hits.size { winner.specificity >= hits[later].specificity }
     }
 
-    stored = hit.value
-    if ruled_out.has(stored.sequence) { continue }
-    if stored.specificity != lowest {
-      for general in @trie.generalizations(stored.pattern) { ruled_out.add(general.value.sequence) }
+    if ruled_out.has(hit.sequence) { continue }
+    if hit.specificity != lowest {
+      for general in @trie.generalizations(hit.pattern) { ruled_out.add(general.sequence) }
     }
 
     winners.push(hit)
   }
 
-  matches = to_matches(winners)
+  matches = to_matches(winners, subject)
   proof descending_is_ranked(matches)
   matches
 }
@@ -148,16 +144,13 @@ pub fn Index.best_match(self, subject: Term<S>) -> Match<S, Outcome>? {
     }
   }
 
-  var hits = @trie.generalizations(subject)
-  at = try hits.find_min_by(hit => hit.value.rank())
-  prove every hit in hits {
-    not is_strict_instance(hit.value.pattern, hits[at].value.pattern)
-  } by {
-    strict_instance_has_more_constraints(hit.value.pattern, hits[at].value.pattern)
+  hits = @trie.generalizations(subject)
+  at = try hits.find_min_by(hit => hit.rank())
+  prove every hit in hits { not is_strict_instance(hit.pattern, hits[at].pattern) } by {
+    strict_instance_has_more_constraints(hit.pattern, hits[at].pattern)
   }
 
-  best = hits.swap_remove(at)
-  best.value.bind(take best.subtrees)
+  hits[at].to_match(subject)
 }
 
 // Finds every stored pattern that the query generalizes, most specific first. The bindings are for
@@ -167,46 +160,44 @@ pub fn Index.instances(self, query: Term<S>) -> List<Match<S, Outcome>> {
 
   shape = shape_of(query)
   var hits = @trie.instances(shape.steps), matches = List<Match<S, Outcome>>()
-  hits.sort_by(hit => hit.value.rank())
-  for hit in take hits {
-    stored = hit.value
-    subtrees = stored.pattern.subterms()
-    var bindings = Bindings<S>()
-    for name, position in shape.variables { bindings.put(name, subtrees[hit.positions[position]]) }
-    matches.push(Match { pattern: stored.pattern, outcome: stored.outcome, bindings })
+  hits.sort_by(hit => hit.rank())
+  matches.reserve_exact(hits.size)
+  for hit in hits {
+    bindings = bind(query, hit.pattern, shape.variables.size)
+    matches.push(Match { pattern: hit.pattern, outcome: hit.outcome, bindings })
   }
 
   proof descending_is_ranked(matches)
   matches
 }
 
-fn Index.ranked_hits(self, subject: Term<S>) -> List<Hit<S, Outcome>> {
+fn Index.ranked_hits(self, subject: Term<S>) -> List<read Stored<S, Outcome>> {
   claim is_descending(result)
   claim is_permutation(result, @trie.generalizations(subject))
 
   var hits = @trie.generalizations(subject)
-  hits.sort_by(hit => hit.value.rank())
+  hits.sort_by(hit => hit.rank())
   hits
 }
 
 fn to_matches<S: Key + Copy + Owned, Outcome: Owned>(
-  take hits: List<Hit<S, Outcome>>,
+  take hits: List<read Stored<S, Outcome>>,
+  subject: Term<S>,
 ) -> List<Match<S, Outcome>> {
   claim result.size == (old hits).size
-  claim every at in 0..result.size { identical(result[at].pattern, (old hits)[at].value.pattern) }
+  claim every at in 0..result.size { identical(result[at].pattern, (old hits)[at].pattern) }
 
   var matches = List<Match<S, Outcome>>()
-  for hit in take hits { matches.push(hit.value.bind(take hit.subtrees)) }
+  matches.reserve_exact(hits.size)
+  for hit in take hits { matches.push(hit.to_match(subject)) }
   matches
 }
 
 // The lower rank comes first.
 fn Stored.rank(self) -> (Int, Int) { (-@specificity, @sequence) }
 
-fn Stored.bind(self, take subtrees: List<read Term<S>>) -> Match<S, Outcome> {
-  var bindings = Bindings<S>()
-  for (name, position) in @variables { bindings.put(name, subtrees[position]) }
-  Match { pattern: @pattern, outcome: @outcome, bindings }
+fn Stored.to_match(self, subject: Term<S>) -> Match<S, Outcome> {
+  Match { pattern: @pattern, outcome: @outcome, bindings: bind(@pattern, subject, @variable_count) }
 }
 
 fn Stored.entry(self) -> Entry<S, Outcome> { Entry { pattern: @pattern, outcome: @outcome } }
