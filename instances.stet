@@ -1,101 +1,40 @@
-// Finds the stored patterns that a query generalizes.
+// Finds the stored patterns that a query may generalize, by going depth first through the trie.
 //
-// The search goes depth first through the trie. A symbol of the query picks one child, a new
-// variable tries every way to read one whole subtree, and a repeated variable follows the one path
-// that spells its subtree again.
+// A symbol of the query picks one child, and a variable tries every way to read one whole subtree.
 
 part of trie
 
-// Where the search has got to.
-type Walk {
-  // The root and the nodes after it, so the step at position n leads from nodes[n] to nodes[n + 1].
-  nodes: List<NodeId>,
+// A child that has been reached, the query's next position, and how many more subtrees the variable
+// before that has to read.
+type Walk { link: Link, position: u32, unread: Int }
 
-  // The position at which each step of the query started, for those that have.
-  starts: List<Size> = [],
-
-  // How many more subtrees the query's latest variable has to read.
-  unread: Size = 0,
-}
-
-// A child that a variable may read next, with the Walk's sizes and count at its parent.
-type Choice { child: NodeId, depth: Size, started: Size, unread: Size }
-
-// The results are in no particular order.
-pub fn Trie.instances(self, query: [Step<S>]) -> List<read T> {
-  from self
-
-  var found = List<read T>(), walk = Walk { nodes: [root] }, choices = List<Choice>()
-  loop {
-    if @follow(query, edit walk) {
-      if walk.unread > 0 {
-        @push_choices(walk, edit choices)
-      } else {
-        boxed = @nodes[walk.last()].value else panic("a whole term ends at a leaf")
-        found.push(boxed.value)
+// Lists the leaves whose nodes agree with the query's symbols, in no particular order. The caller
+// has to check the rest of each pattern, and the query's repeats.
+pub fn Trie.candidates<T: Owned, S: Key + Copy + Owned>(
+  self,
+  symbols: Symbols<S>,
+  query: [Step],
+) -> List<LeafId> {
+  var found = List<LeafId>(), pending: List<Walk> = [Walk { link: root, position: 0, unread: 0 }]
+  while pending.pop() is some(Walk { link, position, unread }) {
+    if is_leaf(link) {
+      found.push(~link)
+    } else if unread == 0 and not is_variable(query[position]) {
+      child = @nodes[link].symbol_child(query[position])
+      if child != nowhere {
+        pending.push(Walk { link: child, position: position + 1, unread })
       }
-    }
-
-    choice = choices.pop() else return found
-    walk.nodes.truncate(choice.depth)
-    walk.nodes.push(choice.child)
-    walk.starts.truncate(choice.started)
-    walk.unread = choice.unread - 1 + @nodes[choice.child].step.arity()
-  }
-}
-
-// Goes on until the query ends or a variable has to choose. Returns false at a dead end.
-fn Trie.follow(self, query: [Step<S>], edit walk: Walk) -> Bool {
-  while walk.unread == 0 and query.get(walk.starts.size) is some(step) {
-    walk.starts.push(walk.nodes.size - 1)
-    match step {
-      :symbol(_, _) => if not @descend(step, edit walk) { return false }
-      :fresh => walk.unread = 1
-      :repeat(first) => if not @descend_again(first, edit walk) { return false }
-    }
-  }
-
-  true
-}
-
-// Reads a second copy of the subtree that this step of the query read. Any variables that were new
-// in the first copy are repeats in the second.
-fn Trie.descend_again(self, first: Size, edit walk: Walk) -> Bool {
-  for position in walk.starts[first]..walk.starts[first + 1] {
-    step = @nodes[walk.nodes[position + 1]].step
-    moved = if step is :fresh {
-      @descend(:repeat(position), edit walk)
     } else {
-      @descend(step, edit walk)
-    }
-
-    if not moved { return false }
-  }
-
-  true
-}
-
-fn Trie.descend(self, step: Step<S>, edit walk: Walk) -> Bool {
-  child = @child(walk.last(), step) else return false
-  walk.nodes.push(child)
-  true
-}
-
-fn Trie.push_choices(self, walk: Walk, edit choices: List<Choice>) {
-  parent = @nodes[walk.last()]
-  for first in [parent.first_symbol, parent.first_variable] {
-    var next = first
-    while next is some(child) {
-      choices.push(Choice {
-        child,
-        depth: walk.nodes.size,
-        started: walk.starts.size,
-        unread: walk.unread,
+      (next, left) = if unread == 0 { (position + 1, 0) } else { (position, unread - 1) }
+      @nodes[link].each_child(edge => {
+        pending.push(Walk {
+          link: edge.link,
+          position: next,
+          unread: left + arity_of(symbols, edge.step),
+        })
       })
-
-      next = @nodes[child].next
     }
   }
-}
 
-fn Walk.last(self) -> NodeId { @nodes[@nodes.size - 1] }
+  found
+}

@@ -9,7 +9,8 @@ import ./bindings { bind }
 import ./meaning { constraint_count, is_strict_instance, names }
 import ./notation
 import ./proofs/ranking { strict_instance_has_more_constraints }
-import ./shapes { shape_of }
+import ./shapes { Shape, Step, generalizes, is_variable, shape_of }
+import ./symbols { Symbols }
 import ./terms
 import ./trie { Trie }
 
@@ -23,7 +24,8 @@ pub fn parse(text: Str) -> Term<Text> fails ParseError { notation.parse(text) }
 
 // Holds patterns over the symbols S, each with an Outcome.
 pub type Index<S: Key + Copy + Owned, Outcome: Owned> {
-  trie: Trie<S, Stored<S, Outcome>>,
+  symbols: Symbols<S>,
+  trie: Trie<Stored<S, Outcome>>,
   next_sequence: Int,
   pub readonly size: Size,
 }
@@ -36,7 +38,7 @@ type Stored<S: Key + Copy + Owned, Outcome: Owned> {
   specificity: Int,
   sequence: Int,
 }
-  claim @specificity == constraint_count(names(@pattern))
+  tested claim @specificity == constraint_count(names(@pattern))
 
 // A stored pattern, with the variable names that it was stored under, and its outcome.
 pub data Entry<S: Key + Copy + Owned, Outcome: Owned> {
@@ -51,30 +53,41 @@ pub data Match<S: Key + Copy + Owned, Outcome: Owned> {
   bindings: Bindings<S>,
 }
 
-pub fn Index.new() -> Index<S, Outcome> { Index { trie: Trie.new(), next_sequence: 0, size: 0 } }
+pub fn Index.new() -> Index<S, Outcome> {
+  Index { symbols: Symbols.new(), trie: Trie.new(), next_sequence: 0, size: 0 }
+}
 
 // Stores a pattern. If it's already there, under any variable names, this returns its old outcome.
 // The pattern then keeps its place in the order, but takes the new names, which the new outcome may
 // refer to.
 pub fn Index.insert(edit self, take pattern: Term<S>, take outcome: Outcome) -> ignorable Outcome? {
-  shape = shape_of(pattern)
-  variable_count = shape.variables.size
-  specificity = shape.specificity()
-  steps = take shape.steps
-  sequence = @trie.get(steps)?.sequence else @next_sequence
-  @next_sequence += 1
-  stored = Stored { pattern, outcome, variable_count, specificity, sequence }
-  replaced = @trie.put(steps, stored) else {
-    @size += 1
-    return none
+  Shape { steps, variable_count, specificity } =
+    shape_of(pattern, (symbol, arity) => @symbols.acquire(symbol, arity))
+  if @trie.find(steps) is some(id) {
+    @release(steps)
+    edit stored = @trie.leaf(id).value
+    stored.pattern = pattern
+    return replace(edit stored.outcome, outcome)
   }
 
-  replaced.outcome
+  _ = @trie.add(steps, Stored {
+    pattern,
+    outcome,
+    variable_count,
+    specificity,
+    sequence: @next_sequence,
+  })
+
+  @next_sequence += 1
+  @size += 1
+  none
 }
 
 // Removes a pattern, under any variable names, and returns its outcome if it was there.
 pub fn Index.remove(edit self, pattern: Term<S>) -> ignorable Outcome? {
-  removed = try @trie.remove(shape_of(pattern).steps)
+  steps = @known_shape(pattern).steps
+  removed = try @trie.remove(steps)
+  @release(steps)
   @size -= 1
   removed.outcome
 }
@@ -83,7 +96,7 @@ pub fn Index.remove(edit self, pattern: Term<S>) -> ignorable Outcome? {
 pub fn Index.get(self, pattern: Term<S>) -> Entry<S, Outcome>? {
   from self
 
-  (try @trie.get(shape_of(pattern).steps)).entry()
+  @trie.leaf(try @trie.find(@known_shape(pattern).steps)).value.entry()
 }
 
 // Lists the patterns in the order that they were stored.
@@ -98,7 +111,7 @@ pub fn Index.entries(self) -> List<Entry<S, Outcome>> {
 // Finds every stored pattern that matches the subject, most specific first. The bindings are for
 // the pattern's variables. A variable in the subject is like a constant that no pattern mentions.
 pub fn Index.matches(self, subject: Term<S>) -> List<Match<S, Outcome>> {
-  claim is_ranked(result)
+  tested claim is_ranked(result)
 
   matches = to_matches(@ranked_hits(subject), subject)
   proof descending_is_ranked(matches)
@@ -108,7 +121,7 @@ pub fn Index.matches(self, subject: Term<S>) -> List<Match<S, Outcome>> {
 // Finds the matches that no other match is a strict instance of, in the order of `matches`. If
 // there are several, the stored patterns are ambiguous about this subject.
 pub fn Index.most_specific(self, subject: Term<S>) -> List<Match<S, Outcome>> {
-  claim is_ranked(result)
+  tested claim is_ranked(result)
 
   hits = @ranked_hits(subject)
   lowest = hits.last()?.specificity
@@ -123,7 +136,7 @@ pub fn Index.most_specific(self, subject: Term<S>) -> List<Match<S, Outcome>> {
 
     if ruled_out.has(hit.sequence) { continue }
     if hit.specificity != lowest {
-      for general in @trie.generalizations(hit.pattern) { ruled_out.add(general.sequence) }
+      for general in @hits(hit.pattern) { ruled_out.add(general.sequence) }
     }
 
     winners.push(hit)
@@ -136,7 +149,7 @@ pub fn Index.most_specific(self, subject: Term<S>) -> List<Match<S, Outcome>> {
 
 // Returns the first of `matches`, without ranking or binding the rest.
 pub fn Index.best_match(self, subject: Term<S>) -> Match<S, Outcome>? {
-  claim if @matches(subject) returns all {
+  tested claim if @matches(subject) returns all {
     match result {
       none => all.is_empty()
       some(found) => not all.is_empty()
@@ -144,7 +157,7 @@ pub fn Index.best_match(self, subject: Term<S>) -> Match<S, Outcome>? {
     }
   }
 
-  hits = @trie.generalizations(subject)
+  hits = @hits(subject)
   at = try hits.find_min_by(hit => hit.rank())
   prove every hit in hits { not is_strict_instance(hit.pattern, hits[at].pattern) } by {
     strict_instance_has_more_constraints(hit.pattern, hits[at].pattern)
@@ -156,14 +169,20 @@ pub fn Index.best_match(self, subject: Term<S>) -> Match<S, Outcome>? {
 // Finds every stored pattern that the query generalizes, most specific first. The bindings are for
 // the query's variables, and are subtrees of the stored pattern.
 pub fn Index.instances(self, query: Term<S>) -> List<Match<S, Outcome>> {
-  claim is_ranked(result)
+  tested claim is_ranked(result)
 
-  shape = shape_of(query)
-  var hits = @trie.instances(shape.steps), matches = List<Match<S, Outcome>>()
+  shape = @known_shape(query)
+  var hits = List<read Stored<S, Outcome>>(), starts = List<Int>()
+  for id in @trie.candidates(@symbols, shape.steps) {
+    leaf = @trie.leaf(id)
+    if generalizes(@symbols, shape.steps, leaf.key, edit starts) { hits.push(leaf.value) }
+  }
+
   hits.sort_by(hit => hit.rank())
+  var matches = List<Match<S, Outcome>>()
   matches.reserve_exact(hits.size)
   for hit in hits {
-    bindings = bind(query, hit.pattern, shape.variables.size)
+    bindings = bind(query, hit.pattern, shape.variable_count)
     matches.push(Match { pattern: hit.pattern, outcome: hit.outcome, bindings })
   }
 
@@ -171,11 +190,31 @@ pub fn Index.instances(self, query: Term<S>) -> List<Match<S, Outcome>> {
   matches
 }
 
+// A symbol that no stored pattern has gets a step that none of them has.
+fn Index.known_shape(self, pattern: Term<S>) -> Shape {
+  shape_of(pattern, (symbol, arity) => @symbols.find(symbol, arity))
+}
+
+fn Index.release(edit self, steps: [Step]) {
+  for step in steps {
+    if not is_variable(step) { @symbols.release(step) }
+  }
+}
+
+// Finds the patterns that match, in no particular order.
+fn Index.hits(self, subject: Term<S>) -> List<read Stored<S, Outcome>> {
+  from self
+
+  var hits = List<read Stored<S, Outcome>>()
+  @trie.each_generalization(@symbols, subject, id => hits.push(@trie.leaf(id).value))
+  hits
+}
+
 fn Index.ranked_hits(self, subject: Term<S>) -> List<read Stored<S, Outcome>> {
   claim is_descending(result)
-  claim is_permutation(result, @trie.generalizations(subject))
+  claim is_permutation(result, @hits(subject))
 
-  var hits = @trie.generalizations(subject)
+  var hits = @hits(subject)
   hits.sort_by(hit => hit.rank())
   hits
 }

@@ -1,47 +1,112 @@
 // A pattern's shape is what's left of it once its variables' names are forgotten.
 
 import ./meaning { constraint_count, names }
+import ./symbols { Code, Symbols, unknown }
 import ./terms { Term }
 
-// What a pattern asks of the subtree at one position.
-pub type Step<S: Key + Copy + Owned> =
-  | symbol(S, Size)  // It has this symbol, and this many children.
-  | fresh            // It can be anything, since this is a variable's first appearance.
-  | repeat(Size)     // It equals the subtree at this earlier position.
+// What a pattern asks of the subtree at one position. It's a symbol's Code, `fresh` or a `repeat`.
+pub type Step = i32
 
-// How many children the step opens, which later steps then read.
-pub fn Step.arity(self) -> Size {
-  if self is :symbol(_, arity) { arity } else { 0 }
-}
+// The subtree can be anything, since this is a variable's first appearance.
+pub const fresh: Step = -1
 
-// There's a step for each position. `variables` says where each name first appears.
-pub data Shape<S: Key + Copy + Owned> { steps: List<Step<S>>, variables: Map<Str, Size> }
+// The subtree equals the one at this earlier position, which is never the root's.
+pub fn repeat(first: Size) -> Step { i32(-1 - first) }
 
-pub fn shape_of<S: Key + Copy + Owned>(pattern: Term<S>) -> Shape<S> {
-  claim result.specificity() == constraint_count(names(pattern))
+pub fn first_position(repeat: Step) -> Int { -1 - Int(repeat) }
 
-  var steps = List<Step<S>>(), variables = Map<Str, Size>()
-  for position, term in pattern.subterms() {
-    invariant steps.count(step => step is not :fresh)
-      == constraint_count(names(pattern)[..position])
-    invariant every name: Text {
-      variables.has(name) == names(pattern)[..position].has(some(name))
+pub fn is_variable(step: Step) -> Bool { step < 0 }
+
+// There's a step for each position.
+//
+// `specificity` counts the steps that can reject a subtree. A strict instance always has more of
+// them than its generalization, so sorting by it ranks matches without comparing them in pairs.
+pub data Shape { steps: List<Step>, variable_count: Size, specificity: Int }
+
+pub inline fn shape_of<S: Key + Copy + Owned>(
+  pattern: Term<S>,
+  code_of: fn(S, Size) -> Code,
+) -> Shape {
+  tested claim result.specificity == constraint_count(names(pattern))
+
+  var steps = List<Step>(), first_positions = Map<Str, Size>()
+  steps.reserve(32)
+  first_positions.reserve(8)
+  var term: read Term<S> = pattern, rest: [Term<S>] = [], pending = List<[Term<S>]>()
+  pending.reserve(8)
+  loop {
+    match term {
+      :symbol(symbol, children) => {
+        steps.push(code_of(symbol, children.size))
+        if not children.is_empty() {
+          if not rest.is_empty() { pending.push(rest) }
+          rest = children
+        }
+      }
+      :variable(name) => {
+        first = first_positions.get_or_insert(name, steps.size)
+        steps.push(if first == steps.size { fresh } else { repeat(first) })
+      }
     }
 
-    match term {
-      :symbol(symbol, children) => steps.push(:symbol(symbol, children.size))
-      :variable(name) => if variables.get(name) is some(first) {
-        steps.push(:repeat(first))
-      } else {
-        variables.put(name, position)
-        steps.push(:fresh)
+    if rest.is_empty() { rest = pending.pop() else break }
+    (term, rest) = (rest[0], rest[1..])
+  }
+
+  variable_count = first_positions.size
+  specificity = steps.size - variable_count
+  Shape { steps, variable_count, specificity }
+}
+
+// Whether the pattern with the `specific` steps is an instance of the one with the `general` steps.
+// `starts` is scratch space, so that a loop of calls allocates only once.
+pub fn generalizes<S: Key + Copy + Owned>(
+  symbols: Symbols<S>,
+  general: [Step],
+  specific: [Step],
+  edit starts: List<Int>,
+) -> Bool {
+  if general.size > specific.size { return false }
+
+  // For each general position, this has the specific one that it's matched with.
+  starts.clear()
+  var at = 0
+  for step in general {
+    starts.push(at)
+    if not is_variable(step) {
+      if specific[at] != step { return false }
+      at += 1
+    } else if step == fresh {
+      at = end_of_subtree(symbols, specific, at)
+    } else {
+      first = first_position(step)
+      for earlier in starts[first]..starts[first + 1] {
+        // A variable that was new in the first copy is a repeat in this one.
+        wanted = if specific[earlier] == fresh { repeat(earlier) } else { specific[earlier] }
+        if specific[at] != wanted { return false }
+        at += 1
       }
     }
   }
 
-  Shape { steps, variables }
+  true
 }
 
-// Counts the steps that can reject a subtree. A strict instance always has more of them than its
-// generalization, so sorting by this ranks matches without comparing them in pairs.
-pub fn Shape.specificity(self) -> Int { @steps.count(step => step is not :fresh) }
+// How many children a step opens, which later steps then read.
+pub inline fn arity_of<S: Key + Copy + Owned>(symbols: Symbols<S>, step: Step) -> Size {
+  symbols.arity(max(step, unknown))
+}
+
+inline fn end_of_subtree<S: Key + Copy + Owned>(
+  symbols: Symbols<S>,
+  steps: [Step],
+  start: Int,
+) -> Int {
+  var at = start, unread = 1
+  while unread > 0 {
+    unread += arity_of(symbols, steps[at]) - 1
+    at += 1
+  }
+
+  at
+}

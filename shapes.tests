@@ -1,21 +1,32 @@
 import ./notation { parse }
 
-test "a repeated variable points to its first appearance" {
-  pattern = parse("f(?x, g(?y, ?x), a)")
-  shape = shape_of(pattern)
-  expect shape.steps
-    == [:symbol("f", 3), :fresh, :symbol("g", 2), :fresh, :repeat(1), :symbol("a", 0)]
-  expect shape.variables.size == 2 and shape.variables["x"] == 1 and shape.variables["y"] == 3
+// A symbol's code is its first letter's place in the alphabet, followed by its arity.
+fn spelled(text: Str) -> Shape {
+  shape_of(parse(text), (symbol, arity) => i32(10 * (Int(symbol[0]) - 'a' + 1) + arity))
 }
 
-fn steps_of(text: Str) -> List<Step<Text>> { shape_of(parse(text)).steps }
+test "a repeated variable points to its first appearance" {
+  shape = spelled("f(?x, g(?y, ?x), a)")
+  expect shape.steps == [63, fresh, 72, fresh, repeat(1), 10]
+  expect shape.variable_count == 2 and first_position(shape.steps[4]) == 1
+}
 
-expect steps_of("f(?x, ?y, ?x)") == steps_of("f(?y, ?x, ?y)")
-expect steps_of("f(?x, ?y, ?x)") != steps_of("f(?x, ?y, ?y)")
-expect steps_of("f(g(a), b)") != steps_of("f(g(a, b))")
-expect steps_of("?x") != steps_of("x")
+expect spelled("f(?x, ?y, ?x)").steps == spelled("f(?y, ?x, ?y)").steps
+expect spelled("f(?x, ?y, ?x)").steps != spelled("f(?x, ?y, ?y)").steps
+expect spelled("f(g(a), b)").steps != spelled("f(g(a, b))").steps
+expect spelled("?x").steps != spelled("x").steps
+
+const chain: [Str; _] = ["?x", "f(?x, ?y)", "f(?x, ?x)", "f(g(?x), g(?x))", "f(g(a), g(a))"]
 
 test "each way to narrow a pattern makes it more specific" {
-  chain = ["?x", "f(?x, ?y)", "f(?x, ?x)", "f(g(?x), g(?x))", "f(g(a), g(a))"]
-  expect chain.map(text => shape_of(parse(text)).specificity()) == [0, 1, 2, 4, 5]
+  expect chain.map(text => spelled(text).specificity) == [0, 1, 2, 4, 5]
+}
+
+test "a pattern generalizes those that are narrower, and itself" {
+  var symbols = Symbols<Text>.new(), starts = List<Int>()
+  keys = chain.map(
+    text => shape_of(parse(text), (symbol, arity) => symbols.acquire(symbol, arity)).steps
+  )
+  (a, b) = (each(0..keys.size), each(0..keys.size))
+  expect generalizes(symbols, keys[a], keys[b], edit starts) == (a <= b)
 }

@@ -1,133 +1,136 @@
 // The discrimination tree: a trie whose keys are the steps of shapes.
 //
-// Every key spells one whole term, so no key is the beginning of another. Values are therefore at
-// the leaves, and every leaf has one.
+// Every key spells one whole term, so no key is the beginning of another, and values are at the
+// leaves. There's a node only for a beginning that two keys share. A leaf hangs from the last such
+// node, and the rest of its steps are read from its key.
 
 part generalizations, instances
 
-import ./shapes { Step }
+import ./nodes { Link, Node, nowhere }
+import ./reader { CellId, Reader, whole }
+import ./shapes { Step, arity_of, is_variable }
+import ./symbols { Symbols }
 import ./terms { Term }
 
-pub type Trie<S: Key + Copy + Owned, T: Owned> {
-  nodes: List<Node<S, T>>,
-  vacant: List<NodeId>,  // Nodes that were removed, and can be used again.
+// A positive Link is an index into `nodes`, and a negative one has the bits of a LeafId flipped.
+pub type Trie<T: Owned> {
+  nodes: List<Node>,
+  leaves: List<Leaf<T>?>,
 
-  // Finds a node's child by its symbol, and then by the parent and the number of children. The
-  // symbol has a Map of its own so that a query can look it up without copying it.
-  symbol_edges: Map<S, Map<(NodeId, Size), NodeId>>,
+  // What was removed, and can be used again.
+  vacant_nodes: List<Link>,
+  vacant_leaves: List<LeafId>,
 }
 
-type NodeId = index of Trie.nodes
+pub type LeafId = i32
 
-const root = NodeId(0)
+pub data Leaf<T: Owned> { key: List<Step>, value: T }
 
-// A node's children are in two doubly linked lists, one for symbols and one for variables. The
-// second is never longer than the pattern so far has variables, plus one, so it needs no index.
-type Node<S: Key + Copy + Owned, T: Owned> {
-  step: Step<S> = :fresh,  // The step that leads here from the parent.
-  parent: NodeId = root,
-  first_symbol: NodeId? = none,
-  first_variable: NodeId? = none,
-  previous: NodeId? = none,
-  next: NodeId? = none,
-  value: Box<T>? = none,
+// The root is nobody's child, so it can share its number with `nowhere`.
+const root: Link = 0
+
+fn is_node(link: Link) -> Bool { link > 0 }
+fn is_leaf(link: Link) -> Bool { link < 0 }
+
+pub fn Trie.new() -> Trie<T> {
+  Trie { nodes: [Node.new()], leaves: [], vacant_nodes: [], vacant_leaves: [] }
 }
 
-pub fn Trie.new() -> Trie<S, T> { Trie { nodes: [Node {}], vacant: [], symbol_edges: Map() } }
-
-pub fn Trie.get(self, key: [Step<S>]) -> read T? {
-  from self
-
-  (try @nodes[try @find(key)].value).value
+pub fn Trie.leaf(self, id: LeafId) -> edit Leaf<T> {
+  @leaves[id] else panic("a LeafId is dropped when its leaf is removed")
 }
 
-// Stores a value, and returns the one that the key had.
-pub fn Trie.put(edit self, key: [Step<S>], take value: T) -> T? {
-  var at = root
-  for step in key { at = @child(at, step) else @add_child(at, step) }
-  replaced = try replace(edit @nodes[at].value, Box.of(value))
-  replaced.value
+pub fn Trie.find(self, key: [Step]) -> LeafId? {
+  (node, position) = @last_node(key)
+  link = @nodes[node].child(key[position])
+  if is_leaf(link) and @leaf(~link).key == key { ~link } else { none }
 }
 
-// Takes a value out, along with the nodes that led to nothing else.
-pub fn Trie.remove(edit self, key: [Step<S>]) -> T? {
-  var at = try @find(key)
-  removed = try @nodes[at].value.take()
-  while at != root and @nodes[at].is_leaf() {
-    parent = @nodes[at].parent
-    @remove_leaf(at)
-    at = parent
+// The key mustn't be there already.
+pub fn Trie.add(edit self, key: [Step], take value: T) -> LeafId {
+  var (node, position) = @last_node(key)
+  rival = @nodes[node].child(key[position])
+  if is_leaf(rival) {
+    // The two keys get nodes for as far as they agree.
+    while @leaf(~rival).key[position] == key[position] {
+      child = @new_node()
+      @nodes[node].set_child(key[position], child)
+      (node, position) = (child, position + 1)
+    }
+
+    step = @leaf(~rival).key[position]
+    @nodes[node].set_child(step, rival)
   }
 
-  removed.value
+  id = @vacant_leaves.pop() else {
+    @leaves.push(none)
+    i32(@leaves.size - 1)
+  }
+
+  @leaves[id] = Leaf { key: copy key, value }
+  @nodes[node].set_child(key[position], ~id)
+  id
+}
+
+// Takes a value out, along with the nodes that are no longer shared.
+pub fn Trie.remove(edit self, key: [Step]) -> T? {
+  id = try @find(key)
+
+  // `fork` is the last node above the leaf's parent that has to stay.
+  var parent = root, position = 0, fork = root, fork_position = 0
+  loop {
+    child = @nodes[parent].child(key[position])
+    if is_leaf(child) { break }
+    if @nodes[parent].child_count() > 1 { (fork, fork_position) = (parent, position) }
+    (parent, position) = (child, position + 1)
+  }
+
+  @nodes[parent].remove_child(key[position])
+  if parent != root and @nodes[parent].child_count() == 1 {
+    var sibling = nowhere
+    @nodes[parent].each_child(edge => sibling = edge.link)
+    if is_leaf(sibling) {
+      @free_chain(@nodes[fork].child(key[fork_position]), key[fork_position + 1..=position])
+      @nodes[fork].set_child(key[fork_position], sibling)
+    }
+  }
+
+  @vacant_leaves.push(id)
+  (try @leaves[id].take()).value
 }
 
 // Lists the values in no particular order.
 pub fn Trie.values(self) -> List<read T> {
   var found = List<read T>()
-  for node in @nodes {
-    if node.value is some(boxed) { found.push(boxed.value) }
+  for slot in @leaves {
+    if slot is some(leaf) { found.push(leaf.value) }
   }
 
   found
 }
 
-fn Trie.find(self, key: [Step<S>]) -> NodeId? {
-  var at = root
-  for step in key { at = try @child(at, step) }
-  at
-}
-
-fn Trie.child(self, parent: NodeId, step: Step<S>) -> NodeId? {
-  if step is :symbol(symbol, arity) { return @symbol_child(parent, symbol, arity) }
-
-  var child = try @nodes[parent].first_variable
-  while @nodes[child].step != step { child = try @nodes[child].next }
-  child
-}
-
-fn Trie.symbol_child(self, parent: NodeId, symbol: S, arity: Size) -> NodeId? {
-  (try @symbol_edges.get(symbol)).get((parent, arity))
-}
-
-fn Trie.add_child(edit self, parent: NodeId, step: Step<S>) -> NodeId {
-  child = @vacant.pop() else {
-    @nodes.push(Node {})
-    NodeId(@nodes.size - 1)
-  }
-
-  next = @nodes[parent].replace_first_child(step, child)
-  if next is some(sibling) { @nodes[sibling].previous = child }
-  @nodes[child] = Node { step, parent, next }
-
-  if step is :symbol(symbol, arity) {
-    @symbol_edges.get_or_insert(symbol, Map()).put((parent, arity), child)
-  }
-
-  child
-}
-
-fn Trie.remove_leaf(edit self, leaf: NodeId) {
-  Node { step, parent, previous, next, .. } = replace(edit @nodes[leaf], Node {})
-  @vacant.push(leaf)
-  if next is some(sibling) { @nodes[sibling].previous = previous }
-  if previous is some(sibling) {
-    @nodes[sibling].next = next
-  } else {
-    @nodes[parent].replace_first_child(step, next)
-  }
-
-  if step is :symbol(symbol, arity) {
-    edit edges = @symbol_edges[symbol]
-    edges.swap_remove((parent, arity))
-    if edges.is_empty() { @symbol_edges.swap_remove(symbol) }
+// Follows a key through the nodes, and returns the last one with the position that it reads.
+inline fn Trie.last_node(self, key: [Step]) -> (Link, Int) {
+  var node = root, position = 0
+  loop {
+    child = @nodes[node].child(key[position])
+    if not is_node(child) { return (node, position) }
+    (node, position) = (child, position + 1)
   }
 }
 
-fn Node.is_leaf(self) -> Bool { @first_symbol is none and @first_variable is none }
+fn Trie.new_node(edit self) -> Link {
+  @vacant_nodes.pop() else {
+    @nodes.push(Node.new())
+    i32(@nodes.size - 1)
+  }
+}
 
-// Replaces the head of the list that a child with this step belongs in, and returns the old head.
-fn Node.replace_first_child(edit self, step: Step<S>, child: NodeId?) -> ignorable NodeId? {
-  edit first = if step is :symbol(_, _) { @first_symbol } else { @first_variable }
-  replace(edit first, child)
+// Frees the nodes that read these steps.
+fn Trie.free_chain(edit self, first: Link, steps: [Step]) {
+  var node = first
+  for step in steps {
+    @vacant_nodes.push(node)
+    node = replace(edit @nodes[node], Node.new()).child(step)
+  }
 }
