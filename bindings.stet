@@ -1,5 +1,6 @@
 // Works out the bindings of a match that has already been found.
 
+import ./shapes { Step, fresh, is_variable }
 import ./terms { Bindings, Term }
 
 // Pairs each variable of `general` with the subtree that stands in its place in `specific`, which
@@ -33,4 +34,31 @@ pub fn bind<S: Key + Copy + Owned>(
   }
 
   bindings
+}
+
+// Points a pattern's bindings at the subtrees of another of its instances. Copying a Map and doing
+// this is quicker than building a new one. `pending` is scratch space.
+pub inline fn rebind<S: Key + Copy + Owned>(
+  edit bindings: Bindings<S>,
+  steps: [Step],
+  specific: Term<S>,
+  edit pending: List<[Term<S>]>,
+) {
+  from specific, pending
+
+  var term: read Term<S> = specific, rest: [Term<S>] = [], bound = 0
+  pending.clear()
+  for step in steps {
+    if step == fresh {
+      bindings.value_at(bound) = term
+      bound += 1
+    } else if not is_variable(step) and not term.children().is_empty() {
+      if not rest.is_empty() { pending.push(rest) }
+      rest = term.children()
+    }
+
+    if bound == bindings.size { return }
+    if rest.is_empty() { rest = pending.pop() else panic("a variable is left") }
+    (term, rest) = (rest[0], rest[1..])
+  }
 }

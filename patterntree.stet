@@ -5,14 +5,15 @@ pub module
 part proofs/order
 
 import scan
-import ./bindings { bind }
+import ./bindings { bind, rebind }
 import ./meaning { constraint_count, is_strict_instance, names }
 import ./notation
 import ./proofs/ranking { strict_instance_has_more_constraints }
+import ./rosters { Member, Rosters, marks_of }
 import ./shapes { Shape, Step, generalizes, is_variable, shape_of }
-import ./symbols { Symbols }
+import ./symbols { Symbols, unknown }
 import ./terms
-import ./trie { Trie }
+import ./trie { Search, Trie }
 
 pub type Term<S: Key + Copy + Owned> = terms.Term<S>
 pub type Bindings<S: Key + Copy + Owned> = terms.Bindings<S>
@@ -26,6 +27,7 @@ pub fn parse(text: Str) -> Term<Text> fails ParseError { notation.parse(text) }
 pub type Index<S: Key + Copy + Owned, Outcome: Owned> {
   symbols: Symbols<S>,
   trie: Trie<Stored<S, Outcome>>,
+  rosters: Rosters,
   next_sequence: Int,
   pub readonly size: Size,
 }
@@ -54,7 +56,13 @@ pub data Match<S: Key + Copy + Owned, Outcome: Owned> {
 }
 
 pub fn Index.new() -> Index<S, Outcome> {
-  Index { symbols: Symbols.new(), trie: Trie.new(), next_sequence: 0, size: 0 }
+  Index {
+    symbols: Symbols.new(),
+    trie: Trie.new(),
+    rosters: Rosters.new(),
+    next_sequence: 0,
+    size: 0,
+  }
 }
 
 // Stores a pattern. If it's already there, under any variable names, this returns its old outcome.
@@ -70,13 +78,17 @@ pub fn Index.insert(edit self, take pattern: Term<S>, take outcome: Outcome) -> 
     return replace(edit stored.outcome, outcome)
   }
 
-  _ = @trie.add(steps, Stored {
+  id = @trie.add(steps, Stored {
     pattern,
     outcome,
     variable_count,
     specificity,
     sequence: @next_sequence,
   })
+
+  if steps.size > 1 {
+    @rosters.add(steps[0], Member { id, specificity: i32(specificity) }, marks_of(@symbols, steps))
+  }
 
   @next_sequence += 1
   @size += 1
@@ -86,7 +98,9 @@ pub fn Index.insert(edit self, take pattern: Term<S>, take outcome: Outcome) -> 
 // Removes a pattern, under any variable names, and returns its outcome if it was there.
 pub fn Index.remove(edit self, pattern: Term<S>) -> ignorable Outcome? {
   steps = @known_shape(pattern).steps
-  removed = try @trie.remove(steps)
+  id = try @trie.find(steps)
+  removed = @trie.remove(id)
+  if steps.size > 1 { @rosters.remove(steps[0], id) }
   @release(steps)
   @size -= 1
   removed.outcome
@@ -172,18 +186,18 @@ pub fn Index.instances(self, query: Term<S>) -> List<Match<S, Outcome>> {
   tested claim is_ranked(result)
 
   shape = @known_shape(query)
-  var hits = List<read Stored<S, Outcome>>(), starts = List<Int>()
-  for id in @trie.candidates(@symbols, shape.steps) {
-    leaf = @trie.leaf(id)
-    if generalizes(@symbols, shape.steps, leaf.key, edit starts) { hits.push(leaf.value) }
-  }
-
-  hits.sort_by(hit => hit.rank())
-  var matches = List<Match<S, Outcome>>()
+  hits = @ranked_instances(shape)
+  var matches = List<Match<S, Outcome>>(), pending = List<[Term<S>]>()
+  first = hits.first() else return matches
+  template = bind(query, @trie.leaf(first.id).value.pattern, shape.variable_count)
   matches.reserve_exact(hits.size)
-  for hit in hits {
-    bindings = bind(query, hit.pattern, shape.variable_count)
-    matches.push(Match { pattern: hit.pattern, outcome: hit.outcome, bindings })
+  for at, hit in hits {
+    if hits.get(at + 16) is some(later) { @trie.prefetch(later.id) }
+
+    stored = @trie.leaf(hit.id).value
+    var bindings = copy template
+    rebind(edit bindings, shape.steps, stored.pattern, edit pending)
+    matches.push(Match { pattern: stored.pattern, outcome: stored.outcome, bindings })
   }
 
   proof descending_is_ranked(matches)
@@ -208,6 +222,39 @@ fn Index.hits(self, subject: Term<S>) -> List<read Stored<S, Outcome>> {
   var hits = List<read Stored<S, Outcome>>()
   @trie.each_generalization(@symbols, subject, id => hits.push(@trie.leaf(id).value))
   hits
+}
+
+// Walks the tree if that turns out to be less work than going through the roster.
+fn Index.ranked_instances(self, query: Shape) -> List<Member> {
+  steps = query.steps
+  if steps.has(unknown) { return [] }
+
+  var search = Search.new()
+  has_roster = steps.size > 1
+  budget = if has_roster { @rosters.size_of(steps[0]) / 256 } else { Int.max_value() }
+  if not @trie.advance(@symbols, steps, edit search, budget) {
+    var members = @rosters.scan(steps[0], marks_of(@symbols, steps))
+    if query.specificity == 1 or not @trie.advance(@symbols, steps, edit search, members.size / 4) {
+      @keep_instances(query, edit members)
+      members.sort_by_int(member => -Int(member.specificity))
+      return members
+    }
+  }
+
+  var members = search.found.map(id => Member { id, specificity: 0 })
+  @keep_instances(query, edit members)
+  members.sort_by(member => @trie.leaf(member.id).value.rank())
+  members
+}
+
+fn Index.keep_instances(self, query: Shape, edit members: List<Member>) {
+  // The query asks for nothing but its first symbol, which every candidate has.
+  if query.specificity <= 1 { return }
+
+  var starts = List<Int>()
+  members.retain(
+    member => generalizes(@symbols, query.steps, @trie.leaf(member.id).key, edit starts)
+  )
 }
 
 fn Index.ranked_hits(self, subject: Term<S>) -> List<read Stored<S, Outcome>> {

@@ -80,13 +80,20 @@ pub fn generalizes<S: Key + Copy + Owned>(
       at = end_of_subtree(symbols, specific, at)
     } else {
       first = first_position(step)
-      for earlier in starts[first]..starts[first + 1] {
-        // A variable that was new in the first copy is a repeat in this one.
-        wanted = if specific[earlier] == fresh { repeat(earlier) } else { specific[earlier] }
-        if specific[at] != wanted { return false }
-        at += 1
-      }
+      if not is_copy(specific, starts[first], starts[first + 1], at) { return false }
+      at += starts[first + 1] - starts[first]
     }
+  }
+
+  true
+}
+
+// Whether the subtree at position `at` equals the earlier one from `start` to `end`. A variable
+// that was new in the first is a repeat in the second.
+pub inline fn is_copy(steps: [Step], start: Int, end: Int, at: Int) -> Bool {
+  for earlier in start..end {
+    wanted = if steps[earlier] == fresh { repeat(earlier) } else { steps[earlier] }
+    if steps[at + earlier - start] != wanted { return false }
   }
 
   true
@@ -97,7 +104,7 @@ pub inline fn arity_of<S: Key + Copy + Owned>(symbols: Symbols<S>, step: Step) -
   symbols.arity(max(step, unknown))
 }
 
-inline fn end_of_subtree<S: Key + Copy + Owned>(
+pub inline fn end_of_subtree<S: Key + Copy + Owned>(
   symbols: Symbols<S>,
   steps: [Step],
   start: Int,

@@ -40,6 +40,8 @@ pub fn Trie.leaf(self, id: LeafId) -> edit Leaf<T> {
   @leaves[id] else panic("a LeafId is dropped when its leaf is removed")
 }
 
+pub fn Trie.prefetch(self, id: LeafId) { @leaves.prefetch(id) }
+
 pub fn Trie.find(self, key: [Step]) -> LeafId? {
   (node, position) = @last_node(key)
   link = @nodes[node].child(key[position])
@@ -73,8 +75,8 @@ pub fn Trie.add(edit self, key: [Step], take value: T) -> LeafId {
 }
 
 // Takes a value out, along with the nodes that are no longer shared.
-pub fn Trie.remove(edit self, key: [Step]) -> T? {
-  id = try @find(key)
+pub fn Trie.remove(edit self, id: LeafId) -> T {
+  Leaf { key, value } = @leaves[id].take() else panic("a leaf is removed only once")
 
   // `fork` is the last node above the leaf's parent that has to stay.
   var parent = root, position = 0, fork = root, fork_position = 0
@@ -96,7 +98,7 @@ pub fn Trie.remove(edit self, key: [Step]) -> T? {
   }
 
   @vacant_leaves.push(id)
-  (try @leaves[id].take()).value
+  value
 }
 
 // Lists the values in no particular order.

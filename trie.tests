@@ -32,7 +32,7 @@ test "it has a node for each beginning that keys share, and no more" (changes: L
       }
       :remove_stored(pick) => if not model.is_empty() {
         key = model.keys()[Int(pick) % model.size]
-        expect trie.remove(key) == model.swap_remove(key) and trie.find(key) is none
+        expect trie.remove(try trie.find(key)) == model.swap_remove(key) and trie.find(key) is none
       }
     }
 
@@ -45,7 +45,7 @@ test "it has a node for each beginning that keys share, and no more" (changes: L
     expect trie.node_count() == 1 + beginnings.count((_, keys) => keys > 1)
   }
 
-  for key, _ in model { _ = trie.remove(key) }
+  for key, _ in model { _ = trie.remove(try trie.find(key)) }
   expect trie.node_count() == 1 and trie.nodes.all(node => node.child_count() == 0)
   expect trie.leaves.all(leaf => leaf is none) and trie.vacant_leaves.size == trie.leaves.size
 }
@@ -55,7 +55,7 @@ test "a steady turnover of keys needs no more memory" {
   for n in 0..1000 {
     keys = [key_of(edit symbols, "f({n}, ?x)"), key_of(edit symbols, "f({n}, a)")]
     for key in keys { _ = trie.add(key, n) }
-    for key in keys { expect trie.remove(key) == n }
+    for key in keys { expect trie.remove(try trie.find(key)) == n }
   }
 
   expect trie.nodes.size == 3 and trie.leaves.size == 2

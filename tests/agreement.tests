@@ -127,3 +127,28 @@ test "it agrees on every small term, with all of them stored" {
   both.check_contents()
   for term in terms { both.check_query(term) }
 }
+
+// A few symbols are common, and there are more rare ones than a byte can tell apart.
+fn skewed_term(edit rng: random.Rng, depth: Int) -> Tree {
+  symbol = if rng.below(3) > 0 { 2 } else { rng.below(600) }
+  :symbol(symbol, List.filled_by(if depth == 0 { 0 } else { symbol % 5 }, _ => {
+    if rng.below(3) == 0 { return :variable(names[rng.below(names.size)]) }
+    skewed_term(edit rng, rng.below(depth))
+  }))
+}
+
+test "it agrees when hundreds of patterns share a root, as they come and go" {
+  var rng = random.new(each(1, 2)), both = Both.new()
+  for outcome in 0..1500 {
+    rules = both.plain.rules.size
+    if rules > 0 and rng.below(10) < (if outcome < 900 { 1 } else { 9 }) {
+      both.remove(copy both.plain.rules[rng.below(rules)].pattern)
+    } else {
+      both.insert(skewed_term(edit rng, 4), outcome)
+    }
+
+    if outcome % 3 == 0 { both.check_query(related_term(edit rng, both.plain.rules)) }
+  }
+
+  both.check_contents()
+}

@@ -1,0 +1,58 @@
+import random
+import ./notation { parse }
+import ./shapes { shape_of }
+
+fn marks_for(edit symbols: Symbols<Text>, text: Str) -> Marks {
+  shape = shape_of(parse(text), (symbol, arity) => symbols.acquire(symbol, arity))
+  marks_of(symbols, shape.steps)
+}
+
+fn has_marks(marks: Marks, wanted: Marks) -> Bool {
+  List.filled_by(column_count, at => at).all(at => wanted[at] == 0 or wanted[at] == marks[at])
+}
+
+test "marks tell patterns apart by their top two levels, and by equal first children" {
+  (query, pattern, passes) = each(
+    ("f(?x, g(?y, a))", "f(h(b), g(h(b), a))", true),
+    ("f(?x, g(?y, a))", "f(?x, g(a, b))", false),
+    ("f(?x, g(?y, a))", "f(?x, ?y)", false),
+    ("f(?x, ?x)", "f(g(?y), g(?y))", true),
+    ("f(?x, ?x)", "f(g(?y), g(?z))", false),
+    ("f(g(a, a, a, ?x), b)", "f(g(a, a, a, h(c)), b)", true),
+  )
+  var symbols = Symbols<Text>.new()
+  wanted = marks_for(edit symbols, query)
+  expect has_marks(marks_for(edit symbols, pattern), wanted) == passes
+}
+
+fn random_marks(edit rng: random.Rng, rarity: Int) -> Marks {
+  var marks = [u8(0); column_count]
+  for edit mark in marks {
+    mark = if rng.below(rarity) == 0 { u8(rng.between(1, 2)) } else { 0 }
+  }
+
+  marks[live_column] = 1
+  marks
+}
+
+test "a scan agrees with a list, as a roster fills and empties" (seed: u64) {
+  var rng = random.new(seed), rosters = Rosters.new(), model = List<(Member, Marks)>()
+  for turn in 0..500 {
+    if turn < 200 and rng.below(8) > 0 {
+      model.push((Member { id: i32(turn), specificity: 1 }, random_marks(edit rng, 1)))
+      rosters.add(7, model[model.size - 1].0, model[model.size - 1].1)
+    } else if not model.is_empty() {
+      rosters.remove(7, model.remove(rng.below(model.size)).0.id)
+    }
+
+    if turn % 10 != 0 { continue }
+
+    wanted = random_marks(edit rng, 8)
+    expect rosters.scan(7, wanted)
+      == model.filter(row => has_marks(row.1, wanted)).map(row => row.0)
+    expect rosters.size_of(7) == model.size
+    expect (rosters.by_root.get(7)?.members.size else 0) <= 4 * model.size
+  }
+
+  expect rosters.by_root.is_empty()
+}
