@@ -10,27 +10,34 @@ pub inline fn Trie.each_generalization<T: Owned, S: Key + Copy + Owned>(
   self,
   symbols: Symbols<S>,
   subject: Term<S>,
-  visit: fn(LeafId),
+  visit: fn(Leaf),
 ) {
   var reader = Reader.new(symbols, subject), pending = List<Branch>()
   pending.reserve(16)
-  var branch = Branch { link: root, position: 0, cell: whole }
+  var branch = Branch { link: @root, position: 0, cell: whole }
   loop {
     Branch { link, position, cell } = branch
     if is_leaf(link) {
-      if reader.fits(@leaf(~link).key, position, cell) { visit(~link) }
+      leaf = @leaf_at(link)
+      if reader.fits(@key(leaf), position, cell) { visit(leaf) }
       branch = pending.pop() else return
       continue
     }
 
-    node = @nodes[link]
     reader.mark(position, cell)
-    skipping = Branch { link: node.fresh_child, position: position + 1, cell: reader.skip(cell) }
-    for edge in node.repeats() {
-      if reader.repeats(edge.step, cell) { pending.push(Branch { ..skipping, link: edge.link }) }
+    skipping = Branch {
+      link: @nodes.fresh_child(link),
+      position: position + 1,
+      cell: reader.skip(cell),
     }
 
-    child = node.symbol_child(reader.code(cell))
+    @nodes.each_repeat(link, (step, next) => {
+      if reader.repeats(step, cell) { pending.push(Branch { ..skipping, link: next }) }
+    })
+
+    child = @nodes.symbol_child(link, reader.code(cell))
+    @prefetch(child)
+    @prefetch(skipping.link)
     if child != nowhere {
       if skipping.link != nowhere { pending.push(skipping) }
       branch = Branch { link: child, position: position + 1, cell: reader.enter(cell) }
@@ -40,4 +47,11 @@ pub inline fn Trie.each_generalization<T: Owned, S: Key + Copy + Owned>(
       branch = pending.pop() else return
     }
   }
+}
+
+// One of these is out of range, and so does nothing, which is quicker than asking which.
+inline fn Trie.prefetch(self, link: Link) {
+  @nodes.prefetch(link)
+  @keys.words.prefetch(-start_of(link))
+  @keys.words.prefetch(-start_of(link) + 10)
 }

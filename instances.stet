@@ -10,10 +10,10 @@ type Walk { link: Link, position: u32, unread: Int }
 
 // A search that can be stopped, and taken up again. It finds the leaves whose nodes agree with the
 // query's symbols, so the rest of each pattern and the query's repeats still have to be checked.
-pub type Search { pending: List<Walk>, pub found: List<LeafId> }
+pub type Search { pending: List<Walk>, pub found: List<Leaf> }
 
-pub fn Search.new() -> Search {
-  Search { pending: [Walk { link: root, position: 0, unread: 0 }], found: [] }
+pub fn Trie.search(self) -> Search {
+  Search { pending: [Walk { link: @root, position: 0, unread: 0 }], found: [] }
 }
 
 // Goes on until variables have tried about `budget` more children, and returns whether it finished.
@@ -28,24 +28,24 @@ pub fn Trie.advance<T: Owned, S: Key + Copy + Owned>(
   while search.pending.pop() is some(walk) {
     Walk { link, position, unread } = walk
     if is_leaf(link) {
-      search.found.push(~link)
+      search.found.push(@leaf_at(link))
     } else if unread == 0 and not is_variable(query[position]) {
-      child = @nodes[link].symbol_child(query[position])
+      child = @nodes.symbol_child(link, query[position])
       if child != nowhere {
         search.pending.push(Walk { link: child, position: position + 1, unread })
       }
     } else {
-      tried += @nodes[link].child_count()
+      tried += @nodes.child_count(link)
       if tried > budget {
         search.pending.push(walk)
         return false
       }
 
       (next, left) = if unread == 0 { (position + 1, 0) } else { (position, unread - 1) }
-      @nodes[link].each_child(edge => search.pending.push(Walk {
-        link: edge.link,
+      @nodes.each_child(link, (step, child) => search.pending.push(Walk {
+        link: child,
         position: next,
-        unread: left + arity_of(symbols, edge.step),
+        unread: left + arity_of(symbols, step),
       }))
     }
   }

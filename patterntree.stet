@@ -13,7 +13,7 @@ import ./rosters { Member, Rosters, marks_of }
 import ./shapes { Shape, Step, generalizes, is_variable, shape_of }
 import ./symbols { Symbols, unknown }
 import ./terms
-import ./trie { Search, Trie }
+import ./trie { Trie }
 
 pub type Term<S: Key + Copy + Owned> = terms.Term<S>
 pub type Bindings<S: Key + Copy + Owned> = terms.Bindings<S>
@@ -71,14 +71,14 @@ pub fn Index.new() -> Index<S, Outcome> {
 pub fn Index.insert(edit self, take pattern: Term<S>, take outcome: Outcome) -> ignorable Outcome? {
   Shape { steps, variable_count, specificity } =
     shape_of(pattern, (symbol, arity) => @symbols.acquire(symbol, arity))
-  if @trie.find(steps) is some(id) {
+  if @trie.find(steps) is some(leaf) {
     @release(steps)
-    edit stored = @trie.leaf(id).value
+    edit stored = @trie.value(leaf)
     stored.pattern = pattern
     return replace(edit stored.outcome, outcome)
   }
 
-  id = @trie.add(steps, Stored {
+  leaf = @trie.add(steps, Stored {
     pattern,
     outcome,
     variable_count,
@@ -87,7 +87,11 @@ pub fn Index.insert(edit self, take pattern: Term<S>, take outcome: Outcome) -> 
   })
 
   if steps.size > 1 {
-    @rosters.add(steps[0], Member { id, specificity: i32(specificity) }, marks_of(@symbols, steps))
+    @rosters.add(
+      steps[0],
+      Member { leaf, specificity: i32(specificity) },
+      marks_of(@symbols, steps),
+    )
   }
 
   @next_sequence += 1
@@ -98,9 +102,9 @@ pub fn Index.insert(edit self, take pattern: Term<S>, take outcome: Outcome) -> 
 // Removes a pattern, under any variable names, and returns its outcome if it was there.
 pub fn Index.remove(edit self, pattern: Term<S>) -> ignorable Outcome? {
   steps = @known_shape(pattern).steps
-  id = try @trie.find(steps)
-  removed = @trie.remove(id)
-  if steps.size > 1 { @rosters.remove(steps[0], id) }
+  leaf = try @trie.find(steps)
+  removed = @trie.remove(steps, leaf)
+  if steps.size > 1 { @rosters.remove(steps[0], leaf.id) }
   @release(steps)
   @size -= 1
   removed.outcome
@@ -110,7 +114,7 @@ pub fn Index.remove(edit self, pattern: Term<S>) -> ignorable Outcome? {
 pub fn Index.get(self, pattern: Term<S>) -> Entry<S, Outcome>? {
   from self
 
-  @trie.leaf(try @trie.find(@known_shape(pattern).steps)).value.entry()
+  @trie.value(try @trie.find(@known_shape(pattern).steps)).entry()
 }
 
 // Lists the patterns in the order that they were stored.
@@ -189,12 +193,12 @@ pub fn Index.instances(self, query: Term<S>) -> List<Match<S, Outcome>> {
   hits = @ranked_instances(shape)
   var matches = List<Match<S, Outcome>>(), pending = List<[Term<S>]>()
   first = hits.first() else return matches
-  template = bind(query, @trie.leaf(first.id).value.pattern, shape.variable_count)
+  template = bind(query, @trie.value(first.leaf).pattern, shape.variable_count)
   matches.reserve_exact(hits.size)
   for at, hit in hits {
-    if hits.get(at + 16) is some(later) { @trie.prefetch(later.id) }
+    if hits.get(at + 16) is some(later) { @trie.prefetch_value(later.leaf) }
 
-    stored = @trie.leaf(hit.id).value
+    stored = @trie.value(hit.leaf)
     var bindings = copy template
     rebind(edit bindings, shape.steps, stored.pattern, edit pending)
     matches.push(Match { pattern: stored.pattern, outcome: stored.outcome, bindings })
@@ -220,7 +224,7 @@ fn Index.hits(self, subject: Term<S>) -> List<read Stored<S, Outcome>> {
   from self
 
   var hits = List<read Stored<S, Outcome>>()
-  @trie.each_generalization(@symbols, subject, id => hits.push(@trie.leaf(id).value))
+  @trie.each_generalization(@symbols, subject, leaf => hits.push(@trie.value(leaf)))
   hits
 }
 
@@ -229,7 +233,7 @@ fn Index.ranked_instances(self, query: Shape) -> List<Member> {
   steps = query.steps
   if steps.has(unknown) { return [] }
 
-  var search = Search.new()
+  var search = @trie.search()
   has_roster = steps.size > 1
   budget = if has_roster { @rosters.size_of(steps[0]) / 256 } else { Int.max_value() }
   if not @trie.advance(@symbols, steps, edit search, budget) {
@@ -241,9 +245,9 @@ fn Index.ranked_instances(self, query: Shape) -> List<Member> {
     }
   }
 
-  var members = search.found.map(id => Member { id, specificity: 0 })
+  var members = search.found.map(leaf => Member { leaf, specificity: 0 })
   @keep_instances(query, edit members)
-  members.sort_by(member => @trie.leaf(member.id).value.rank())
+  members.sort_by(member => @trie.value(member.leaf).rank())
   members
 }
 
@@ -251,10 +255,17 @@ fn Index.keep_instances(self, query: Shape, edit members: List<Member>) {
   // The query asks for nothing but its first symbol, which every candidate has.
   if query.specificity <= 1 { return }
 
-  var starts = List<Int>()
-  members.retain(
-    member => generalizes(@symbols, query.steps, @trie.leaf(member.id).key, edit starts)
-  )
+  var starts = List<Int>(), kept = 0
+  for member in members.first_items(8) { @trie.prefetch_key(member.leaf) }
+  for at in 0..members.size {
+    if members.get(at + 8) is some(later) { @trie.prefetch_key(later.leaf) }
+
+    member = members[at]
+    members[kept] = member
+    kept += Int(generalizes(@symbols, query.steps, @trie.key(member.leaf), edit starts))
+  }
+
+  members.truncate(kept)
 }
 
 fn Index.ranked_hits(self, subject: Term<S>) -> List<read Stored<S, Outcome>> {

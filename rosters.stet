@@ -7,6 +7,7 @@
 import masks { bitmask_x64, clear_first_set_bit, first_set_bit }
 import ./shapes { Step, arity_of, end_of_subtree, is_copy }
 import ./symbols { Code, Symbols }
+import ./trie { Leaf }
 
 // There's a column for each of the root's first three children, and for each of their first three.
 const fanout = 3
@@ -19,7 +20,7 @@ const lanes = 64
 // An instance has each mark that its generalization has, apart from those that are 0.
 pub type Marks = [u8; column_count]
 
-pub data Member { id: i32, specificity: i32 }
+pub data Member { leaf: Leaf, specificity: i32 }
 
 // The members are in the order that they were added, and one that's removed leaves a gap. `marks`
 // has one column after another, each `capacity` long, and then padding for the last group of lanes.
@@ -42,8 +43,8 @@ pub fn Rosters.add(edit self, root: Code, member: Member, marks: Marks) {
   roster.members.push(member)
   roster.live += 1
   for column, mark in marks { roster.marks[column * roster.capacity + row] = mark }
-  if member.id >= @rows.size { @rows.grow_to(member.id + 1, 0) }
-  @rows[member.id] = u32(row)
+  if member.leaf.id >= @rows.size { @rows.grow_to(member.leaf.id + 1, 0) }
+  @rows[member.leaf.id] = u32(row)
 }
 
 pub fn Rosters.remove(edit self, root: Code, id: i32) {
@@ -107,7 +108,7 @@ fn Roster.rebuild(edit self, edit rows: [u32]) {
   members.reserve_exact(capacity)
   for at, row in kept {
     members.push(@members[row])
-    rows[@members[row].id] = u32(at)
+    rows[@members[row].leaf.id] = u32(at)
   }
 
   self = Roster { members, marks, capacity, live: @live }

@@ -39,10 +39,12 @@ test "a scan agrees with a list, as a roster fills and empties" (seed: u64) {
   var rng = random.new(seed), rosters = Rosters.new(), model = List<(Member, Marks)>()
   for turn in 0..500 {
     if turn < 200 and rng.below(8) > 0 {
-      model.push((Member { id: i32(turn), specificity: 1 }, random_marks(edit rng, 1)))
+      model.push(
+        (Member { leaf: Leaf { key: 1, id: i32(turn) }, specificity: 1 }, random_marks(edit rng, 1))
+      )
       rosters.add(7, model[model.size - 1].0, model[model.size - 1].1)
     } else if not model.is_empty() {
-      rosters.remove(7, model.remove(rng.below(model.size)).0.id)
+      rosters.remove(7, model.remove(rng.below(model.size)).0.leaf.id)
     }
 
     if turn % 10 != 0 { continue }

@@ -6,133 +6,170 @@
 
 part generalizations, instances
 
-import ./nodes { Link, Node, nowhere }
+import ./blocks { Block, Blocks, start_of }
+import ./nodes { Link, Nodes, nowhere }
 import ./reader { CellId, Reader, whole }
 import ./shapes { Step, arity_of, is_variable }
 import ./symbols { Symbols }
 import ./terms { Term }
 
-// A positive Link is an index into `nodes`, and a negative one has the bits of a LeafId flipped.
+// A positive Link is a node, and a negative one is the block of a leaf's key, negated.
 pub type Trie<T: Owned> {
-  nodes: List<Node>,
-  leaves: List<Leaf<T>?>,
-
-  // What was removed, and can be used again.
-  vacant_nodes: List<Link>,
-  vacant_leaves: List<LeafId>,
+  nodes: Nodes,
+  root: Link,
+  keys: Blocks,
+  values: List<T?>,
+  vacant: List<i32>,  // The ids of values that were removed, which can be used again.
 }
 
-pub type LeafId = i32
+// Says where a key and its value are, for as long as they're stored.
+pub data Leaf { key: Block, id: i32 }
 
-pub data Leaf<T: Owned> { key: List<Step>, value: T }
+// The words of a key's block.
+const id_word = 0
+const size_word = 1
+const first_step_word = 2
 
-// The root is nobody's child, so it can share its number with `nowhere`.
-const root: Link = 0
+// A node on a key's path, and the position that it reads. The root's parent is `nowhere`.
+type Stop { parent: Link, node: Link, position: Int }
 
 fn is_node(link: Link) -> Bool { link > 0 }
 fn is_leaf(link: Link) -> Bool { link < 0 }
 
 pub fn Trie.new() -> Trie<T> {
-  Trie { nodes: [Node.new()], leaves: [], vacant_nodes: [], vacant_leaves: [] }
+  var nodes = Nodes.new()
+  root = nodes.add()
+  Trie { nodes, root, keys: Blocks.new(), values: [], vacant: [] }
 }
 
-pub fn Trie.leaf(self, id: LeafId) -> edit Leaf<T> {
-  @leaves[id] else panic("a LeafId is dropped when its leaf is removed")
+pub fn Trie.value(self, leaf: Leaf) -> edit T {
+  @values[leaf.id] else panic("a Leaf isn't kept once it's removed")
 }
 
-pub fn Trie.prefetch(self, id: LeafId) { @leaves.prefetch(id) }
+pub inline fn Trie.key(self, leaf: Leaf) -> [Step] {
+  start = start_of(leaf.key)
+  @keys.words[start + first_step_word..][..@keys.words[start + size_word]]
+}
 
-pub fn Trie.find(self, key: [Step]) -> LeafId? {
-  (node, position) = @last_node(key)
-  link = @nodes[node].child(key[position])
-  if is_leaf(link) and @leaf(~link).key == key { ~link } else { none }
+pub inline fn Trie.prefetch_key(self, leaf: Leaf) { @keys.words.prefetch(start_of(leaf.key)) }
+pub inline fn Trie.prefetch_value(self, leaf: Leaf) { @values.prefetch(leaf.id) }
+
+pub fn Trie.find(self, key: [Step]) -> Leaf? {
+  Stop { node, position, .. } = @last_stop(key)
+  link = @nodes.child(node, key[position])
+  if is_leaf(link) and @key(@leaf_at(link)) == key { @leaf_at(link) } else { none }
 }
 
 // The key mustn't be there already.
-pub fn Trie.add(edit self, key: [Step], take value: T) -> LeafId {
-  var (node, position) = @last_node(key)
-  rival = @nodes[node].child(key[position])
-  if is_leaf(rival) {
-    // The two keys get nodes for as far as they agree.
-    while @leaf(~rival).key[position] == key[position] {
-      child = @new_node()
-      @nodes[node].set_child(key[position], child)
-      (node, position) = (child, position + 1)
-    }
-
-    step = @leaf(~rival).key[position]
-    @nodes[node].set_child(step, rival)
+pub fn Trie.add(edit self, key: [Step], take value: T) -> Leaf {
+  leaf = @new_leaf(key, value)
+  stop = @last_stop(key)
+  rival = @nodes.child(stop.node, key[stop.position])
+  if rival == nowhere {
+    moved = @nodes.add_child(stop.node, key[stop.position], -leaf.key)
+    @relink(key, stop, moved)
+    return leaf
   }
 
-  id = @vacant_leaves.pop() else {
-    @leaves.push(none)
-    i32(@leaves.size - 1)
+  // The two keys get nodes for as far as they agree, from the bottom up.
+  shared = key.common_prefix(@key(@leaf_at(rival))).size
+  rival_step = @key(@leaf_at(rival))[shared]
+  var node = @nodes.add_child(@nodes.add(), rival_step, rival)
+  node = @nodes.add_child(node, key[shared], -leaf.key)
+  for step in reverse key[stop.position + 1..shared] {
+    node = @nodes.add_child(@nodes.add(), step, node)
   }
 
-  @leaves[id] = Leaf { key: copy key, value }
-  @nodes[node].set_child(key[position], ~id)
-  id
+  @nodes.replace_child(stop.node, key[stop.position], node)
+  leaf
 }
 
 // Takes a value out, along with the nodes that are no longer shared.
-pub fn Trie.remove(edit self, id: LeafId) -> T {
-  Leaf { key, value } = @leaves[id].take() else panic("a leaf is removed only once")
-
-  // `fork` is the last node above the leaf's parent that has to stay.
-  var parent = root, position = 0, fork = root, fork_position = 0
-  loop {
-    child = @nodes[parent].child(key[position])
-    if is_leaf(child) { break }
-    if @nodes[parent].child_count() > 1 { (fork, fork_position) = (parent, position) }
-    (parent, position) = (child, position + 1)
+pub fn Trie.remove(edit self, key: [Step], leaf: Leaf) -> T {
+  // `fork` is the last node above the leaf's own that has to stay.
+  var stop = @first_stop(), fork = stop
+  while @next_stop(key, stop) is some(next) {
+    if @nodes.child_count(stop.node) > 1 { fork = stop }
+    stop = next
   }
 
-  @nodes[parent].remove_child(key[position])
-  if parent != root and @nodes[parent].child_count() == 1 {
-    var sibling = nowhere
-    @nodes[parent].each_child(edge => sibling = edge.link)
-    if is_leaf(sibling) {
-      @free_chain(@nodes[fork].child(key[fork_position]), key[fork_position + 1..=position])
-      @nodes[fork].set_child(key[fork_position], sibling)
+  node = @nodes.remove_child(stop.node, key[stop.position])
+  @relink(key, stop, node)
+  if stop.parent != nowhere and @only_leaf(node) is some(sibling) {
+    var unshared = @nodes.child(fork.node, key[fork.position])
+    for step in key[fork.position + 1..=stop.position] {
+      @nodes.free(replace(edit unshared, @nodes.child(unshared, step)))
     }
+
+    @nodes.replace_child(fork.node, key[fork.position], sibling)
   }
 
-  @vacant_leaves.push(id)
-  value
+  @keys.free(leaf.key, first_step_word + key.size)
+  @vacant.push(leaf.id)
+  @values[leaf.id].take() else panic("a leaf is removed only once")
 }
 
 // Lists the values in no particular order.
 pub fn Trie.values(self) -> List<read T> {
   var found = List<read T>()
-  for slot in @leaves {
-    if slot is some(leaf) { found.push(leaf.value) }
+  for slot in @values {
+    if slot is some(value) { found.push(value) }
   }
 
   found
 }
 
-// Follows a key through the nodes, and returns the last one with the position that it reads.
-inline fn Trie.last_node(self, key: [Step]) -> (Link, Int) {
-  var node = root, position = 0
-  loop {
-    child = @nodes[node].child(key[position])
-    if not is_node(child) { return (node, position) }
-    (node, position) = (child, position + 1)
+inline fn Trie.leaf_at(self, link: Link) -> Leaf {
+  Leaf { key: -link, id: @keys.words[start_of(-link) + id_word] }
+}
+
+fn Trie.new_leaf(edit self, key: [Step], take value: T) -> Leaf {
+  id = @vacant.pop() else {
+    @values.push(none)
+    i32(@values.size - 1)
+  }
+
+  @values[id] = value
+  block = @keys.allocate(first_step_word + key.size)
+  edit words = @keys.words[start_of(block)..][..first_step_word + key.size]
+  words[id_word] = id
+  words[size_word] = i32(key.size)
+  words[first_step_word..].copy_from(key)
+  Leaf { key: block, id }
+}
+
+fn Trie.first_stop(self) -> Stop { Stop { parent: nowhere, node: @root, position: 0 } }
+
+inline fn Trie.next_stop(self, key: [Step], stop: Stop) -> Stop? {
+  child = @nodes.child(stop.node, key[stop.position])
+  if is_node(child) {
+    Stop { parent: stop.node, node: child, position: stop.position + 1 }
+  } else {
+    none
   }
 }
 
-fn Trie.new_node(edit self) -> Link {
-  @vacant_nodes.pop() else {
-    @nodes.push(Node.new())
-    i32(@nodes.size - 1)
+inline fn Trie.last_stop(self, key: [Step]) -> Stop {
+  var stop = @first_stop()
+  while @next_stop(key, stop) is some(next) { stop = next }
+  stop
+}
+
+// Tells a node's parent where the node is now.
+fn Trie.relink(edit self, key: [Step], stop: Stop, moved: Link) {
+  if moved == stop.node { return }
+
+  if stop.parent == nowhere {
+    @root = moved
+  } else {
+    @nodes.replace_child(stop.parent, key[stop.position - 1], moved)
   }
 }
 
-// Frees the nodes that read these steps.
-fn Trie.free_chain(edit self, first: Link, steps: [Step]) {
-  var node = first
-  for step in steps {
-    @vacant_nodes.push(node)
-    node = replace(edit @nodes[node], Node.new()).child(step)
-  }
+fn Trie.only_leaf(self, node: Link) -> Link? {
+  if @nodes.child_count(node) != 1 { return none }
+
+  var only = nowhere
+  @nodes.each_child(node, (_, child) => only = child)
+  if is_leaf(only) { only } else { none }
 }

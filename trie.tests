@@ -5,7 +5,15 @@ fn key_of(edit symbols: Symbols<Text>, text: Str) -> List<Step> {
   shape_of(parse(text), (symbol, arity) => symbols.acquire(symbol, arity)).steps
 }
 
-fn Trie.node_count(self) -> Int { @nodes.size - @vacant_nodes.size }
+fn Trie.node_count(self) -> Int {
+  var count = 0, pending: List<Link> = [@root]
+  while pending.pop() is some(node) {
+    count += 1
+    @nodes.each_child(node, (_, child) => if is_node(child) { pending.push(child) })
+  }
+
+  count
+}
 
 // With three children from so few choices, keys often share a beginning.
 table Child | spelling: Str {
@@ -32,22 +40,24 @@ test "it has a node for each beginning that keys share, and no more" (changes: L
       }
       :remove_stored(pick) => if not model.is_empty() {
         key = model.keys()[Int(pick) % model.size]
-        expect trie.remove(try trie.find(key)) == model.swap_remove(key) and trie.find(key) is none
+        expect trie.remove(key, try trie.find(key)) == model.swap_remove(key)
+          and trie.find(key) is none
       }
     }
 
     var beginnings = Map<List<Step>, Int>()
     for key, stored in model {
-      expect trie.leaf(try trie.find(key)).value == stored
+      expect trie.value(try trie.find(key)) == stored
       for size in 1..=key.size { beginnings.increment(key[..size]) }
     }
 
     expect trie.node_count() == 1 + beginnings.count((_, keys) => keys > 1)
   }
 
-  for key, _ in model { _ = trie.remove(try trie.find(key)) }
-  expect trie.node_count() == 1 and trie.nodes.all(node => node.child_count() == 0)
-  expect trie.leaves.all(leaf => leaf is none) and trie.vacant_leaves.size == trie.leaves.size
+  for key, _ in model { _ = trie.remove(key, try trie.find(key)) }
+  expect trie.nodes.child_count(trie.root) == 0 and trie.keys.words_in_use() == 0
+  expect trie.nodes.blocks.words_in_use() == Trie<Int>.new().nodes.blocks.words_in_use()
+  expect trie.values.all(value => value is none) and trie.vacant.size == trie.values.size
 }
 
 test "a steady turnover of keys needs no more memory" {
@@ -55,8 +65,10 @@ test "a steady turnover of keys needs no more memory" {
   for n in 0..1000 {
     keys = [key_of(edit symbols, "f({n}, ?x)"), key_of(edit symbols, "f({n}, a)")]
     for key in keys { _ = trie.add(key, n) }
-    for key in keys { expect trie.remove(try trie.find(key)) == n }
+    for key in keys { expect trie.remove(key, try trie.find(key)) == n }
   }
 
-  expect trie.nodes.size == 3 and trie.leaves.size == 2
+  // There's room for three nodes and two keys, after the unit that's never used.
+  expect trie.nodes.blocks.words.size == 4 + 3 * 8 and trie.keys.words.size == 4 + 2 * 8
+  expect trie.values.size == 2
 }
