@@ -12,6 +12,9 @@ pub inline fn Trie.each_generalization<T: Owned, S: Key + Copy + Owned>(
   subject: Term<S>,
   visit: fn(Leaf),
 ) {
+  // About half of an expression's subtrees are leaves, and few patterns match those.
+  if @single_step_keys == 0 and subject.children().is_empty() { return }
+
   var reader = Reader.new(symbols, subject), pending = List<Branch>()
   pending.reserve(16)
   var branch = Branch { link: @root, position: 0, cell: whole }

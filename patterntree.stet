@@ -175,13 +175,13 @@ pub fn Index.best_match(self, subject: Term<S>) -> Match<S, Outcome>? {
     }
   }
 
-  hits = @hits(subject)
-  at = try hits.find_min_by(hit => hit.rank())
-  prove every hit in hits { not is_strict_instance(hit.pattern, hits[at].pattern) } by {
-    strict_instance_has_more_constraints(hit.pattern, hits[at].pattern)
-  }
+  var best: read Stored<S, Outcome>? = none
+  @trie.each_generalization(@symbols, subject, leaf => {
+    hit = @trie.value(leaf)
+    if best is not some(rival) or hit.rank() < rival.rank() { best = hit }
+  })
 
-  hits[at].to_match(subject)
+  (try best).to_match(subject)
 }
 
 // Finds every stored pattern that the query generalizes, most specific first. The bindings are for

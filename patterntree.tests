@@ -114,3 +114,14 @@ test "a query's repeated variable needs equal subtrees, with the same variables 
 }
 
 expect instances_of(index_of([]), "?x") == []
+
+test "a leaf matches a lone variable or constant, for as long as one is stored" {
+  var index = index_of(["f(?x)", "a", "?x"])
+  expect matching(index, "a") == ["a", "?x x=a"] and matching(index, "?y") == ["?x x=?y"]
+
+  index.remove(parse("?x"))
+  expect matching(index, "a") == ["a"] and matching(index, "b") == []
+
+  index.remove(parse("a"))
+  expect matching(index, "a") == []
+}

@@ -20,6 +20,7 @@ pub type Trie<T: Owned> {
   keys: Blocks,
   values: List<T?>,
   vacant: List<i32>,  // The ids of values that were removed, which can be used again.
+  single_step_keys: Size = 0,
 }
 
 // Says where a key and its value are, for as long as they're stored.
@@ -63,6 +64,7 @@ pub fn Trie.find(self, key: [Step]) -> Leaf? {
 // The key mustn't be there already.
 pub fn Trie.add(edit self, key: [Step], take value: T) -> Leaf {
   leaf = @new_leaf(key, value)
+  @single_step_keys += Int(key.size == 1)
   stop = @last_stop(key)
   rival = @nodes.child(stop.node, key[stop.position])
   if rival == nowhere {
@@ -106,6 +108,7 @@ pub fn Trie.remove(edit self, key: [Step], leaf: Leaf) -> T {
 
   @keys.free(leaf.key, first_step_word + key.size)
   @vacant.push(leaf.id)
+  @single_step_keys -= Int(key.size == 1)
   @values[leaf.id].take() else panic("a leaf is removed only once")
 }
 
