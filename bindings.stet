@@ -59,6 +59,9 @@ pub inline fn rebind<S: Key + Copy + Owned>(
 
     if bound == bindings.size { return }
     if rest.is_empty() { rest = pending.pop() else panic("a variable is left") }
+
+    // The caller is likely to read what's bound, and it's seldom in the cache.
+    rest.prefetch(0)
     (term, rest) = (rest[0], rest[1..])
   }
 }

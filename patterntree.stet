@@ -9,7 +9,7 @@ import ./bindings { bind, rebind }
 import ./meaning { constraint_count, is_strict_instance, names }
 import ./notation
 import ./proofs/ranking { strict_instance_has_more_constraints }
-import ./rosters { Member, Rosters, marks_of }
+import ./rosters { Member, Rosters, marks_of, most_specific_first }
 import ./shapes { Shape, Step, generalizes, is_variable, shape_of }
 import ./symbols { Symbols, unknown }
 import ./terms
@@ -240,8 +240,7 @@ fn Index.ranked_instances(self, query: Shape) -> List<Member> {
     var members = @rosters.scan(steps[0], marks_of(@symbols, steps))
     if query.specificity == 1 or not @trie.advance(@symbols, steps, edit search, members.size / 4) {
       @keep_instances(query, edit members)
-      members.sort_by_int(member => -Int(member.specificity))
-      return members
+      return most_specific_first(members)
     }
   }
 

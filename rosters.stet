@@ -114,6 +114,29 @@ fn Roster.rebuild(edit self, edit rows: [u32]) {
   self = Roster { members, marks, capacity, live: @live }
 }
 
+// A stable sort, which counts the members of each specificity if that's quicker than comparing
+// them.
+pub fn most_specific_first(take members: List<Member>) -> List<Member> {
+  var highest = 0
+  for member in members { highest = max(highest, member.specificity) }
+  if highest >= members.size {
+    members.sort_by(member => -member.specificity)
+    return members
+  }
+
+  var places = List.filled(highest + 1, 0), total = 0
+  for member in members { places[member.specificity] += 1 }
+  for edit place in reverse places { total += replace(edit place, total) }
+
+  var sorted = copy members
+  for member in members {
+    sorted[places[member.specificity]] = member
+    places[member.specificity] += 1
+  }
+
+  sorted
+}
+
 pub fn marks_of<S: Key + Copy + Owned>(symbols: Symbols<S>, steps: [Step]) -> Marks {
   var marks = [u8(0); column_count], at = 1
   marks[live_column] = 1

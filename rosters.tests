@@ -58,3 +58,15 @@ test "a scan agrees with a list, as a roster fills and empties" (seed: u64) {
 
   expect rosters.by_root.is_empty()
 }
+
+type Specificity = i32 where 0 <= it < 6
+
+test "members are sorted by specificity, and ties keep their order" (ranks: List<Specificity>) {
+  members = List.filled_by(ranks.size, at => Member {
+    leaf: Leaf { key: 1, id: i32(at) },
+    specificity: ranks[at],
+  })
+
+  expect most_specific_first(members)
+    == members.sorted_by(member => (-member.specificity, member.leaf.id))
+}
