@@ -13,7 +13,7 @@ import ./rosters { Member, Rosters, marks_of, most_specific_first }
 import ./shapes { Shape, Step, generalizes, is_variable, shape_of }
 import ./symbols { Symbols, unknown }
 import ./terms
-import ./trie { Trie }
+import ./trie { Leaf, Trie }
 
 pub type Term<S: Key + Copy + Owned> = terms.Term<S>
 pub type Bindings<S: Key + Copy + Owned> = terms.Bindings<S>
@@ -41,6 +41,11 @@ type Stored<S: Key + Copy + Owned, Outcome: Owned> {
   sequence: Int,
 }
   tested claim @specificity == constraint_count(names(@pattern))
+
+type Hit<S: Key + Copy + Owned, Outcome: Owned> { leaf: Leaf, stored: read Stored<S, Outcome> }
+
+// With more hits than this, comparing them in pairs could be slower than searching the tree again.
+const max_hits_to_pair = 32
 
 // A stored pattern, with the variable names that it was stored under, and its outcome.
 pub data Entry<S: Key + Copy + Owned, Outcome: Owned> {
@@ -142,22 +147,10 @@ pub fn Index.most_specific(self, subject: Term<S>) -> List<Match<S, Outcome>> {
   tested claim is_ranked(result)
 
   hits = @ranked_hits(subject)
-  lowest = hits.last()?.specificity
-
-  // An instance comes before its generalizations, so each is ruled out before the loop reaches it.
-  var winners = List<read Stored<S, Outcome>>(), ruled_out = Set<Int>()
-  for at, hit in hits {
-    invariant is_descending(winners)
-    invariant every winner in winners {
-      every later in at..hits.size { winner.specificity >= hits[later].specificity }
-    }
-
-    if ruled_out.has(hit.sequence) { continue }
-    if hit.specificity != lowest {
-      for general in @hits(hit.pattern) { ruled_out.add(general.sequence) }
-    }
-
-    winners.push(hit)
+  winners = if hits.size <= max_hits_to_pair {
+    @winners_by_pairs(hits)
+  } else {
+    @winners_by_search(hits)
   }
 
   matches = to_matches(winners, subject)
@@ -220,12 +213,50 @@ fn Index.release(edit self, steps: [Step]) {
 }
 
 // Finds the patterns that match, in no particular order.
-fn Index.hits(self, subject: Term<S>) -> List<read Stored<S, Outcome>> {
+fn Index.hits(self, subject: Term<S>) -> List<Hit<S, Outcome>> {
   from self
 
-  var hits = List<read Stored<S, Outcome>>()
-  @trie.each_generalization(@symbols, subject, leaf => hits.push(@trie.value(leaf)))
+  var hits = List<Hit<S, Outcome>>()
+  @trie.each_generalization(@symbols, subject, leaf => hits.push(Hit {
+    leaf,
+    stored: @trie.value(leaf),
+  }))
+
   hits
+}
+
+// Compares each hit with the winners before it. If any hit is a strict instance of it, one of those
+// is.
+fn Index.winners_by_pairs(self, take hits: List<Hit<S, Outcome>>) -> List<Hit<S, Outcome>> {
+  if hits.size <= 1 { return hits }
+
+  var winners = List<Hit<S, Outcome>>(), starts = List<Int>()
+  for hit in take hits {
+    key = @trie.key(hit.leaf)
+    is_beaten = winners.any(
+      winner => winner.stored.specificity > hit.stored.specificity
+        and generalizes(@symbols, key, @trie.key(winner.leaf), edit starts)
+    )
+    if not is_beaten { winners.push(hit) }
+  }
+
+  winners
+}
+
+// Searches the tree for each winner's generalizations, which come after it.
+fn Index.winners_by_search(self, take hits: List<Hit<S, Outcome>>) -> List<Hit<S, Outcome>> {
+  lowest = hits.last()?.stored.specificity
+  var winners = List<Hit<S, Outcome>>(), ruled_out = Set<i32>()
+  for hit in take hits {
+    if ruled_out.has(hit.leaf.id) { continue }
+    if hit.stored.specificity != lowest {
+      for general in @hits(hit.stored.pattern) { ruled_out.add(general.leaf.id) }
+    }
+
+    winners.push(hit)
+  }
+
+  winners
 }
 
 // Walks the tree if that turns out to be less work than going through the roster.
@@ -267,25 +298,25 @@ fn Index.keep_instances(self, query: Shape, edit members: List<Member>) {
   members.truncate(kept)
 }
 
-fn Index.ranked_hits(self, subject: Term<S>) -> List<read Stored<S, Outcome>> {
+fn Index.ranked_hits(self, subject: Term<S>) -> List<Hit<S, Outcome>> {
   claim is_descending(result)
   claim is_permutation(result, @hits(subject))
 
   var hits = @hits(subject)
-  hits.sort_by(hit => hit.rank())
+  hits.sort_by(hit => hit.stored.rank())
   hits
 }
 
 fn to_matches<S: Key + Copy + Owned, Outcome: Owned>(
-  take hits: List<read Stored<S, Outcome>>,
+  take hits: List<Hit<S, Outcome>>,
   subject: Term<S>,
 ) -> List<Match<S, Outcome>> {
   claim result.size == (old hits).size
-  claim every at in 0..result.size { identical(result[at].pattern, (old hits)[at].pattern) }
+  claim every at in 0..result.size { identical(result[at].pattern, (old hits)[at].stored.pattern) }
 
   var matches = List<Match<S, Outcome>>()
   matches.reserve_exact(hits.size)
-  for hit in take hits { matches.push(hit.to_match(subject)) }
+  for hit in take hits { matches.push(hit.stored.to_match(subject)) }
   matches
 }
 

@@ -2,11 +2,11 @@
 
 part of patterntree
 
-spec fn is_descending<S: Key + Copy + Owned, Outcome: Owned>(
-  hits: [read Stored<S, Outcome>],
-) -> Bool {
+spec fn is_descending<S: Key + Copy + Owned, Outcome: Owned>(hits: [Hit<S, Outcome>]) -> Bool {
   every later in 0..hits.size {
-    every earlier in 0..later { hits[earlier].specificity >= hits[later].specificity }
+    every earlier in 0..later {
+      hits[earlier].stored.specificity >= hits[later].stored.specificity
+    }
   }
 }
 

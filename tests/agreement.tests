@@ -152,3 +152,16 @@ test "it agrees when hundreds of patterns share a root, as they come and go" {
 
   both.check_contents()
 }
+
+test "it agrees when dozens of patterns match at once" (seed: u64) {
+  var rng = random.new(seed), both = Both.new()
+  twin: Tree = :symbol(0, [:symbol(1, []), :symbol(1, [])])
+  subject: Tree = :symbol(0, [twin, twin, twin])
+  for outcome in 0..150 {
+    both.insert(random_blur(edit rng, subject), outcome)
+    if outcome % 50 == 49 {
+      both.remove(subject)
+      expect both.index.most_specific(subject).map(to_answer) == both.plain.most_specific(subject)
+    }
+  }
+}
