@@ -9,7 +9,7 @@ import ./bindings { bind, rebind }
 import ./meaning { constraint_count, is_strict_instance, names }
 import ./notation
 import ./proofs/ranking { strict_instance_has_more_constraints }
-import ./rosters { Member, Rosters, marks_of, most_specific_first }
+import ./rosters { Member, Rosters, marks_of, most_specific_first, says_it_all }
 import ./shapes { Shape, Step, generalizes, is_variable, shape_of }
 import ./symbols { Symbols, unknown }
 import ./terms
@@ -268,8 +268,11 @@ fn Index.ranked_instances(self, query: Shape) -> List<Member> {
   has_roster = steps.size > 1
   budget = if has_roster { @rosters.size_of(steps[0]) / 256 } else { Int.max_value() }
   if not @trie.advance(@symbols, steps, edit search, budget) {
-    var members = @rosters.scan(steps[0], marks_of(@symbols, steps))
-    if query.specificity == 1 or not @trie.advance(@symbols, steps, edit search, members.size / 4) {
+    marks = marks_of(@symbols, steps)
+    var members = @rosters.scan(steps[0], marks)
+    if says_it_all(marks, query.specificity) { return most_specific_first(members) }
+
+    if not @trie.advance(@symbols, steps, edit search, members.size / 4) {
       @keep_instances(query, edit members)
       return most_specific_first(members)
     }
@@ -282,9 +285,6 @@ fn Index.ranked_instances(self, query: Shape) -> List<Member> {
 }
 
 fn Index.keep_instances(self, query: Shape, edit members: List<Member>) {
-  // The query asks for nothing but its first symbol, which every candidate has.
-  if query.specificity <= 1 { return }
-
   var starts = List<Int>(), kept = 0
   for member in members.first_items(8) { @trie.prefetch_key(member.leaf) }
   for at in 0..members.size {

@@ -17,6 +17,10 @@ const first_symbol_column = 2
 const column_count = first_symbol_column + fanout * (1 + fanout)
 const lanes = 64
 
+// The first symbols to be stored, which tend to be the common ones, have marks of their own. The
+// rest share the other half, which only lets more candidates through.
+const first_shared_mark = 128
+
 // An instance has each mark that its generalization has, apart from those that are 0.
 pub type Marks = [u8; column_count]
 
@@ -156,7 +160,15 @@ pub fn marks_of<S: Key + Copy + Owned>(symbols: Symbols<S>, steps: [Step]) -> Ma
   marks
 }
 
-// Symbols share marks once there are over 255 of them, which only lets more candidates through.
+// Whether every pattern that has a query's root and its marks is an instance of it.
+pub fn says_it_all(marks: Marks, specificity: Int) -> Bool {
+  1 + marks[first_symbol_column..].count(mark => 0 < mark < first_shared_mark) == specificity
+}
+
 fn mark_of(step: Step) -> u8 {
-  if step <= 0 { 0 } else { u8(1 + step % 255) }
+  if step < first_shared_mark {
+    u8(max(step, 0))
+  } else {
+    u8(first_shared_mark + step % first_shared_mark)
+  }
 }

@@ -25,6 +25,19 @@ test "marks tell patterns apart by their top two levels, and by equal first chil
   expect has_marks(marks_for(edit symbols, pattern), wanted) == passes
 }
 
+test "marks settle a query only if they cover all of its symbols, and it has no repeat" {
+  (query, settled) = each(
+    ("f(?x, ?y)", true),
+    ("f(a, g(?x, b))", true),
+    ("f(?x, ?x)", false),
+    ("f(g(h(a)))", false),
+    ("f(?x, ?y, ?z, a)", false),
+  )
+  var symbols = Symbols<Text>.new()
+  shape = shape_of(parse(query), (symbol, arity) => symbols.acquire(symbol, arity))
+  expect says_it_all(marks_of(symbols, shape.steps), shape.specificity) == settled
+}
+
 fn random_marks(edit rng: random.Rng, rarity: Int) -> Marks {
   var marks = [u8(0); column_count]
   for edit mark in marks {

@@ -72,3 +72,11 @@ test "thousands of patterns all match one subject" {
   expect index.most_specific(subject).map(found => 4095 - found.outcome)
     == List.filled_by(12, at => 2048 >> at)
 }
+
+test "a query tells apart more symbols than a byte can" {
+  var index = Index<Text, Int>.new()
+  for n in 0..600 { index.insert(parse("f(a{n % 7}, c{n})"), n) }
+  for n in 0..600 {
+    expect index.instances(parse("f(?x, c{n})")).map(found => found.outcome) == [n]
+  }
+}
