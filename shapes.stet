@@ -29,11 +29,11 @@ pub inline fn shape_of<S: Key + Copy + Owned>(
 ) -> Shape {
   tested claim result.specificity == constraint_count(names(pattern))
 
-  var steps = List<Step>(), first_positions = Map<Str, Size>()
-  steps.reserve(32)
-  first_positions.reserve(8)
+  var steps = List<Step>(), variables = Variables {}
+  steps.reserve_exact(32)
+  variables.few.reserve_exact(16)
   var term: read Term<S> = pattern, rest: [Term<S>] = [], pending = List<[Term<S>]>()
-  pending.reserve(8)
+  pending.reserve_exact(8)
   loop {
     match term {
       :symbol(symbol, children) => {
@@ -44,7 +44,7 @@ pub inline fn shape_of<S: Key + Copy + Owned>(
         }
       }
       :variable(name) => {
-        first = first_positions.get_or_insert(name, steps.size)
+        first = variables.first_position(name, steps.size)
         steps.push(if first == steps.size { fresh } else { repeat(first) })
       }
     }
@@ -53,9 +53,26 @@ pub inline fn shape_of<S: Key + Copy + Owned>(
     (term, rest) = (rest[0], rest[1..])
   }
 
-  variable_count = first_positions.size
+  variable_count = variables.few.size + variables.rest.size
   specificity = steps.size - variable_count
   Shape { steps, variable_count, specificity }
+}
+
+// Where each name first appears. Most names are new, and `seen` usually shows that without a
+// search, since it has a bit for each name so far, chosen by its size and last byte.
+type Variables { seen: u64 = 0, few: List<(Str, Size)> = [], rest: Map<Str, Size> = Map() }
+
+const max_few = 32
+
+// Returns where the name first appears, which is at this position if it's new.
+inline fn Variables.first_position(edit self, take name: Str, position: Size) -> Size {
+  bit = u64(1) << ((name.size + (name.bytes.last() else 0)) % 64)
+  if (@seen & bit) != 0 and @few.first_where(pair => pair.0 == name) is some(pair) { return pair.1 }
+  if @few.size == max_few { return @rest.get_or_insert(name, position) }
+
+  @seen |= bit
+  @few.push((name, position))
+  position
 }
 
 // Whether the pattern with the `specific` steps is an instance of the one with the `general` steps.

@@ -30,3 +30,12 @@ test "a pattern generalizes those that are narrower, and itself" {
   (a, b) = (each(0..keys.size), each(0..keys.size))
   expect generalizes(symbols, keys[a], keys[b], edit starts) == (a <= b)
 }
+
+test "names are told apart, however many there are and however alike" (picks: List<u8>) {
+  pool: List<Text> = List.filled_by(50, at => if at == 0 { "" } else { "{at}x" })
+  used = pool + picks.map(pick => pool[pick % pool.size])
+  pattern: Term<Int> = :symbol(0, used.map(name => :variable(name)))
+  shape = shape_of(pattern, (_, _) => 1)
+  expect shape.variable_count == pool.size and shape.steps[1..=pool.size].all(step => step == fresh)
+  expect shape.steps[1 + pool.size..] == picks.map(pick => repeat(1 + pick % pool.size))
+}
