@@ -39,8 +39,6 @@ pub inline fn Trie.each_generalization<T: Owned, S: Key + Copy + Owned>(
     })
 
     child = @nodes.symbol_child(link, reader.code(cell))
-    @prefetch(child)
-    @prefetch(skipping.link)
     if child != nowhere {
       if skipping.link != nowhere { pending.push(skipping) }
       branch = Branch { link: child, position: position + 1, cell: reader.enter(cell) }
@@ -50,11 +48,4 @@ pub inline fn Trie.each_generalization<T: Owned, S: Key + Copy + Owned>(
       branch = pending.pop() else return
     }
   }
-}
-
-// One of these is out of range, and so does nothing, which is quicker than asking which.
-inline fn Trie.prefetch(self, link: Link) {
-  @nodes.prefetch(link)
-  @keys.words.prefetch(-start_of(link))
-  @keys.words.prefetch(-start_of(link) + 10)
 }

@@ -44,11 +44,6 @@ pub fn Nodes.free(edit self, node: Link) {
   @blocks.free(node, @size_of(node))
 }
 
-pub inline fn Nodes.prefetch(self, node: Link) {
-  @blocks.words.prefetch(start_of(node))
-  @blocks.words.prefetch(start_of(node) + 15)
-}
-
 pub inline fn Nodes.fresh_child(self, node: Link) -> Link { @word(node, fresh_word) }
 
 pub inline fn Nodes.symbol_child(self, node: Link, code: Code) -> Link {
