@@ -4,22 +4,34 @@
 // one step. Each subtree that's reached gets a cell, so that its symbol is looked up just once
 // however many branches of the tree come to it.
 
+import hint
 import ./shapes { Step, first_position, fresh, is_variable }
 import ./symbols { Code, Symbols, unknown }
 import ./terms { Term }
 
-pub type CellId = u32
+pub type CellId = i32
 
 // The whole subject. Reading starts here, and comes back here when there's nothing left.
 pub const whole: CellId = 0
 
-pub type Reader<S: Key + Copy + Owned> { symbols: read Symbols<S>, cells: List<Cell<S>> }
+// Siblings get their cells this many at a time, so that a wide subject can be rejected early.
+const batch_size = 8
+
+pub type Reader<S: Key + Copy + Owned> {
+  symbols: read Symbols<S>,
+  cells: List<Cell<S>>,
+  // Siblings that have no cells yet, and what follows them.
+  batches: List<([Term<S>], CellId)> = [],
+}
 
 type Cell<S: Key + Copy + Owned> {
   term: read Term<S>,
   code: Code,
-  after: CellId,           // Where reading goes on when this subtree is skipped.
-  inside: CellId = whole,  // The first child, once the children have cells.
+  inside: CellId = whole,  // The first child, once it has a cell.
+
+  // Where reading goes on when this subtree is skipped. If that has no cell yet, this is an index
+  // into `batches`, with its bits flipped.
+  after: CellId,
 
   // The nth cell also says which one the current branch read at position n. There's always room,
   // since a branch reads no cell twice, and it saves allocating another list.
@@ -36,23 +48,44 @@ pub inline fn Reader.new(symbols: Symbols<S>, subject: Term<S>) -> Reader<S> {
 pub inline fn Reader.code(self, cell: CellId) -> Code { @cells[cell].code }
 
 // Returns what follows a cell that a variable has matched.
-pub inline fn Reader.skip(self, cell: CellId) -> CellId { @cells[cell].after }
+pub inline fn Reader.skip(edit self, cell: CellId) -> CellId {
+  if @cells[cell].after < 0 {
+    hint.cold_path()
+    (siblings, after) = @batches[~@cells[cell].after]
+    next = @add_cells(siblings, after)
+    @cells[cell].after = next
+  }
+
+  @cells[cell].after
+}
 
 // Returns what follows a cell that a symbol has matched.
 pub inline fn Reader.enter(edit self, cell: CellId) -> CellId {
-  Cell { term, after, inside, .. } = @cells[cell]
-  if inside != whole { return inside }
+  if @cells[cell].inside != whole { return @cells[cell].inside }
 
-  children = term.children()
+  after = @skip(cell)
+  children = @cells[cell].term.children()
   if children.is_empty() { return after }
 
-  first = u32(@cells.size)
-  for child in children {
-    @cells.push(Cell { term: child, code: code_of(@symbols, child), after: u32(@cells.size + 1) })
+  first = @add_cells(children, after)
+  @cells[cell].inside = first
+  first
+}
+
+// Returns the first sibling's cell.
+inline fn Reader.add_cells(edit self, take siblings: [Term<S>], after: CellId) -> CellId {
+  first = i32(@cells.size)
+  for term in siblings.first_items(batch_size) {
+    @cells.push(Cell { term, code: code_of(@symbols, term), after: i32(@cells.size + 1) })
   }
 
-  @cells[@cells.size - 1].after = after
-  @cells[cell].inside = first
+  var last_after = after
+  if siblings.size > batch_size {
+    last_after = ~i32(@batches.size)
+    @batches.push((siblings[batch_size..], after))
+  }
+
+  @cells[@cells.size - 1].after = last_after
   first
 }
 

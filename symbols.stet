@@ -7,8 +7,10 @@ pub type Code = i32
 pub const unknown: Code = 0
 
 pub type Symbols<S: Key + Copy + Owned> {
-  first_codes: Map<S, Code>,  // The head of a chain that has a code for each of a symbol's arities.
-  records: List<Record<S>>,   // Indexed by code.
+  // Each symbol has a chain with a code for each of its arities, and most have only one.
+  chains: Map<S, Link>,
+
+  records: List<Record<S>>,  // Indexed by code.
   vacant: List<Code>,
 }
 
@@ -16,17 +18,18 @@ type Record<S: Key + Copy + Owned> {
   symbol: S? = none,
   arity: Size = 0,
   uses: Size = 0,
-  next: Code = unknown,
+  next: Link = Link {},
 }
 
-pub fn Symbols.new() -> Symbols<S> {
-  Symbols { first_codes: Map(), records: [Record {}], vacant: [] }
-}
+// The arity is repeated here, so that finding a code seldom has to read a record.
+type Link { code: Code = unknown, arity: Size = 0 }
+
+pub fn Symbols.new() -> Symbols<S> { Symbols { chains: Map(), records: [Record {}], vacant: [] } }
 
 pub inline fn Symbols.find(self, symbol: S, arity: Size) -> Code {
-  var code: Code = @first_codes.get(symbol) else return unknown
-  while @records[code].arity != arity and code != unknown { code = @records[code].next }
-  code
+  var link: Link = @chains.get(symbol) else return unknown
+  while link.arity != arity and link.code != unknown { link = @records[link.code].next }
+  link.code
 }
 
 pub fn Symbols.arity(self, code: Code) -> Size { @records[code].arity }
@@ -50,7 +53,7 @@ fn Symbols.add(edit self, symbol: S, arity: Size) -> Code {
     i32(@records.size - 1)
   }
 
-  next = replace(edit @first_codes.get_or_insert(symbol, unknown), code)
+  next = replace(edit @chains.get_or_insert(symbol, Link {}), Link { code, arity })
   @records[code] = Record { symbol: copy symbol, arity, next }
   code
 }
@@ -60,13 +63,13 @@ fn Symbols.remove(edit self, code: Code) {
   symbol = record.symbol else panic("a code that's in use has a symbol")
   @vacant.push(code)
 
-  var earlier: Code = @first_codes[symbol]
+  var earlier: Code = @chains[symbol].code
   if earlier != code {
-    while @records[earlier].next != code { earlier = @records[earlier].next }
+    while @records[earlier].next.code != code { earlier = @records[earlier].next.code }
     @records[earlier].next = record.next
-  } else if record.next != unknown {
-    @first_codes[symbol] = record.next
+  } else if record.next.code != unknown {
+    @chains[symbol] = record.next
   } else {
-    @first_codes.swap_remove(symbol)
+    @chains.swap_remove(symbol)
   }
 }

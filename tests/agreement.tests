@@ -165,3 +165,23 @@ test "it agrees when dozens of patterns match at once" (seed: u64) {
     }
   }
 }
+
+test "it agrees on terms with many children" (seed: u64) {
+  var rng = random.new(seed), both = Both.new()
+  inner: Tree = :symbol(0, List.filled_by(rng.between(7, 18), _ => random_term(edit rng, 1)))
+  subject: Tree = :symbol(1, List.filled_by(rng.between(7, 18), _ => {
+    if rng.below(6) == 0 { inner } else { random_term(edit rng, 1) }
+  }))
+
+  for outcome in 0..8 { both.insert(loosened(edit rng, subject), outcome) }
+  both.check_query(subject)
+  both.check_query(loosened(edit rng, subject))
+}
+
+// Replaces some subtrees with variables, whose names clash only now and then.
+fn loosened(edit rng: random.Rng, term: Tree) -> Tree {
+  :symbol(symbol, children) = term else return term
+  :symbol(symbol, children.map(child => {
+    if rng.below(6) == 0 { :variable("v{rng.below(100)}") } else { loosened(edit rng, child) }
+  }))
+}
