@@ -2,7 +2,7 @@
 
 pub module
 
-part proofs/order
+part candidates, proofs/order, winners
 
 import scan
 import ./bindings { bind, rebind }
@@ -43,9 +43,6 @@ type Stored<S: Key + Copy + Owned, Outcome: Owned> {
   tested claim @specificity == constraint_count(names(@pattern))
 
 type Hit<S: Key + Copy + Owned, Outcome: Owned> { leaf: Leaf, stored: read Stored<S, Outcome> }
-
-// With more hits than this, comparing them in pairs could be slower than searching the tree again.
-const max_hits_to_pair = 32
 
 // A stored pattern, with the variable names that it was stored under, and its outcome.
 pub data Entry<S: Key + Copy + Owned, Outcome: Owned> {
@@ -91,7 +88,7 @@ pub fn Index.insert(edit self, take pattern: Term<S>, take outcome: Outcome) -> 
     sequence: @next_sequence,
   })
 
-  if steps.size > 1 {
+  if has_roster(steps) {
     @rosters.add(
       steps[0],
       Member { leaf, specificity: i32(specificity) },
@@ -109,7 +106,7 @@ pub fn Index.remove(edit self, pattern: Term<S>) -> ignorable Outcome? {
   steps = @known_shape(pattern).steps
   leaf = try @trie.find(steps)
   removed = @trie.remove(steps, leaf)
-  if steps.size > 1 { @rosters.remove(steps[0], leaf.id) }
+  if has_roster(steps) { @rosters.remove(steps[0], leaf.id) }
   @release(steps)
   @size -= 1
   removed.outcome
@@ -146,14 +143,7 @@ pub fn Index.matches(self, subject: Term<S>) -> List<Match<S, Outcome>> {
 pub fn Index.most_specific(self, subject: Term<S>) -> List<Match<S, Outcome>> {
   tested claim is_ranked(result)
 
-  hits = @ranked_hits(subject)
-  winners = if hits.size <= max_hits_to_pair {
-    @winners_by_pairs(hits)
-  } else {
-    @winners_by_search(hits)
-  }
-
-  matches = to_matches(winners, subject)
+  matches = to_matches(@winners(@ranked_hits(subject)), subject)
   proof descending_is_ranked(matches)
   matches
 }
@@ -168,13 +158,9 @@ pub fn Index.best_match(self, subject: Term<S>) -> Match<S, Outcome>? {
     }
   }
 
-  var best: read Stored<S, Outcome>? = none
-  @trie.each_generalization(@symbols, subject, leaf => {
-    hit = @trie.value(leaf)
-    if best is not some(rival) or hit.rank() < rival.rank() { best = hit }
-  })
-
-  (try best).to_match(subject)
+  hits = @hits(subject)
+  at = try hits.find_min_by(hit => hit.stored.rank())
+  hits[at].stored.to_match(subject)
 }
 
 // Finds every stored pattern that the query generalizes, most specific first. The bindings are for
@@ -189,7 +175,7 @@ pub fn Index.instances(self, query: Term<S>) -> List<Match<S, Outcome>> {
   template = bind(query, @trie.value(first.leaf).pattern, shape.variable_count)
   matches.reserve_exact(hits.size)
   for at, hit in hits {
-    if hits.get(at + 16) is some(later) { @trie.prefetch_value(later.leaf) }
+    if hits.get(at + lookahead) is some(later) { @trie.prefetch_value(later.leaf) }
 
     stored = @trie.value(hit.leaf)
     var bindings = copy template
@@ -223,79 +209,6 @@ fn Index.hits(self, subject: Term<S>) -> List<Hit<S, Outcome>> {
   }))
 
   hits
-}
-
-// Compares each hit with the winners before it. If any hit is a strict instance of it, one of those
-// is.
-fn Index.winners_by_pairs(self, take hits: List<Hit<S, Outcome>>) -> List<Hit<S, Outcome>> {
-  if hits.size <= 1 { return hits }
-
-  var winners = List<Hit<S, Outcome>>(), starts = List<Int>()
-  for hit in take hits {
-    key = @trie.key(hit.leaf)
-    is_beaten = winners.any(
-      winner => winner.stored.specificity > hit.stored.specificity
-        and generalizes(@symbols, key, @trie.key(winner.leaf), edit starts)
-    )
-    if not is_beaten { winners.push(hit) }
-  }
-
-  winners
-}
-
-// Searches the tree for each winner's generalizations, which come after it.
-fn Index.winners_by_search(self, take hits: List<Hit<S, Outcome>>) -> List<Hit<S, Outcome>> {
-  lowest = hits.last()?.stored.specificity
-  var winners = List<Hit<S, Outcome>>(), ruled_out = Set<i32>()
-  for hit in take hits {
-    if ruled_out.has(hit.leaf.id) { continue }
-    if hit.stored.specificity != lowest {
-      for general in @hits(hit.stored.pattern) { ruled_out.add(general.leaf.id) }
-    }
-
-    winners.push(hit)
-  }
-
-  winners
-}
-
-// Walks the tree if that turns out to be less work than going through the roster.
-fn Index.ranked_instances(self, query: Shape) -> List<Member> {
-  steps = query.steps
-  if steps.has(unknown) { return [] }
-
-  var search = @trie.search()
-  has_roster = steps.size > 1
-  budget = if has_roster { @rosters.size_of(steps[0]) / 256 } else { Int.max_value() }
-  if not @trie.advance(@symbols, steps, edit search, budget) {
-    marks = marks_of(@symbols, steps)
-    var members = @rosters.scan(steps[0], marks)
-    if says_it_all(marks, query.specificity) { return most_specific_first(members) }
-
-    if not @trie.advance(@symbols, steps, edit search, members.size / 4) {
-      @keep_instances(query, edit members)
-      return most_specific_first(members)
-    }
-  }
-
-  var members = search.found.map(leaf => Member { leaf, specificity: 0 })
-  @keep_instances(query, edit members)
-  members.sort_by(member => @trie.value(member.leaf).rank())
-  members
-}
-
-fn Index.keep_instances(self, query: Shape, edit members: List<Member>) {
-  var starts = List<Int>(), kept = 0
-  for member in members.first_items(8) { @trie.prefetch_key(member.leaf) }
-  for at in 0..members.size {
-    if members.get(at + 8) is some(later) { @trie.prefetch_key(later.leaf) }
-
-    member = members[at]
-    members[kept] = member
-    kept += Int(generalizes(@symbols, query.steps, @trie.key(member.leaf), edit starts))
-  }
-
-  members.truncate(kept)
 }
 
 fn Index.ranked_hits(self, subject: Term<S>) -> List<Hit<S, Outcome>> {

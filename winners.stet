@@ -1,0 +1,44 @@
+// Picks the matches that no other match is a strict instance of.
+
+part of patterntree
+
+// With more hits than this, comparing them in pairs could be slower than searching the tree again.
+const max_hits_to_pair = 32
+
+// The hits have to be ranked, and stay in that order.
+fn Index.winners(self, take hits: List<Hit<S, Outcome>>) -> List<Hit<S, Outcome>> {
+  if hits.size <= 1 { return hits }
+  if hits.size <= max_hits_to_pair { @winners_by_pairs(hits) } else { @winners_by_search(hits) }
+}
+
+// Compares each hit with the winners before it. If any hit is a strict instance of it, one of those
+// is.
+fn Index.winners_by_pairs(self, take hits: List<Hit<S, Outcome>>) -> List<Hit<S, Outcome>> {
+  var winners = List<Hit<S, Outcome>>(), starts = List<Int>()
+  for hit in take hits {
+    key = @trie.key(hit.leaf)
+    is_beaten = winners.any(
+      winner => winner.stored.specificity > hit.stored.specificity
+        and generalizes(@symbols, key, @trie.key(winner.leaf), edit starts)
+    )
+    if not is_beaten { winners.push(hit) }
+  }
+
+  winners
+}
+
+// Searches the tree for each winner's generalizations, which come after it.
+fn Index.winners_by_search(self, take hits: List<Hit<S, Outcome>>) -> List<Hit<S, Outcome>> {
+  lowest = hits.last()?.stored.specificity
+  var winners = List<Hit<S, Outcome>>(), ruled_out = Set<i32>()
+  for hit in take hits {
+    if ruled_out.has(hit.leaf.id) { continue }
+    if hit.stored.specificity != lowest {
+      for general in @hits(hit.stored.pattern) { ruled_out.add(general.leaf.id) }
+    }
+
+    winners.push(hit)
+  }
+
+  winners
+}
