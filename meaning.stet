@@ -59,3 +59,12 @@ pub spec fn stacked_names<S: Key + Copy + Owned>(stack: [read Term<S>]) -> [Text
     names(stack[stack.size - 1]) + stacked_names(stack[..stack.size - 1])
   }
 }
+
+// The names in a stack of lists of terms, which is read from its end.
+pub spec fn pending_names<S: Key + Copy + Owned>(stack: [[Term<S>]]) -> [Text?] {
+  if stack.size == 0 {
+    []
+  } else {
+    stack[stack.size - 1].flat_map(term => names(term)) + pending_names(stack[..stack.size - 1])
+  }
+}

@@ -40,7 +40,7 @@ type Stored<S: Key + Copy + Owned, Outcome: Owned> {
   specificity: Int,
   sequence: Int,
 }
-  tested claim @specificity == constraint_count(names(@pattern))
+  claim @specificity == constraint_count(names(@pattern))
 
 type Hit<S: Key + Copy + Owned, Outcome: Owned> { leaf: Leaf, stored: read Stored<S, Outcome> }
 
@@ -75,9 +75,9 @@ pub fn Index.insert(edit self, take pattern: Term<S>, take outcome: Outcome) -> 
     shape_of(pattern, (symbol, arity) => @symbols.acquire(symbol, arity))
   if @trie.find(steps) is some(leaf) {
     @release(steps)
-    edit stored = @trie.value(leaf)
-    stored.pattern = pattern
-    return replace(edit stored.outcome, outcome)
+    sequence = @trie.value(leaf).sequence
+    stored = Stored { pattern, outcome, variable_count, specificity, sequence }
+    return replace(edit @trie.value(leaf), stored).outcome
   }
 
   leaf = @trie.add(steps, Stored {
@@ -131,7 +131,7 @@ pub fn Index.entries(self) -> List<Entry<S, Outcome>> {
 // Finds every stored pattern that matches the subject, most specific first. The bindings are for
 // the pattern's variables. A variable in the subject is like a constant that no pattern mentions.
 pub fn Index.matches(self, subject: Term<S>) -> List<Match<S, Outcome>> {
-  tested claim is_ranked(result)
+  claim is_ranked(result)
 
   matches = to_matches(@ranked_hits(subject), subject)
   proof descending_is_ranked(matches)
@@ -141,7 +141,7 @@ pub fn Index.matches(self, subject: Term<S>) -> List<Match<S, Outcome>> {
 // Finds the matches that no other match is a strict instance of, in the order of `matches`. If
 // there are several, the stored patterns are ambiguous about this subject.
 pub fn Index.most_specific(self, subject: Term<S>) -> List<Match<S, Outcome>> {
-  tested claim is_ranked(result)
+  claim is_ranked(result)
 
   matches = to_matches(@winners(@ranked_hits(subject)), subject)
   proof descending_is_ranked(matches)
@@ -150,7 +150,7 @@ pub fn Index.most_specific(self, subject: Term<S>) -> List<Match<S, Outcome>> {
 
 // Returns the first of `matches`, without ranking or binding the rest.
 pub fn Index.best_match(self, subject: Term<S>) -> Match<S, Outcome>? {
-  tested claim if @matches(subject) returns all {
+  claim if @matches(subject) returns all {
     match result {
       none => all.is_empty()
       some(found) => not all.is_empty()
@@ -160,13 +160,19 @@ pub fn Index.best_match(self, subject: Term<S>) -> Match<S, Outcome>? {
 
   hits = @hits(subject)
   at = try hits.find_min_by(hit => hit.stored.rank())
+  prove every hit in hits {
+    not is_strict_instance(hit.stored.pattern, hits[at].stored.pattern)
+  } by {
+    strict_instance_has_more_constraints(hit.stored.pattern, hits[at].stored.pattern)
+  }
+
   hits[at].stored.to_match(subject)
 }
 
 // Finds every stored pattern that the query generalizes, most specific first. The bindings are for
 // the query's variables, and are subtrees of the stored pattern.
 pub fn Index.instances(self, query: Term<S>) -> List<Match<S, Outcome>> {
-  tested claim is_ranked(result)
+  claim is_ranked(result)
 
   shape = @known_shape(query)
   hits = @ranked_instances(shape)
@@ -174,10 +180,22 @@ pub fn Index.instances(self, query: Term<S>) -> List<Match<S, Outcome>> {
   first = hits.first() else return matches
   template = bind(query, @trie.value(first.leaf).pattern, shape.variable_count)
   matches.reserve_exact(hits.size)
+  var lowest = Int.max_value()
   for at, hit in hits {
+    invariant every found in matches { constraint_count(names(found.pattern)) >= lowest }
+    invariant every later in 0..matches.size {
+      every earlier in 0..later {
+        constraint_count(names(matches[earlier].pattern))
+          >= constraint_count(names(matches[later].pattern))
+      }
+    }
+
     if hits.get(at + lookahead) is some(later) { @trie.prefetch_value(later.leaf) }
 
     stored = @trie.value(hit.leaf)
+    if stored.specificity > lowest { panic("a roster has its patterns' own specificities") }
+    lowest = stored.specificity
+
     var bindings = copy template
     rebind(edit bindings, shape.steps, stored.pattern, edit pending)
     matches.push(Match { pattern: stored.pattern, outcome: stored.outcome, bindings })

@@ -1,6 +1,6 @@
 // A pattern's shape is what's left of it once its variables' names are forgotten.
 
-import ./meaning { constraint_count, names }
+import ./meaning { constraint_count, names, pending_names, root_name }
 import ./symbols { Code, Symbols, unknown }
 import ./terms { Term }
 
@@ -27,14 +27,22 @@ pub inline fn shape_of<S: Key + Copy + Owned>(
   pattern: Term<S>,
   code_of: fn(S, Size) -> Code,
 ) -> Shape {
-  tested claim result.specificity == constraint_count(names(pattern))
+  claim result.specificity == constraint_count(names(pattern))
 
   var steps = List<Step>(), variables = Variables {}
   steps.reserve_exact(32)
   variables.few.reserve_exact(16)
   var term: read Term<S> = pattern, rest: [Term<S>] = [], pending = List<[Term<S>]>()
   pending.reserve_exact(8)
+  spec var done: [Text?] = []
   loop {
+    invariant done + names(term) + rest.flat_map(each => names(each)) + pending_names(pending)
+      == names(pattern)
+    invariant steps.size == done.size and steps.size - variables.count() == constraint_count(done)
+    invariant every name: Text { variables.has(name) == done.has(some(name)) }
+    invariant variables.is_valid()
+
+    spec done += [root_name(term)]
     match term {
       :symbol(symbol, children) => {
         steps.push(code_of(symbol, children.size))
@@ -53,7 +61,7 @@ pub inline fn shape_of<S: Key + Copy + Owned>(
     (term, rest) = (rest[0], rest[1..])
   }
 
-  variable_count = variables.few.size + variables.rest.size
+  variable_count = variables.count()
   specificity = steps.size - variable_count
   Shape { steps, variable_count, specificity }
 }
@@ -66,13 +74,30 @@ const max_few = 32
 
 // Returns where the name first appears, which is at this position if it's new.
 inline fn Variables.first_position(edit self, take name: Str, position: Size) -> Size {
-  bit = u64(1) << ((name.size + (name.bytes.last() else 0)) % 64)
+  proved require @is_valid()
+  claim @is_valid()
+  claim @count() == (old self).count() + if (old self).has(old name) { 0 } else { 1 }
+  claim every other: Text { @has(other) == ((old self).has(other) or other == old name) }
+
+  bit = bit_of(name)
   if (@seen & bit) != 0 and @few.first_where(pair => pair.0 == name) is some(pair) { return pair.1 }
   if @few.size == max_few { return @rest.get_or_insert(name, position) }
 
   @seen |= bit
   @few.push((name, position))
   position
+}
+
+fn Variables.count(self) -> Size { @few.size + @rest.size }
+
+fn bit_of(name: Str) -> u64 { u64(1) << ((name.size + (name.bytes.last() else 0)) % 64) }
+
+spec fn Variables.has(self, name: Str) -> Bool {
+  @rest.has(name) or any pair in @few { pair.0 == name }
+}
+
+spec fn Variables.is_valid(self) -> Bool {
+  (@few.size == max_few or @rest.size == 0) and every pair in @few { (@seen & bit_of(pair.0)) != 0 }
 }
 
 // Whether the pattern with the `specific` steps is an instance of the one with the `general` steps.

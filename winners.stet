@@ -7,6 +7,9 @@ const max_hits_to_pair = 32
 
 // The hits have to be ranked, and stay in that order.
 fn Index.winners(self, take hits: List<Hit<S, Outcome>>) -> List<Hit<S, Outcome>> {
+  proved require is_descending(hits)
+  claim is_descending(result)
+
   if hits.size <= 1 { return hits }
   if hits.size <= max_hits_to_pair { @winners_by_pairs(hits) } else { @winners_by_search(hits) }
 }
@@ -14,8 +17,19 @@ fn Index.winners(self, take hits: List<Hit<S, Outcome>>) -> List<Hit<S, Outcome>
 // Compares each hit with the winners before it. If any hit is a strict instance of it, one of those
 // is.
 fn Index.winners_by_pairs(self, take hits: List<Hit<S, Outcome>>) -> List<Hit<S, Outcome>> {
+  proved require is_descending(hits)
+  claim is_descending(result)
+
   var winners = List<Hit<S, Outcome>>(), starts = List<Int>()
-  for hit in take hits {
+  spec ranked = hits
+  for at, hit in take hits {
+    invariant is_descending(winners)
+    invariant every winner in winners {
+      every later in at..ranked.size {
+        winner.stored.specificity >= ranked[later].stored.specificity
+      }
+    }
+
     key = @trie.key(hit.leaf)
     is_beaten = winners.any(
       winner => winner.stored.specificity > hit.stored.specificity
@@ -29,9 +43,20 @@ fn Index.winners_by_pairs(self, take hits: List<Hit<S, Outcome>>) -> List<Hit<S,
 
 // Searches the tree for each winner's generalizations, which come after it.
 fn Index.winners_by_search(self, take hits: List<Hit<S, Outcome>>) -> List<Hit<S, Outcome>> {
+  proved require is_descending(hits)
+  claim is_descending(result)
+
   lowest = hits.last()?.stored.specificity
   var winners = List<Hit<S, Outcome>>(), ruled_out = Set<i32>()
-  for hit in take hits {
+  spec ranked = hits
+  for at, hit in take hits {
+    invariant is_descending(winners)
+    invariant every winner in winners {
+      every later in at..ranked.size {
+        winner.stored.specificity >= ranked[later].stored.specificity
+      }
+    }
+
     if ruled_out.has(hit.leaf.id) { continue }
     if hit.stored.specificity != lowest {
       for general in @hits(hit.stored.pattern) { ruled_out.add(general.leaf.id) }
