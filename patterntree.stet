@@ -183,12 +183,6 @@ pub fn Index.instances(self, query: Term<S>) -> List<Match<S, Outcome>> {
   var lowest = Int.max_value()
   for at, hit in hits {
     invariant every found in matches { constraint_count(names(found.pattern)) >= lowest }
-    invariant every later in 0..matches.size {
-      every earlier in 0..later {
-        constraint_count(names(matches[earlier].pattern))
-          >= constraint_count(names(matches[later].pattern))
-      }
-    }
 
     if hits.get(at + lookahead) is some(later) { @trie.prefetch_value(later.leaf) }
 

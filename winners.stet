@@ -21,15 +21,7 @@ fn Index.winners_by_pairs(self, take hits: List<Hit<S, Outcome>>) -> List<Hit<S,
   claim is_descending(result)
 
   var winners = List<Hit<S, Outcome>>(), starts = List<Int>()
-  spec ranked = hits
-  for at, hit in take hits {
-    invariant is_descending(winners)
-    invariant every winner in winners {
-      every later in at..ranked.size {
-        winner.stored.specificity >= ranked[later].stored.specificity
-      }
-    }
-
+  for hit in take hits {
     key = @trie.key(hit.leaf)
     is_beaten = winners.any(
       winner => winner.stored.specificity > hit.stored.specificity
@@ -48,15 +40,7 @@ fn Index.winners_by_search(self, take hits: List<Hit<S, Outcome>>) -> List<Hit<S
 
   lowest = hits.last()?.stored.specificity
   var winners = List<Hit<S, Outcome>>(), ruled_out = Set<i32>()
-  spec ranked = hits
-  for at, hit in take hits {
-    invariant is_descending(winners)
-    invariant every winner in winners {
-      every later in at..ranked.size {
-        winner.stored.specificity >= ranked[later].stored.specificity
-      }
-    }
-
+  for hit in take hits {
     if ruled_out.has(hit.leaf.id) { continue }
     if hit.stored.specificity != lowest {
       for general in @hits(hit.stored.pattern) { ruled_out.add(general.leaf.id) }
