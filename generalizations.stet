@@ -5,7 +5,7 @@ part of trie
 // A child whose step has matched, with the position and the cell that it reads next.
 type Branch { link: Link, position: u32, cell: CellId }
 
-// Visits the values in no particular order.
+// Visits the leaves that match, in no particular order.
 pub inline fn Trie.each_generalization<T: Owned, S: Key + Copy + Owned>(
   self,
   symbols: Symbols<S>,

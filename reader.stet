@@ -4,7 +4,6 @@
 // one step. Each subtree that's reached gets a cell, so that its symbol is looked up just once
 // however many branches of the tree come to it.
 
-import hint
 import ./shapes { Step, first_position, fresh, is_variable }
 import ./symbols { Code, Symbols, unknown }
 import ./terms { Term }
@@ -50,7 +49,6 @@ pub inline fn Reader.code(self, cell: CellId) -> Code { @cells[cell].code }
 // Returns what follows a cell that a variable has matched.
 pub inline fn Reader.skip(edit self, cell: CellId) -> CellId {
   if @cells[cell].after < 0 {
-    hint.cold_path()
     (siblings, after) = @batches[~@cells[cell].after]
     next = @add_cells(siblings, after)
     @cells[cell].after = next
