@@ -15,6 +15,6 @@ SPEC.md leaves these open. Each has the answer that the package gives today.
 6. Removing a pattern leaves every other pattern as it was, and its memory is used again.
 
 ## Other rules
-- An index numbers its tree's nodes with 32 bits, so it holds about four billion of them, and panics beyond that.
-- An index keeps the room that its tree needed at its largest, for later patterns.
+- An index numbers things with 31 bits. So it holds about two billion patterns or symbols, a pattern can have about that many nodes, and all of them together can have several billion. It panics beyond that.
+- An index keeps the room that its tree needed at its largest, for later patterns of about the same sizes.
 - `parse` reads `f()` as the constant `f`. Printing doesn't quote, so a symbol that has a space, a comma, a parenthesis or a question mark in it doesn't read back.

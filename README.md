@@ -51,22 +51,25 @@ Each result has the stored `pattern`, its `outcome`, and `bindings`, a Map from 
 - **Matching goes one way.** Variables on the specific side are never bound, and never clash with the general side's names. There's no wildcard, so `?_` twice asks for two equal subtrees, like any other name.
 
 ## Speed
-bench/main.stet times random patterns over 40 Text symbols. These are microseconds a call, on one machine.
+bench/simplifier.stet times a simplifier's work: 20,000 patterns, 2,000,000 queries with their bindings read, 100,000 adds and removes, and 20,000 calls of `instances` that return 4.6 million results. A round of that takes about 0.8 s, with Text symbols or a variant. The index takes about 27 MB with Text symbols, and most of that is the patterns' own terms.
+
+bench/main.stet times random patterns over 40 Text symbols. These are microseconds a call. All the times are from one shared machine, where they vary by up to half.
 
 | Patterns | Trying each in turn | `matches` | `best_match` | `instances` | `insert` | `remove` |
 |-:|-:|-:|-:|-:|-:|-:|
-| 1,000 | 5 | 1 | 0.6 | 1 | 1 | 1 |
-| 10,000 | 80 | 3 | 2 | 7 | 1 | 1 |
-| 100,000 | 1,400 | 6 | 2 | 120 | 1 | 2 |
+| 1,000 | 5 | 0.4 | 0.3 | 0.4 | 0.6 | 0.3 |
+| 10,000 | 70 | 1.4 | 0.5 | 0.7 | 0.6 | 0.4 |
+| 100,000 | 1,400 | 3 | 0.8 | 1.5 | 0.7 | 0.5 |
 
-`instances` has to walk every stored subtree that stands where the query has a new variable, so it's slowest when the query has variables early on.
+Where a variable would make `instances` walk much of the tree, it filters the patterns under the query's first symbol by their top two levels instead. So it's slowest when many patterns are alike there, and differ only further down or in which variables they repeat. bench/unusual.stet times such inputs, and tiny ones.
 
 ## What's proved
-- In the results of `matches`, `most_specific` and `instances`, a pattern never comes after one that it's a strict instance of. meaning.stet defines "instance" by substitution, apart from how the ranks are worked out.
+- In the results of `matches` and `most_specific`, a pattern never comes after one that it's a strict instance of. meaning.stet defines "instance" by substitution, apart from how the ranks are worked out.
+- The same order is checked on every call of `instances`, which would panic rather than break it. It's proved that the check is enough, and only tested that it passes.
 - `best_match` returns something exactly when `matches` does, and none of those matches is a strict instance of what it returns.
-- `is_equal_to`, which compares the subtrees of a repeated variable when matching a subject, agrees with `==`.
+- `is_equal_to` agrees with `==`. Matching a subject uses it for a repeated variable's subtrees, but picking those out is only tested.
 
 The code is generic, and the proofs are checked with Text symbols. They cover calls that return.
 
 ## What's only tested
-Which patterns a query finds, their bindings, the order of ties, storing and removing, and that only variable names are ignored. All of that is compared with trying each pattern in turn (tests/plain.tests), through random changes and on every small term. Other tests cover `parse`, printing, terms 200,000 deep, and thousands of patterns that all match at once. Indexes into the tree are checked at run time.
+Which patterns a query finds, their bindings, the order of ties, storing and removing, and that only variable names are ignored. All of that is compared with trying each pattern in turn (tests/plain.tests), through random changes, on every small term, and on crowded indexes and wide terms. Other tests cover the tree's parts and that their memory is used again, `parse`, printing, terms 200,000 deep, and thousands of patterns that all match at once. Indexes into the tree are checked at run time.
