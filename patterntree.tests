@@ -125,3 +125,71 @@ test "a leaf matches a lone variable or constant, for as long as one is stored" 
   index.remove(parse("a"))
   expect matching(index, "a") == []
 }
+
+// With so few choices, a pattern is often stored again, and shares its symbols with others.
+table Child | spelling: Str {
+  constant  | "a"
+  wrapped   | "a(?x)"
+  nested    | "g(b, b)"
+  x         | "?x"
+  y         | "?y"
+}
+
+type Change = insert(List<Child>) | insert_stored(u8) | remove(List<Child>) | remove_stored(u8)
+
+fn parent_of(children: [Child]) -> Term<Text> {
+  :symbol("f", children.first_items(3).map(child => parse(child.spelling)))
+}
+
+// Each symbol of the stored patterns, with each number of children that it has there.
+fn symbols_in(index: Index<Text, Int>) -> Set<(Text, Int)> {
+  var symbols = Set<(Text, Int)>()
+  for entry in index.entries() {
+    for term in entry.pattern.subterms() {
+      if term is :symbol(symbol, children) { symbols.add((symbol, children.size)) }
+    }
+  }
+
+  symbols
+}
+
+test "an index holds on to nothing of the patterns that have gone" (changes: List<Change>) {
+  var index = Index<Text, Int>.new()
+  for change in changes {
+    stored: List<Term<Text>> = index.entries().map(entry => entry.pattern)
+    match change {
+      :insert(children) => index.insert(parent_of(children), 0)
+      :remove(children) => index.remove(parent_of(children))
+      :insert_stored(pick) => if not stored.is_empty() {
+        index.insert(stored[pick % stored.size], 1)
+      }
+      :remove_stored(pick) => if not stored.is_empty() { index.remove(stored[pick % stored.size]) }
+    }
+
+    expect symbols.count(index.symbols) == symbols_in(index).size
+  }
+
+  left: List<Term<Text>> = index.entries().map(entry => entry.pattern)
+  for pattern in left { index.remove(pattern) }
+  expect symbols.count(index.symbols) == 0 and rosters.count(index.rosters) == 0
+  expect trie.in_use(index.trie) == trie.in_use(Index<Text, Int>.new().trie)
+}
+
+// Every pattern has symbols of its own, so whatever is kept of it needs more room.
+test "a steady turnover of patterns needs no more memory" {
+  var index = index_of(["?x", "f(?x, ?y, ?x)"]), rooms = List<Int>()
+  for round in 0..40 {
+    patterns = List.filled_by(30, at => {
+      own = "s{round}_{at}"
+      parse(["{own}", "{own}(?x, ?x)", "f({own}, ?x, g(?x, {own}))"][at % 3])
+    })
+
+    for pattern in patterns { expect index.insert(pattern, 0) is none }
+    for pattern in patterns { expect index.insert(pattern, 1) == 0 }
+    expect index.remove(parse("f(never_stored{round}, ?x, ?x)")) is none
+    for pattern in patterns { expect index.remove(pattern) == 1 }
+    rooms.push(symbols.room(index.symbols) + trie.room(index.trie) + rosters.room(index.rosters))
+  }
+
+  expect rooms.all(room => room == rooms[0])
+}

@@ -1,0 +1,13 @@
+// Lets other modules' tests see how much memory the tree takes.
+
+import ./nodes { blocks_of }
+
+// The words of its nodes and keys, and its values.
+pub fn in_use<T: Owned>(trie: Trie<T>) -> Int {
+  values = trie.values.size - trie.vacant.size
+  blocks_of(trie.nodes).words_in_use() + trie.keys.words_in_use() + values
+}
+
+pub fn room<T: Owned>(trie: Trie<T>) -> Int {
+  blocks_of(trie.nodes).words.size + trie.keys.words.size + trie.values.size
+}
