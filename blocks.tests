@@ -8,7 +8,7 @@ test "blocks start empty, don't overlap, and are used again" (changes: List<Chan
         size = Int(less_one) + 1
         block = blocks.allocate(size)
         expect blocks.words[start_of(block)..][..size].all(word => word == 0)
-        blocks.words[start_of(block)..][..size].fill(block)
+        blocks.set_tail(block, 0, List.filled(size, block))
         held.push((block, size))
       }
       :free(pick) => if not held.is_empty() {

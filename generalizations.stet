@@ -34,9 +34,10 @@ pub inline fn Trie.each_generalization<T: Owned, S: Key + Copy + Owned>(
       cell: reader.skip(cell),
     }
 
-    @nodes.each_repeat(link, (step, next) => {
-      if reader.repeats(step, cell) { pending.push(Branch { ..skipping, link: next }) }
-    })
+    var repeats = @nodes.repeats(link)
+    while @nodes.next_repeat(edit repeats) is some(edge) {
+      if reader.repeats(edge.step, cell) { pending.push(Branch { ..skipping, link: edge.child }) }
+    }
 
     child = @nodes.symbol_child(link, reader.code(cell))
     if child != nowhere {

@@ -24,7 +24,7 @@ pub fn Trie.advance<T: Owned, S: Key + Copy + Owned>(
   edit search: Search,
   budget: Int,
 ) -> Bool {
-  var tried = 0
+  var tried = 0, edges = List<Edge>()
   while search.pending.pop() is some(walk) {
     Walk { link, position, unread } = walk
     if is_leaf(link) {
@@ -42,11 +42,14 @@ pub fn Trie.advance<T: Owned, S: Key + Copy + Owned>(
       }
 
       (next, left) = if unread == 0 { (position + 1, 0) } else { (position, unread - 1) }
-      @nodes.each_child(link, (step, child) => search.pending.push(Walk {
-        link: child,
-        position: next,
-        unread: left + arity_of(symbols, step),
-      }))
+      @nodes.list_edges(link, edit edges)
+      for Edge { step, child } in edges {
+        search.pending.push(Walk {
+          link: child,
+          position: next,
+          unread: left + arity_of(symbols, step),
+        })
+      }
     }
   }
 

@@ -18,12 +18,14 @@ test "a node agrees with a Map as it fills and empties" (seed: u64) {
       node = nodes.remove_child(node, step)
     }
 
-    var children = Map<Step, Link>()
-    nodes.each_child(node, (each_step, child) => children[each_step] = child)
-    expect children == model and nodes.child_count(node) == model.size
+    var edges = List<Edge>()
+    nodes.list_edges(node, edit edges)
+    expect Map.of(edges, edge => (edge.step, edge.child)) == model and edges.size == model.size
+    expect nodes.child_count(node) == model.size
+    expect nodes.any_child(node) == (edges.first()?.child else nowhere)
     expect steps.all(other => nodes.child(node, other) == (model.get(other) else nowhere))
     expect nodes.symbol_child(node, unknown) == nowhere
-    expect nodes.size_of(node) <= max(smallest_node, 16 * model.count((key, _) => key > 0))
+    expect size_of(nodes.blocks, node) <= max(smallest_node, 16 * model.count((key, _) => key > 0))
   }
 
   nodes.free(node)

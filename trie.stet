@@ -7,7 +7,7 @@
 part generalizations, instances
 
 import ./blocks { Block, Blocks, start_of }
-import ./nodes { Link, Nodes, nowhere }
+import ./nodes { Edge, Link, Nodes, nowhere }
 import ./reader { CellId, Reader, whole }
 import ./shapes { Step, arity_of, is_variable }
 import ./symbols { Symbols }
@@ -48,8 +48,7 @@ pub fn Trie.value(self, leaf: Leaf) -> edit T {
 }
 
 pub inline fn Trie.key(self, leaf: Leaf) -> [Step] {
-  start = start_of(leaf.key)
-  @keys.words[start + first_step_word..][..@keys.words[start + size_word]]
+  @keys.tail(leaf.key, first_step_word, @keys.get(leaf.key, size_word))
 }
 
 pub inline fn Trie.prefetch_key(self, leaf: Leaf) { @keys.words.prefetch(start_of(leaf.key)) }
@@ -123,7 +122,7 @@ pub fn Trie.values(self) -> List<read T> {
 }
 
 inline fn Trie.leaf_at(self, link: Link) -> Leaf {
-  Leaf { key: -link, id: @keys.words[start_of(-link) + id_word] }
+  Leaf { key: -link, id: @keys.get(-link, id_word) }
 }
 
 fn Trie.new_leaf(edit self, key: [Step], take value: T) -> Leaf {
@@ -134,10 +133,9 @@ fn Trie.new_leaf(edit self, key: [Step], take value: T) -> Leaf {
 
   @values[id] = value
   block = @keys.allocate(first_step_word + key.size)
-  edit words = @keys.words[start_of(block)..][..first_step_word + key.size]
-  words[id_word] = id
-  words[size_word] = i32(key.size)
-  words[first_step_word..].copy_from(key)
+  @keys.set(block, id_word, id)
+  @keys.set(block, size_word, i32(key.size))
+  @keys.set_tail(block, first_step_word, key)
   Leaf { key: block, id }
 }
 
@@ -172,7 +170,6 @@ fn Trie.relink(edit self, key: [Step], stop: Stop, moved: Link) {
 fn Trie.only_leaf(self, node: Link) -> Link? {
   if @nodes.child_count(node) != 1 { return none }
 
-  var only = nowhere
-  @nodes.each_child(node, (_, child) => only = child)
+  only = @nodes.any_child(node)
   if is_leaf(only) { only } else { none }
 }

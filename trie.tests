@@ -6,10 +6,11 @@ fn key_of(edit symbols: Symbols<Text>, text: Str) -> List<Step> {
 }
 
 fn Trie.node_count(self) -> Int {
-  var count = 0, pending: List<Link> = [@root]
+  var count = 0, pending: List<Link> = [@root], edges = List<Edge>()
   while pending.pop() is some(node) {
     count += 1
-    @nodes.each_child(node, (_, child) => if is_node(child) { pending.push(child) })
+    @nodes.list_edges(node, edit edges)
+    pending.extend(edges.map(edge => edge.child).filter(is_node))
   }
 
   count
