@@ -35,7 +35,7 @@ pub inline fn Trie.each_generalization<T: Owned, S: Key + Copy + Owned>(
     }
 
     var repeats = @nodes.repeats(link)
-    while @nodes.next_repeat(edit repeats) is some(edge) {
+    while @nodes.next_repeat(proof_only(link), edit repeats) is some(edge) {
       if reader.repeats(edge.step, cell) { pending.push(Branch { ..skipping, link: edge.child }) }
     }
 
