@@ -1,5 +1,6 @@
 import ./notation { parse }
 import ./shapes { shape_of }
+import ./symbols { Symbols }
 
 // Fills in x, y and z, and returns the bindings that are then worked out.
 fn bound(pattern: Str, x: Str, y: Str, z: Str) -> List<Text> {
@@ -8,7 +9,7 @@ fn bound(pattern: Str, x: Str, y: Str, z: Str) -> List<Text> {
   var values = Bindings<Text>()
   for at, name in ["x", "y", "z"] { values.put(name, subtrees[at]) }
   specific = general.substitute(values)
-  count = shape_of(general, (_, _) => 1).variable_count
+  count = shape_of(Symbols.new(), general).variable_count
   bind(general, specific, count).map((name, subtree) => "{name}={subtree}")
 }
 

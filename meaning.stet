@@ -51,20 +51,55 @@ pub spec fn root_name<S: Key + Copy + Owned>(term: Term<S>) -> Text? {
   if term is :variable(name) { name } else { none }
 }
 
-// The names in a stack of terms, which is read from its end.
-pub spec fn stacked_names<S: Key + Copy + Owned>(stack: [read Term<S>]) -> [Text?] {
-  if stack.size == 0 {
-    []
-  } else {
-    names(stack[stack.size - 1]) + stacked_names(stack[..stack.size - 1])
+// A term and all that it contains, in reading order.
+pub spec fn preorder<S: Key + Copy + Owned>(term: Term<S>) -> [Term<S>] {
+  claim result.size > 0 and result[0] == term
+
+  match term {
+    :variable(_) => [term]
+    :symbol(_, children) => [term] + children.flat_map(child => preorder(child))
   }
 }
 
-// The names in a stack of lists of terms, which is read from its end.
-pub spec fn pending_names<S: Key + Copy + Owned>(stack: [[Term<S>]]) -> [Text?] {
+pub spec fn preorders<S: Key + Copy + Owned>(terms: [Term<S>]) -> [Term<S>] {
+  terms.flat_map(term => preorder(term))
+}
+
+// The subterms of a stack of terms, which is read from its end.
+pub spec fn stacked_subterms<S: Key + Copy + Owned>(stack: [read Term<S>]) -> [Term<S>] {
   if stack.size == 0 {
     []
   } else {
-    stack[stack.size - 1].flat_map(term => names(term)) + pending_names(stack[..stack.size - 1])
+    preorder(stack[stack.size - 1]) + stacked_subterms(stack[..stack.size - 1])
   }
+}
+
+// The terms in a stack of lists, which is read from its end.
+pub spec fn pending_terms<S: Key + Copy + Owned>(stack: [[Term<S>]]) -> [Term<S>] {
+  if stack.size == 0 {
+    []
+  } else {
+    stack[stack.size - 1] + pending_terms(stack[..stack.size - 1])
+  }
+}
+
+pub proof fn names_are_in_preorder<S: Key + Copy + Owned>(term: Term<S>) {
+  claim names(term) == preorder(term).map(each => root_name(each))
+
+  if term is :symbol(_, children) {
+    prove every child in children {
+      names(child) == preorder(child).map(each => root_name(each))
+    } by {
+      names_are_in_preorder(child)
+    }
+
+    children_are_in_preorder(children)
+  }
+}
+
+proof fn children_are_in_preorder<S: Key + Copy + Owned>(children: [Term<S>]) {
+  require every child in children { names(child) == preorder(child).map(each => root_name(each)) }
+  claim children.flat_map(child => names(child)) == preorders(children).map(each => root_name(each))
+
+  if children.size > 0 { children_are_in_preorder(children[..children.size - 1]) }
 }

@@ -10,7 +10,7 @@ import ./meaning { constraint_count, is_strict_instance, names }
 import ./notation
 import ./proofs/ranking { strict_instance_has_more_constraints }
 import ./rosters { Member, Rosters, marks_of, most_specific_first, says_it_all }
-import ./shapes { Shape, Step, generalizes, is_variable, shape_of }
+import ./shapes { Shape, Step, acquire_shape, generalizes, release_steps, shape_of }
 import ./symbols { Symbols, unknown }
 import ./terms
 import ./trie { Leaf, Trie }
@@ -71,10 +71,9 @@ pub fn Index.new() -> Index<S, Outcome> {
 // The pattern then keeps its place in the order, but takes the new names, which the new outcome may
 // refer to.
 pub fn Index.insert(edit self, take pattern: Term<S>, take outcome: Outcome) -> ignorable Outcome? {
-  Shape { steps, variable_count, specificity } =
-    shape_of(pattern, (symbol, arity) => @symbols.acquire(symbol, arity))
+  Shape { steps, variable_count, specificity } = acquire_shape(edit @symbols, pattern)
   if @trie.find(steps) is some(leaf) {
-    @release(steps)
+    release_steps(edit @symbols, steps)
     sequence = @trie.value(leaf).sequence
     stored = Stored { pattern, outcome, variable_count, specificity, sequence }
     return replace(edit @trie.value(leaf), stored).outcome
@@ -103,11 +102,11 @@ pub fn Index.insert(edit self, take pattern: Term<S>, take outcome: Outcome) -> 
 
 // Removes a pattern, under any variable names, and returns its outcome if it was there.
 pub fn Index.remove(edit self, pattern: Term<S>) -> ignorable Outcome? {
-  steps = @known_shape(pattern).steps
+  steps = shape_of(@symbols, pattern).steps
   leaf = try @trie.find(steps)
   removed = @trie.remove(steps, leaf)
   if has_roster(steps) { @rosters.remove(steps[0], leaf.id) }
-  @release(steps)
+  release_steps(edit @symbols, steps)
   @size -= 1
   removed.outcome
 }
@@ -116,7 +115,7 @@ pub fn Index.remove(edit self, pattern: Term<S>) -> ignorable Outcome? {
 pub fn Index.get(self, pattern: Term<S>) -> Entry<S, Outcome>? {
   from self
 
-  @trie.value(try @trie.find(@known_shape(pattern).steps)).entry()
+  @trie.value(try @trie.find(shape_of(@symbols, pattern).steps)).entry()
 }
 
 // Lists the patterns in the order that they were stored.
@@ -174,7 +173,7 @@ pub fn Index.best_match(self, subject: Term<S>) -> Match<S, Outcome>? {
 pub fn Index.instances(self, query: Term<S>) -> List<Match<S, Outcome>> {
   claim is_ranked(result)
 
-  shape = @known_shape(query)
+  shape = shape_of(@symbols, query)
   hits = @ranked_instances(shape)
   var matches = List<Match<S, Outcome>>(), pending = List<[Term<S>]>()
   first = hits.first() else return matches
@@ -197,17 +196,6 @@ pub fn Index.instances(self, query: Term<S>) -> List<Match<S, Outcome>> {
 
   proof descending_is_ranked(matches)
   matches
-}
-
-// A symbol that no stored pattern has gets a step that none of them has.
-fn Index.known_shape(self, pattern: Term<S>) -> Shape {
-  shape_of(pattern, (symbol, arity) => @symbols.find(symbol, arity))
-}
-
-fn Index.release(edit self, steps: [Step]) {
-  for step in steps {
-    if not is_variable(step) { @symbols.release(step) }
-  }
 }
 
 // Finds the patterns that match, in no particular order.

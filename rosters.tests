@@ -1,9 +1,9 @@
 import random
 import ./notation { parse }
-import ./shapes { shape_of }
+import ./shapes { acquire_shape }
 
 fn marks_for(edit symbols: Symbols<Text>, text: Str) -> Marks {
-  shape = shape_of(parse(text), (symbol, arity) => symbols.acquire(symbol, arity))
+  shape = acquire_shape(edit symbols, parse(text))
   marks_of(symbols, shape.steps)
 }
 
@@ -34,7 +34,7 @@ test "marks settle a query only if they cover all of its symbols, and it has no 
     ("f(?x, ?y, ?z, a)", false),
   )
   var symbols = Symbols<Text>.new()
-  shape = shape_of(parse(query), (symbol, arity) => symbols.acquire(symbol, arity))
+  shape = acquire_shape(edit symbols, parse(query))
   expect says_it_all(marks_of(symbols, shape.steps), shape.specificity) == settled
 }
 

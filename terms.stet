@@ -2,7 +2,7 @@
 //
 // Nothing here recurses, so a term can be as deep as memory allows.
 
-import ./meaning { names, root_name, stacked_names }
+import ./meaning { preorder, preorders, stacked_subterms }
 
 // A symbol with its children, of which a constant has none, or a variable with its name.
 pub type Term<S: Key + Copy + Owned> = symbol(S, List<Term<S>>) | variable(Text)
@@ -20,18 +20,18 @@ pub fn Term.children(self) -> [Term<S>] {
 // Lists this term and all that it contains in reading order, so each comes before its children. A
 // subterm's place in this list is called its position.
 internal fn Term.subterms(self) -> List<read Term<S>> {
-  claim result.map(term => root_name(term)) == names(self)
+  claim result == preorder(self)
 
   var found = List<read Term<S>>(), pending = List<read Term<S>>()
   pending.push(self)
   while pending.pop() is some(term) {
-    invariant found.map(each => root_name(each)) + stacked_names(pending) == names(self)
+    invariant found + stacked_subterms(pending) == preorder(self)
 
     found.push(term)
-    spec rest = stacked_names(pending)
+    spec rest = stacked_subterms(pending)
     children = term.children()
     for at, child in reverse children {
-      invariant stacked_names(pending) == children[at..].flat_map(each => names(each)) + rest
+      invariant stacked_subterms(pending) == preorders(children[at..]) + rest
 
       pending.push(child)
     }

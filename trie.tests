@@ -1,8 +1,8 @@
 import ./notation { parse }
-import ./shapes { shape_of }
+import ./shapes { acquire_shape }
 
 fn key_of(edit symbols: Symbols<Text>, text: Str) -> List<Step> {
-  shape_of(parse(text), (symbol, arity) => symbols.acquire(symbol, arity)).steps
+  acquire_shape(edit symbols, parse(text)).steps
 }
 
 fn Trie.node_count(self) -> Int {
