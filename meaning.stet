@@ -27,6 +27,11 @@ pub spec fn is_strict_instance<S: Key + Copy + Owned>(specific: Term<S>, general
   is_instance(specific, general) and not is_instance(general, specific)
 }
 
+// Whether two patterns differ only in their variables' names, so that each turns into the other.
+pub spec fn is_renaming<S: Key + Copy + Owned>(a: Term<S>, b: Term<S>) -> Bool {
+  is_instance(a, b) and is_instance(b, a)
+}
+
 // For each position of a term, its variable's name, or none if it has a symbol.
 pub spec fn names<S: Key + Copy + Owned>(term: Term<S>) -> [Text?] {
   claim result.size > 0

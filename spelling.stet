@@ -1,6 +1,6 @@
 // The words for what a list of steps says about a term. None of this is compiled.
 
-import ./meaning { preorder }
+import ./meaning { preorder, preorders }
 import ./shapes { Step, fresh }
 import ./symbols { Symbols }
 import ./terms { Term }
@@ -98,7 +98,27 @@ pub spec fn fit<S: Key + Copy + Owned>(
   steps: [Step],
   subject: Term<S>,
 ) -> Bool {
-  every at in 0..steps.size {
-    unread(steps, at, subject).size > 0 and accepts(symbols, steps, at, subject)
-  }
+  every at in 0..steps.size { fits_at(symbols, steps, at, subject) }
+}
+
+pub spec fn fits_at<S: Key + Copy + Owned>(
+  symbols: Symbols<S>,
+  steps: [Step],
+  at: Int,
+  subject: Term<S>,
+) -> Bool {
+  require 0 <= at < steps.size
+
+  here = unread(steps, at, subject)
+  here.size > 0
+    and (steps[at] < 0 or here[0] is :symbol(_, _))
+    and accepts(symbols, steps, at, subject)
+}
+
+// Whether a list of subterms has those of these terms, one after another, from this position on.
+pub spec fn lie_at<S: Key + Copy + Owned>(all: [Term<S>], at: Int, terms: [Term<S>]) -> Bool {
+  opaque
+
+  0 <= at <= all.size - preorders(terms).size
+    and all[at..at + preorders(terms).size] == preorders(terms)
 }
