@@ -13,7 +13,7 @@ const lookahead = 16
 // A pattern with one step is the only one under its branch of the root.
 fn has_roster(steps: [Step]) -> Bool { steps.size > 1 }
 
-fn Index.ranked_instances(self, query: Shape) -> List<Member> {
+fn Index.ranked_instances(self, query: Shape, term: ProofOnly<Term<S>>) -> List<Member> {
   steps = query.steps
   if steps.has(unknown) { return [] }
 
@@ -26,24 +26,24 @@ fn Index.ranked_instances(self, query: Shape) -> List<Member> {
   }
 
   if not @trie.advance(@symbols, steps, edit search, budget) {
-    marks = marks_of(@symbols, steps)
+    marks = marks_of(@symbols, steps, term)
     var members = @rosters.scan(steps[0], marks)
     if says_it_all(marks, query.specificity) { return most_specific_first(members) }
 
     if not @trie.advance(@symbols, steps, edit search, members.size / candidates_per_child) {
-      @keep_instances(steps, edit members)
+      @keep_instances(steps, term, edit members)
       return most_specific_first(members)
     }
   }
 
   // These are sorted by their stored ranks, so they need no specificity of their own.
   var members = search.found.map(leaf => Member { leaf, specificity: 0 })
-  @keep_instances(steps, edit members)
+  @keep_instances(steps, term, edit members)
   members.sort_by(member => @trie.value(member.leaf).rank())
   members
 }
 
-fn Index.keep_instances(self, query: [Step], edit members: List<Member>) {
+fn Index.keep_instances(self, query: [Step], term: ProofOnly<Term<S>>, edit members: List<Member>) {
   var starts = List<Int>(), kept = 0
   for member in members.first_items(lookahead) { @trie.prefetch_key(member.leaf) }
   for at in 0..members.size {
@@ -51,7 +51,8 @@ fn Index.keep_instances(self, query: [Step], edit members: List<Member>) {
 
     member = members[at]
     members[kept] = member
-    kept += Int(generalizes(@symbols, query, @trie.key(member.leaf), edit starts))
+    pattern: ProofOnly<Term<S>> = proof_only(@trie.value(member.leaf).pattern)
+    kept += Int(generalizes(@symbols, query, term, @trie.key(member.leaf), pattern, edit starts))
   }
 
   members.truncate(kept)

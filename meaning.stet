@@ -1,6 +1,6 @@
 // The words that the package's claims are written in. None of this is compiled.
 
-import ./terms { Term }
+import ./terms { Bindings, Term }
 
 pub type Substitution<S: Key + Copy + Owned> = SpecMap<Text, Term<S>>
 
@@ -30,6 +30,55 @@ pub spec fn is_strict_instance<S: Key + Copy + Owned>(specific: Term<S>, general
 // Whether two patterns differ only in their variables' names, so that each turns into the other.
 pub spec fn is_renaming<S: Key + Copy + Owned>(a: Term<S>, b: Term<S>) -> Bool {
   is_instance(a, b) and is_instance(b, a)
+}
+
+// Whether filling in the variables of `general` that have bindings gives `specific`.
+pub spec fn fills_in<S: Key + Copy + Owned>(
+  general: Term<S>,
+  bindings: Bindings<S>,
+  specific: Term<S>,
+) -> Bool {
+  match general {
+    :variable(name) => if bindings.get(name) is some(subtree) {
+      specific == subtree
+    } else {
+      specific == general
+    }
+    :symbol(symbol, children) => specific is :symbol(other, others)
+      and symbol == other
+      and children.size == others.size
+      and every i in 0..children.size { fills_in(children[i], bindings, others[i]) }
+  }
+}
+
+// Whether there's a binding for each variable of `general` and no other, and they give `specific`.
+pub spec fn are_bindings<S: Key + Copy + Owned>(
+  general: Term<S>,
+  bindings: Bindings<S>,
+  specific: Term<S>,
+) -> Bool {
+  opaque
+
+  has_keys(bindings, first_names(names(general))) and fills_in(general, bindings, specific)
+}
+
+pub spec fn has_keys<S: Key + Copy + Owned>(bindings: Bindings<S>, keys: [Text]) -> Bool {
+  bindings.size == keys.size
+    and every at in 0..keys.size { bindings.entry_list()[at].key == keys[at] }
+}
+
+// Each name once, in the order that they first appear.
+pub spec fn first_names(all: [Text?]) -> [Text] {
+  claim result.size == all.size - constraint_count(all)
+
+  if all.size == 0 { return [] }
+
+  earlier = all[..all.size - 1]
+  if all[all.size - 1] is some(name) and not earlier.has(some(name)) {
+    first_names(earlier) + [name]
+  } else {
+    first_names(earlier)
+  }
 }
 
 // For each position of a term, its variable's name, or none if it has a symbol.

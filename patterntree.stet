@@ -6,11 +6,12 @@ part candidates, proofs/order, winners
 
 import scan
 import ./bindings { bind, rebind }
+import ./comparing { generalizes }
 import ./meaning { constraint_count, is_strict_instance, names }
 import ./notation
 import ./proofs/ranking { strict_instance_has_more_constraints }
 import ./rosters { Member, Rosters, marks_of, most_specific_first, says_it_all }
-import ./shapes { Shape, Step, acquire_shape, generalizes, release_steps, shape_of }
+import ./shapes { Shape, Step, acquire_shape, release_steps, shape_of }
 import ./symbols { Symbols, unknown }
 import ./terms
 import ./trie { Leaf, Trie }
@@ -91,7 +92,7 @@ pub fn Index.insert(edit self, take pattern: Term<S>, take outcome: Outcome) -> 
     @rosters.add(
       steps[0],
       Member { leaf, specificity: i32(specificity) },
-      marks_of(@symbols, steps),
+      marks_of(@symbols, steps, proof_only(old pattern)),
     )
   }
 
@@ -174,7 +175,7 @@ pub fn Index.instances(self, query: Term<S>) -> List<Match<S, Outcome>> {
   claim is_ranked(result)
 
   shape = shape_of(@symbols, query)
-  hits = @ranked_instances(shape)
+  hits = @ranked_instances(shape, proof_only(query))
   var matches = List<Match<S, Outcome>>(), pending = List<[Term<S>]>()
   first = hits.first() else return matches
   template = bind(query, @trie.value(first.leaf).pattern, shape.variable_count)
@@ -190,7 +191,7 @@ pub fn Index.instances(self, query: Term<S>) -> List<Match<S, Outcome>> {
     lowest = stored.specificity
 
     var bindings = copy template
-    rebind(edit bindings, shape.steps, stored.pattern, edit pending)
+    rebind(edit bindings, @symbols, shape.steps, proof_only(query), stored.pattern, edit pending)
     matches.push(Match { pattern: stored.pattern, outcome: stored.outcome, bindings })
   }
 

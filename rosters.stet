@@ -5,8 +5,10 @@
 // that say which symbols each has near its top. Those bytes are called marks.
 
 import masks { bitmask_x64, clear_first_set_bit, first_set_bit }
-import ./shapes { Step, arity_of, end_of_subtree, is_copy }
+import ./comparing { arity_of, end_of_subtree, is_copy }
+import ./shapes { Step }
 import ./symbols { Code, Symbols }
+import ./terms { Term }
 import ./trie { Leaf }
 
 // There's a column for each of the root's first three children, and for each of their first three.
@@ -141,19 +143,25 @@ pub fn most_specific_first(take members: List<Member>) -> List<Member> {
   sorted
 }
 
-pub fn marks_of<S: Key + Copy + Owned>(symbols: Symbols<S>, steps: [Step]) -> Marks {
+pub fn marks_of<S: Key + Copy + Owned>(
+  symbols: Symbols<S>,
+  steps: [Step],
+  pattern: ProofOnly<Term<S>>,
+) -> Marks {
   var marks = [u8(0); column_count], at = 1
   marks[live_column] = 1
   for child in 0..min(arity_of(symbols, steps[0]), fanout) {
     column = first_symbol_column + child * (1 + fanout)
-    if child == 1 { marks[twins_column] = u8(is_copy(steps, 1, at, at)) }
+    if child == 1 {
+      marks[twins_column] = u8(is_copy(symbols, steps, pattern, 1, at, at))
+    }
 
     marks[column] = mark_of(steps[at])
     grandchildren = arity_of(symbols, steps[at])
     at += 1
     for grandchild in 0..grandchildren {
       if grandchild < fanout { marks[column + 1 + grandchild] = mark_of(steps[at]) }
-      at = end_of_subtree(symbols, steps, at)
+      at = end_of_subtree(symbols, steps, pattern, at)
     }
   }
 

@@ -1,10 +1,11 @@
 import random
 import ./notation { parse }
-import ./shapes { acquire_shape }
+import ./shapes { acquire_shape, shape_of }
 
 fn marks_for(edit symbols: Symbols<Text>, text: Str) -> Marks {
-  shape = acquire_shape(edit symbols, parse(text))
-  marks_of(symbols, shape.steps)
+  pattern = parse(text)
+  shape = acquire_shape(edit symbols, pattern)
+  marks_of(symbols, shape.steps, proof_only(pattern))
 }
 
 fn has_marks(marks: Marks, wanted: Marks) -> Bool {
@@ -34,8 +35,8 @@ test "marks settle a query only if they cover all of its symbols, and it has no 
     ("f(?x, ?y, ?z, a)", false),
   )
   var symbols = Symbols<Text>.new()
-  shape = acquire_shape(edit symbols, parse(query))
-  expect says_it_all(marks_of(symbols, shape.steps), shape.specificity) == settled
+  marks = marks_for(edit symbols, query)
+  expect says_it_all(marks, shape_of(symbols, parse(query)).specificity) == settled
 }
 
 fn random_marks(edit rng: random.Rng, rarity: Int) -> Marks {

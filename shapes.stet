@@ -194,66 +194,6 @@ fn Variables.count(self) -> Size { @few.size + @rest.size }
 
 fn bit_of(name: Str) -> u64 { u64(1) << ((name.size + (name.bytes.last() else 0)) % 64) }
 
-// Whether the pattern with the `specific` steps is an instance of the one with the `general` steps.
-// `starts` is scratch space, so that a loop of calls allocates only once.
-pub fn generalizes<S: Key + Copy + Owned>(
-  symbols: Symbols<S>,
-  general: [Step],
-  specific: [Step],
-  edit starts: List<Int>,
-) -> Bool {
-  if general.size > specific.size { return false }
-
-  // For each general position, this has the specific one that it's matched with.
-  starts.clear()
-  var at = 0
-  for step in general {
-    starts.push(at)
-    if not is_variable(step) {
-      if specific[at] != step { return false }
-      at += 1
-    } else if step == fresh {
-      at = end_of_subtree(symbols, specific, at)
-    } else {
-      first = first_position(step)
-      if not is_copy(specific, starts[first], starts[first + 1], at) { return false }
-      at += starts[first + 1] - starts[first]
-    }
-  }
-
-  true
-}
-
-// Whether the subtree at position `at` equals the earlier one from `start` to `end`. A variable
-// that was new in the first is a repeat in the second.
-pub inline fn is_copy(steps: [Step], start: Int, end: Int, at: Int) -> Bool {
-  for earlier in start..end {
-    wanted = if steps[earlier] == fresh { repeat(earlier) } else { steps[earlier] }
-    if steps[at + earlier - start] != wanted { return false }
-  }
-
-  true
-}
-
-// How many children a step opens, which later steps then read.
-pub inline fn arity_of<S: Key + Copy + Owned>(symbols: Symbols<S>, step: Step) -> Size {
-  symbols.arity(max(step, unknown))
-}
-
-pub inline fn end_of_subtree<S: Key + Copy + Owned>(
-  symbols: Symbols<S>,
-  steps: [Step],
-  start: Int,
-) -> Int {
-  var at = start, unread = 1
-  while unread > 0 {
-    unread += arity_of(symbols, steps[at]) - 1
-    at += 1
-  }
-
-  at
-}
-
 // The claims above are written in these words, which are never compiled.
 
 pub spec fn is_shape_of<S: Key + Copy + Owned>(

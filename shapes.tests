@@ -27,13 +27,6 @@ test "each way to narrow a pattern makes it more specific" {
   expect chain.map(text => spelled(text).specificity) == [0, 1, 2, 4, 5]
 }
 
-test "a pattern generalizes those that are narrower, and itself" {
-  var symbols = Symbols<Text>.new(), starts = List<Int>()
-  keys = chain.map(text => acquire_shape(edit symbols, parse(text)).steps)
-  (a, b) = (each(0..keys.size), each(0..keys.size))
-  expect generalizes(symbols, keys[a], keys[b], edit starts) == (a <= b)
-}
-
 test "names are told apart, however many there are and however alike" (picks: List<u8>) {
   pool: List<Text> = List.filled_by(50, at => if at == 0 { "" } else { "{at}x" })
   used = pool + picks.map(pick => pool[pick % pool.size])

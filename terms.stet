@@ -2,7 +2,9 @@
 //
 // Nothing here recurses, so a term can be as deep as memory allows.
 
-import ./meaning { preorder, preorders, stacked_subterms }
+part proofs/terms
+
+import ./meaning { fills_in, preorder, preorders, stacked_subterms }
 
 // A symbol with its children, of which a constant has none, or a variable with its name.
 pub type Term<S: Key + Copy + Owned> = symbol(S, List<Term<S>>) | variable(Text)
@@ -79,9 +81,16 @@ fn Term.has_same_root(self, other: Term<S>) -> Bool {
 // Returns a copy with each bound variable replaced by its subtree. Other variables stay, and so do
 // any that are inside those subtrees.
 pub fn Term.substitute(self, bindings: Bindings<S>) -> Term<S> {
+  claim fills_in(self, bindings, result)
+
   // Going backward leaves each symbol's children on top of the stack, with the first one last.
   var built = List<Term<S>>()
-  for term in reverse @subterms() {
+  proof remaining_is_the_rest(self, preorder(self).size)
+  for at, term in reverse @subterms() {
+    invariant are_filled_in(remaining(self, at), bindings, built)
+
+    proof remaining_is_the_rest(self, at)
+    spec before = built
     match term {
       :variable(name) => built.push(bindings.get(name) else term)
       :symbol(symbol, children) => {
@@ -90,6 +99,8 @@ pub fn Term.substitute(self, bindings: Bindings<S>) -> Term<S> {
         built.push(:symbol(symbol, new_children))
       }
     }
+
+    proof building_fills_in(remaining(self, at), bindings, before, built)
   }
 
   built.pop() else panic("the root is built last")

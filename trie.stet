@@ -7,9 +7,10 @@
 part generalizations, instances
 
 import ./blocks { Block, Blocks, start_of }
+import ./comparing { arity_of }
 import ./nodes { Edge, Link, Nodes, nowhere }
 import ./reader { CellId, Reader, whole }
-import ./shapes { Step, arity_of, is_variable }
+import ./shapes { Step, is_variable }
 import ./symbols { Symbols }
 import ./terms { Term }
 

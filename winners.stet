@@ -22,15 +22,30 @@ fn Index.winners_by_pairs(self, take hits: List<Hit<S, Outcome>>) -> List<Hit<S,
 
   var winners = List<Hit<S, Outcome>>(), starts = List<Int>()
   for hit in take hits {
-    key = @trie.key(hit.leaf)
-    is_beaten = winners.any(
-      winner => winner.stored.specificity > hit.stored.specificity
-        and generalizes(@symbols, key, @trie.key(winner.leaf), edit starts)
-    )
-    if not is_beaten { winners.push(hit) }
+    if not @is_beaten(hit, winners, edit starts) { winners.push(hit) }
   }
 
   winners
+}
+
+inline fn Index.is_beaten(
+  self,
+  hit: Hit<S, Outcome>,
+  winners: [Hit<S, Outcome>],
+  edit starts: List<Int>,
+) -> Bool {
+  key = @trie.key(hit.leaf)
+  general: ProofOnly<Term<S>> = proof_only(hit.stored.pattern)
+  for winner in winners {
+    if winner.stored.specificity <= hit.stored.specificity { continue }
+
+    specific: ProofOnly<Term<S>> = proof_only(winner.stored.pattern)
+    if generalizes(@symbols, key, general, @trie.key(winner.leaf), specific, edit starts) {
+      return true
+    }
+  }
+
+  false
 }
 
 // Searches the tree for each winner's generalizations, which come after it.

@@ -193,7 +193,7 @@ pub spec fn is_key_of<S: Key + Copy + Owned>(
   spells(symbols, steps, pattern) and not steps.has(unknown)
 }
 
-proof fn accepted_keeps_pace<S: Key + Copy + Owned>(
+pub proof fn accepted_keeps_pace<S: Key + Copy + Owned>(
   symbols: Symbols<S>,
   steps: [Step],
   pattern: Term<S>,
@@ -201,7 +201,7 @@ proof fn accepted_keeps_pace<S: Key + Copy + Owned>(
   count: Int,
 ) {
   require symbols.is_valid(), is_key_of(symbols, steps, pattern)
-  require accept(symbols, steps, steps.size, subject), 0 <= count <= steps.size
+  require accept(symbols, steps, count, subject), count >= 0
   decreases count
   claim unread(steps, count, subject).size == unread(steps, count, pattern).size
 

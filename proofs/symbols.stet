@@ -133,9 +133,15 @@ pub proof fn code_is_in_use<S: Key + Copy + Owned>(symbols: Symbols<S>, symbol: 
   spec code = symbols.code(symbol, arity)
   claim code == unknown
     or (code > 0 and symbols.uses(code) > 0 and symbols.arity_for(code) == arity)
-  claim symbols.arity_for(unknown) == 0 and symbols.uses(unknown) == 0
 
   codes_follow_records(symbols)
+  unfold symbols.is_valid()
+}
+
+pub proof fn unknown_is_unused<S: Key + Copy + Owned>(symbols: Symbols<S>) {
+  require symbols.is_valid()
+  claim symbols.arity_for(unknown) == 0 and symbols.uses(unknown) == 0
+
   unfold symbols.is_valid()
 }
 
