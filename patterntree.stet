@@ -77,7 +77,7 @@ pub fn Index.insert(edit self, take pattern: Term<S>, take outcome: Outcome) -> 
     release_steps(edit @symbols, steps)
     sequence = @trie.value(leaf).sequence
     stored = Stored { pattern, outcome, variable_count, specificity, sequence }
-    return replace(edit @trie.value(leaf), stored).outcome
+    return @trie.replace_value(leaf, stored).outcome
   }
 
   leaf = @trie.add(steps, Stored {
@@ -121,7 +121,7 @@ pub fn Index.get(self, pattern: Term<S>) -> Entry<S, Outcome>? {
 
 // Lists the patterns in the order that they were stored.
 pub fn Index.entries(self) -> List<Entry<S, Outcome>> {
-  var all = @trie.values()
+  var all = @trie.stored_values()
   all.sort_by_int(stored => stored.sequence)
   var entries = List<Entry<S, Outcome>>()
   for stored in take all { entries.push(stored.entry()) }

@@ -4,14 +4,14 @@
 // leaves. There's a node only for a beginning that two keys share. A leaf hangs from the last such
 // node, and the rest of its steps are read from its key.
 
-part generalizations, instances
+part branches, generalizations, instances, proofs/branches, proofs/trie
 
-import ./blocks { Block, Blocks, start_of }
+import ./blocks { Block, Blocks, Contents, start_of }
 import ./comparing { arity_of }
 import ./nodes { Edge, Link, Nodes, nowhere }
 import ./reader { CellId, Reader, whole }
-import ./shapes { Step, is_variable }
-import ./symbols { Symbols }
+import ./shapes { Step, fresh, is_variable }
+import ./symbols { Symbols, unknown }
 import ./terms { Term }
 
 // A positive Link is a node, and a negative one is the block of a leaf's key, negated.
@@ -19,10 +19,15 @@ pub type Trie<T: Owned> {
   nodes: Nodes,
   root: Link,
   keys: Blocks,
-  values: List<T?>,
+  pub readonly values: List<T?>,
   vacant: List<i32>,  // The ids of values that were removed, which can be used again.
   single_step_keys: Size = 0,
+  paths: ProofOnly<Paths>,
+  pub readonly rows: ProofOnly<List<Row>>,
 }
+
+// The key of the value that has some id, and its block. They're empty and 0 if the id is vacant.
+pub spec data Row { block: Block, key: List<Step> }
 
 // Says where a key and its value are, for as long as they're stored.
 pub data Leaf { key: Block, id: i32 }
@@ -32,23 +37,43 @@ const id_word = 0
 const size_word = 1
 const first_step_word = 2
 
-// A node on a key's path, and the position that it reads. The root's parent is `nowhere`.
-type Stop { parent: Link, node: Link, position: Int }
-
 fn is_node(link: Link) -> Bool { link > 0 }
 fn is_leaf(link: Link) -> Bool { link < 0 }
 
 pub fn Trie.new() -> Trie<T> {
+  claim result.is_valid() and result.values.size == 0 and result.rows.size == 0
+
   var nodes = Nodes.new()
   root = nodes.add()
-  Trie { nodes, root, keys: Blocks.new(), values: [], vacant: [] }
+  Trie {
+    nodes,
+    root,
+    keys: Blocks.new(),
+    values: [],
+    vacant: [],
+    paths: proof_only(Paths().with_entry(root, Path { steps: [] })),
+    rows: proof_only([]),
+  }
 }
 
-pub fn Trie.value(self, leaf: Leaf) -> edit T {
+pub fn Trie.value(self, leaf: Leaf) -> read T {
   @values[leaf.id] else panic("a Leaf isn't kept once it's removed")
 }
 
+pub fn Trie.replace_value(edit self, leaf: Leaf, take value: T) -> T {
+  proved require @is_valid() and @has(leaf)
+  claim @is_valid() and @rows == old @rows
+  claim identical(some(result), (old @values)[leaf.id])
+  claim identical(@values, (old @values).with_item_at(leaf.id, some(old value)))
+
+  replace(edit @values[leaf.id], value) else panic("a Leaf isn't kept once it's removed")
+}
+
 pub inline fn Trie.key(self, leaf: Leaf) -> [Step] {
+  proved require @stores_keys() and @has(leaf)
+  claim result == @rows[leaf.id].key
+
+  proof key_is_stored(self, leaf.id)
   @keys.tail(leaf.key, first_step_word, @keys.get(leaf.key, size_word))
 }
 
@@ -56,64 +81,100 @@ pub inline fn Trie.prefetch_key(self, leaf: Leaf) { @keys.words.prefetch(start_o
 pub inline fn Trie.prefetch_value(self, leaf: Leaf) { @values.prefetch(leaf.id) }
 
 pub fn Trie.find(self, key: [Step]) -> Leaf? {
+  proved require @is_valid()
+  claim if result is some(leaf) { @has(leaf) and @rows[leaf.id].key == key }
+  claim every id, row in @rows {
+    if row.block != 0 and row.key == key { result?.id == id }
+  }
+
   Stop { node, position, .. } = @last_stop(key)
   link = @nodes.child(node, key[position])
+  proof edge_leads_on(self, node, key[position])
+  proof stored_key_is_found(self, key, node)
   if is_leaf(link) and @key(@leaf_at(link)) == key { @leaf_at(link) } else { none }
 }
 
 // The key mustn't be there already.
 pub fn Trie.add(edit self, key: [Step], take value: T) -> Leaf {
+  proved require @is_valid() and not key.has(unknown) and key.size > 0
+  claim @is_valid() and @has(result) and @is_added(old self, result, key, old value)
+
+  var stop = @last_stop(key)
+  var rival = @nodes.child(stop.node, key[stop.position])
+
+  // The two keys get nodes for as far as they agree.
+  while rival != nowhere {
+    invariant @is_valid() and is_stop(@paths, key, stop) and stop.position < key.size
+    invariant rival <= 0 and rival == @nodes.link(stop.node, key[stop.position])
+
+    proof edge_leads_on(self, stop.node, key[stop.position])
+    rival_leaf = @leaf_at(rival)
+    proof key_is_stored(self, rival_leaf.id)
+    rival_step = @key(rival_leaf)[stop.position + 1]
+    spec before = self
+    stop = @push_down(key, stop, rival, rival_step)
+    proof moved_leaf_still_hangs(before, self, rival_leaf.id, stop.node)
+    proof edge_leads_on(self, stop.node, rival_step)
+    if key[stop.position] != rival_step { rival = nowhere }
+  }
+
+  spec before = self
   leaf = @new_leaf(key, value)
-  @single_step_keys += Int(key.size == 1)
-  stop = @last_stop(key)
-  rival = @nodes.child(stop.node, key[stop.position])
-  if rival == nowhere {
-    moved = @nodes.add_child(stop.node, key[stop.position], -leaf.key)
-    @relink(key, stop, moved)
-    return leaf
-  }
-
-  // The two keys get nodes for as far as they agree, from the bottom up.
-  shared = key.common_prefix(@key(@leaf_at(rival))).size
-  rival_step = @key(@leaf_at(rival))[shared]
-  var node = @nodes.add_child(@nodes.add(), rival_step, rival)
-  node = @nodes.add_child(node, key[shared], -leaf.key)
-  for step in reverse key[stop.position + 1..shared] {
-    node = @nodes.add_child(@nodes.add(), step, node)
-  }
-
-  @nodes.replace_child(stop.node, key[stop.position], node)
+  proof leaves_have_blocks(before)
+  _ = @set_leaf(key, stop, -leaf.key)
+  proof added_leaf_hangs(before, self, leaf, key)
   leaf
 }
 
 // Takes a value out, along with the nodes that are no longer shared.
 pub fn Trie.remove(edit self, key: [Step], leaf: Leaf) -> T {
-  // `fork` is the last node above the leaf's own that has to stay.
-  var stop = @first_stop(), fork = stop
+  proved require @is_valid() and @has(leaf) and @rows[leaf.id].key == key
+  claim @is_valid() and identical(some(result), (old @values)[leaf.id])
+  claim identical(@values, (old @values).with_item_at(leaf.id, none))
+  claim @rows == (old @rows).with_item_at(leaf.id, vacant_row())
+
+  var trail = List<Link>(), stop = @first_stop(key)
+  trail.reserve_exact(16)
   while @next_stop(key, stop) is some(next) {
-    if @nodes.child_count(stop.node) > 1 { fork = stop }
+    invariant is_stop(@paths, key, stop)
+      and is_trail(@paths, key, trail)
+      and trail.size == stop.position
+
+    trail.push(stop.node)
     stop = next
   }
 
-  node = @nodes.remove_child(stop.node, key[stop.position])
-  @relink(key, stop, node)
-  if stop.parent != nowhere and @only_leaf(node) is some(sibling) {
-    var unshared = @nodes.child(fork.node, key[fork.position])
-    for step in key[fork.position + 1..=stop.position] {
-      @nodes.free(replace(edit unshared, @nodes.child(unshared, step)))
-    }
+  proof stored_key_is_found(self, key, stop.node)
+  node = @set_leaf(key, stop, nowhere)
+  value = @free_leaf(key, leaf)
+  proof removed_leaf_is_gone(old self, self, leaf)
+  @collapse(key, trail, node)
+  value
+}
 
-    @nodes.replace_child(fork.node, key[fork.position], sibling)
+// While a node has only a leaf, that takes the node's place. `trail` has the nodes above it.
+inline fn Trie.collapse(edit self, key: [Step], trail: [Link], last: Link) {
+  proved require @is_valid()
+    and is_trail(@paths, key, trail)
+    and is_node_at(@paths, key, trail.size, last)
+  claim @is_valid()
+
+  var node = last
+  for position, parent in reverse trail {
+    invariant @is_valid()
+      and is_trail(@paths, key, trail[..position])
+      and is_node_at(@paths, key, position, node)
+
+    sibling = @only_leaf(node) else return
+    spec before = self
+    @pull_up(parent, key[position], node, sibling)
+    proof raised_leaf_still_hangs(before, self, node, sibling)
+    node = parent
   }
-
-  @keys.free(leaf.key, first_step_word + key.size)
-  @vacant.push(leaf.id)
-  @single_step_keys -= Int(key.size == 1)
-  @values[leaf.id].take() else panic("a leaf is removed only once")
 }
 
 // Lists the values in no particular order.
-pub fn Trie.values(self) -> List<read T> {
+pub fn Trie.stored_values(self) -> List<read T> {
   var found = List<read T>()
   for slot in @values {
     if slot is some(value) { found.push(value) }
@@ -123,12 +184,22 @@ pub fn Trie.values(self) -> List<read T> {
 }
 
 inline fn Trie.leaf_at(self, link: Link) -> Leaf {
+  proved require @is_valid() and link < 0 and @paths.has(link)
+  claim result.key == -link and @has(result)
+
+  proof leaves_have_blocks(self)
   Leaf { key: -link, id: @keys.get(-link, id_word) }
 }
 
 fn Trie.new_leaf(edit self, key: [Step], take value: T) -> Leaf {
+  proved require @stores_keys() and not key.has(unknown) and key.size > 0
+  claim @stores_keys() and @has(result) and @is_added(old self, result, key, old value)
+  claim not (old @keys.held).has(result.key)
+
+  proof unfold are_stored(@keys.held, @rows, @values, @vacant, @single_step_keys)
   id = @vacant.pop() else {
     @values.push(none)
+    @rows = proof_only(@rows + [vacant_row()])
     i32(@values.size - 1)
   }
 
@@ -137,40 +208,57 @@ fn Trie.new_leaf(edit self, key: [Step], take value: T) -> Leaf {
   @keys.set(block, id_word, id)
   @keys.set(block, size_word, i32(key.size))
   @keys.set_tail(block, first_step_word, key)
+  @single_step_keys += Int(key.size == 1)
+  @rows = proof_only(@rows.with_item_at(id, Row { block, key }))
+  prove is_stored(@keys.held, id, @rows[id])
+  prove every other, row in @rows { row.block == 0 or is_stored(@keys.held, other, row) }
+  proof unfold are_stored(@keys.held, @rows, @values, @vacant, @single_step_keys)
   Leaf { key: block, id }
 }
 
-fn Trie.first_stop(self) -> Stop { Stop { parent: nowhere, node: @root, position: 0 } }
+fn Trie.free_leaf(edit self, key: [Step], leaf: Leaf) -> T {
+  proved require @stores_keys() and @has(leaf) and @rows[leaf.id].key == key
+  claim @stores_keys() and identical(some(result), (old @values)[leaf.id])
+  claim identical(@values, (old @values).with_item_at(leaf.id, none))
+  claim @rows == (old @rows).with_item_at(leaf.id, vacant_row())
 
-inline fn Trie.next_stop(self, key: [Step], stop: Stop) -> Stop? {
-  child = @nodes.child(stop.node, key[stop.position])
-  if is_node(child) {
-    Stop { parent: stop.node, node: child, position: stop.position + 1 }
+  proof unfold are_stored(@keys.held, @rows, @values, @vacant, @single_step_keys)
+  @keys.free(leaf.key, first_step_word + key.size)
+  @vacant.push(leaf.id)
+  @single_step_keys -= Int(key.size == 1)
+  @rows = proof_only(@rows.with_item_at(leaf.id, vacant_row()))
+  prove every other, row in @rows { row.block == 0 or is_stored(@keys.held, other, row) }
+  @values[leaf.id].take() else panic("a leaf is removed only once")
+}
+
+// The claims above are written in these words, which are never compiled.
+
+pub spec fn Trie.is_valid(self) -> Bool {
+  is_tree(@nodes, @root, @paths) and @stores_keys() and are_hung(@paths, @rows)
+}
+
+pub spec fn Trie.has(self, leaf: Leaf) -> Bool {
+  0 <= leaf.id < @rows.size
+    and leaf.id < @values.size
+    and leaf.key > 0
+    and @rows[leaf.id].block == leaf.key
+}
+
+pub spec fn vacant_row() -> Row { Row { block: 0, key: [] } }
+
+// Whether the only change is that an id that was vacant, or a new one, has this key and value.
+pub spec fn Trie.is_added(self, before: Trie<T>, leaf: Leaf, key: [Step], value: T) -> Bool {
+  row = Row { block: leaf.key, key }
+  if 0 <= leaf.id < before.rows.size {
+    before.rows[leaf.id] == vacant_row()
+      and leaf.id < before.values.size
+      and before.values[leaf.id] is none
+      and @rows == before.rows.with_item_at(leaf.id, row)
+      and identical(@values, before.values.with_item_at(leaf.id, some(value)))
   } else {
-    none
+    leaf.id == before.rows.size
+      and leaf.id == before.values.size
+      and @rows == before.rows + [row]
+      and identical(@values, before.values + [some(value)])
   }
-}
-
-inline fn Trie.last_stop(self, key: [Step]) -> Stop {
-  var stop = @first_stop()
-  while @next_stop(key, stop) is some(next) { stop = next }
-  stop
-}
-
-// Tells a node's parent where the node is now.
-fn Trie.relink(edit self, key: [Step], stop: Stop, moved: Link) {
-  if moved == stop.node { return }
-
-  if stop.parent == nowhere {
-    @root = moved
-  } else {
-    @nodes.replace_child(stop.parent, key[stop.position - 1], moved)
-  }
-}
-
-fn Trie.only_leaf(self, node: Link) -> Link? {
-  if @nodes.child_count(node) != 1 { return none }
-
-  only = @nodes.any_child(node)
-  if is_leaf(only) { only } else { none }
 }
