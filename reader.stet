@@ -4,8 +4,12 @@
 // one step. Each subtree that's reached gets a cell, so that its symbol is looked up just once
 // however many branches of the tree come to it.
 
+part proofs/reader
+
+import ./proofs/matching { same_start_reads_alike }
 import ./shapes { Step, first_position, fresh, is_variable }
-import ./symbols { Code, Symbols, unknown }
+import ./spelling { accept, accepts, children_of, fit, fits_at, unread }
+import ./symbols { Code, Symbols, code_is_in_use, unknown }
 import ./terms { Term }
 
 pub type CellId = i32
@@ -17,10 +21,12 @@ pub const whole: CellId = 0
 const batch_size = 8
 
 pub type Reader<S: Key + Copy + Owned> {
-  symbols: read Symbols<S>,
+  pub readonly symbols: read Symbols<S>,
   cells: List<Cell<S>>,
   // Siblings that have no cells yet, and what follows them.
   batches: List<([Term<S>], CellId)> = [],
+  rests: ProofOnly<List<Rest<S>>>,
+  pub readonly subject: ProofOnly<Term<S>>,
 }
 
 type Cell<S: Key + Copy + Owned> {
@@ -38,20 +44,41 @@ type Cell<S: Key + Copy + Owned> {
 }
 
 pub inline fn Reader.new(symbols: Symbols<S>, subject: Term<S>) -> Reader<S> {
+  proved require symbols.is_valid()
+  claim result.reads(symbols, subject) and result.has_read([], 0, whole)
+
   var cells = List<Cell<S>>()
   cells.reserve(32)
   cells.push(Cell { term: subject, code: code_of(symbols, subject), after: whole })
-  Reader { symbols, cells }
+  Reader {
+    symbols,
+    cells,
+    rests: proof_only([Rest { terms: [subject] }]),
+    subject: proof_only(subject),
+  }
 }
 
-pub inline fn Reader.code(self, cell: CellId) -> Code { @cells[cell].code }
+pub inline fn Reader.code(self, cell: CellId) -> Code {
+  proved require @is_valid()
+  claim result >= 0 and every step: Step { step < 0 or @passes(step, cell) == (step == result) }
+
+  proof cell_is_right(self, cell)
+  @cells[cell].code
+}
 
 // Returns what follows a cell that a variable has matched.
 pub inline fn Reader.skip(edit self, cell: CellId) -> CellId {
+  proved require @is_valid() and @has(cell)
+  claim @is_valid() and @keeps(old self, (old self).cell_count()) and @goes_on(cell, fresh, result)
+
+  proof cell_is_right(self, cell)
   if @cells[cell].after < 0 {
     (siblings, after) = @batches[~@cells[cell].after]
-    next = @add_cells(siblings, after)
+    next = @add_cells(siblings, after, proof_only(@rest(cell)[1 + siblings.size..]))
+    spec before = self
     @cells[cell].after = next
+    proof cell_is_right(before, cell)
+    proof one_cell_changes(before, self, cell)
   }
 
   @cells[cell].after
@@ -59,22 +86,47 @@ pub inline fn Reader.skip(edit self, cell: CellId) -> CellId {
 
 // Returns what follows a cell that a symbol has matched.
 pub inline fn Reader.enter(edit self, cell: CellId) -> CellId {
+  proved require @is_valid() and @has(cell)
+  claim @is_valid()
+    and @keeps(old self, (old self).cell_count())
+    and @goes_on(cell, unknown, result)
+
+  proof cell_is_right(self, cell)
   if @cells[cell].inside != whole { return @cells[cell].inside }
 
   after = @skip(cell)
   children = @cells[cell].term.children()
   if children.is_empty() { return after }
 
-  first = @add_cells(children, after)
+  first = @add_cells(children, after, proof_only(@rest(cell)[1..]))
+  spec before = self
   @cells[cell].inside = first
+  proof cell_is_right(before, cell)
+  proof one_cell_changes(before, self, cell)
   first
 }
 
 // Returns the first sibling's cell.
-inline fn Reader.add_cells(edit self, take siblings: [Term<S>], after: CellId) -> CellId {
+inline fn Reader.add_cells(
+  edit self,
+  take siblings: [Term<S>],
+  after: CellId,
+  following: ProofOnly<List<Term<S>>>,
+) -> CellId {
+  proved require @is_valid() and siblings.size > 0 and @is_at(after, following)
+  claim @is_valid()
+    and @keeps(old self, (old self).cell_count())
+    and @is_at(result, old siblings + following)
+
+  proof unfold @is_valid()
+  spec all = siblings
   first = i32(@cells.size)
-  for term in siblings.first_items(batch_size) {
+  for count, term in siblings.first_items(batch_size) {
+    invariant @cells.size == first + count and are_added(old self, self, all, following)
+    invariant every at in first..@cells.size { @cells[at].after == at + 1 }
+
     @cells.push(Cell { term, code: code_of(@symbols, term), after: i32(@cells.size + 1) })
+    @rests = proof_only(@rests + [Rest { terms: all[count..] + following }])
   }
 
   var last_after = after
@@ -84,24 +136,51 @@ inline fn Reader.add_cells(edit self, take siblings: [Term<S>], after: CellId) -
   }
 
   @cells[@cells.size - 1].after = last_after
+  proof added_cells_are_right(old self, self, all, after, following)
   first
 }
 
 // Notes that the current branch reads this cell at this position.
-pub inline fn Reader.mark(edit self, position: Int, cell: CellId) { @cells[position].marked = cell }
+pub inline fn Reader.mark(edit self, position: Int, cell: CellId) {
+  proved require @is_valid()
+  claim @is_valid() and @keeps(old self, position) and @is_marked(position, cell)
+
+  @cells[position].marked = cell
+  proof cell_is_right(old self, position)
+  proof one_cell_changes(old self, self, position)
+}
 
 // Whether a cell equals the one that the current branch gave to the repeated variable.
 pub inline fn Reader.repeats(self, step: Step, cell: CellId) -> Bool {
+  proved require @is_valid() and step < fresh
+  claim result == @passes(step, cell)
+
+  proof unfold @is_valid()
   first = @cells[@cells[first_position(step)].marked]
   first.code == @cells[cell].code and first.term.is_equal_to(@cells[cell].term)
 }
 
 // Whether the steps of a key from this position on match the subject from this cell on.
 pub inline fn Reader.fits(edit self, key: [Step], start: Int, first: CellId) -> Bool {
+  proved require @is_valid() and @has_read(key, start, first)
+  claim @is_valid() and @keeps(old self, start)
+  claim if result {
+    accept(@symbols, key, key.size, @subject)
+  } else {
+    not fit(@symbols, key, @subject)
+  }
+
   var cell = first
   for position in start..key.size {
+    invariant @is_valid() and @keeps(old self, start) and @has_read(key, position, cell)
+
     step = key[position]
+    spec unmarked = self
     @mark(position, cell)
+    proof reading_is_kept(unmarked, self, key, position, cell)
+    proof fitting_step_passes(self, key, position, cell)
+    spec marked = self
+    spec here = cell
     if is_variable(step) {
       if step != fresh and not @repeats(step, cell) { return false }
       cell = @skip(cell)
@@ -109,11 +188,17 @@ pub inline fn Reader.fits(edit self, key: [Step], start: Int, first: CellId) -> 
       if step != @code(cell) { return false }
       cell = @enter(cell)
     }
+
+    proof reading_goes_on(marked, self, key, position, here, cell)
   }
 
   true
 }
 
 inline fn code_of<S: Key + Copy + Owned>(symbols: Symbols<S>, term: Term<S>) -> Code {
+  proved require symbols.is_valid()
+  claim result == symbols.code_at(term) and result >= 0
+
+  proof if term is :symbol(its, all) { code_is_in_use(symbols, its, all.size) }
   if term is :symbol(symbol, children) { symbols.find(symbol, children.size) } else { unknown }
 }

@@ -77,9 +77,7 @@ pub spec fn accepts<S: Key + Copy + Owned>(
   if steps[at] >= 0 { return symbols.code_at(here[0]) == steps[at] }
 
   first = -1 - steps[at]
-  first < at
-    and unread(steps, first, subject).size > 0
-    and unread(steps, first, subject)[0] == here[0]
+  first >= at or unread(steps, first, subject).first() == here[0]
 }
 
 // Whether the first `count` steps accept the subject.
@@ -111,6 +109,7 @@ pub spec fn fits_at<S: Key + Copy + Owned>(
 
   here = unread(steps, at, subject)
   here.size > 0
+    and -1 - steps[at] < max(at, 1)
     and (steps[at] < 0 or here[0] is :symbol(_, _))
     and accepts(symbols, steps, at, subject)
 }
