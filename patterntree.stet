@@ -43,7 +43,7 @@ type Stored<S: Key + Copy + Owned, Outcome: Owned> {
 }
   claim @specificity == constraint_count(names(@pattern))
 
-type Hit<S: Key + Copy + Owned, Outcome: Owned> { leaf: Leaf, stored: read Stored<S, Outcome> }
+type Hit<S: Key + Copy + Owned, Outcome: Owned> = trie.Hit<Stored<S, Outcome>>
 
 // A stored pattern, with the variable names that it was stored under, and its outcome.
 pub data Entry<S: Key + Copy + Owned, Outcome: Owned> {
@@ -203,13 +203,7 @@ pub fn Index.instances(self, query: Term<S>) -> List<Match<S, Outcome>> {
 fn Index.hits(self, subject: Term<S>) -> List<Hit<S, Outcome>> {
   from self
 
-  var hits = List<Hit<S, Outcome>>()
-  @trie.each_generalization(@symbols, subject, leaf => hits.push(Hit {
-    leaf,
-    stored: @trie.value(leaf),
-  }))
-
-  hits
+  @trie.generalizations(@symbols, subject)
 }
 
 fn Index.ranked_hits(self, subject: Term<S>) -> List<Hit<S, Outcome>> {

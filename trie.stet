@@ -4,13 +4,17 @@
 // leaves. There's a node only for a beginning that two keys share. A leaf hangs from the last such
 // node, and the rest of its steps are read from its key.
 
-part branches, generalizations, instances, proofs/branches, proofs/trie
+part branches, generalizations, instances, proofs/branches, proofs/generalizations, proofs/trie
 
 import ./blocks { Block, Blocks, Contents, start_of }
 import ./comparing { arity_of }
-import ./nodes { Edge, Link, Nodes, nowhere }
-import ./reader { CellId, Reader, whole }
+import ./nodes { Edge, Link, Nodes, links_are_known, nowhere }
+import ./reader {
+  CellId, Reader, fitting_step_passes, longer_steps_read_alike, reading_goes_on, reading_is_kept,
+  whole,
+}
 import ./shapes { Step, fresh, is_variable }
+import ./spelling { accept, children_of, fit, fits_at }
 import ./symbols { Symbols, unknown }
 import ./terms { Term }
 
