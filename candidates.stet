@@ -18,7 +18,7 @@ fn Index.ranked_instances(self, query: Shape, term: ProofOnly<Term<S>>) -> List<
   if steps.has(unknown) { return [] }
 
   // The walk of the tree is given up for the roster, if it doesn't finish soon.
-  var search = @trie.search()
+  var search = @trie.search(@symbols, steps)
   budget = if has_roster(steps) {
     @rosters.size_of(steps[0]) / rows_per_child
   } else {
@@ -51,7 +51,9 @@ fn Index.keep_instances(self, query: [Step], term: ProofOnly<Term<S>>, edit memb
 
     member = members[at]
     members[kept] = member
-    pattern: ProofOnly<Term<S>> = proof_only(@trie.value(member.leaf).pattern)
+    pattern: ProofOnly<Term<S>> = proof_only(
+      if @trie.values.get(member.leaf.id) is some(some(stored)) { stored.pattern } else { term }
+    )
     kept += Int(generalizes(@symbols, query, term, @trie.key(member.leaf), pattern, edit starts))
   }
 

@@ -4,11 +4,18 @@
 // leaves. There's a node only for a beginning that two keys share. A leaf hangs from the last such
 // node, and the rest of its steps are read from its key.
 
-part branches, generalizations, instances, proofs/branches, proofs/generalizations, proofs/trie
+part branches
+part generalizations
+part instances
+part proofs/branches
+part proofs/generalizations
+part proofs/instances
+part proofs/trie
 
 import ./blocks { Block, Blocks, Contents, start_of }
-import ./comparing { arity_of }
-import ./nodes { Edge, Link, Nodes, links_are_known, nowhere }
+import ./comparing { arity_of, subterm_lies_there }
+import ./nodes { Edge, Link, Nodes, has_step, links_are_known, nowhere }
+import ./proofs/matching { is_key_of, step_reads_its_subterm }
 import ./reader {
   CellId, Reader, fitting_step_passes, longer_steps_read_alike, reading_goes_on, reading_is_kept,
   whole,
