@@ -93,6 +93,7 @@ pub fn Index.insert(edit self, take pattern: Term<S>, take outcome: Outcome) -> 
       steps[0],
       Member { leaf, specificity: i32(specificity) },
       marks_of(@symbols, steps, proof_only(old pattern)),
+      @next_sequence,
     )
   }
 

@@ -8,7 +8,7 @@ fn marks_for(edit symbols: Symbols<Text>, text: Str) -> Marks {
   marks_of(symbols, shape.steps, proof_only(pattern))
 }
 
-fn has_marks(marks: Marks, wanted: Marks) -> Bool {
+fn passes_for(marks: Marks, wanted: Marks) -> Bool {
   List.filled_by(column_count, at => at).all(at => wanted[at] == 0 or wanted[at] == marks[at])
 }
 
@@ -23,7 +23,7 @@ test "marks tell patterns apart by their top two levels, and by equal first chil
   )
   var symbols = Symbols<Text>.new()
   wanted = marks_for(edit symbols, query)
-  expect has_marks(marks_for(edit symbols, pattern), wanted) == passes
+  expect passes_for(marks_for(edit symbols, pattern), wanted) == passes
 }
 
 test "marks settle a query only if they cover all of its symbols, and it has no repeat" {
@@ -56,7 +56,7 @@ test "a scan agrees with a list, as a roster fills and empties" (seed: u64) {
       model.push(
         (Member { leaf: Leaf { key: 1, id: i32(turn) }, specificity: 1 }, random_marks(edit rng, 1))
       )
-      rosters.add(7, model[model.size - 1].0, model[model.size - 1].1)
+      rosters.add(7, model[model.size - 1].0, model[model.size - 1].1, turn)
     } else if not model.is_empty() {
       rosters.remove(7, model.remove(rng.below(model.size)).0.leaf.id)
     }
@@ -65,7 +65,7 @@ test "a scan agrees with a list, as a roster fills and empties" (seed: u64) {
 
     wanted = random_marks(edit rng, 8)
     expect rosters.scan(7, wanted)
-      == model.filter(row => has_marks(row.1, wanted)).map(row => row.0)
+      == model.filter(row => passes_for(row.1, wanted)).map(row => row.0)
     expect rosters.size_of(7) == model.size
     expect (rosters.by_root.get(7)?.members.size else 0) <= 4 * model.size
   }
