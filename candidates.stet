@@ -28,11 +28,13 @@ fn Index.ranked_instances(self, query: Shape, term: ProofOnly<Term<S>>) -> List<
   if not @trie.advance(@symbols, steps, edit search, budget) {
     marks = marks_of(@symbols, steps, term)
     var members = @rosters.scan(steps[0], marks)
-    if says_it_all(marks, query.specificity) { return most_specific_first(members) }
+    if says_it_all(marks, query.specificity) {
+      return most_specific_first(members, @rosters.listings)
+    }
 
     if not @trie.advance(@symbols, steps, edit search, members.size / candidates_per_child) {
       @keep_instances(steps, term, edit members)
-      return most_specific_first(members)
+      return most_specific_first(members, @rosters.listings)
     }
   }
 

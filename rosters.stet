@@ -4,7 +4,7 @@
 // symbol that's thousands of nodes. A roster instead tests 64 patterns at a time, by a few bytes
 // that say which symbols each has near its top. Those bytes are called marks.
 
-part proofs/rosters
+part proofs/rosters, proofs/sorting
 
 import masks { bitmask_x64, clear_first_set_bit, first_set_bit }
 import ./comparing { arity_of, end_of_subtree, is_copy }
@@ -324,25 +324,86 @@ inline fn Roster.marks_of_rows(self, kept: [u32], capacity: Size) -> List<u8> {
 
 // A stable sort, which counts the members of each specificity if that's quicker than comparing
 // them.
-pub fn most_specific_first(take members: List<Member>) -> List<Member> {
+pub fn most_specific_first(
+  take members: List<Member>,
+  listings: ProofOnly<Listings>,
+) -> List<Member> {
+  proved require are_in_order(listings, members)
+    and every member in members { member.specificity >= 0 }
+  claim are_by_specificity(listings, result)
+  claim (every member in result { (old members).has(member) })
+    and every member in old members { result.has(member) }
+
   var highest = 0
-  for member in members { highest = max(highest, member.specificity) }
-  if highest >= members.size {
-    members.sort_by(member => -member.specificity)
-    return members
+  for at, member in members {
+    invariant highest >= 0 and every done in 0..at { members[done].specificity <= highest }
+
+    highest = max(highest, member.specificity)
   }
 
-  var places = List.filled(highest + 1, 0), total = 0
-  for member in members { places[member.specificity] += 1 }
-  for edit place in reverse places { total += replace(edit place, total) }
+  if highest < members.size { return sorted_by_counting(members, highest, listings) }
 
-  var sorted = copy members
-  for member in members {
+  members.sort_by(member => -member.specificity)
+  members
+}
+
+inline fn sorted_by_counting(
+  members: [Member],
+  highest: Size,
+  listings: ProofOnly<Listings>,
+) -> List<Member> {
+  proved require are_in_order(listings, members)
+    and every member in members { 0 <= member.specificity <= highest }
+  claim are_by_specificity(listings, result)
+  claim (every member in result { members.has(member) })
+    and every member in members { result.has(member) }
+
+  var places = first_places(members, highest), sorted = copy members
+  for at, member in members {
+    invariant sorted.size == members.size and places.size == highest + 1
+    invariant are_placed(listings, members, at, places, sorted)
+
+    spec before = sorted
+    spec starts = places
     sorted[places[member.specificity]] = member
+    places[member.specificity] += 1
+    proof one_more_is_placed(listings, members, at, starts, before, places, sorted)
+  }
+
+  proof all_are_placed(listings, members, places, sorted)
+  sorted
+}
+
+// For each specificity, where its first member goes.
+inline fn first_places(members: [Member], highest: Size) -> List<Int> {
+  proved require every member in members { 0 <= member.specificity <= highest }
+  claim result.size == highest + 1
+    and every level in 0..result.size { result[level] == count_above(members, level) }
+
+  var places = List.filled(highest + 1, 0), total = 0
+  for at, member in members {
+    invariant places.size == highest + 1
+      and every level in 0..places.size { places[level] == count_at(members, at, level) }
+
     places[member.specificity] += 1
   }
 
-  sorted
+  for level in reverse 0..places.size {
+    invariant places.size == highest + 1 and total == count_above(members, level - 1)
+    invariant every each in 0..places.size {
+      places[each]
+        == if each >= level {
+          count_above(members, each)
+        } else {
+          count_at(members, members.size, each)
+        }
+    }
+
+    proof levels_adjoin(members, level)
+    total += replace(edit places[level], total)
+  }
+
+  places
 }
 
 pub fn marks_of<S: Key + Copy + Owned>(
@@ -413,4 +474,15 @@ pub spec fn is_scan(listings: Listings, root: Code, wanted: Marks, members: [Mem
       if listing.root == root and has_marks(listing.marks, wanted) { members.has(listing.member) }
     })
     and are_in_order(listings, members)
+}
+
+// Whether the most specific are first, and those that tie are in the order that they came.
+pub spec fn are_by_specificity(listings: Listings, members: [Member]) -> Bool {
+  every later in 0..members.size {
+    every earlier in 0..later {
+      members[earlier].specificity > members[later].specificity
+        or (members[earlier].specificity == members[later].specificity
+          and order_of(listings, members[earlier]) < order_of(listings, members[later]))
+    }
+  }
 }

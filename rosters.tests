@@ -81,6 +81,6 @@ test "members are sorted by specificity, and ties keep their order" (ranks: List
     specificity: ranks[at],
   })
 
-  expect most_specific_first(members)
+  expect most_specific_first(members, Rosters.new().listings)
     == members.sorted_by(member => (-member.specificity, member.leaf.id))
 }
