@@ -7,10 +7,11 @@ part candidates, proofs/order, winners
 import scan
 import ./bindings { bind, rebind }
 import ./comparing { generalizes }
+import ./marks { marks_of, says_it_all }
 import ./meaning { constraint_count, is_strict_instance, names }
 import ./notation
 import ./proofs/ranking { strict_instance_has_more_constraints }
-import ./rosters { Member, Rosters, marks_of, most_specific_first, says_it_all }
+import ./rosters { Member, Rosters, most_specific_first }
 import ./shapes { Shape, Step, acquire_shape, release_steps, shape_of }
 import ./symbols { Symbols, unknown }
 import ./terms

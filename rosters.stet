@@ -7,26 +7,11 @@
 part proofs/rosters, proofs/sorting
 
 import masks { bitmask_x64, clear_first_set_bit, first_set_bit }
-import ./comparing { arity_of, end_of_subtree, is_copy }
-import ./shapes { Step }
-import ./symbols { Code, Symbols }
-import ./terms { Term }
+import ./marks { Marks, column_count, has_marks, live_column }
+import ./symbols { Code }
 import ./trie { Leaf }
 
-// There's a column for each of the root's first three children, and for each of their first three.
-const fanout = 3
-const live_column = 0
-const twins_column = 1  // Whether the first two children are equal.
-const first_symbol_column = 2
-const column_count = first_symbol_column + fanout * (1 + fanout)
 const lanes = 64
-
-// The first symbols to be stored, which tend to be the common ones, have marks of their own. The
-// rest share the other half, which only lets more candidates through.
-const first_shared_mark = 128
-
-// An instance has each mark that its generalization has, apart from those that are 0.
-pub type Marks = [u8; column_count]
 
 pub data Member { leaf: Leaf, specificity: i32 }
 
@@ -406,49 +391,7 @@ inline fn first_places(members: [Member], highest: Size) -> List<Int> {
   places
 }
 
-pub fn marks_of<S: Key + Copy + Owned>(
-  symbols: Symbols<S>,
-  steps: [Step],
-  pattern: ProofOnly<Term<S>>,
-) -> Marks {
-  var marks = [u8(0); column_count], at = 1
-  marks[live_column] = 1
-  for child in 0..min(arity_of(symbols, steps[0]), fanout) {
-    column = first_symbol_column + child * (1 + fanout)
-    if child == 1 {
-      marks[twins_column] = u8(is_copy(symbols, steps, pattern, 1, at, at))
-    }
-
-    marks[column] = mark_of(steps[at])
-    grandchildren = arity_of(symbols, steps[at])
-    at += 1
-    for grandchild in 0..grandchildren {
-      if grandchild < fanout { marks[column + 1 + grandchild] = mark_of(steps[at]) }
-      at = end_of_subtree(symbols, steps, pattern, at)
-    }
-  }
-
-  marks
-}
-
-// Whether every pattern that has a query's root and its marks is an instance of it.
-pub fn says_it_all(marks: Marks, specificity: Int) -> Bool {
-  1 + marks[first_symbol_column..].count(mark => 0 < mark < first_shared_mark) == specificity
-}
-
-fn mark_of(step: Step) -> u8 {
-  if step < first_shared_mark {
-    u8(max(step, 0))
-  } else {
-    u8(first_shared_mark + step % first_shared_mark)
-  }
-}
-
 // The claims above are written in these words, which are never compiled.
-
-pub spec fn has_marks(marks: Marks, wanted: Marks) -> Bool {
-  every column in 0..column_count { wanted[column] == 0 or wanted[column] == marks[column] }
-}
 
 pub spec fn order_of(listings: Listings, member: Member) -> Int {
   listings.get(member.leaf.id)?.order else 0
