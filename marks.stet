@@ -4,8 +4,8 @@ part proofs/marks
 
 import ./comparing { arity_of, end_of_subtree, is_copy, subterm_lies_there }
 import ./meaning {
-  Substitution, constraint_count, is_instance, names, names_are_in_preorder, preorder, preorders,
-  turns_into,
+  Substitution, constraint_count, is_instance, is_renaming, names, names_are_in_preorder, preorder,
+  preorders, turns_into,
 }
 import ./proofs/matching {
   first_lies_there, is_key_of, step_reads_its_subterm, steps_accept_just_instances,

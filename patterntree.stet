@@ -2,20 +2,25 @@
 
 pub module
 
-part candidates, proofs/order, winners
+part candidates, contents, proofs/index, proofs/order, winners
 
 import scan
 import ./bindings { bind, rebind }
 import ./comparing { generalizes }
-import ./marks { marks_of, says_it_all }
-import ./meaning { constraint_count, is_strict_instance, names }
+import ./marks { are_marks_of, marks_are_kept, marks_of, renaming_has_the_same_marks, says_it_all }
+import ./meaning { constraint_count, is_instance, is_renaming, is_strict_instance, names }
 import ./notation
-import ./proofs/ranking { strict_instance_has_more_constraints }
+import ./proofs/composing { renamings_are_alike }
+import ./proofs/matching { is_key_of, only_renamings_share_steps, steps_fit_their_pattern }
+import ./proofs/ranking { renamings_have_one_count, strict_instance_has_more_constraints }
 import ./rosters { Member, Rosters, most_specific_first }
-import ./shapes { Shape, Step, acquire_shape, release_steps, shape_of }
-import ./symbols { Symbols, unknown }
+import ./shapes {
+  Shape, Step, acquire_shape, has_more_uses, release_steps, shape_of, spelling_is_kept,
+}
+import ./spelling { spells }
+import ./symbols { Code, Symbols, unknown }
 import ./terms
-import ./trie { Leaf, Trie }
+import ./trie { Leaf, Row, Trie, rows_match_values }
 
 pub type Term<S: Key + Copy + Owned> = terms.Term<S>
 pub type Bindings<S: Key + Copy + Owned> = terms.Bindings<S>
@@ -33,6 +38,7 @@ pub type Index<S: Key + Copy + Owned, Outcome: Owned> {
   next_sequence: Int,
   pub readonly size: Size,
 }
+  claim @parts().agree()
 
 // `sequence` gives the order in which the patterns were stored.
 type Stored<S: Key + Copy + Owned, Outcome: Owned> {
@@ -43,6 +49,7 @@ type Stored<S: Key + Copy + Owned, Outcome: Owned> {
   sequence: Int,
 }
   claim @specificity == constraint_count(names(@pattern))
+  claim @variable_count == names(@pattern).size - @specificity
 
 type Hit<S: Key + Copy + Owned, Outcome: Owned> = trie.Hit<Stored<S, Outcome>>
 
@@ -60,6 +67,8 @@ pub data Match<S: Key + Copy + Owned, Outcome: Owned> {
 }
 
 pub fn Index.new() -> Index<S, Outcome> {
+  claim result.size == 0 and every pattern: Term<S> { result.rule_for(pattern) is none }
+
   Index {
     symbols: Symbols.new(),
     trie: Trie.new(),
@@ -73,14 +82,39 @@ pub fn Index.new() -> Index<S, Outcome> {
 // The pattern then keeps its place in the order, but takes the new names, which the new outcome may
 // refer to.
 pub fn Index.insert(edit self, take pattern: Term<S>, take outcome: Outcome) -> ignorable Outcome? {
+  spec was = (old self).rule_for(old pattern)
+  claim identical(result, was?.outcome) and @size == old @size + Int(was is none)
+  claim @gives(old pattern, old outcome)
+    and @only_changes(old self, old pattern, @rule_for(old pattern))
+
+  // A new pattern comes after all the others, and one that's replaced keeps its place.
+  claim match was {
+    some(rule) => @sequence_of(old pattern) == rule.sequence
+    none => every other: Term<S> {
+      if (old self).rule_for(other) is some(rule) { rule.sequence < @sequence_of(old pattern) }
+    }
+  }
+
+  spec before = @parts()
+  proof parts_are_valid(before)
+  proof sequences_are_earlier(before)
   Shape { steps, variable_count, specificity } = acquire_shape(edit @symbols, pattern)
+  spec acquired = @symbols
+  proof more_uses_keep_keys(before, acquired, steps)
+  proof steps_find_the_id(before, acquired, steps, pattern)
+  proof own_symbols_keep_keys(before)
+  proof only_renamings_share_steps(acquired, steps, pattern, steps, pattern)
   if @trie.find(steps) is some(leaf) {
     release_steps(edit @symbols, steps)
     sequence = @trie.value(leaf).sequence
     stored = Stored { pattern, outcome, variable_count, specificity, sequence }
-    return @trie.replace_value(leaf, stored).outcome
+    replaced = @trie.replace_value(leaf, stored)
+    proof replacing_keeps_agreement(before, acquired, @parts(), leaf.id, old pattern)
+    proof one_change_spares_other_rules(before, @parts(), leaf.id, old pattern)
+    return replaced.outcome
   }
 
+  proof steps_fit_their_pattern(acquired, steps, pattern)
   leaf = @trie.add(steps, Stored {
     pattern,
     outcome,
@@ -90,35 +124,64 @@ pub fn Index.insert(edit self, take pattern: Term<S>, take outcome: Outcome) -> 
   })
 
   if has_roster(steps) {
-    @rosters.add(
-      steps[0],
-      Member { leaf, specificity: i32(specificity) },
-      marks_of(@symbols, steps, proof_only(old pattern)),
-      @next_sequence,
-    )
+    marks = marks_of(@symbols, steps, proof_only(old pattern))
+    @rosters.add(steps[0], Member { leaf, specificity: i32(specificity) }, marks, @next_sequence)
   }
 
   @next_sequence += 1
   @size += 1
+  proof rows_change_the_uses(before.trie.rows, @trie.rows, leaf.id)
+  prove @parts().differ_at(before, leaf.id) and @parts().agree_on(leaf.id)
+  proof one_change_keeps_agreement(before, acquired, @parts(), leaf.id, old pattern)
+  proof one_change_spares_other_rules(before, @parts(), leaf.id, old pattern)
   none
 }
 
 // Removes a pattern, under any variable names, and returns its outcome if it was there.
 pub fn Index.remove(edit self, pattern: Term<S>) -> ignorable Outcome? {
+  spec was = (old self).rule_for(pattern)
+  claim identical(result, was?.outcome)
+  claim if was is none {
+    identical(self, old self)
+  } else {
+    @size == old @size - 1 and @only_changes(old self, pattern, none)
+  }
+
+  spec before = @parts()
+  proof parts_are_valid(before)
+  proof sequences_are_earlier(before)
+  proof own_symbols_keep_keys(before)
   steps = shape_of(@symbols, pattern).steps
+  proof steps_find_the_id(before, @symbols, steps, pattern)
   leaf = try @trie.find(steps)
+  proof listing_is_stored(before, leaf.id)
   removed = @trie.remove(steps, leaf)
   if has_roster(steps) { @rosters.remove(steps[0], leaf.id) }
+  proof row_is_counted(before.trie.rows, leaf.id)
   release_steps(edit @symbols, steps)
   @size -= 1
+  proof rows_change_the_uses(before.trie.rows, @trie.rows, leaf.id)
+  prove @parts().differ_at(before, leaf.id)
+  proof one_change_keeps_agreement(before, before.symbols, @parts(), leaf.id, pattern)
+  proof one_change_spares_other_rules(before, @parts(), leaf.id, pattern)
   removed.outcome
 }
 
 // Looks up this very pattern, under any variable names. It does no matching.
 pub fn Index.get(self, pattern: Term<S>) -> Entry<S, Outcome>? {
   from self
+  claim match @rule_for(pattern) {
+    none => result is none
+    some(rule) => result is some(entry)
+      and entry.pattern == rule.pattern
+      and identical(entry.outcome, rule.outcome)
+  }
 
-  @trie.value(try @trie.find(shape_of(@symbols, pattern).steps)).entry()
+  proof parts_are_valid(@parts())
+  proof own_symbols_keep_keys(@parts())
+  steps = shape_of(@symbols, pattern).steps
+  proof steps_find_the_id(@parts(), @symbols, steps, pattern)
+  @trie.value(try @trie.find(steps)).entry()
 }
 
 // Lists the patterns in the order that they were stored.

@@ -17,7 +17,7 @@ pub data Member { leaf: Leaf, specificity: i32 }
 
 // What a member was added with. A later one has a higher `order`.
 pub spec data Listing { root: Code, member: Member, marks: Marks, order: Int }
-pub type Listings = SpecMap<i32, Listing>
+pub type Listings = SpecMap<Int, Listing>
 
 // The members are in the order that they were added, and one that's removed leaves a gap. `marks`
 // has one column after another, each `capacity` long, and then padding for the last group of lanes.
@@ -36,7 +36,7 @@ pub type Rosters {
 }
 
 pub fn Rosters.new() -> Rosters {
-  claim result.is_valid() and every id: i32 { not result.listings.has(id) }
+  claim result.is_valid() and every id: Int { not result.listings.has(id) }
 
   Rosters {}
 }

@@ -67,6 +67,54 @@ spec fn may_turn_into<S: Key + Copy + Owned>(
   specific is some(subtree) and turns_into(part, by_name, subtree)
 }
 
+proof fn substitution_keeps_marks<S: Key + Copy + Owned>(
+  symbols: Symbols<S>,
+  query: Term<S>,
+  by_name: Substitution<S>,
+  pattern: Term<S>,
+) {
+  require turns_into(query, by_name, pattern)
+  claim keeps_marks(symbols, query, pattern)
+
+  if has_twins(query) {
+    prove turns_into(children_of(query)[1], by_name, children_of(pattern)[1])
+    turns_into_one_term(
+      children_of(query)[0],
+      by_name,
+      children_of(pattern)[0],
+      children_of(pattern)[1],
+    )
+  }
+
+  prove every column in first_symbol_column..column_count {
+    may_turn_into(marked(query, column), by_name, marked(pattern, column))
+  } by {
+    child = (column - first_symbol_column) / (1 + fanout)
+    child_turns_into(query, by_name, pattern, child)
+    child_turns_into(
+      child_at(query, child),
+      by_name,
+      child_at(pattern, child),
+      (column - first_symbol_column) % (1 + fanout) - 1,
+    )
+  }
+}
+
+proof fn instance_keeps_marks<S: Key + Copy + Owned>(
+  symbols: Symbols<S>,
+  query: Term<S>,
+  pattern: Term<S>,
+) {
+  require is_instance(pattern, query)
+  claim keeps_marks(symbols, query, pattern)
+
+  prove every by_name: Substitution<S> {
+    if turns_into(query, by_name, pattern) { keeps_marks(symbols, query, pattern) }
+  } by {
+    substitution_keeps_marks(symbols, query, by_name, pattern)
+  }
+}
+
 pub proof fn instance_has_the_marks<S: Key + Copy + Owned>(
   symbols: Symbols<S>,
   wanted: Marks,
@@ -79,51 +127,37 @@ pub proof fn instance_has_the_marks<S: Key + Copy + Owned>(
     is_instance(pattern, query)
   claim has_marks(marks, wanted)
 
-  prove every by_name: Substitution<S> {
-    if turns_into(query, by_name, pattern) { has_marks(marks, wanted) }
-  } by {
-    substitution_keeps_marks(symbols, wanted, query, by_name, marks, pattern)
-  }
-}
-
-proof fn substitution_keeps_marks<S: Key + Copy + Owned>(
-  symbols: Symbols<S>,
-  wanted: Marks,
-  query: Term<S>,
-  by_name: Substitution<S>,
-  marks: Marks,
-  pattern: Term<S>,
-) {
-  require are_marks_of(symbols, wanted, query),
-    are_marks_of(symbols, marks, pattern),
-    turns_into(query, by_name, pattern)
-  claim has_marks(marks, wanted)
-
+  instance_keeps_marks(symbols, query, pattern)
   unfold are_marks_of(symbols, wanted, query)
   unfold are_marks_of(symbols, marks, pattern)
-  if has_twins(query) {
-    prove turns_into(children_of(query)[1], by_name, children_of(pattern)[1])
-    turns_into_one_term(
-      children_of(query)[0],
-      by_name,
-      children_of(pattern)[0],
-      children_of(pattern)[1],
-    )
-  }
+}
 
-  prove every column in first_symbol_column..column_count {
-    wanted[column] == 0 or wanted[column] == marks[column]
-  } by {
-    child = (column - first_symbol_column) / (1 + fanout)
-    child_turns_into(query, by_name, pattern, child)
-    child_turns_into(
-      child_at(query, child),
-      by_name,
-      child_at(pattern, child),
-      (column - first_symbol_column) % (1 + fanout) - 1,
-    )
-    prove may_turn_into(marked(query, column), by_name, marked(pattern, column))
-  }
+// Whether the top of a term has the same marks, and equal first children, once it's filled in.
+spec fn keeps_marks<S: Key + Copy + Owned>(
+  symbols: Symbols<S>,
+  general: Term<S>,
+  specific: Term<S>,
+) -> Bool {
+  (not has_twins(general) or has_twins(specific))
+    and every column in first_symbol_column..column_count {
+      mark = mark_at(symbols, marked(general, column))
+      mark == 0 or mark == mark_at(symbols, marked(specific, column))
+    }
+}
+
+pub proof fn renaming_has_the_same_marks<S: Key + Copy + Owned>(
+  symbols: Symbols<S>,
+  marks: Marks,
+  pattern: Term<S>,
+  renamed: Term<S>,
+) {
+  require are_marks_of(symbols, marks, pattern), is_renaming(pattern, renamed)
+  claim are_marks_of(symbols, marks, renamed)
+
+  instance_keeps_marks(symbols, pattern, renamed)
+  instance_keeps_marks(symbols, renamed, pattern)
+  unfold are_marks_of(symbols, marks, pattern)
+  unfold are_marks_of(symbols, marks, renamed)
 }
 
 // Marks depend only on the codes of the pattern's own symbols.

@@ -6,7 +6,7 @@
 // undone.
 
 import ../meaning {
-  Substitution, constraint_count, is_instance, is_strict_instance, names, turns_into,
+  Substitution, constraint_count, is_instance, is_renaming, is_strict_instance, names, turns_into,
 }
 import ../terms { Term }
 
@@ -169,6 +169,32 @@ pub proof fn strict_instance_has_more_constraints<S: Key + Copy + Owned>(
   } by {
     adds_constraints_or_renames(general, by_name, specific)
   }
+}
+
+proof fn instance_has_as_many_constraints<S: Key + Copy + Owned>(
+  specific: Term<S>,
+  general: Term<S>,
+) {
+  require is_instance(specific, general)
+  claim constraint_count(names(specific)) >= constraint_count(names(general))
+
+  names_fit(general)
+  prove every by_name: Substitution<S> {
+    if turns_into(general, by_name, specific) {
+      constraint_count(names(specific)) >= constraint_count(names(general))
+    }
+  } by {
+    instance_is_expansion(general, by_name, specific)
+    expansion_adds_constraints(by_name, names(general))
+  }
+}
+
+pub proof fn renamings_have_one_count<S: Key + Copy + Owned>(a: Term<S>, b: Term<S>) {
+  require is_renaming(a, b)
+  claim constraint_count(names(a)) == constraint_count(names(b))
+
+  instance_has_as_many_constraints(a, b)
+  instance_has_as_many_constraints(b, a)
 }
 
 // The definitions fit SPEC.md's example, so the lemma above isn't true for want of any instances.
