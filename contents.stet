@@ -38,3 +38,46 @@ pub spec fn Index.only_changes(
     )
   }
 }
+
+// Whether one stored pattern ranks ahead of another.
+pub spec fn Index.is_ahead(self, first: Term<S>, second: Term<S>) -> Bool {
+  opaque
+
+  (a, b) = (constraint_count(names(first)), constraint_count(names(second)))
+  a > b or (a == b and @sequence_of(first) < @sequence_of(second))
+}
+
+// Whether each result ranks ahead of the later ones, so that none is given twice.
+pub spec fn Index.are_in_rank_order(self, results: [Match<S, Outcome>]) -> Bool {
+  every later in 0..results.size {
+    every earlier in 0..later {
+      results[earlier].pattern != results[later].pattern
+        and @is_ahead(results[earlier].pattern, results[later].pattern)
+    }
+  }
+}
+
+// Whether this is a stored pattern with its outcome, and its bindings turn it into the subject.
+pub spec fn Index.is_match(self, found: Match<S, Outcome>, subject: Term<S>) -> Bool {
+  @gives(found.pattern, found.outcome)
+    and is_instance(subject, found.pattern)
+    and are_bindings(found.pattern, found.bindings, subject)
+}
+
+pub spec fn Index.has_match(self, pattern: Term<S>, subject: Term<S>) -> Bool {
+  @holds(pattern) and is_instance(subject, pattern)
+}
+
+// Whether some match for the subject is a strict instance of this pattern.
+pub spec fn Index.has_narrower_match(self, pattern: Term<S>, subject: Term<S>) -> Bool {
+  any other: Term<S> {
+    @has_match(other, subject) and is_strict_instance(other, pattern)
+  }
+}
+
+pub spec fn includes<S: Key + Copy + Owned, Outcome: Owned>(
+  results: [Match<S, Outcome>],
+  pattern: Term<S>,
+) -> Bool {
+  any found in results { found.pattern == pattern }
+}

@@ -2,25 +2,29 @@
 
 pub module
 
-part candidates, contents, proofs/index, proofs/order, winners
+part candidates, contents, proofs/index, proofs/order, proofs/winners, winners
 
 import scan
 import ./bindings { bind, rebind }
 import ./comparing { generalizes }
 import ./marks { are_marks_of, marks_are_kept, marks_of, renaming_has_the_same_marks, says_it_all }
-import ./meaning { constraint_count, is_instance, is_renaming, is_strict_instance, names }
+import ./meaning {
+  are_bindings, constraint_count, is_instance, is_renaming, is_strict_instance, names,
+}
 import ./notation
-import ./proofs/composing { renamings_are_alike }
-import ./proofs/matching { is_key_of, only_renamings_share_steps, steps_fit_their_pattern }
+import ./proofs/composing { instances_chain, renamings_are_alike }
+import ./proofs/matching {
+  is_key_of, only_renamings_share_steps, steps_accept_just_instances, steps_fit_their_pattern,
+}
 import ./proofs/ranking { renamings_have_one_count, strict_instance_has_more_constraints }
 import ./rosters { Member, Rosters, most_specific_first }
 import ./shapes {
   Shape, Step, acquire_shape, has_more_uses, release_steps, shape_of, spelling_is_kept,
 }
-import ./spelling { spells }
+import ./spelling { fit, spells }
 import ./symbols { Code, Symbols, unknown }
 import ./terms
-import ./trie { Leaf, Row, Trie, rows_match_values }
+import ./trie { Leaf, Row, Trie, hit_count, rows_match_values }
 
 pub type Term<S: Key + Copy + Owned> = terms.Term<S>
 pub type Bindings<S: Key + Copy + Owned> = terms.Bindings<S>
@@ -196,42 +200,58 @@ pub fn Index.entries(self) -> List<Entry<S, Outcome>> {
 // Finds every stored pattern that matches the subject, most specific first. The bindings are for
 // the pattern's variables. A variable in the subject is like a constant that no pattern mentions.
 pub fn Index.matches(self, subject: Term<S>) -> List<Match<S, Outcome>> {
-  claim is_ranked(result)
+  claim every found in result { @is_match(found, subject) }
+  claim every pattern: Term<S> {
+    if @has_match(pattern, subject) { includes(result, pattern) }
+  }
 
-  matches = to_matches(@ranked_hits(subject), subject)
-  proof descending_is_ranked(matches)
-  matches
+  claim @are_in_rank_order(result) and is_ranked(result)
+
+  hits = @ranked_hits(subject)
+  proof hits_have_every_match(self, subject, hits)
+  @to_matches(hits, subject)
 }
 
 // Finds the matches that no other match is a strict instance of, in the order of `matches`. If
 // there are several, the stored patterns are ambiguous about this subject.
 pub fn Index.most_specific(self, subject: Term<S>) -> List<Match<S, Outcome>> {
-  claim is_ranked(result)
+  claim every found in result {
+    @is_match(found, subject) and not @has_narrower_match(found.pattern, subject)
+  }
 
-  matches = to_matches(@winners(@ranked_hits(subject)), subject)
-  proof descending_is_ranked(matches)
-  matches
+  claim every pattern: Term<S> {
+    if @has_match(pattern, subject) and not @has_narrower_match(pattern, subject) {
+      includes(result, pattern)
+    }
+  }
+
+  claim @are_in_rank_order(result) and is_ranked(result)
+
+  hits = @ranked_hits(subject)
+  spec all = hits
+  winners = @winners(hits)
+  proof winners_have_no_narrower_match(self, subject, all, winners)
+  @to_matches(winners, subject)
 }
 
 // Returns the first of `matches`, without ranking or binding the rest.
 pub fn Index.best_match(self, subject: Term<S>) -> Match<S, Outcome>? {
+  claim if result is some(found) { @is_match(found, subject) }
   claim if @matches(subject) returns all {
     match result {
       none => all.is_empty()
       some(found) => not all.is_empty()
+        and found.pattern == all[0].pattern
+        and identical(found.outcome, all[0].outcome)
         and every other in all { not is_strict_instance(other.pattern, found.pattern) }
     }
   }
 
   hits = @hits(subject)
+  proof hits_have_every_match(self, subject, hits)
   at = try hits.find_min_by(hit => hit.stored.rank())
-  prove every hit in hits {
-    not is_strict_instance(hit.stored.pattern, hits[at].stored.pattern)
-  } by {
-    strict_instance_has_more_constraints(hit.stored.pattern, hits[at].stored.pattern)
-  }
-
-  hits[at].stored.to_match(subject)
+  proof lowest_rank_is_ahead(self, subject, hits, at)
+  @to_match(hits[at], subject)
 }
 
 // Finds every stored pattern that the query generalizes, most specific first. The bindings are for
@@ -267,36 +287,76 @@ pub fn Index.instances(self, query: Term<S>) -> List<Match<S, Outcome>> {
 // Finds the patterns that match, in no particular order.
 fn Index.hits(self, subject: Term<S>) -> List<Hit<S, Outcome>> {
   from self
+  claim @are_all_hits(subject, result) and result.all_distinct(hit => hit.leaf.id)
 
-  @trie.generalizations(@symbols, subject)
-}
-
-fn Index.ranked_hits(self, subject: Term<S>) -> List<Hit<S, Outcome>> {
-  claim is_descending(result)
-  claim is_permutation(result, @hits(subject))
-
-  var hits = @hits(subject)
-  hits.sort_by(hit => hit.stored.rank())
+  proof parts_are_valid(@parts())
+  hits = @trie.generalizations(@symbols, subject)
+  proof accepted_keys_are_the_matches(self, subject, hits)
   hits
 }
 
-fn to_matches<S: Key + Copy + Owned, Outcome: Owned>(
+fn Index.ranked_hits(self, subject: Term<S>) -> List<Hit<S, Outcome>> {
+  claim @are_all_hits(subject, result) and is_descending(result)
+
+  var hits = @hits(subject)
+  spec unsorted = hits
+  hits.sort_by(hit => hit.stored.rank())
+  proof permutation_has_same_items(hits, unsorted)
+  proof permutation_distinct(hits, unsorted, hit => hit.leaf.id)
+  proof sequences_differ(@parts())
+  hits
+}
+
+fn Index.to_matches(
+  self,
   take hits: List<Hit<S, Outcome>>,
   subject: Term<S>,
 ) -> List<Match<S, Outcome>> {
-  claim result.size == (old hits).size
-  claim every at in 0..result.size { identical(result[at].pattern, (old hits)[at].stored.pattern) }
+  proved require is_descending(hits) and every hit in hits { @is_hit(hit, subject) }
+  claim every found in result {
+    @is_match(found, subject) and has_pattern(old hits, found.pattern)
+  }
+
+  claim every hit in old hits { includes(result, hit.stored.pattern) }
+  claim @are_in_rank_order(result) and is_ranked(result)
 
   var matches = List<Match<S, Outcome>>()
   matches.reserve_exact(hits.size)
-  for hit in take hits { matches.push(hit.stored.to_match(subject)) }
+  for at, hit in take hits {
+    invariant matches.size == at
+    invariant every done in 0..at {
+      @is_match(matches[done], subject) and matches[done].pattern == (old hits)[done].stored.pattern
+    }
+
+    matches.push(@to_match(hit, subject))
+  }
+
+  prove every later in 0..matches.size {
+    every earlier in 0..later { @is_ahead(matches[earlier].pattern, matches[later].pattern) }
+  } by {
+    lower_rank_is_ahead(self, (old hits)[earlier].leaf.id, (old hits)[later].leaf.id)
+  }
+
+  proof ahead_is_ranked(self, matches)
+  prove every at in 0..matches.size { matches[at].pattern == (old hits)[at].stored.pattern }
   matches
+}
+
+inline fn Index.to_match(self, hit: Hit<S, Outcome>, subject: Term<S>) -> Match<S, Outcome> {
+  from hit, subject
+  proved require @is_hit(hit, subject)
+  claim @is_match(result, subject) and result.pattern == hit.stored.pattern
+
+  proof stored_is_known(@parts(), hit.leaf.id)
+  hit.stored.to_match(subject)
 }
 
 // The lower rank comes first.
 fn Stored.rank(self) -> (Int, Int) { (-@specificity, @sequence) }
 
 fn Stored.to_match(self, subject: Term<S>) -> Match<S, Outcome> {
+  proved require is_instance(subject, @pattern)
+
   Match { pattern: @pattern, outcome: @outcome, bindings: bind(@pattern, subject, @variable_count) }
 }
 

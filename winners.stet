@@ -7,21 +7,28 @@ const max_hits_to_pair = 32
 
 // The hits have to be ranked, and stay in that order.
 fn Index.winners(self, take hits: List<Hit<S, Outcome>>) -> List<Hit<S, Outcome>> {
-  proved require is_descending(hits)
-  claim is_descending(result)
+  proved require @are_ranked_hits(hits)
+  claim are_winners(old hits, (old hits).size, result)
 
-  if hits.size <= 1 { return hits }
+  if hits.size <= 1 {
+    proof lone_hit_wins(self, hits)
+    return hits
+  }
+
   if hits.size <= max_hits_to_pair { @winners_by_pairs(hits) } else { @winners_by_search(hits) }
 }
 
 // Compares each hit with the winners before it. If any hit is a strict instance of it, one of those
 // is.
 fn Index.winners_by_pairs(self, take hits: List<Hit<S, Outcome>>) -> List<Hit<S, Outcome>> {
-  proved require is_descending(hits)
-  claim is_descending(result)
+  proved require @are_ranked_hits(hits)
+  claim are_winners(old hits, (old hits).size, result)
 
   var winners = List<Hit<S, Outcome>>(), starts = List<Int>()
-  for hit in take hits {
+  for at, hit in take hits {
+    invariant are_winners(old hits, at, winners)
+
+    proof next_hit_is_judged(self, old hits, at, winners)
     if not @is_beaten(hit, winners, edit starts) { winners.push(hit) }
   }
 
@@ -34,11 +41,23 @@ inline fn Index.is_beaten(
   winners: [Hit<S, Outcome>],
   edit starts: List<Int>,
 ) -> Bool {
+  proved require @trie.is_hit(hit)
+    and every winner in winners { @trie.is_hit(winner) and winner.leaf.id != hit.leaf.id }
+  claim result == has_instance(winners, hit.stored.pattern)
+
+  proof parts_are_valid(@parts())
+  proof stored_is_known(@parts(), hit.leaf.id)
   key = @trie.key(hit.leaf)
   general: ProofOnly<Term<S>> = proof_only(hit.stored.pattern)
-  for winner in winners {
+  for at, winner in winners {
+    invariant every done in 0..at {
+      not is_instance(winners[done].stored.pattern, hit.stored.pattern)
+    }
+
+    proof stored_instance_is_strict(self, winner, hit)
     if winner.stored.specificity <= hit.stored.specificity { continue }
 
+    proof stored_is_known(@parts(), winner.leaf.id)
     specific: ProofOnly<Term<S>> = proof_only(winner.stored.pattern)
     if generalizes(@symbols, key, general, @trie.key(winner.leaf), specific, edit starts) {
       return true
@@ -50,19 +69,53 @@ inline fn Index.is_beaten(
 
 // Searches the tree for each winner's generalizations, which come after it.
 fn Index.winners_by_search(self, take hits: List<Hit<S, Outcome>>) -> List<Hit<S, Outcome>> {
-  proved require is_descending(hits)
-  claim is_descending(result)
+  proved require @are_ranked_hits(hits)
+  claim are_winners(old hits, (old hits).size, result)
 
+  spec all = hits
   lowest = hits.last()?.stored.specificity
   var winners = List<Hit<S, Outcome>>(), ruled_out = Set<i32>()
-  for hit in take hits {
+  for at, hit in take hits {
+    invariant are_winners(all, at, winners)
+    invariant every later in at..all.size {
+      ruled_out.has(all[later].leaf.id) == has_instance(winners, all[later].stored.pattern)
+    }
+
+    proof next_hit_is_judged(self, all, at, winners)
     if ruled_out.has(hit.leaf.id) { continue }
-    if hit.stored.specificity != lowest {
-      for general in @hits(hit.stored.pattern) { ruled_out.add(general.leaf.id) }
+
+    spec before = ruled_out
+    if hit.stored.specificity != lowest { @rule_out(hit.stored.pattern, edit ruled_out) }
+    prove every later in at + 1..all.size {
+      ruled_out.has(all[later].leaf.id)
+        == (before.has(all[later].leaf.id)
+          or is_instance(hit.stored.pattern, all[later].stored.pattern))
+    } by {
+      prove @trie.is_hit(all[later])
+      stored_instance_is_strict(self, hit, all[later])
     }
 
     winners.push(hit)
   }
 
   winners
+}
+
+// Adds the ids of a pattern's generalizations.
+inline fn Index.rule_out(self, pattern: Term<S>, edit ids: Set<i32>) {
+  claim every hit: Hit<S, Outcome> {
+    if @trie.is_hit(hit) {
+      ids.has(hit.leaf.id)
+        == ((old ids).has(hit.leaf.id) or is_instance(pattern, hit.stored.pattern))
+    }
+  }
+
+  generals = @hits(pattern)
+  for at, general in generals {
+    invariant every id: i32 {
+      ids.has(id) == ((old ids).has(id) or any done in 0..at { generals[done].leaf.id == id })
+    }
+
+    ids.add(general.leaf.id)
+  }
 }
