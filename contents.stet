@@ -64,6 +64,13 @@ pub spec fn Index.is_match(self, found: Match<S, Outcome>, subject: Term<S>) -> 
     and are_bindings(found.pattern, found.bindings, subject)
 }
 
+// Whether this is a stored pattern with its outcome, and its bindings turn the query into it.
+pub spec fn Index.is_instance_of(self, found: Match<S, Outcome>, query: Term<S>) -> Bool {
+  @gives(found.pattern, found.outcome)
+    and is_instance(found.pattern, query)
+    and are_bindings(query, found.bindings, found.pattern)
+}
+
 pub spec fn Index.has_match(self, pattern: Term<S>, subject: Term<S>) -> Bool {
   @holds(pattern) and is_instance(subject, pattern)
 }

@@ -34,7 +34,7 @@ pub fn Trie.advance<T: Owned, S: Key + Copy + Owned>(
 ) -> Bool {
   proved require @is_valid() and symbols.is_valid() and @is_searching(symbols, query, search)
   claim @is_searching(symbols, query, search)
-  claim if result { @has_found(symbols, query, search.found) }
+  claim if result { @has_found(symbols, query, search.found) } else { budget < Int.max_value() }
 
   var tried = 0, edges = List<Edge>()
   while search.pending.pop() is some(walk) {

@@ -2,29 +2,34 @@
 
 pub module
 
-part candidates, contents, proofs/index, proofs/order, proofs/winners, winners
+part candidates, contents, proofs/candidates, proofs/index, proofs/order, proofs/winners, winners
 
 import scan
 import ./bindings { bind, rebind }
 import ./comparing { generalizes }
-import ./marks { are_marks_of, marks_are_kept, marks_of, renaming_has_the_same_marks, says_it_all }
+import ./marks {
+  Marks, are_marks_of, instance_has_the_marks, settled_marks_make_an_instance, settles,
+  marks_are_kept, marks_of, renaming_has_the_same_marks, says_it_all,
+}
 import ./meaning {
-  are_bindings, constraint_count, is_instance, is_renaming, is_strict_instance, names,
+  are_bindings, constraint_count, is_instance, is_renaming, is_strict_instance, names, Substitution,
+  preorder, turns_into,
 }
 import ./notation
 import ./proofs/composing { instances_chain, renamings_are_alike }
 import ./proofs/matching {
-  is_key_of, only_renamings_share_steps, steps_accept_just_instances, steps_fit_their_pattern,
+  is_key_of, step_reads_its_subterm, only_renamings_share_steps, steps_accept_just_instances,
+  steps_fit_their_pattern,
 }
 import ./proofs/ranking { renamings_have_one_count, strict_instance_has_more_constraints }
-import ./rosters { Member, Rosters, most_specific_first }
+import ./rosters { Member, Rosters, are_in_order, is_scan, most_specific_first }
 import ./shapes {
-  Shape, Step, acquire_shape, has_more_uses, release_steps, shape_of, spelling_is_kept,
+  Shape, Step, acquire_shape, has_more_uses, is_shape_of, release_steps, shape_of, spelling_is_kept,
 }
-import ./spelling { fit, spells }
+import ./spelling { children_of, fit, spells }
 import ./symbols { Code, Symbols, unknown }
 import ./terms
-import ./trie { Leaf, Row, Trie, hit_count, rows_match_values }
+import ./trie { Leaf, Row, Trie, hit_count, leaf_count, rows_match_values }
 
 pub type Term<S: Key + Copy + Owned> = terms.Term<S>
 pub type Bindings<S: Key + Copy + Owned> = terms.Bindings<S>
@@ -257,30 +262,37 @@ pub fn Index.best_match(self, subject: Term<S>) -> Match<S, Outcome>? {
 // Finds every stored pattern that the query generalizes, most specific first. The bindings are for
 // the query's variables, and are subtrees of the stored pattern.
 pub fn Index.instances(self, query: Term<S>) -> List<Match<S, Outcome>> {
-  claim is_ranked(result)
+  claim every found in result { @is_instance_of(found, query) }
+  claim every pattern: Term<S> {
+    if @holds(pattern) and is_instance(pattern, query) { includes(result, pattern) }
+  }
 
+  claim @are_in_rank_order(result) and is_ranked(result)
+
+  proof parts_are_valid(@parts())
   shape = shape_of(@symbols, query)
-  hits = @ranked_instances(shape, proof_only(query))
+  members = @ranked_instances(shape, proof_only(query))
   var matches = List<Match<S, Outcome>>(), pending = List<[Term<S>]>()
-  first = hits.first() else return matches
+  first = members.first() else return matches
   template = bind(query, @trie.value(first.leaf).pattern, shape.variable_count)
-  matches.reserve_exact(hits.size)
-  var lowest = Int.max_value()
-  for at, hit in hits {
-    invariant every found in matches { constraint_count(names(found.pattern)) >= lowest }
+  matches.reserve_exact(members.size)
+  for at, member in members {
+    invariant matches.size == at
+    invariant every done in 0..at {
+      @is_instance_of(matches[done], query)
+        and @stored_for(members[done])?.pattern == matches[done].pattern
+    }
 
-    if hits.get(at + lookahead) is some(later) { @trie.prefetch_value(later.leaf) }
+    if members.get(at + lookahead) is some(later) { @trie.prefetch_value(later.leaf) }
 
-    stored = @trie.value(hit.leaf)
-    if stored.specificity > lowest { panic("a roster has its patterns' own specificities") }
-    lowest = stored.specificity
-
+    stored = @trie.value(member.leaf)
+    proof stored_is_known(@parts(), member.leaf.id)
     var bindings = copy template
     rebind(edit bindings, @symbols, shape.steps, proof_only(query), stored.pattern, edit pending)
     matches.push(Match { pattern: stored.pattern, outcome: stored.outcome, bindings })
   }
 
-  proof descending_is_ranked(matches)
+  proof members_give_the_instances(self, query, members, matches)
   matches
 }
 
