@@ -32,6 +32,19 @@ pub spec fn is_renaming<S: Key + Copy + Owned>(a: Term<S>, b: Term<S>) -> Bool {
   is_instance(a, b) and is_instance(b, a)
 }
 
+// Whether a substitution gives each of a pattern's variables a new name, and no two the same one.
+pub spec fn only_renames<S: Key + Copy + Owned>(by_name: Substitution<S>, all: [Text?]) -> Bool {
+  every mark in all {
+    if mark is some(name) {
+      by_name.get(name) is some(:variable(_)) and every other in all {
+        if other is some(other_name) and other_name != name {
+          by_name.get(other_name) != by_name.get(name)
+        }
+      }
+    }
+  }
+}
+
 // Whether filling in the variables of `general` that have bindings gives `specific`.
 pub spec fn fills_in<S: Key + Copy + Owned>(
   general: Term<S>,

@@ -195,10 +195,38 @@ pub fn Index.get(self, pattern: Term<S>) -> Entry<S, Outcome>? {
 
 // Lists the patterns in the order that they were stored.
 pub fn Index.entries(self) -> List<Entry<S, Outcome>> {
+  claim result.size == @size and every entry in result { @gives(entry.pattern, entry.outcome) }
+  claim every pattern: Term<S> {
+    if @holds(pattern) {
+      any entry in result { entry.pattern == pattern }
+    }
+  }
+
+  claim every later in 0..result.size {
+    every earlier in 0..later {
+      @sequence_of(result[earlier].pattern) < @sequence_of(result[later].pattern)
+    }
+  }
+
   var all = @trie.stored_values()
+  spec unsorted = all
+  proof values_are_the_rules(self, unsorted)
   all.sort_by_int(stored => stored.sequence)
+  spec sorted = all
+  proof permutation_has_same_items(sorted, unsorted)
+  proof permutation_distinct(sorted, unsorted, stored => stored.sequence)
   var entries = List<Entry<S, Outcome>>()
-  for stored in take all { entries.push(stored.entry()) }
+  for at, stored in take all {
+    invariant entries.size == at
+    invariant every done in 0..at {
+      entries[done].pattern == sorted[done].pattern
+        and identical(entries[done].outcome, sorted[done].outcome)
+    }
+
+    entries.push(stored.entry())
+  }
+
+  prove every at in 0..sorted.size { entries[at].pattern == sorted[at].pattern }
   entries
 }
 

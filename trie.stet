@@ -186,8 +186,12 @@ inline fn Trie.collapse(edit self, key: [Step], trail: [Link], last: Link) {
 
 // Lists the values in no particular order.
 pub fn Trie.stored_values(self) -> List<read T> {
+  claim identical(result, @values.filter_map(slot => slot))
+
   var found = List<read T>()
-  for slot in @values {
+  for at, slot in @values {
+    invariant identical(found, @values[..at].filter_map(each => each))
+
     if slot is some(value) { found.push(value) }
   }
 

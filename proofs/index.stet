@@ -432,3 +432,53 @@ proof fn replacing_keeps_agreement<S: Key + Copy + Owned, Outcome: Owned>(
   prove after.agree_on(id)
   one_change_keeps_agreement(before, symbols, after, id, pattern)
 }
+
+proof fn present_values_differ<S: Key + Copy + Owned, Outcome: Owned>(
+  values: [Stored<S, Outcome>?],
+) {
+  require are_distinct(values)
+  decreases values.size
+
+  spec present = values.filter_map(value => value)
+  claim present.size == values.count(value => value is not none)
+  claim present.all_distinct(stored => stored.sequence)
+
+  if values.size > 0 {
+    earlier = values[..values.size - 1]
+    present_values_differ(earlier)
+    before = earlier.filter_map(value => value)
+    if values[values.size - 1] is some(last) {
+      prove identical(present, before + [last])
+      prove every stored in before { stored.sequence != last.sequence }
+    } else {
+      prove identical(present, before)
+    }
+  }
+}
+
+proof fn values_are_the_rules<S: Key + Copy + Owned, Outcome: Owned>(
+  index: Index<S, Outcome>,
+  all: [Stored<S, Outcome>],
+) {
+  require identical(all, index.trie.values.filter_map(value => value))
+  claim all.size == index.size and all.all_distinct(stored => stored.sequence)
+  claim every stored in all {
+    index.gives(stored.pattern, stored.outcome)
+      and index.sequence_of(stored.pattern) == stored.sequence
+  }
+
+  claim every pattern: Term<S> {
+    if index.holds(pattern) {
+      any stored in all { stored.pattern == pattern }
+    }
+  }
+
+  sequences_are_earlier(index.parts())
+  sequences_differ(index.parts())
+  present_values_differ(index.trie.values)
+  prove every id, value in index.trie.values {
+    if value is some(stored) { id_of(index.trie.values, stored.pattern) == id }
+  } by {
+    stored_is_known(index.parts(), id)
+  }
+}

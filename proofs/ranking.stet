@@ -6,7 +6,8 @@
 // undone.
 
 import ../meaning {
-  Substitution, constraint_count, is_instance, is_renaming, is_strict_instance, names, turns_into,
+  Substitution, constraint_count, is_instance, is_renaming, is_strict_instance, names, only_renames,
+  turns_into,
 }
 import ../terms { Term }
 
@@ -195,6 +196,34 @@ pub proof fn renamings_have_one_count<S: Key + Copy + Owned>(a: Term<S>, b: Term
 
   instance_has_as_many_constraints(a, b)
   instance_has_as_many_constraints(b, a)
+}
+
+proof fn renaming_has_an_inverse<S: Key + Copy + Owned>(by_name: Substitution<S>, all: [Text?]) {
+  require only_renames(by_name, all), all_fit(all)
+  claim every mark in all { undoes(inverse_of(by_name, all), by_name, mark) }
+
+  if all.size > 0 { renaming_has_an_inverse(by_name, all[..all.size - 1]) }
+}
+
+// Two patterns are instances of each other exactly when changing names turns one into the other.
+pub proof fn renaming_changes_just_names<S: Key + Copy + Owned>(a: Term<S>, b: Term<S>) {
+  claim is_renaming(a, b) == any by_name: Substitution<S> {
+    turns_into(a, by_name, b) and only_renames(by_name, names(a))
+  }
+
+  names_fit(a)
+  prove every by_name: Substitution<S> {
+    if turns_into(a, by_name, b) { is_renaming(a, b) == only_renames(by_name, names(a)) }
+  } by {
+    if only_renames(by_name, names(a)) {
+      renaming_has_an_inverse(by_name, names(a))
+      renaming_is_undone(a, by_name, b, inverse_of(by_name, names(a)))
+    } else {
+      renamings_have_one_count(a, b)
+      instance_is_expansion(a, by_name, b)
+      expansion_adds_constraints(by_name, names(a))
+    }
+  }
 }
 
 // The definitions fit SPEC.md's example, so the lemma above isn't true for want of any instances.
