@@ -17,7 +17,7 @@ import ./terms { Bindings, Term }
 
 // Pairs each variable of `general` with the subtree that stands in its place in `specific`.
 // `count` is how many different variables there are.
-pub fn bind<S: Key + Copy + Owned>(
+internal fn bind<S: Key + Copy + Owned>(
   general: Term<S>,
   specific: Term<S>,
   count: Size,
@@ -77,7 +77,7 @@ pub fn bind<S: Key + Copy + Owned>(
 
 // Points a pattern's bindings at the subtrees of another of its instances. Copying a Map and doing
 // this is quicker than building a new one. `pending` is scratch space.
-pub inline fn rebind<S: Key + Copy + Owned>(
+internal inline fn rebind<S: Key + Copy + Owned>(
   edit bindings: Bindings<S>,
   _symbols: Symbols<S>,
   steps: [Step],

@@ -41,7 +41,7 @@ pub fn Blocks.new() -> Blocks {
 // Where a block's first word is.
 pub fn start_of(block: Block) -> Int { unit * Int(block) }
 
-pub inline fn Blocks.get(self, block: Block, offset: Int) -> i32 {
+internal inline fn Blocks.get(self, block: Block, offset: Int) -> i32 {
   proved require @held.has(block) and 0 <= offset < @held[block].size
   claim result == @held[block][offset]
 
@@ -49,14 +49,14 @@ pub inline fn Blocks.get(self, block: Block, offset: Int) -> i32 {
 }
 
 // Returns all of a block's words from this offset on, given how many those are.
-pub inline fn Blocks.tail(self, block: Block, offset: Size, count: Int) -> [i32] {
+internal inline fn Blocks.tail(self, block: Block, offset: Size, count: Int) -> [i32] {
   proved require @held.has(block) and offset + count == @held[block].size and count >= 0
   claim result == @held[block][offset..]
 
   @words[start_of(block) + offset..][..count]
 }
 
-pub fn Blocks.set(edit self, block: Block, offset: Int, word: i32) {
+internal fn Blocks.set(edit self, block: Block, offset: Int, word: i32) {
   proved require @held.has(block) and 0 <= offset < @held[block].size
   claim identical(
     @held,
@@ -69,7 +69,7 @@ pub fn Blocks.set(edit self, block: Block, offset: Int, word: i32) {
 }
 
 // Replaces all of a block's words from this offset on.
-pub fn Blocks.set_tail(edit self, block: Block, offset: Size, tail: [i32]) {
+internal fn Blocks.set_tail(edit self, block: Block, offset: Size, tail: [i32]) {
   proved require @held.has(block) and offset + tail.size == @held[block].size
   claim identical(@held, (old @held).with_entry(block, (old @held)[block][..offset] + tail))
 
@@ -79,7 +79,7 @@ pub fn Blocks.set_tail(edit self, block: Block, offset: Size, tail: [i32]) {
 }
 
 // Returns a block of this many words, which are 0.
-pub fn Blocks.allocate(edit self, size: Size) -> Block {
+internal fn Blocks.allocate(edit self, size: Size) -> Block {
   proved require size > 0
   claim result > 0 and not (old @held).has(result)
   claim identical(@held, (old @held).with_entry(result, zeros(size)))
@@ -100,7 +100,7 @@ pub fn Blocks.allocate(edit self, size: Size) -> Block {
   block
 }
 
-pub fn Blocks.free(edit self, block: Block, size: Size) {
+internal fn Blocks.free(edit self, block: Block, size: Size) {
   proved require @held.has(block) and size == @held[block].size
   claim identical(@held, (old @held).without(block))
 

@@ -14,7 +14,7 @@ import ./terms { Term }
 
 // Whether the pattern with the `specific` steps is an instance of the one with the `general` steps.
 // `starts` is scratch space, so that a loop of calls allocates only once.
-pub fn generalizes<S: Key + Copy + Owned>(
+internal fn generalizes<S: Key + Copy + Owned>(
   symbols: Symbols<S>,
   general: [Step],
   query: ProofOnly<Term<S>>,
@@ -71,7 +71,7 @@ pub fn generalizes<S: Key + Copy + Owned>(
 
 // Whether the subtree at position `at` equals the earlier one from `start` to `end`. A variable
 // that was new in the first is a repeat in the second.
-pub inline fn is_copy<S: Key + Copy + Owned>(
+internal inline fn is_copy<S: Key + Copy + Owned>(
   _symbols: Symbols<S>,
   steps: [Step],
   pattern: ProofOnly<Term<S>>,
@@ -114,7 +114,7 @@ pub inline fn arity_of<S: Key + Copy + Owned>(symbols: Symbols<S>, step: Step) -
   symbols.arity(max(step, unknown))
 }
 
-pub inline fn end_of_subtree<S: Key + Copy + Owned>(
+internal inline fn end_of_subtree<S: Key + Copy + Owned>(
   symbols: Symbols<S>,
   steps: [Step],
   pattern: ProofOnly<Term<S>>,

@@ -8,7 +8,7 @@ pub data Hit<T: Owned> { leaf: Leaf, stored: read T }
 type Branch { link: Link, position: u32, cell: CellId }
 
 // Finds the leaves that match, in no particular order.
-pub inline fn Trie.generalizations<T: Owned, S: Key + Copy + Owned>(
+internal inline fn Trie.generalizations<T: Owned, S: Key + Copy + Owned>(
   self,
   symbols: Symbols<S>,
   subject: Term<S>,

@@ -12,7 +12,7 @@ type Walk { link: Link, position: u32, unread: Int }
 // query's symbols, so the rest of each pattern and the query's repeats still have to be checked.
 pub type Search { pending: List<Walk>, pub found: List<Leaf> }
 
-pub fn Trie.search<T: Owned, S: Key + Copy + Owned>(
+internal fn Trie.search<T: Owned, S: Key + Copy + Owned>(
   self,
   _symbols: Symbols<S>,
   _query: [Step],
@@ -25,7 +25,7 @@ pub fn Trie.search<T: Owned, S: Key + Copy + Owned>(
 }
 
 // Goes on until variables have tried about `budget` more children, and returns whether it finished.
-pub fn Trie.advance<T: Owned, S: Key + Copy + Owned>(
+internal fn Trie.advance<T: Owned, S: Key + Copy + Owned>(
   self,
   symbols: Symbols<S>,
   query: [Step],

@@ -30,7 +30,7 @@ const first_shared_mark = 128
 // An instance has each mark that its generalization has, apart from those that are 0.
 pub type Marks = [u8; column_count]
 
-pub fn marks_of<S: Key + Copy + Owned>(
+internal fn marks_of<S: Key + Copy + Owned>(
   symbols: Symbols<S>,
   steps: [Step],
   pattern: ProofOnly<Term<S>>,

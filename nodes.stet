@@ -43,7 +43,7 @@ pub fn Nodes.new() -> Nodes {
   Nodes { blocks: Blocks.new(), models: proof_only(Models()) }
 }
 
-pub fn Nodes.add(edit self) -> Link {
+internal fn Nodes.add(edit self) -> Link {
   proved require @is_valid()
   claim @is_valid() and result > 0 and not (old self).has(result)
   claim every node: Link { @has(node) == (node == result or (old self).has(node)) }
@@ -59,7 +59,7 @@ pub fn Nodes.add(edit self) -> Link {
   node
 }
 
-pub fn Nodes.free(edit self, node: Link) {
+internal fn Nodes.free(edit self, node: Link) {
   proved require @is_valid() and @has(node)
   claim @is_valid()
     and every other: Link { @has(other) == (other != node and (old self).has(other)) }
@@ -89,7 +89,7 @@ pub fn Nodes.free(edit self, node: Link) {
   proof freeing_keeps_the_rest(old self, self, node)
 }
 
-pub inline fn Nodes.fresh_child(self, node: Link) -> Link {
+internal inline fn Nodes.fresh_child(self, node: Link) -> Link {
   proved require @is_valid() and @has(node)
   claim result == @link(node, fresh)
 
@@ -97,7 +97,7 @@ pub inline fn Nodes.fresh_child(self, node: Link) -> Link {
   @blocks.get(node, fresh_word)
 }
 
-pub inline fn Nodes.symbol_child(self, node: Link, code: Code) -> Link {
+internal inline fn Nodes.symbol_child(self, node: Link, code: Code) -> Link {
   proved require @is_valid() and @has(node) and code >= 0
   claim result == @link(node, code)
 
@@ -107,7 +107,7 @@ pub inline fn Nodes.symbol_child(self, node: Link, code: Code) -> Link {
   @blocks.get(node, slot + link_word)
 }
 
-pub inline fn Nodes.child(self, node: Link, step: Step) -> Link {
+internal inline fn Nodes.child(self, node: Link, step: Step) -> Link {
   proved require @is_valid() and @has(node)
   claim result == @link(node, step)
 
@@ -119,7 +119,7 @@ pub inline fn Nodes.child(self, node: Link, step: Step) -> Link {
   if repeat == nowhere { nowhere } else { @blocks.get(repeat, link_word) }
 }
 
-pub fn Nodes.child_count(self, node: Link) -> Int {
+internal fn Nodes.child_count(self, node: Link) -> Int {
   proved require @is_valid() and @has(node)
   claim if result <= 1 { @has_at_most_one_child(node) }
 
@@ -141,7 +141,7 @@ pub fn Nodes.child_count(self, node: Link) -> Int {
 }
 
 // Returns one of a node's children, or `nowhere` if it has none.
-pub fn Nodes.any_child(self, node: Link) -> Link {
+internal fn Nodes.any_child(self, node: Link) -> Link {
   proved require @is_valid() and @has(node)
   claim result == nowhere or any step: Step { @link(node, step) == result }
 
@@ -159,7 +159,7 @@ pub fn Nodes.any_child(self, node: Link) -> Link {
   nowhere
 }
 
-pub inline fn Nodes.repeats(self, node: Link) -> Repeats {
+internal inline fn Nodes.repeats(self, node: Link) -> Repeats {
   proved require @is_valid() and @has(node)
   claim @is_place(node, result)
   claim every step: Step {
@@ -170,7 +170,7 @@ pub inline fn Nodes.repeats(self, node: Link) -> Repeats {
   Repeats { next: @blocks.get(node, next_repeat_word), done: proof_only(Count { value: 0 }) }
 }
 
-pub inline fn Nodes.next_repeat(self, node: ProofOnly<Link>, edit repeats: Repeats) -> Edge? {
+internal inline fn Nodes.next_repeat(self, node: ProofOnly<Link>, edit repeats: Repeats) -> Edge? {
   proved require @is_valid() and @has(node) and @is_place(node, repeats)
   claim @is_place(node, repeats)
   claim match result {
@@ -192,7 +192,7 @@ pub inline fn Nodes.next_repeat(self, node: ProofOnly<Link>, edit repeats: Repea
 }
 
 // Fills a list with a node's edges, in place of what it had.
-pub inline fn Nodes.list_edges(self, node: Link, edit edges: List<Edge>) {
+internal inline fn Nodes.list_edges(self, node: Link, edit edges: List<Edge>) {
   proved require @is_valid() and @has(node)
   claim @are_edges(node, edges)
   claim every step: Step { @link(node, step) == nowhere or has_step(edges, step) }
@@ -256,7 +256,7 @@ inline fn Nodes.list_symbols(self, node: Link, edit edges: List<Edge>) {
 }
 
 // Returns the node, which may have moved.
-pub fn Nodes.add_child(edit self, node: Link, step: Step, child: Link) -> Link {
+internal fn Nodes.add_child(edit self, node: Link, step: Step, child: Link) -> Link {
   proved require @is_valid() and @has(node) and @link(node, step) == nowhere
   proved require step != unknown and child != nowhere
   claim @is_valid() and @is_relinked(old self, node, result, step, child)
@@ -272,7 +272,7 @@ pub fn Nodes.add_child(edit self, node: Link, step: Step, child: Link) -> Link {
   moved
 }
 
-pub fn Nodes.replace_child(edit self, node: Link, step: Step, child: Link) {
+internal fn Nodes.replace_child(edit self, node: Link, step: Step, child: Link) {
   proved require @is_valid() and @has(node) and @link(node, step) != nowhere and child != nowhere
   claim @is_valid() and @is_relinked(old self, node, node, step, child)
 
@@ -291,7 +291,7 @@ pub fn Nodes.replace_child(edit self, node: Link, step: Step, child: Link) {
 }
 
 // Returns the node, which may have moved.
-pub fn Nodes.remove_child(edit self, node: Link, step: Step) -> Link {
+internal fn Nodes.remove_child(edit self, node: Link, step: Step) -> Link {
   proved require @is_valid() and @has(node) and @link(node, step) != nowhere
   claim @is_valid() and @is_relinked(old self, node, result, step, nowhere)
 

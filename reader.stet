@@ -43,7 +43,7 @@ type Cell<S: Key + Copy + Owned> {
   marked: CellId = whole,
 }
 
-pub inline fn Reader.new(symbols: Symbols<S>, subject: Term<S>) -> Reader<S> {
+internal inline fn Reader.new(symbols: Symbols<S>, subject: Term<S>) -> Reader<S> {
   proved require symbols.is_valid()
   claim result.reads(symbols, subject) and result.has_read([], 0, whole)
 
@@ -58,7 +58,7 @@ pub inline fn Reader.new(symbols: Symbols<S>, subject: Term<S>) -> Reader<S> {
   }
 }
 
-pub inline fn Reader.code(self, cell: CellId) -> Code {
+internal inline fn Reader.code(self, cell: CellId) -> Code {
   proved require @is_valid()
   claim result >= 0 and every step: Step { step < 0 or @passes(step, cell) == (step == result) }
 
@@ -67,7 +67,7 @@ pub inline fn Reader.code(self, cell: CellId) -> Code {
 }
 
 // Returns what follows a cell that a variable has matched.
-pub inline fn Reader.skip(edit self, cell: CellId) -> CellId {
+internal inline fn Reader.skip(edit self, cell: CellId) -> CellId {
   proved require @is_valid() and @has(cell)
   claim @is_valid() and @keeps(old self, (old self).cell_count()) and @goes_on(cell, fresh, result)
 
@@ -85,7 +85,7 @@ pub inline fn Reader.skip(edit self, cell: CellId) -> CellId {
 }
 
 // Returns what follows a cell that a symbol has matched.
-pub inline fn Reader.enter(edit self, cell: CellId) -> CellId {
+internal inline fn Reader.enter(edit self, cell: CellId) -> CellId {
   proved require @is_valid() and @has(cell)
   claim @is_valid()
     and @keeps(old self, (old self).cell_count())
@@ -141,7 +141,7 @@ inline fn Reader.add_cells(
 }
 
 // Notes that the current branch reads this cell at this position.
-pub inline fn Reader.mark(edit self, position: Int, cell: CellId) {
+internal inline fn Reader.mark(edit self, position: Int, cell: CellId) {
   proved require @is_valid()
   claim @is_valid() and @keeps(old self, position) and @is_marked(position, cell)
 
@@ -151,7 +151,7 @@ pub inline fn Reader.mark(edit self, position: Int, cell: CellId) {
 }
 
 // Whether a cell equals the one that the current branch gave to the repeated variable.
-pub inline fn Reader.repeats(self, step: Step, cell: CellId) -> Bool {
+internal inline fn Reader.repeats(self, step: Step, cell: CellId) -> Bool {
   proved require @is_valid() and step < fresh
   claim result == @passes(step, cell)
 
@@ -161,7 +161,7 @@ pub inline fn Reader.repeats(self, step: Step, cell: CellId) -> Bool {
 }
 
 // Whether the steps of a key from this position on match the subject from this cell on.
-pub inline fn Reader.fits(edit self, key: [Step], start: Int, first: CellId) -> Bool {
+internal inline fn Reader.fits(edit self, key: [Step], start: Int, first: CellId) -> Bool {
   proved require @is_valid() and @has_read(key, start, first)
   claim @is_valid() and @keeps(old self, start)
   claim if result {

@@ -43,7 +43,7 @@ pub fn Rosters.new() -> Rosters {
 
 pub fn Rosters.size_of(self, root: Code) -> Size { @by_root.get(root)?.live else 0 }
 
-pub fn Rosters.add(edit self, root: Code, member: Member, marks: Marks, _order: Int) {
+internal fn Rosters.add(edit self, root: Code, member: Member, marks: Marks, _order: Int) {
   spec listing = Listing { root, member, marks, order: _order }
   proved require @is_valid() and not @listings.has(member.leaf.id) and marks[live_column] != 0
   proved require every _, other in @listings { other.order < _order }
@@ -65,7 +65,7 @@ pub fn Rosters.add(edit self, root: Code, member: Member, marks: Marks, _order: 
   proof other_rosters_are_kept(old self, self, root)
 }
 
-pub fn Rosters.remove(edit self, root: Code, id: i32) {
+internal fn Rosters.remove(edit self, root: Code, id: i32) {
   proved require @is_valid() and @listings.has(id) and @listings[id].root == root
   claim @is_valid() and identical(@listings, (old @listings).without(id))
 
@@ -86,7 +86,7 @@ pub fn Rosters.remove(edit self, root: Code, id: i32) {
 }
 
 // Lists the members that have the query's marks, in the order that they were added.
-pub fn Rosters.scan(self, root: Code, wanted: Marks) -> List<Member> {
+internal fn Rosters.scan(self, root: Code, wanted: Marks) -> List<Member> {
   proved require @is_valid() and wanted[live_column] != 0
   claim is_scan(@listings, root, wanted, result)
 
@@ -309,7 +309,7 @@ inline fn Roster.marks_of_rows(self, kept: [u32], capacity: Size) -> List<u8> {
 
 // A stable sort, which counts the members of each specificity if that's quicker than comparing
 // them.
-pub fn most_specific_first(
+internal fn most_specific_first(
   take members: List<Member>,
   listings: ProofOnly<Listings>,
 ) -> List<Member> {

@@ -29,7 +29,7 @@ pub fn is_variable(step: Step) -> Bool { step < 0 }
 pub data Shape { steps: List<Step>, variable_count: Size, specificity: Int }
 
 // A symbol that has no code gets the step `unknown`, which no stored pattern has.
-pub inline fn shape_of<S: Key + Copy + Owned>(symbols: Symbols<S>, pattern: Term<S>) -> Shape {
+internal inline fn shape_of<S: Key + Copy + Owned>(symbols: Symbols<S>, pattern: Term<S>) -> Shape {
   proved require symbols.is_valid()
   claim is_shape_of(symbols, result, pattern)
 
@@ -78,7 +78,7 @@ pub inline fn shape_of<S: Key + Copy + Owned>(symbols: Symbols<S>, pattern: Term
 }
 
 // Returns a pattern's shape, and counts a use of the code in each of its steps.
-pub inline fn acquire_shape<S: Key + Copy + Owned>(
+internal inline fn acquire_shape<S: Key + Copy + Owned>(
   edit symbols: Symbols<S>,
   pattern: Term<S>,
 ) -> Shape {
@@ -150,7 +150,7 @@ fn acquire_symbols<S: Key + Copy + Owned>(
   }
 }
 
-pub fn release_steps<S: Key + Copy + Owned>(edit symbols: Symbols<S>, steps: [Step]) {
+internal fn release_steps<S: Key + Copy + Owned>(edit symbols: Symbols<S>, steps: [Step]) {
   proved require symbols.is_valid()
   proved require every code: Code { code < 0 or symbols.uses(code) >= steps.count_of(code) }
   claim symbols.is_valid() and symbols.keeps_codes(old symbols)

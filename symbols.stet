@@ -35,7 +35,7 @@ pub fn Symbols.new() -> Symbols<S> {
   Symbols { chains: Map(), records: [Record {}], vacant: [], model: proof_only(Model<S>()) }
 }
 
-pub inline fn Symbols.find(self, symbol: S, arity: Size) -> Code {
+internal inline fn Symbols.find(self, symbol: S, arity: Size) -> Code {
   proved require @is_valid()
   claim result == @code(symbol, arity)
 
@@ -61,7 +61,7 @@ pub fn Symbols.arity(self, code: Code) -> Size {
 }
 
 // Returns a symbol's code, which stays the same until each call has had its `release`.
-pub inline fn Symbols.acquire(edit self, symbol: S, arity: Size) -> Code {
+internal inline fn Symbols.acquire(edit self, symbol: S, arity: Size) -> Code {
   proved require @is_valid()
   claim @is_valid() and result > 0 and result == @code(symbol, arity)
   claim @has_uses(old self, result, 1) and @keeps_codes(old self)
@@ -74,7 +74,7 @@ pub inline fn Symbols.acquire(edit self, symbol: S, arity: Size) -> Code {
   code
 }
 
-pub inline fn Symbols.acquire_again(edit self, code: Code) {
+internal inline fn Symbols.acquire_again(edit self, code: Code) {
   proved require @is_valid() and @uses(code) > 0
   claim @is_valid() and @has_uses(old self, code, 1) and @has_same_codes(old self)
 
@@ -82,7 +82,7 @@ pub inline fn Symbols.acquire_again(edit self, code: Code) {
   proof counting_keeps_codes(old self, self, code)
 }
 
-pub inline fn Symbols.release(edit self, code: Code) {
+internal inline fn Symbols.release(edit self, code: Code) {
   proved require @is_valid() and @uses(code) > 0
   claim @is_valid() and @has_uses(old self, code, -1) and @keeps_codes(old self)
 

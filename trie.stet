@@ -71,7 +71,7 @@ pub fn Trie.value(self, leaf: Leaf) -> read T {
   @values[leaf.id] else panic("a Leaf isn't kept once it's removed")
 }
 
-pub fn Trie.replace_value(edit self, leaf: Leaf, take value: T) -> T {
+internal fn Trie.replace_value(edit self, leaf: Leaf, take value: T) -> T {
   proved require @is_valid() and @has(leaf)
   claim @is_valid() and @rows == old @rows
   claim identical(some(result), (old @values)[leaf.id])
@@ -80,7 +80,7 @@ pub fn Trie.replace_value(edit self, leaf: Leaf, take value: T) -> T {
   replace(edit @values[leaf.id], value) else panic("a Leaf isn't kept once it's removed")
 }
 
-pub inline fn Trie.key(self, leaf: Leaf) -> [Step] {
+internal inline fn Trie.key(self, leaf: Leaf) -> [Step] {
   proved require @stores_keys() and @has(leaf)
   claim result == @rows[leaf.id].key
 
@@ -91,7 +91,7 @@ pub inline fn Trie.key(self, leaf: Leaf) -> [Step] {
 pub inline fn Trie.prefetch_key(self, leaf: Leaf) { @keys.words.prefetch(start_of(leaf.key)) }
 pub inline fn Trie.prefetch_value(self, leaf: Leaf) { @values.prefetch(leaf.id) }
 
-pub fn Trie.find(self, key: [Step]) -> Leaf? {
+internal fn Trie.find(self, key: [Step]) -> Leaf? {
   proved require @is_valid()
   claim if result is some(leaf) { @has(leaf) and @rows[leaf.id].key == key }
   claim every id, row in @rows {
@@ -106,7 +106,7 @@ pub fn Trie.find(self, key: [Step]) -> Leaf? {
 }
 
 // The key mustn't be there already.
-pub fn Trie.add(edit self, key: [Step], take value: T) -> Leaf {
+internal fn Trie.add(edit self, key: [Step], take value: T) -> Leaf {
   proved require @is_valid() and not key.has(unknown) and key.size > 0
   claim @is_valid() and @has(result) and @is_added(old self, result, key, old value)
 
@@ -138,7 +138,7 @@ pub fn Trie.add(edit self, key: [Step], take value: T) -> Leaf {
 }
 
 // Takes a value out, along with the nodes that are no longer shared.
-pub fn Trie.remove(edit self, key: [Step], leaf: Leaf) -> T {
+internal fn Trie.remove(edit self, key: [Step], leaf: Leaf) -> T {
   proved require @is_valid() and @has(leaf) and @rows[leaf.id].key == key
   claim @is_valid() and identical(some(result), (old @values)[leaf.id])
   claim identical(@values, (old @values).with_item_at(leaf.id, none))
