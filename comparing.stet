@@ -4,11 +4,11 @@ part proofs/comparing
 
 import ./meaning { is_instance, preorder, preorders }
 import ./proofs/matching {
-  accepted_keeps_pace, first_lies_there, is_key_of, step_reads_its_subterm, steps_fit_their_pattern,
-  steps_accept_just_instances, whole_lies_at_the_start,
+  accepted_keeps_pace, first_lies_there, step_reads_its_subterm, steps_accept_just_instances,
+  steps_fit_their_pattern, whole_lies_at_the_start,
 }
 import ./shapes { Step, first_position, fresh, is_variable, repeat }
-import ./spelling { accepts, children_of, fit, fits_at, lie_at, unread }
+import ./spelling { accepts, children_of, fit, fits_at, is_key_of, lie_at, unread }
 import ./symbols { Symbols, code_is_in_use, code_tells_roots_apart, unknown, unknown_is_unused }
 import ./terms { Term }
 

@@ -18,6 +18,7 @@ pub spec fn Index.rule_for(self, pattern: Term<S>) -> Rule<S, Outcome>? {
 // Whether this very pattern is stored, with these names.
 pub spec fn Index.holds(self, pattern: Term<S>) -> Bool { @rule_for(pattern)?.pattern == pattern }
 
+// Whether this very pattern is stored with this outcome.
 pub spec fn Index.gives(self, pattern: Term<S>, outcome: Outcome) -> Bool {
   @rule_for(pattern) is some(rule) and rule.pattern == pattern and identical(rule.outcome, outcome)
 }
@@ -87,4 +88,50 @@ pub spec fn includes<S: Key + Copy + Owned, Outcome: Owned>(
   pattern: Term<S>,
 ) -> Bool {
   any found in results { found.pattern == pattern }
+}
+
+// Whether no match is a strict instance of an earlier one.
+pub spec fn is_ranked<S: Key + Copy + Owned, Outcome: Owned>(matches: [Match<S, Outcome>]) -> Bool {
+  every later in 0..matches.size {
+    every earlier in 0..later {
+      not is_strict_instance(matches[later].pattern, matches[earlier].pattern)
+    }
+  }
+}
+
+spec fn rule_in<S: Key + Copy + Owned, Outcome: Owned>(
+  values: [Stored<S, Outcome>?],
+  pattern: Term<S>,
+) -> Rule<S, Outcome>? {
+  rule_of(slot(values, id_of(values, pattern)))
+}
+
+// Where the tree has a renaming of this pattern, or -1.
+spec fn id_of<S: Key + Copy + Owned, Outcome: Owned>(
+  values: [Stored<S, Outcome>?],
+  pattern: Term<S>,
+) -> Int {
+  opaque
+
+  claim result == -1
+    or (slot(values, result) is some(stored) and is_renaming(stored.pattern, pattern))
+  claim result >= 0 or every value in values {
+    if value is some(stored) { not is_renaming(stored.pattern, pattern) }
+  }
+
+  values.find_where(value => value is some(stored) and is_renaming(stored.pattern, pattern)) else -1
+}
+
+spec fn slot<S: Key + Copy + Owned, Outcome: Owned>(
+  values: [Stored<S, Outcome>?],
+  id: Int,
+) -> Stored<S, Outcome>? {
+  if 0 <= id < values.size { values[id] } else { none }
+}
+
+spec fn rule_of<S: Key + Copy + Owned, Outcome: Owned>(
+  value: Stored<S, Outcome>?,
+) -> Rule<S, Outcome>? {
+  stored = value else return none
+  Rule { pattern: stored.pattern, outcome: stored.outcome, sequence: stored.sequence }
 }

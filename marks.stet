@@ -8,11 +8,11 @@ import ./meaning {
   preorders, turns_into,
 }
 import ./proofs/matching {
-  first_lies_there, is_key_of, step_reads_its_subterm, steps_accept_just_instances,
-  steps_fit_their_pattern, turns_into_one_term, whole_lies_at_the_start,
+  first_lies_there, step_reads_its_subterm, steps_accept_just_instances, steps_fit_their_pattern,
+  turns_into_one_term, whole_lies_at_the_start,
 }
 import ./shapes { Step, fresh }
-import ./spelling { accepts, children_of, lie_at, unread }
+import ./spelling { accepts, children_of, is_key_of, lie_at, unread }
 import ./symbols { Symbols, code_tells_roots_apart, unknown }
 import ./terms { Term }
 

@@ -8,17 +8,17 @@ import scan
 import ./bindings { bind, rebind }
 import ./comparing { generalizes }
 import ./marks {
-  Marks, are_marks_of, instance_has_the_marks, settled_marks_make_an_instance, settles,
-  marks_are_kept, marks_of, renaming_has_the_same_marks, says_it_all,
+  Marks, are_marks_of, instance_has_the_marks, marks_are_kept, marks_of,
+  renaming_has_the_same_marks, says_it_all, settled_marks_make_an_instance, settles,
 }
 import ./meaning {
-  are_bindings, constraint_count, is_instance, is_renaming, is_strict_instance, names, Substitution,
+  Substitution, are_bindings, constraint_count, is_instance, is_renaming, is_strict_instance, names,
   preorder, turns_into,
 }
 import ./notation
 import ./proofs/composing { instances_chain, renamings_are_alike }
 import ./proofs/matching {
-  is_key_of, step_reads_its_subterm, only_renamings_share_steps, steps_accept_just_instances,
+  only_renamings_share_steps, step_reads_its_subterm, steps_accept_just_instances,
   steps_fit_their_pattern,
 }
 import ./proofs/ranking { renamings_have_one_count, strict_instance_has_more_constraints }
@@ -26,7 +26,7 @@ import ./rosters { Member, Rosters, are_in_order, is_scan, most_specific_first }
 import ./shapes {
   Shape, Step, acquire_shape, has_more_uses, is_shape_of, release_steps, shape_of, spelling_is_kept,
 }
-import ./spelling { children_of, fit, spells }
+import ./spelling { children_of, fit, is_key_of, spells }
 import ./symbols { Code, Symbols, unknown }
 import ./terms
 import ./trie { Leaf, Row, Trie, hit_count, leaf_count, rows_match_values }
@@ -401,12 +401,3 @@ fn Stored.to_match(self, subject: Term<S>) -> Match<S, Outcome> {
 }
 
 fn Stored.entry(self) -> Entry<S, Outcome> { Entry { pattern: @pattern, outcome: @outcome } }
-
-// Whether no match is a strict instance of an earlier one.
-pub spec fn is_ranked<S: Key + Copy + Owned, Outcome: Owned>(matches: [Match<S, Outcome>]) -> Bool {
-  every later in 0..matches.size {
-    every earlier in 0..later {
-      not is_strict_instance(matches[later].pattern, matches[earlier].pattern)
-    }
-  }
-}

@@ -2,7 +2,7 @@
 
 import ./meaning { preorder, preorders }
 import ./shapes { Step, fresh }
-import ./symbols { Symbols }
+import ./symbols { Symbols, unknown }
 import ./terms { Term }
 
 // Whether these are the pattern's steps.
@@ -14,6 +14,15 @@ pub spec fn spells<S: Key + Copy + Owned>(
   opaque
 
   steps.size == preorder(pattern).size and spells_start(symbols, steps, preorder(pattern))
+}
+
+// Whether the steps are those of a pattern whose symbols all have codes.
+pub spec fn is_key_of<S: Key + Copy + Owned>(
+  symbols: Symbols<S>,
+  steps: [Step],
+  pattern: Term<S>,
+) -> Bool {
+  spells(symbols, steps, pattern) and not steps.has(unknown)
 }
 
 pub spec fn spells_start<S: Key + Copy + Owned>(

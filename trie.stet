@@ -15,13 +15,13 @@ part proofs/trie
 import ./blocks { Block, Blocks, Contents, start_of }
 import ./comparing { arity_of, subterm_lies_there }
 import ./nodes { Edge, Link, Nodes, has_step, links_are_known, nowhere }
-import ./proofs/matching { is_key_of, step_reads_its_subterm }
+import ./proofs/matching { step_reads_its_subterm }
 import ./reader {
   CellId, Reader, fitting_step_passes, longer_steps_read_alike, reading_goes_on, reading_is_kept,
   whole,
 }
 import ./shapes { Step, fresh, is_variable }
-import ./spelling { accept, children_of, fit, fits_at }
+import ./spelling { accept, children_of, fit, fits_at, is_key_of }
 import ./symbols { Symbols, unknown }
 import ./terms { Term }
 

@@ -36,13 +36,6 @@ spec fn Parts.agree(self) -> Bool {
 
 spec fn Parts.stored(self, id: Int) -> Stored<S, Outcome>? { slot(@trie.values, id) }
 
-spec fn slot<S: Key + Copy + Owned, Outcome: Owned>(
-  values: [Stored<S, Outcome>?],
-  id: Int,
-) -> Stored<S, Outcome>? {
-  if 0 <= id < values.size { values[id] } else { none }
-}
-
 spec fn Parts.key(self, id: Int) -> [Step] {
   if 0 <= id < @trie.rows.size { @trie.rows[id].key } else { [] }
 }
@@ -83,35 +76,6 @@ spec fn are_distinct<S: Key + Copy + Owned, Outcome: Owned>(values: [Stored<S, O
       }
     }
   }
-}
-
-spec fn rule_of<S: Key + Copy + Owned, Outcome: Owned>(
-  value: Stored<S, Outcome>?,
-) -> Rule<S, Outcome>? {
-  stored = value else return none
-  Rule { pattern: stored.pattern, outcome: stored.outcome, sequence: stored.sequence }
-}
-
-spec fn id_of<S: Key + Copy + Owned, Outcome: Owned>(
-  values: [Stored<S, Outcome>?],
-  pattern: Term<S>,
-) -> Int {
-  opaque
-
-  claim result == -1
-    or (slot(values, result) is some(stored) and is_renaming(stored.pattern, pattern))
-  claim result >= 0 or every value in values {
-    if value is some(stored) { not is_renaming(stored.pattern, pattern) }
-  }
-
-  values.find_where(value => value is some(stored) and is_renaming(stored.pattern, pattern)) else -1
-}
-
-spec fn rule_in<S: Key + Copy + Owned, Outcome: Owned>(
-  values: [Stored<S, Outcome>?],
-  pattern: Term<S>,
-) -> Rule<S, Outcome>? {
-  rule_of(slot(values, id_of(values, pattern)))
 }
 
 proof fn parts_are_valid<S: Key + Copy + Owned, Outcome: Owned>(parts: Parts<S, Outcome>) {

@@ -4,7 +4,7 @@
 import ../meaning { Substitution, is_instance, is_renaming, preorder, preorders, turns_into }
 import ../shapes { Step, fresh }
 import ../spelling {
-  accept, accepts, children_of, fit, fits_at, is_step_for, lie_at, spells, unread,
+  accept, accepts, children_of, fit, fits_at, is_key_of, is_step_for, lie_at, spells, unread,
 }
 import ../symbols { Symbols, code_tells_roots_apart, unknown }
 import ../terms { Term }
@@ -182,15 +182,6 @@ pub proof fn instance_still_fits<S: Key + Copy + Owned>(
   } by {
     substitution_still_fits(symbols, steps, general, by_name, specific)
   }
-}
-
-// Whether the steps are those of a pattern whose symbols all have codes.
-pub spec fn is_key_of<S: Key + Copy + Owned>(
-  symbols: Symbols<S>,
-  steps: [Step],
-  pattern: Term<S>,
-) -> Bool {
-  spells(symbols, steps, pattern) and not steps.has(unknown)
 }
 
 pub proof fn accepted_keeps_pace<S: Key + Copy + Owned>(
