@@ -1,7 +1,7 @@
 // Laws about several calls, in a user's terms. This file is only here for its proofs.
 
-import ./meaning { fills_in }
-import ./patterntree { Bindings, Index, Match, Term }
+import ./meaning { fills_in, is_instance, is_renaming }
+import ./patterntree { Bindings, Index, Match, Term, renaming_has_the_same_rule }
 
 type Tree = Term<Text>
 type Rules = Index<Text, Int>
@@ -48,6 +48,30 @@ pub proof fn repeats_match_equal_subtrees(
 
   subtree_is_filled_in(found.pattern, found.bindings, subject, here)
   subtree_is_filled_in(found.pattern, found.bindings, subject, there)
+}
+
+// Once a pattern is stored, each of its instances finds it, whatever else the index has.
+pub fn stored_is_found(edit index: Rules, pattern: Tree, outcome: Int, subject: Tree) -> Bool {
+  claim result == is_instance(subject, pattern)
+
+  index.insert(pattern, outcome)
+  index.matches(subject).any(found => found.pattern == pattern and found.outcome == outcome)
+}
+
+// Once a pattern is removed, under any names, no query gives it.
+pub fn remove_then_query(edit index: Rules, pattern: Tree, query: Tree) -> List<Tree> {
+  claim every term in result { not is_renaming(pattern, term) }
+
+  index.remove(pattern)
+  var terms = List<Tree>()
+  for found in index.matches(query) + index.instances(query) {
+    invariant every term in terms { not is_renaming(pattern, term) }
+
+    proof renaming_has_the_same_rule(old index, pattern, found.pattern)
+    terms.push(found.pattern)
+  }
+
+  terms
 }
 
 // The subtree that's reached by going to each of these children in turn.

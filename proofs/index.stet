@@ -446,3 +446,23 @@ proof fn values_are_the_rules<S: Key + Copy + Owned, Outcome: Owned>(
     stored_is_known(index.parts(), id)
   }
 }
+
+pub proof fn renaming_has_the_same_rule<S: Key + Copy + Owned, Outcome: Owned>(
+  index: Index<S, Outcome>,
+  pattern: Term<S>,
+  other: Term<S>,
+) {
+  claim if is_renaming(pattern, other) { identical(index.rule_for(pattern), index.rule_for(other)) }
+
+  values = index.trie.values
+  sequences_differ(index.parts())
+  renaming_has_the_id(values, id_of(values, pattern), other)
+  renaming_has_the_id(values, id_of(values, other), pattern)
+  if slot(values, id_of(values, pattern)) is some(stored) {
+    renamings_are_alike(pattern, other, stored.pattern)
+  }
+
+  if slot(values, id_of(values, other)) is some(stored) {
+    renamings_are_alike(pattern, other, stored.pattern)
+  }
+}
