@@ -9,7 +9,6 @@ fn Trie.first_stop(self, _key: [Step]) -> Stop {
   proved require is_tree(@nodes, @root, @paths)
   claim is_stop(@paths, _key, result) and result.position == 0
 
-  proof unfold is_tree(@nodes, @root, @paths)
   Stop { parent: nowhere, node: @root, position: 0 }
 }
 
@@ -37,13 +36,8 @@ inline fn Trie.last_stop(self, key: [Step]) -> Stop {
   claim @nodes.is_valid() and @nodes.has(result.node)
 
   var stop = @first_stop(key)
-  while @next_stop(key, stop) is some(next) {
-    invariant is_stop(@paths, key, stop)
+  while @next_stop(key, stop) is some(next) { stop = next }
 
-    stop = next
-  }
-
-  proof edge_extends_the_path(@nodes, @root, @paths, stop.node, fresh)
   stop
 }
 
@@ -74,7 +68,6 @@ fn Trie.set_leaf(edit self, key: [Step], stop: Stop, leaf: Link) -> Link {
   claim result == stop.node or not (old @paths).has(result)
 
   step = key[stop.position]
-  proof edge_extends_the_path(@nodes, @root, @paths, stop.node, step)
   proof stop_is_linked(@nodes, @root, @paths, key, stop)
   moved = if leaf == nowhere {
     @nodes.remove_child(stop.node, step)
@@ -160,7 +153,6 @@ fn Trie.only_leaf(self, node: Link) -> Link? {
   proved require is_tree(@nodes, @root, @paths) and node > 0 and @paths.has(node)
   claim if result is some(leaf) { is_only_leaf(@nodes, node, leaf) }
 
-  proof edge_extends_the_path(@nodes, @root, @paths, node, fresh)
   if @nodes.child_count(node) != 1 { return none }
 
   only = @nodes.any_child(node)

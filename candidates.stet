@@ -17,7 +17,6 @@ fn Index.ranked_instances(self, query: Shape, term: ProofOnly<Term<S>>) -> List<
   proved require is_shape_of(@symbols, query, term)
   claim @are_instances(term, result) and @are_ranked_members(result)
 
-  proof parts_are_valid(@parts())
   steps = query.steps
   if steps.has(unknown) {
     proof unknown_symbol_has_no_instances(self, steps, term)
@@ -97,7 +96,6 @@ fn Index.keep_instances(
   var starts = List<Int>(), kept = 0
   for member in members.first_items(lookahead) { @trie.prefetch_key(member.leaf) }
   for at in 0..members.size {
-    invariant 0 <= kept <= at and members.size == (old members).size
     invariant members[..kept] == (old members)[..at].filter(member => @is_wanted(query, member))
     invariant every later in at..members.size { members[later] == (old members)[later] }
 

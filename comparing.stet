@@ -33,12 +33,9 @@ internal fn generalizes<S: Key + Copy + Owned>(
   // For each general position, this has the specific one that it's matched with.
   starts.clear()
   var at = 0
-  proof whole_lies_at_the_start(pattern)
   spec all = preorder(pattern)
   for position, step in general {
     invariant starts.size == position and lie_at(all, at, unread(general, position, pattern))
-    invariant at + preorders(unread(general, position, pattern)).size == all.size
-    invariant every done in 0..position { fits_at(symbols, general, done, pattern) }
     invariant every done in 0..position {
       0 <= starts[done] < at
         and all[starts[done]] == unread(general, done, pattern)[0]
@@ -52,7 +49,6 @@ internal fn generalizes<S: Key + Copy + Owned>(
     proof step_reads_its_subterm(symbols, specific, pattern, at)
     starts.push(at)
     if not is_variable(step) {
-      prove fits_at(symbols, general, position, pattern) == (specific[at] == step)
       if specific[at] != step { return false }
       at += 1
     } else if step == fresh {
@@ -60,7 +56,6 @@ internal fn generalizes<S: Key + Copy + Owned>(
     } else {
       first = first_position(step)
       is_same = is_copy(symbols, specific, pattern, starts[first], starts[first + 1], at)
-      prove fits_at(symbols, general, position, pattern) == is_same
       if not is_same { return false }
       at += starts[first + 1] - starts[first]
     }
@@ -91,7 +86,6 @@ internal inline fn is_copy<S: Key + Copy + Owned>(
   for earlier in start..end {
     invariant left.size == right.size and (all[start] == all[at]) == (left == right)
     invariant lie_at(all, earlier, left) and preorders(left).size == end - earlier
-    invariant lie_at(all, at + earlier - start, right)
 
     proof first_lies_there(all, earlier, left)
     proof first_lies_there(all, at + earlier - start, right)
@@ -99,7 +93,6 @@ internal inline fn is_copy<S: Key + Copy + Owned>(
     wanted = if steps[earlier] == fresh { repeat(earlier) } else { steps[earlier] }
     if steps[at + earlier - start] != wanted { return false }
 
-    proof same_roots_leave_the_rest(left, right)
     spec left = children_of(left[0]) + left[1..]
     spec right = children_of(right[0]) + right[1..]
   }

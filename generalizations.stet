@@ -31,10 +31,13 @@ internal inline fn Trie.generalizations<T: Owned, S: Key + Copy + Owned>(
   var reader = Reader.new(symbols, subject), pending = List<Branch>()
   pending.reserve(16)
   var branch = Branch { link: @root, position: 0, cell: whole }
-  proof root_leads_to_all(self)
   loop {
     invariant reader.reads(symbols, subject) and @are_accepted(symbols, subject, hits)
+
+    // Each branch has read the subject as far as its own path, and that part has matched.
     invariant @is_branch(reader, branch) and @are_branches(reader, pending, branch.position)
+
+    // A leaf that fits has been found, or else exactly one branch still leads to it.
     invariant every id in 0..@rows.size {
       ways = hit_count(hits, id) + @branch_count(pending, id) + Int(@leads_to(branch.link, id))
       ways <= 1 and (ways == 1 or not @fits(symbols, id, subject))
@@ -116,7 +119,6 @@ inline fn Trie.try_node<T: Owned, S: Key + Copy + Owned>(
   proof reading_is_kept(old reader, reader, @paths[link].steps, position, cell)
   proof branches_are_kept(self, old reader, reader, pending, position)
   proof edges_share_out_leaves(self, link)
-  proof fitting_keys_pass(self, reader, branch)
   spec marked = reader
   skipping = Branch {
     link: @nodes.fresh_child(link),
@@ -124,8 +126,6 @@ inline fn Trie.try_node<T: Owned, S: Key + Copy + Owned>(
     cell: reader.skip(cell),
   }
 
-  proof branches_are_kept(self, marked, reader, pending, position)
-  proof reading_is_kept(marked, reader, @paths[link].steps, position, cell)
   proof fitting_keys_pass(self, reader, branch)
   proof if skipping.link != nowhere {
     child_is_a_branch(self, marked, reader, branch, fresh, skipping)
@@ -135,10 +135,6 @@ inline fn Trie.try_node<T: Owned, S: Key + Copy + Owned>(
 
   code = reader.code(cell)
   child = @nodes.symbol_child(link, code)
-  prove every id in 0..@rows.size {
-    step = @step_toward(link, id)
-    step <= 0 or step == code or not @fits(reader.symbols, id, reader.subject)
-  }
 
   if child == nowhere {
     return if skipping.link != nowhere { skipping } else { none }
@@ -148,7 +144,6 @@ inline fn Trie.try_node<T: Owned, S: Key + Copy + Owned>(
   spec skipped = reader
   next = Branch { link: child, position: position + 1, cell: reader.enter(cell) }
   proof child_is_a_branch(self, skipped, reader, branch, code, next)
-  proof branches_are_kept(self, skipped, reader, pending, position + 1)
   next
 }
 
@@ -177,8 +172,6 @@ inline fn Trie.push_repeats<T: Owned, S: Key + Copy + Owned>(
   proof edges_share_out_leaves(self, branch.link)
   var repeats = @nodes.repeats(branch.link)
   while @nodes.next_repeat(proof_only(branch.link), edit repeats) is some(edge) {
-    invariant @nodes.is_place(branch.link, repeats)
-      and @are_branches(reader, pending, branch.position + 1)
     invariant every id in 0..@rows.size {
       step = @step_toward(branch.link, id)
       is_done = step < fresh and not @nodes.is_ahead(branch.link, repeats, step)

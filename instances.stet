@@ -20,7 +20,6 @@ internal fn Trie.search<T: Owned, S: Key + Copy + Owned>(
   proved require @is_valid()
   claim @is_searching(_symbols, _query, result)
 
-  proof root_leads_to_all(self)
   Search { pending: [Walk { link: @root, position: 0, unread: 0 }], found: [] }
 }
 
@@ -92,7 +91,6 @@ inline fn Trie.push_children<T: Owned, S: Key + Copy + Owned>(
   proof edges_share_out_leaves(self, link)
   @nodes.list_edges(link, edit edges)
   for at, edge in edges {
-    invariant every each in pending { @is_walk(symbols, _query, each) }
     invariant every id in 0..@rows.size {
       @walk_count(pending, id)
         == @walk_count(old pending, id) + Int(has_step(edges[..at], @step_toward(link, id)))
@@ -101,9 +99,6 @@ inline fn Trie.push_children<T: Owned, S: Key + Copy + Owned>(
     child = Walk { link: edge.child, position: next, unread: left + arity_of(symbols, edge.step) }
     proof variable_reads_the_child(self, symbols, _query, walk, edge.step, child)
     prove not has_step(edges[..at], edge.step)
-    prove every step: Step {
-      has_step(edges[..at + 1], step) == (step == edge.step or has_step(edges[..at], step))
-    }
 
     pending.push(child)
   }

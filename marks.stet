@@ -40,17 +40,13 @@ internal fn marks_of<S: Key + Copy + Owned>(
 
   spec all = preorder(pattern)
   spec children = children_of(pattern)
-  proof whole_lies_at_the_start(pattern)
-  proof first_lies_there(all, 0, [pattern])
   proof subterm_lies_there(symbols, steps, pattern, 0)
   var marks = [u8(0); column_count], at = 1
   marks[live_column] = 1
   for child in 0..min(arity_of(symbols, steps[0]), fanout) {
-    invariant lie_at(all, at, children[child..]) and (child != 0 or at == 1)
     invariant child != 1 or (all.get(1) == children[0] and at == 1 + preorder(children[0]).size)
     invariant marks[live_column] == 1
       and marks[twins_column] == u8(child > 1 and has_twins(pattern))
-    invariant are_marked_up_to(symbols, marks, pattern, child, 0)
 
     proof first_lies_there(all, at, children[child..])
     if child == 1 {
@@ -88,11 +84,7 @@ inline fn mark_child<S: Key + Copy + Owned>(
   marks[column] = mark_of(steps[start])
   var at = start + 1
   for grandchild in 0..arity_of(symbols, steps[start]) {
-    invariant lie_at(all, at, children[grandchild..])
     invariant at + preorders(children[grandchild..]).size == start + preorder(all[start]).size
-    invariant are_marked_up_to(symbols, marks, pattern, child, 1 + min(grandchild, fanout))
-    invariant marks[live_column] == (old marks)[live_column]
-      and marks[twins_column] == (old marks)[twins_column]
 
     proof first_lies_there(all, at, children[grandchild..])
     proof subterm_lies_there(symbols, steps, pattern, at)
@@ -109,8 +101,6 @@ pub fn says_it_all(marks: Marks, specificity: Int) -> Bool {
 
   var own = 0
   for column in first_symbol_column..column_count {
-    invariant own == own_marks(marks, column)
-
     own += Int(0 < marks[column] < first_shared_mark)
   }
 

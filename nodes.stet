@@ -55,7 +55,6 @@ internal fn Nodes.add(edit self) -> Link {
 
   node = add_table(edit @blocks, smallest_node)
   @models = proof_only(@models.with_entry(node, childless()))
-  proof adding_keeps_the_rest(old self, self, node)
   node
 }
 
@@ -93,7 +92,6 @@ internal inline fn Nodes.fresh_child(self, node: Link) -> Link {
   proved require @is_valid() and @has(node)
   claim result == @link(node, fresh)
 
-  proof node_is_laid_out(self, node)
   @blocks.get(node, fresh_word)
 }
 
@@ -101,7 +99,6 @@ internal inline fn Nodes.symbol_child(self, node: Link, code: Code) -> Link {
   proved require @is_valid() and @has(node) and code >= 0
   claim result == @link(node, code)
 
-  proof node_is_laid_out(self, node)
   slot = slot_of(@blocks, node, code)
   proof probing_finds(@blocks.held[node], @models[node].symbols, code, slot)
   @blocks.get(node, slot + link_word)
@@ -114,7 +111,6 @@ internal inline fn Nodes.child(self, node: Link, step: Step) -> Link {
   if not is_variable(step) { return @symbol_child(node, step) }
   if step == fresh { return @fresh_child(node) }
 
-  proof node_is_laid_out(self, node)
   repeat = @find_repeat(node, step).block
   if repeat == nowhere { nowhere } else { @blocks.get(repeat, link_word) }
 }
@@ -150,7 +146,6 @@ internal fn Nodes.any_child(self, node: Link) -> Link {
   var repeats = @repeats(node)
   if @next_repeat(proof_only(node), edit repeats) is some(edge) { return edge.child }
 
-  proof node_is_laid_out(self, node)
   for slot in header_size..size_of(@blocks, node) by 2 {
     proof slot_is_an_edge(self, node, slot)
     if @blocks.get(node, slot + step_word) != unknown { return @blocks.get(node, slot + link_word) }
@@ -166,7 +161,6 @@ internal inline fn Nodes.repeats(self, node: Link) -> Repeats {
     @is_ahead(node, result, step) == (step < fresh and @link(node, step) != nowhere)
   }
 
-  proof node_is_laid_out(self, node)
   Repeats { next: @blocks.get(node, next_repeat_word), done: proof_only(Count { value: 0 }) }
 }
 
@@ -202,7 +196,6 @@ internal inline fn Nodes.list_edges(self, node: Link, edit edges: List<Edge>) {
 
   var repeats = @repeats(node)
   while @next_repeat(proof_only(node), edit repeats) is some(edge) {
-    invariant @is_place(node, repeats) and @are_edges(node, edges)
     invariant every each in edges { each.step < 0 and not @is_ahead(node, repeats, each.step) }
     invariant every step: Step {
       step >= 0
@@ -232,11 +225,6 @@ inline fn Nodes.list_symbols(self, node: Link, edit edges: List<Edge>) {
   size = size_of(@blocks, node)
   var slot = header_size
   while slot < size {
-    invariant header_size <= slot <= size and slot % 2 == 0 and @are_edges(node, edges)
-    invariant every step: Step {
-      if has_step(old edges, step) { has_step(edges, step) }
-    }
-
     invariant every other in 0..size {
       if is_slot(size, other) and words[other] > 0 {
         has_step(edges, words[other]) == (other < slot)
@@ -261,7 +249,6 @@ internal fn Nodes.add_child(edit self, node: Link, step: Step, child: Link) -> L
   proved require step != unknown and child != nowhere
   claim @is_valid() and @is_relinked(old self, node, result, step, child)
 
-  proof node_is_laid_out(self, node)
   if step == fresh { return @set_fresh_child(node, child) }
   if is_variable(step) { return @add_repeat(node, step, child) }
 
@@ -276,14 +263,12 @@ internal fn Nodes.replace_child(edit self, node: Link, step: Step, child: Link) 
   proved require @is_valid() and @has(node) and @link(node, step) != nowhere and child != nowhere
   claim @is_valid() and @is_relinked(old self, node, node, step, child)
 
-  proof node_is_laid_out(self, node)
   spec model = @models[node]
   if step == fresh {
     _ = @set_fresh_child(node, child)
   } else if is_variable(step) {
     @replace_repeat(node, step, child)
   } else {
-    proof children_have_slots(@blocks.held[node], model.symbols)
     place(edit @blocks, node, proof_only(model.symbols), step, child)
     @models = proof_only(remodeled(@models, node, node, model.with_symbol(step, child)))
     proof table_change_keeps_the_rest(old self, self, node, node, step, child)
@@ -295,12 +280,10 @@ internal fn Nodes.remove_child(edit self, node: Link, step: Step) -> Link {
   proved require @is_valid() and @has(node) and @link(node, step) != nowhere
   claim @is_valid() and @is_relinked(old self, node, result, step, nowhere)
 
-  proof node_is_laid_out(self, node)
   if step == fresh { return @set_fresh_child(node, nowhere) }
   if is_variable(step) { return @remove_repeat(node, step) }
 
   spec model = @models[node]
-  proof children_have_slots(@blocks.held[node], model.symbols)
   moved = remove_symbol(edit @blocks, node, proof_only(model.symbols), step)
   @models = proof_only(remodeled(@models, node, moved, model.with_symbol(step, nowhere)))
   proof table_change_keeps_the_rest(old self, self, node, moved, step, nowhere)

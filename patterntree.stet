@@ -158,19 +158,16 @@ pub fn Index.remove(edit self, pattern: Term<S>) -> ignorable Outcome? {
 
   spec before = @parts()
   proof parts_are_valid(before)
-  proof sequences_are_earlier(before)
   proof own_symbols_keep_keys(before)
   steps = shape_of(@symbols, pattern).steps
   proof steps_find_the_id(before, @symbols, steps, pattern)
   leaf = try @trie.find(steps)
-  proof listing_is_stored(before, leaf.id)
   removed = @trie.remove(steps, leaf)
   if has_roster(steps) { @rosters.remove(steps[0], leaf.id) }
   proof row_is_counted(before.trie.rows, leaf.id)
   release_steps(edit @symbols, steps)
   @size -= 1
   proof rows_change_the_uses(before.trie.rows, @trie.rows, leaf.id)
-  prove @parts().differ_at(before, leaf.id)
   proof one_change_keeps_agreement(before, before.symbols, @parts(), leaf.id, pattern)
   proof one_change_spares_other_rules(before, @parts(), leaf.id, pattern)
   removed.outcome
@@ -218,10 +215,6 @@ pub fn Index.entries(self) -> List<Entry<S, Outcome>> {
   var entries = List<Entry<S, Outcome>>()
   for at, stored in take all {
     invariant entries.size == at
-    invariant every done in 0..at {
-      entries[done].pattern == sorted[done].pattern
-        and identical(entries[done].outcome, sorted[done].outcome)
-    }
 
     entries.push(stored.entry())
   }
@@ -241,7 +234,6 @@ pub fn Index.matches(self, subject: Term<S>) -> List<Match<S, Outcome>> {
   claim @are_in_rank_order(result) and is_ranked(result)
 
   hits = @ranked_hits(subject)
-  proof hits_have_every_match(self, subject, hits)
   @to_matches(hits, subject)
 }
 
@@ -281,7 +273,6 @@ pub fn Index.best_match(self, subject: Term<S>) -> Match<S, Outcome>? {
   }
 
   hits = @hits(subject)
-  proof hits_have_every_match(self, subject, hits)
   at = try hits.find_min_by(hit => hit.stored.rank())
   proof lowest_rank_is_ahead(self, subject, hits, at)
   @to_match(hits[at], subject)
@@ -297,7 +288,6 @@ pub fn Index.instances(self, query: Term<S>) -> List<Match<S, Outcome>> {
 
   claim @are_in_rank_order(result) and is_ranked(result)
 
-  proof parts_are_valid(@parts())
   shape = shape_of(@symbols, query)
   members = @ranked_instances(shape, proof_only(query))
   var matches = List<Match<S, Outcome>>(), pending = List<[Term<S>]>()
@@ -306,10 +296,6 @@ pub fn Index.instances(self, query: Term<S>) -> List<Match<S, Outcome>> {
   matches.reserve_exact(members.size)
   for at, member in members {
     invariant matches.size == at
-    invariant every done in 0..at {
-      @is_instance_of(matches[done], query)
-        and @stored_for(members[done])?.pattern == matches[done].pattern
-    }
 
     if members.get(at + lookahead) is some(later) { @trie.prefetch_value(later.leaf) }
 
@@ -329,7 +315,6 @@ fn Index.hits(self, subject: Term<S>) -> List<Hit<S, Outcome>> {
   from self
   claim @are_all_hits(subject, result) and result.all_distinct(hit => hit.leaf.id)
 
-  proof parts_are_valid(@parts())
   hits = @trie.generalizations(@symbols, subject)
   proof accepted_keys_are_the_matches(self, subject, hits)
   hits
@@ -339,11 +324,7 @@ fn Index.ranked_hits(self, subject: Term<S>) -> List<Hit<S, Outcome>> {
   claim @are_all_hits(subject, result) and is_descending(result)
 
   var hits = @hits(subject)
-  spec unsorted = hits
   hits.sort_by(hit => hit.stored.rank())
-  proof permutation_has_same_items(hits, unsorted)
-  proof permutation_distinct(hits, unsorted, hit => hit.leaf.id)
-  proof sequences_differ(@parts())
   hits
 }
 
@@ -371,14 +352,7 @@ fn Index.to_matches(
     matches.push(@to_match(hit, subject))
   }
 
-  prove every later in 0..matches.size {
-    every earlier in 0..later { @is_ahead(matches[earlier].pattern, matches[later].pattern) }
-  } by {
-    lower_rank_is_ahead(self, (old hits)[earlier].leaf.id, (old hits)[later].leaf.id)
-  }
-
   proof ahead_is_ranked(self, matches)
-  prove every at in 0..matches.size { matches[at].pattern == (old hits)[at].stored.pattern }
   matches
 }
 

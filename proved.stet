@@ -1,7 +1,7 @@
 // Laws about several calls, in a user's terms. This file is only here for its proofs.
 
 import ./meaning { fills_in, is_instance, is_renaming }
-import ./patterntree { Bindings, Index, Match, Term, renaming_has_the_same_rule }
+import ./patterntree { Bindings, Index, Match, Term }
 
 type Tree = Term<Text>
 type Rules = Index<Text, Int>
@@ -64,12 +64,7 @@ pub fn remove_then_query(edit index: Rules, pattern: Tree, query: Tree) -> List<
 
   index.remove(pattern)
   var terms = List<Tree>()
-  for found in index.matches(query) + index.instances(query) {
-    invariant every term in terms { not is_renaming(pattern, term) }
-
-    proof renaming_has_the_same_rule(old index, pattern, found.pattern)
-    terms.push(found.pattern)
-  }
+  for found in index.matches(query) + index.instances(query) { terms.push(found.pattern) }
 
   terms
 }

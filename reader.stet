@@ -62,7 +62,6 @@ internal inline fn Reader.code(self, cell: CellId) -> Code {
   proved require @is_valid()
   claim result >= 0 and every step: Step { step < 0 or @passes(step, cell) == (step == result) }
 
-  proof cell_is_right(self, cell)
   @cells[cell].code
 }
 
@@ -71,14 +70,10 @@ internal inline fn Reader.skip(edit self, cell: CellId) -> CellId {
   proved require @is_valid() and @has(cell)
   claim @is_valid() and @keeps(old self, (old self).cell_count()) and @goes_on(cell, fresh, result)
 
-  proof cell_is_right(self, cell)
   if @cells[cell].after < 0 {
     (siblings, after) = @batches[~@cells[cell].after]
     next = @add_cells(siblings, after, proof_only(@rest(cell)[1 + siblings.size..]))
-    spec before = self
     @cells[cell].after = next
-    proof cell_is_right(before, cell)
-    proof one_cell_changes(before, self, cell)
   }
 
   @cells[cell].after
@@ -91,7 +86,6 @@ internal inline fn Reader.enter(edit self, cell: CellId) -> CellId {
     and @keeps(old self, (old self).cell_count())
     and @goes_on(cell, unknown, result)
 
-  proof cell_is_right(self, cell)
   if @cells[cell].inside != whole { return @cells[cell].inside }
 
   after = @skip(cell)
@@ -99,10 +93,7 @@ internal inline fn Reader.enter(edit self, cell: CellId) -> CellId {
   if children.is_empty() { return after }
 
   first = @add_cells(children, after, proof_only(@rest(cell)[1..]))
-  spec before = self
   @cells[cell].inside = first
-  proof cell_is_right(before, cell)
-  proof one_cell_changes(before, self, cell)
   first
 }
 
@@ -118,7 +109,6 @@ inline fn Reader.add_cells(
     and @keeps(old self, (old self).cell_count())
     and @is_at(result, old siblings + following)
 
-  proof unfold @is_valid()
   spec all = siblings
   first = i32(@cells.size)
   for count, term in siblings.first_items(batch_size) {
@@ -136,7 +126,6 @@ inline fn Reader.add_cells(
   }
 
   @cells[@cells.size - 1].after = last_after
-  proof added_cells_are_right(old self, self, all, after, following)
   first
 }
 
@@ -146,8 +135,6 @@ internal inline fn Reader.mark(edit self, position: Int, cell: CellId) {
   claim @is_valid() and @keeps(old self, position) and @is_marked(position, cell)
 
   @cells[position].marked = cell
-  proof cell_is_right(old self, position)
-  proof one_cell_changes(old self, self, position)
 }
 
 // Whether a cell equals the one that the current branch gave to the repeated variable.
@@ -155,7 +142,6 @@ internal inline fn Reader.repeats(self, step: Step, cell: CellId) -> Bool {
   proved require @is_valid() and step < fresh
   claim result == @passes(step, cell)
 
-  proof unfold @is_valid()
   first = @cells[@cells[first_position(step)].marked]
   first.code == @cells[cell].code and first.term.is_equal_to(@cells[cell].term)
 }
@@ -199,6 +185,5 @@ inline fn code_of<S: Key + Copy + Owned>(symbols: Symbols<S>, term: Term<S>) -> 
   proved require symbols.is_valid()
   claim result == symbols.code_at(term) and result >= 0
 
-  proof if term is :symbol(its, all) { code_is_in_use(symbols, its, all.size) }
   if term is :symbol(symbol, children) { symbols.find(symbol, children.size) } else { unknown }
 }

@@ -49,9 +49,7 @@ internal fn Rosters.add(edit self, root: Code, member: Member, marks: Marks, _or
   proved require every _, other in @listings { other.order < _order }
   claim @is_valid() and identical(@listings, (old @listings).with_entry(member.leaf.id, listing))
 
-  proof unfold @is_valid()
   edit roster = @by_root.get_or_insert(root, Roster {})
-  prove roster.is_valid() and roster.lists(root, @rows, @listings)
   if roster.members.size == roster.capacity { roster.rebuild(edit @rows, root, @listings) }
 
   row = u32(roster.members.size)
@@ -71,7 +69,6 @@ internal fn Rosters.remove(edit self, root: Code, id: i32) {
 
   proof unfold @is_valid()
   edit roster = @by_root[root]
-  proof unfold roster.lists(root, @rows, @listings)
   roster.leave_gap(@rows[id])
   @listings = proof_only(@listings.without(id))
   prove roster.lists(root, @rows, @listings)
@@ -90,7 +87,6 @@ internal fn Rosters.scan(self, root: Code, wanted: Marks) -> List<Member> {
   proved require @is_valid() and wanted[live_column] != 0
   claim is_scan(@listings, root, wanted, result)
 
-  proof unfold @is_valid()
   roster = @by_root.get(root) else return []
   proof passing_rows_are_a_scan(roster, root, @rows, @listings, wanted)
   roster.scan(wanted)
@@ -101,10 +97,8 @@ fn Roster.push(edit self, member: Member, marks: Marks, listing: ProofOnly<Listi
   proved require listing.member == member and listing.marks == marks
   claim @is_valid() and @listed == old @listed + [some(listing)] and @listed.size == @members.size
 
-  proof unfold @is_valid()
   row = @members.size
   for column, mark in marks {
-    invariant @marks.size == (old @marks).size
     invariant every each in 0..column_count {
       every other in 0..row + 1 {
         if other < row {
@@ -115,9 +109,7 @@ fn Roster.push(edit self, member: Member, marks: Marks, listing: ProofOnly<Listi
       }
     }
 
-    spec before = @marks
     @marks[column * @capacity + row] = mark
-    proof cell_is_its_own(before, @marks, @capacity, column, row)
   }
 
   @members.push(member)
@@ -129,7 +121,6 @@ inline fn Roster.leave_gap(edit self, row: u32) {
   proved require @is_valid() and row < @listed.size and @listed[row] is not none
   claim @is_valid() and @listed == (old @listed).with_item_at(row, none)
 
-  proof unfold @is_valid()
   @marks[live_column * @capacity + row] = 0
   proof cell_is_its_own(old @marks, @marks, @capacity, live_column, row)
   @live -= 1
@@ -145,11 +136,6 @@ simd fn Roster.scan(self, wanted: Marks) -> List<Member> {
   // The deepest marks are tested first, and the one that nearly every row has is tested last.
   var tests = [Test { start: 0, mark: 0 }; column_count], test_count = 0
   for column, mark in reverse wanted {
-    invariant 0 <= test_count <= column_count - column
-    invariant every row in 0..@members.size {
-      @passes_tests(tests[..test_count], row) == @has_marks_from(wanted, column, row)
-    }
-
     spec before = tests[..test_count]
     tests[test_count] = Test { start: column * @capacity, mark }
     test_count += Int(mark != 0)
@@ -174,9 +160,6 @@ simd fn Roster.scan(self, wanted: Marks) -> List<Member> {
       }
 
       lane = first_set_bit(passing)
-      prove every row in first + next..first + lane { not @has_marks_from(wanted, 0, row) } by {
-        prove not has_bit(passing, row - first)
-      }
 
       proof no_row_passes(self, wanted, first + next, first + lane)
       found.push(@members[first + lane])
@@ -185,9 +168,6 @@ simd fn Roster.scan(self, wanted: Marks) -> List<Member> {
     }
 
     spec end = min(first + lanes, @members.size)
-    prove every row in first + next..end { not @has_marks_from(wanted, 0, row) } by {
-      prove not has_bit(passing, row - first)
-    }
 
     proof no_row_passes(self, wanted, first + next, end)
     first += lanes
@@ -226,8 +206,6 @@ fn Roster.rebuild(edit self, edit rows: [u32], _root: Code, listings: ProofOnly<
     listing.root == _root or rows.get(id) == (old rows).get(id)
   }
 
-  proof unfold @is_valid()
-  proof unfold @lists(_root, rows, listings)
   capacity = @live + @live / 2 + 2
   kept = @live_rows()
   marks = @marks_of_rows(kept, capacity)
@@ -236,10 +214,6 @@ fn Roster.rebuild(edit self, edit rows: [u32], _root: Code, listings: ProofOnly<
   for at, row in kept {
     invariant members.size == at and every done in 0..at {
       members[done] == @members[kept[done]] and rows.get(members[done].leaf.id) == done
-    }
-
-    invariant every id, listing in listings {
-      listing.root == _root or rows.get(id) == (old rows).get(id)
     }
 
     members.push(@members[row])
@@ -261,7 +235,6 @@ inline fn Roster.live_rows(self) -> List<u32> {
   proved require @is_valid()
   claim result.size == @live and @are_live_rows(result, @listed.size)
 
-  proof unfold @is_valid()
   var kept = List<u32>()
   kept.reserve_exact(@live)
   for row in 0..@members.size {
@@ -286,10 +259,6 @@ inline fn Roster.marks_of_rows(self, kept: [u32], capacity: Size) -> List<u8> {
 
   var marks = List.filled(column_count * capacity + lanes, u8(0))
   for column in 0..column_count {
-    invariant every done in 0..column {
-      every at in 0..kept.size { cell(marks, capacity, done, at) == @mark(done, kept[at]) }
-    }
-
     for at, row in kept {
       invariant every done in 0..column + 1 {
         every other in 0..kept.size {
@@ -298,9 +267,7 @@ inline fn Roster.marks_of_rows(self, kept: [u32], capacity: Size) -> List<u8> {
         }
       }
 
-      spec before = marks
       marks[column * capacity + at] = @marks[column * @capacity + row]
-      proof cell_is_its_own(before, marks, capacity, column, at)
     }
   }
 
@@ -320,11 +287,7 @@ internal fn most_specific_first(
     and every member in old members { result.has(member) }
 
   var highest = 0
-  for at, member in members {
-    invariant highest >= 0 and every done in 0..at { members[done].specificity <= highest }
-
-    highest = max(highest, member.specificity)
-  }
+  for member in members { highest = max(highest, member.specificity) }
 
   if highest < members.size { return sorted_by_counting(members, highest, listings) }
 
@@ -345,9 +308,6 @@ inline fn sorted_by_counting(
 
   var places = first_places(members, highest), sorted = copy members
   for at, member in members {
-    invariant sorted.size == members.size and places.size == highest + 1
-    invariant are_placed(listings, members, at, places, sorted)
-
     spec before = sorted
     spec starts = places
     sorted[places[member.specificity]] = member
@@ -375,16 +335,7 @@ inline fn first_places(members: [Member], highest: Size) -> List<Int> {
 
   for level in reverse 0..places.size {
     invariant places.size == highest + 1 and total == count_above(members, level - 1)
-    invariant every each in 0..places.size {
-      places[each]
-        == if each >= level {
-          count_above(members, each)
-        } else {
-          count_at(members, members.size, each)
-        }
-    }
 
-    proof levels_adjoin(members, level)
     total += replace(edit places[level], total)
   }
 

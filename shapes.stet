@@ -93,7 +93,6 @@ internal inline fn acquire_shape<S: Key + Copy + Owned>(
   } else {
     proof codes_are_in_use(symbols, shape.steps, pattern)
     acquire_steps(edit symbols, shape.steps)
-    proof spelling_is_kept(old symbols, symbols, shape.steps, pattern)
   }
 
   shape
@@ -104,10 +103,7 @@ inline fn acquire_steps<S: Key + Copy + Owned>(edit symbols: Symbols<S>, steps: 
   claim symbols.is_valid() and symbols.has_same_codes(old symbols)
   claim has_more_uses(symbols, old symbols, steps)
 
-  for at, step in steps {
-    invariant symbols.is_valid() and symbols.has_same_codes(old symbols)
-    invariant has_more_uses(symbols, old symbols, steps[..at])
-
+  for step in steps {
     if not is_variable(step) { symbols.acquire_again(step) }
   }
 }
@@ -157,10 +153,8 @@ internal fn release_steps<S: Key + Copy + Owned>(edit symbols: Symbols<S>, steps
   claim has_more_uses(old symbols, symbols, steps)
 
   for at, step in steps {
-    invariant symbols.is_valid() and symbols.keeps_codes(old symbols)
     invariant has_more_uses(old symbols, symbols, steps[..at])
 
-    prove steps.count_of(step) > steps[..at].count_of(step)
     if not is_variable(step) { symbols.release(step) }
   }
 }

@@ -39,7 +39,6 @@ internal inline fn Symbols.find(self, symbol: S, arity: Size) -> Code {
   proved require @is_valid()
   claim result == @code(symbol, arity)
 
-  proof chain_is_linked(self, symbol)
   spec chain = @chain(symbol)
   spec var at = 0
   var link: Link = @chains.get(symbol) else return unknown
@@ -69,7 +68,6 @@ internal inline fn Symbols.acquire(edit self, symbol: S, arity: Size) -> Code {
   code = @find(symbol, arity)
   if code == unknown { return @add(symbol, arity) }
 
-  proof code_is_in_use(self, symbol, arity)
   @acquire_again(code)
   code
 }
@@ -79,19 +77,13 @@ internal inline fn Symbols.acquire_again(edit self, code: Code) {
   claim @is_valid() and @has_uses(old self, code, 1) and @has_same_codes(old self)
 
   @records[code].uses += 1
-  proof counting_keeps_codes(old self, self, code)
 }
 
 internal inline fn Symbols.release(edit self, code: Code) {
   proved require @is_valid() and @uses(code) > 0
   claim @is_valid() and @has_uses(old self, code, -1) and @keeps_codes(old self)
 
-  if @records[code].uses == 1 {
-    @remove(code)
-  } else {
-    @records[code].uses -= 1
-    proof counting_keeps_codes(old self, self, code)
-  }
+  if @records[code].uses == 1 { @remove(code) } else { @records[code].uses -= 1 }
 }
 
 fn Symbols.add(edit self, symbol: S, arity: Size) -> Code {
@@ -99,8 +91,6 @@ fn Symbols.add(edit self, symbol: S, arity: Size) -> Code {
   claim @is_valid() and result > 0 and result == @code(symbol, arity)
   claim @has_uses(old self, result, 1) and @keeps_codes(old self)
 
-  proof chain_is_linked(self, symbol)
-  proof unfold @is_valid()
   spec before = @chain(symbol)
   code = @vacant.pop() else {
     @records.push(Record {})
@@ -111,10 +101,7 @@ fn Symbols.add(edit self, symbol: S, arity: Size) -> Code {
   @records[code] = Record { symbol: copy symbol, arity, uses: 1, next }
   spec chain = [Link { code, arity }] + before
   @model = proof_only(@model.with_entry(symbol, Chain { links: chain }))
-  prove chain[0].code == code and every at in 0..before.size { chain[at + 1] == before[at] }
   prove is_linked(@chains.get(symbol), @records, symbol, chain)
-  proof others_stay_linked(old self, self, symbol)
-  prove @is_valid() by { unfold @is_valid() }
   proof codes_follow_records(old self)
   proof codes_follow_records(self)
   code

@@ -92,8 +92,6 @@ fn close_gap(edit blocks: Blocks, node: Link, children: ProofOnly<Children>, cod
   fill(edit blocks, node, slot, unknown, nowhere)
   loop {
     invariant only_changes_slots(old blocks.held, blocks.held, node) and is_slot(size, slot)
-    invariant lists(blocks.held[node], rest)
-      and is_probed(blocks.held[node], slot_after(slot, size))
 
     slot = slot_after(slot, size)
     later = blocks.get(node, slot + step_word)
@@ -134,7 +132,6 @@ fn resize(edit blocks: Blocks, node: Link, children: ProofOnly<Children>, size: 
     invariant header_size <= slot <= old_size and slot % 2 == 0
     invariant blocks.held.has(moved) and only_changes(old blocks.held, blocks.held, moved)
     invariant has_header(blocks.held[moved])
-    invariant lists(blocks.held[moved], placed) and is_probed(blocks.held[moved], none)
     invariant every code, child in placed { children.get(code) == child }
     invariant every done in 0..slot {
       if is_slot(old_size, done) and words[done] != unknown { placed.has(words[done]) }
@@ -152,7 +149,6 @@ fn resize(edit blocks: Blocks, node: Link, children: ProofOnly<Children>, size: 
   }
 
   spec filled = blocks.held[moved]
-  proof children_have_slots(words, children)
   proof same_children(filled, placed, children)
   blocks.set(moved, fresh_word, blocks.get(node, fresh_word))
   blocks.set(moved, next_repeat_word, blocks.get(node, next_repeat_word))
@@ -200,7 +196,6 @@ fn place(edit blocks: Blocks, node: Link, children: ProofOnly<Children>, code: C
 
   slot = slot_of(blocks, node, code)
   proof probing_finds(blocks.held[node], children, code, slot)
-  proof filling_adds(blocks.held[node], children, none, slot, code, child)
   fill(edit blocks, node, slot, code, child)
 }
 

@@ -90,7 +90,6 @@ pub fn Term.substitute(self, bindings: Bindings<S>) -> Term<S> {
     invariant are_filled_in(remaining(self, at), bindings, built)
 
     proof remaining_is_the_rest(self, at)
-    spec before = built
     match term {
       :variable(name) => built.push(bindings.get(name) else term)
       :symbol(symbol, children) => {
@@ -99,8 +98,6 @@ pub fn Term.substitute(self, bindings: Bindings<S>) -> Term<S> {
         built.push(:symbol(symbol, new_children))
       }
     }
-
-    proof building_fills_in(remaining(self, at), bindings, before, built)
   }
 
   built.pop() else panic("the root is built last")

@@ -84,7 +84,6 @@ internal inline fn Trie.key(self, leaf: Leaf) -> [Step] {
   proved require @stores_keys() and @has(leaf)
   claim result == @rows[leaf.id].key
 
-  proof key_is_stored(self, leaf.id)
   @keys.tail(leaf.key, first_step_word, @keys.get(leaf.key, size_word))
 }
 
@@ -100,7 +99,6 @@ internal fn Trie.find(self, key: [Step]) -> Leaf? {
 
   Stop { node, position, .. } = @last_stop(key)
   link = @nodes.child(node, key[position])
-  proof edge_leads_on(self, node, key[position])
   proof stored_key_is_found(self, key, node)
   if is_leaf(link) and @key(@leaf_at(link)) == key { @leaf_at(link) } else { none }
 }
@@ -118,14 +116,12 @@ internal fn Trie.add(edit self, key: [Step], take value: T) -> Leaf {
     invariant @is_valid() and is_stop(@paths, key, stop) and stop.position < key.size
     invariant rival <= 0 and rival == @nodes.link(stop.node, key[stop.position])
 
-    proof edge_leads_on(self, stop.node, key[stop.position])
     rival_leaf = @leaf_at(rival)
     proof key_is_stored(self, rival_leaf.id)
     rival_step = @key(rival_leaf)[stop.position + 1]
     spec before = self
     stop = @push_down(key, stop, rival, rival_step)
     proof moved_leaf_still_hangs(before, self, rival_leaf.id, stop.node)
-    proof edge_leads_on(self, stop.node, rival_step)
     if key[stop.position] != rival_step { rival = nowhere }
   }
 
@@ -202,7 +198,6 @@ inline fn Trie.leaf_at(self, link: Link) -> Leaf {
   proved require @is_valid() and link < 0 and @paths.has(link)
   claim result.key == -link and @has(result)
 
-  proof leaves_have_blocks(self)
   Leaf { key: -link, id: @keys.get(-link, id_word) }
 }
 
@@ -227,7 +222,6 @@ fn Trie.new_leaf(edit self, key: [Step], take value: T) -> Leaf {
   @rows = proof_only(@rows.with_item_at(id, Row { block, key }))
   prove is_stored(@keys.held, id, @rows[id])
   prove every other, row in @rows { row.block == 0 or is_stored(@keys.held, other, row) }
-  proof unfold are_stored(@keys.held, @rows, @values, @vacant, @single_step_keys)
   Leaf { key: block, id }
 }
 
@@ -237,12 +231,10 @@ fn Trie.free_leaf(edit self, key: [Step], leaf: Leaf) -> T {
   claim identical(@values, (old @values).with_item_at(leaf.id, none))
   claim @rows == (old @rows).with_item_at(leaf.id, vacant_row())
 
-  proof unfold are_stored(@keys.held, @rows, @values, @vacant, @single_step_keys)
   @keys.free(leaf.key, first_step_word + key.size)
   @vacant.push(leaf.id)
   @single_step_keys -= Int(key.size == 1)
   @rows = proof_only(@rows.with_item_at(leaf.id, vacant_row()))
-  prove every other, row in @rows { row.block == 0 or is_stored(@keys.held, other, row) }
   @values[leaf.id].take() else panic("a leaf is removed only once")
 }
 

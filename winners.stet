@@ -26,8 +26,6 @@ fn Index.winners_by_pairs(self, take hits: List<Hit<S, Outcome>>) -> List<Hit<S,
 
   var winners = List<Hit<S, Outcome>>(), starts = List<Int>()
   for at, hit in take hits {
-    invariant are_winners(old hits, at, winners)
-
     proof next_hit_is_judged(self, old hits, at, winners)
     if not @is_beaten(hit, winners, edit starts) { winners.push(hit) }
   }
@@ -45,15 +43,10 @@ inline fn Index.is_beaten(
     and every winner in winners { @trie.is_hit(winner) and winner.leaf.id != hit.leaf.id }
   claim result == has_instance(winners, hit.stored.pattern)
 
-  proof parts_are_valid(@parts())
   proof stored_is_known(@parts(), hit.leaf.id)
   key = @trie.key(hit.leaf)
   general: ProofOnly<Term<S>> = proof_only(hit.stored.pattern)
-  for at, winner in winners {
-    invariant every done in 0..at {
-      not is_instance(winners[done].stored.pattern, hit.stored.pattern)
-    }
-
+  for winner in winners {
     proof stored_instance_is_strict(self, winner, hit)
     if winner.stored.specificity <= hit.stored.specificity { continue }
 
@@ -76,7 +69,6 @@ fn Index.winners_by_search(self, take hits: List<Hit<S, Outcome>>) -> List<Hit<S
   lowest = hits.last()?.stored.specificity
   var winners = List<Hit<S, Outcome>>(), ruled_out = Set<i32>()
   for at, hit in take hits {
-    invariant are_winners(all, at, winners)
     invariant every later in at..all.size {
       ruled_out.has(all[later].leaf.id) == has_instance(winners, all[later].stored.pattern)
     }
@@ -91,7 +83,6 @@ fn Index.winners_by_search(self, take hits: List<Hit<S, Outcome>>) -> List<Hit<S
         == (before.has(all[later].leaf.id)
           or is_instance(hit.stored.pattern, all[later].stored.pattern))
     } by {
-      prove @trie.is_hit(all[later])
       stored_instance_is_strict(self, hit, all[later])
     }
 

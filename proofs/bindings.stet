@@ -50,8 +50,6 @@ proof fn pairs_come_apart<S: Key + Copy + Owned>(
     :variable(name) => is_forced(general, specific, name, subtrees[0])
     :symbol(_, children) => are_paired(general, specific, children, children_of(subtrees[0]))
   }
-
-  unfold are_paired(general, specific, parts, subtrees)
 }
 
 proof fn first_names_are_the_names(all: [Text?], name: Text) {

@@ -87,8 +87,4 @@ proof fn write_keeps_layout(
 
   claim hold(words, classes, held.with_entry(block, contents))
   claim are_chained(words, vacant, classes, held.with_entry(block, contents))
-
-  prove every other, _ in classes {
-    other == block or first_word(words, other) == first_word(before, other)
-  }
 }

@@ -108,8 +108,6 @@ proof fn edge_extends_the_path(nodes: Nodes, root: Link, paths: Paths, node: Lin
   claim nodes.is_valid() and nodes.has(node) and not paths.has(nowhere)
   claim child == nowhere or (paths.has(child) and paths[child].steps == paths[node].steps + [step])
   claim every link, _ in paths { link < 0 or nodes.has(link) }
-
-  unfold is_tree(nodes, root, paths)
 }
 
 // The link at a node's path and one step more is that node's child.
@@ -126,16 +124,7 @@ proof fn parent_is_linked(
   claim parent > 0 and nodes.link(parent, step) == link
   claim nodes.is_valid() and nodes.has(parent) and (link < 0 or nodes.has(link))
 
-  unfold is_tree(nodes, root, paths)
   prove has_parent(nodes, paths, link)
-  prove every other: Link {
-    every its: Step {
-      if is_parent(nodes, paths, other, its, link) { other == parent and its == step }
-    }
-  } by {
-    edge_extends_the_path(nodes, root, paths, other, its)
-    prove paths[other].steps == paths[parent].steps
-  }
 }
 
 proof fn link_has_one_edge(nodes: Nodes, root: Link, paths: Paths, parent: Link, step: Step) {
@@ -150,15 +139,7 @@ proof fn link_has_one_edge(nodes: Nodes, root: Link, paths: Paths, parent: Link,
         other == parent and its == step
       }
     }
-  } by {
-    edge_extends_the_path(nodes, root, paths, parent, step)
-    edge_extends_the_path(nodes, root, paths, other, its)
-    prove paths[other].steps == paths[parent].steps
-    unfold is_tree(nodes, root, paths)
   }
-
-  edge_extends_the_path(nodes, root, paths, parent, step)
-  unfold is_tree(nodes, root, paths)
 }
 
 proof fn stop_is_linked(nodes: Nodes, root: Link, paths: Paths, key: [Step], stop: Stop) {
@@ -173,9 +154,6 @@ proof fn stop_is_linked(nodes: Nodes, root: Link, paths: Paths, key: [Step], sto
 
   if stop.position > 0 {
     parent_is_linked(nodes, root, paths, stop.parent, key[stop.position - 1], stop.node)
-  } else {
-    unfold is_tree(nodes, root, paths)
-    prove paths[stop.node] == paths[root]
   }
 }
 
@@ -324,7 +302,6 @@ proof fn pushing_down_keeps_the_tree(
   claim is_tree(nodes, root, pushed_down(paths, leaf, node, leaf_step))
 
   after = pushed_down(paths, leaf, node, leaf_step)
-  unfold is_tree(before, root, paths)
   link_has_one_edge(before, root, paths, parent, step)
   free_path_is_new(before, root, paths, leaf, leaf_step)
   prove extends(after[leaf], after[node], leaf_step)
@@ -333,9 +310,7 @@ proof fn pushing_down_keeps_the_tree(
   prove every link, _ in after { link == root or has_parent(nodes, after, link) } by {
     if link == leaf {
       prove is_parent(nodes, after, node, leaf_step, link)
-    } else if link == node {
-      prove is_parent(nodes, after, parent, step, link)
-    } else {
+    } else if link == node {} else {
       prove has_parent(before, paths, link)
       prove every other: Link {
         every each: Step {
@@ -346,8 +321,6 @@ proof fn pushing_down_keeps_the_tree(
       }
     }
   }
-
-  unfold is_tree(nodes, root, after)
 }
 
 proof fn pulling_up_keeps_the_tree(
@@ -374,7 +347,6 @@ proof fn pulling_up_keeps_the_tree(
   claim is_tree(nodes, root, paths.without(node).with_entry(leaf, paths[node]))
 
   after = paths.without(node).with_entry(leaf, paths[node])
-  unfold is_tree(before, root, paths)
   link_has_one_edge(before, root, paths, parent, step)
   prove every each: Step {
     if before.link(node, each) == leaf {
@@ -404,8 +376,6 @@ proof fn pulling_up_keeps_the_tree(
       }
     }
   }
-
-  unfold is_tree(nodes, root, after)
 }
 
 // Whatever has a beginning of another link's path is a node, with an edge that goes on toward it.
@@ -419,10 +389,6 @@ proof fn ancestor_leads_on(nodes: Nodes, root: Link, paths: Paths, above: Link, 
     and depth < paths[link].steps.size
     and nodes.link(above, paths[link].steps[depth]) != nowhere
 
-  unfold is_tree(nodes, root, paths)
-  prove paths[above] != paths[link]
-  prove depth < paths[link].steps.size
-  prove has_parent(nodes, paths, link)
   prove every parent: Link {
     every step: Step {
       if is_parent(nodes, paths, parent, step, link) {

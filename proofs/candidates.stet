@@ -71,23 +71,6 @@ proof fn instance_has_the_symbols<S: Key + Copy + Owned>(
   }
 }
 
-proof fn keys_have_codes<S: Key + Copy + Owned>(
-  symbols: Symbols<S>,
-  steps: [Step],
-  pattern: Term<S>,
-) {
-  require spells(symbols, steps, pattern)
-  claim has_codes(symbols, pattern) == not steps.has(unknown)
-
-  steps_fit_their_pattern(symbols, steps, pattern)
-  all = preorder(pattern)
-  prove every at in 0..steps.size {
-    (steps[at] != unknown) == (all[at] is :variable(_) or symbols.code_at(all[at]) != unknown)
-  } by {
-    step_reads_its_subterm(symbols, steps, pattern, at)
-  }
-}
-
 proof fn unknown_symbol_has_no_instances<S: Key + Copy + Owned, Outcome: Owned>(
   index: Index<S, Outcome>,
   steps: [Step],
@@ -98,9 +81,7 @@ proof fn unknown_symbol_has_no_instances<S: Key + Copy + Owned, Outcome: Owned>(
     if value is some(stored) { not is_instance(stored.pattern, query) }
   } by {
     stored_is_known(index.parts(), id)
-    keys_have_codes(index.symbols, steps, query)
     if value is some(its) {
-      keys_have_codes(index.symbols, index.parts().key(id), its.pattern)
       prove every by_name: Substitution<S> { not turns_into(query, by_name, its.pattern) } by {
         instance_has_the_symbols(index.symbols, query, by_name, its.pattern)
       }
@@ -116,9 +97,6 @@ proof fn key_begins_with_the_root<S: Key + Copy + Owned>(
   require is_key_of(symbols, steps, pattern)
   claim has_roster_key(steps) == (children_of(pattern).size > 0)
   claim if has_roster_key(steps) { steps[0] == symbols.code_at(pattern) and steps[0] != unknown }
-
-  steps_fit_their_pattern(symbols, steps, pattern)
-  step_reads_its_subterm(symbols, steps, pattern, 0)
 }
 
 proof fn scan_has_the_instances<S: Key + Copy + Owned, Outcome: Owned>(
@@ -156,7 +134,6 @@ proof fn scan_has_the_instances<S: Key + Copy + Owned, Outcome: Owned>(
     listing_is_stored(parts, id)
     if value is some(its) {
       key_begins_with_the_root(index.symbols, parts.key(id), its.pattern)
-      prove has_roster_key(parts.key(id)) and parts.key(id)[0] == steps[0]
       instance_has_the_marks(
         index.symbols,
         wanted,
@@ -164,13 +141,11 @@ proof fn scan_has_the_instances<S: Key + Copy + Owned, Outcome: Owned>(
         index.rosters.listings[id].marks,
         its.pattern,
       )
-      prove members.has(index.rosters.listings[id].member)
     }
   }
 
   if settles(wanted, constraint_count(names(query))) {
     prove every member in members { index.is_wanted(query, member) } by {
-      listing_is_stored(parts, member.leaf.id)
       if index.stored_for(member) is some(its) {
         key_begins_with_the_root(index.symbols, parts.key(member.leaf.id), its.pattern)
         marks = index.rosters.listings[member.leaf.id].marks
@@ -191,8 +166,6 @@ proof fn walk_has_the_instances<S: Key + Copy + Owned, Outcome: Owned>(
   require members.size == found.size, every at in 0..found.size { members[at].leaf == found[at] }
   claim index.are_candidates(query, members)
 
-  parts = index.parts()
-  parts_are_valid(parts)
   prove every later in 0..found.size {
     every earlier in 0..later { found[earlier].id != found[later].id }
   } by {
@@ -202,10 +175,8 @@ proof fn walk_has_the_instances<S: Key + Copy + Owned, Outcome: Owned>(
   prove every id, value in index.trie.values {
     if value is some(stored) and is_instance(stored.pattern, query) { leaf_count(found, id) == 1 }
   } by {
-    stored_is_known(parts, id)
     if value is some(its) {
       steps_accept_just_instances(index.symbols, steps, query, its.pattern)
-      prove index.trie.is_wanted(index.symbols, steps, id, its.pattern)
     }
   }
 }

@@ -19,10 +19,8 @@ pub proof fn subterm_lies_there<S: Key + Copy + Owned>(
   claim max(steps[at], unknown) == symbols.code_at(all[at])
     and (steps[at] > 0) == (all[at] is :symbol(_, _))
 
-  steps_fit_their_pattern(symbols, steps, pattern)
   step_reads_its_subterm(symbols, steps, pattern, at)
   if all[at] is :symbol(symbol, children) { code_is_in_use(symbols, symbol, children.size) }
-  unknown_is_unused(symbols)
 }
 
 spec fn have_same_root<S: Key + Copy + Owned>(a: Term<S>, b: Term<S>) -> Bool {
@@ -48,26 +46,8 @@ proof fn steps_tell_roots_apart<S: Key + Copy + Owned>(
     and have_same_root(all[earlier], all[later])
       == (steps[later] == if steps[earlier] == fresh { -1 - earlier } else { steps[earlier] })
 
-  steps_fit_their_pattern(symbols, steps, pattern)
-  prove all[0] is :symbol(_, _)
   step_reads_its_subterm(symbols, steps, pattern, earlier)
   step_reads_its_subterm(symbols, steps, pattern, later)
-  if steps[earlier] < fresh {
-    step_reads_its_subterm(symbols, steps, pattern, -1 - steps[earlier])
-  }
-
-  if steps[later] < fresh {
-    step_reads_its_subterm(symbols, steps, pattern, -1 - steps[later])
-  }
-
-  if steps[earlier] > 0 and steps[earlier] == steps[later] {
-    code_tells_roots_apart(symbols, all[earlier], all[later])
-  }
-}
-
-proof fn same_roots_leave_the_rest<S: Key + Copy + Owned>(left: [Term<S>], right: [Term<S>]) {
-  require left.size == right.size, left.size > 0, have_same_root(left[0], right[0])
-  claim (left == right) == (children_of(left[0]) + left[1..] == children_of(right[0]) + right[1..])
 }
 
 proof fn accepted_keeps_reading<S: Key + Copy + Owned>(
@@ -80,10 +60,6 @@ proof fn accepted_keeps_reading<S: Key + Copy + Owned>(
   require symbols.is_valid(), is_key_of(symbols, steps, pattern), 0 <= at < steps.size
   require every done in 0..at { fits_at(symbols, steps, done, subject) }
   claim unread(steps, at, subject).size > 0
-
-  prove every done in 0..at { accepts(symbols, steps, done, subject) } by {
-    prove fits_at(symbols, steps, done, subject)
-  }
 
   accepted_keeps_pace(symbols, steps, pattern, subject, at)
   step_reads_its_subterm(symbols, steps, pattern, at)
@@ -102,8 +78,6 @@ proof fn each_step_reads_something<S: Key + Copy + Owned>(
   if count > 0 {
     each_step_reads_something(symbols, steps, subject, count - 1)
     prove fits_at(symbols, steps, count - 1, subject)
-    before = unread(steps, count - 1, subject)
-    first_lies_there(preorders(before), 0, before)
   }
 }
 
@@ -116,7 +90,6 @@ proof fn fitting_steps_are_fewer<S: Key + Copy + Owned>(
   require is_key_of(symbols, specific, pattern)
   claim if fit(symbols, general, pattern) { general.size <= specific.size }
 
-  steps_fit_their_pattern(symbols, specific, pattern)
   if fit(symbols, general, pattern) {
     each_step_reads_something(symbols, general, pattern, general.size)
   }

@@ -100,7 +100,4 @@ pub proof fn renamings_are_alike<S: Key + Copy + Owned>(a: Term<S>, b: Term<S>, 
   claim if is_renaming(a, b) { is_renaming(a, other) == is_renaming(b, other) }
 
   instances_chain(a, b, other)
-  instances_chain(b, a, other)
-  instances_chain(other, a, b)
-  instances_chain(other, b, a)
 }

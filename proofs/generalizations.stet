@@ -62,30 +62,15 @@ spec fn Trie.takes_over<T: Owned, S: Key + Copy + Owned>(
   ways == Int(@leads_to(link, id)) or (ways == 0 and not @fits(reader.symbols, id, reader.subject))
 }
 
-proof fn root_leads_to_all<T: Owned>(trie: Trie<T>) {
-  require trie.is_valid()
-  claim trie.root > 0 and trie.paths.has(trie.root) and trie.paths[trie.root].steps.size == 0
-  claim every id, row in trie.rows { row.block == 0 or trie.leads_to(trie.root, id) }
-
-  unfold is_tree(trie.nodes, trie.root, trie.paths)
-  prove every id, row in trie.rows {
-    if row.block != 0 { trie.leads_to(trie.root, id) }
-  } by {
-    leaf_hangs(trie, id)
-  }
-}
-
 proof fn leaf_leads_to_itself<T: Owned>(trie: Trie<T>, leaf: Leaf) {
   require trie.is_valid(), trie.has(leaf)
   claim trie.paths.has(-leaf.key)
     and trie.paths[-leaf.key].steps.is_prefix_of(trie.rows[leaf.id].key)
   claim every id in 0..trie.rows.size { trie.leads_to(-leaf.key, id) == (id == leaf.id) }
 
-  leaf_hangs(trie, leaf.id)
   prove every id in 0..trie.rows.size {
     if trie.leads_to(-leaf.key, id) { id == leaf.id }
   } by {
-    unfold trie.leads_to(-leaf.key, id)
     if id != leaf.id {
       ancestor_leads_on(trie.nodes, trie.root, trie.paths, -leaf.key, -trie.rows[id].block)
     }
@@ -106,14 +91,10 @@ proof fn node_leads_on<T: Owned>(trie: Trie<T>, node: Link, id: Int) {
       and trie.rows[id].key.get(path.size) == step
   }
 
-  unfold trie.step_toward(node, id)
   if trie.leads_to(node, id) {
-    unfold trie.leads_to(node, id)
     leaf_hangs(trie, id)
     key_is_stored(trie, id)
     ancestor_leads_on(trie.nodes, trie.root, trie.paths, node, -trie.rows[id].block)
-    edge_leads_on(trie, node, step)
-    unfold trie.leads_to(trie.nodes.link(node, step), id)
   }
 }
 
@@ -137,18 +118,8 @@ proof fn edges_share_out_leaves<T: Owned>(trie: Trie<T>, node: Link) {
       }
     }
   } by {
-    node_leads_on(trie, node, id)
     edge_leads_on(trie, node, step)
-    links_are_known(trie.nodes, node)
-    if trie.leads_to(trie.nodes.link(node, step), id) {
-      unfold trie.leads_to(trie.nodes.link(node, step), id)
-      leaf_hangs(trie, id)
-      prove trie.leads_to(node, id)
-    }
   }
-
-  edge_leads_on(trie, node, fresh)
-  links_are_known(trie.nodes, node)
 }
 
 proof fn longer_keys_fit_no_leaf<T: Owned, S: Key + Copy + Owned>(
@@ -174,10 +145,6 @@ proof fn branches_are_kept<T: Owned, S: Key + Copy + Owned>(
 ) {
   require trie.are_branches(before, pending, deepest), after.keeps(before, deepest)
   claim trie.are_branches(after, pending, deepest)
-
-  prove every branch in pending { trie.is_branch(after, branch) } by {
-    reading_is_kept(before, after, trie.paths[branch.link].steps, branch.position, branch.cell)
-  }
 }
 
 proof fn fitting_keys_pass<T: Owned, S: Key + Copy + Owned>(
@@ -192,9 +159,7 @@ proof fn fitting_keys_pass<T: Owned, S: Key + Copy + Owned>(
       reader.passes(step, branch.cell)
     }
   } by {
-    node_leads_on(trie, branch.link, id)
     longer_steps_read_alike(reader, trie.paths[branch.link].steps, trie.rows[id].key, branch.cell)
-    fitting_step_passes(reader, trie.rows[id].key, branch.position, branch.cell)
   }
 }
 

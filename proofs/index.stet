@@ -83,9 +83,6 @@ proof fn parts_are_valid<S: Key + Copy + Owned, Outcome: Owned>(parts: Parts<S, 
   claim parts.symbols.is_valid() and parts.trie.is_valid() and parts.rosters.is_valid()
   claim parts.trie.rows.size == parts.trie.values.size
   claim every id, row in parts.trie.rows { (row.block != 0) == (parts.stored(id) is not none) }
-
-  unfold parts.agree()
-  rows_match_values(parts.trie)
 }
 
 proof fn stored_is_known<S: Key + Copy + Owned, Outcome: Owned>(parts: Parts<S, Outcome>, id: Int) {
@@ -95,9 +92,7 @@ proof fn stored_is_known<S: Key + Copy + Owned, Outcome: Owned>(parts: Parts<S, 
     is_instance(stored.pattern, stored.pattern) and id_of(parts.trie.values, stored.pattern) == id
   }
 
-  unfold parts.agree()
   if parts.stored(id) is some(stored) {
-    prove parts.agree_on(id)
     only_renamings_share_steps(
       parts.symbols,
       parts.key(id),
@@ -137,12 +132,9 @@ proof fn steps_find_the_id<S: Key + Copy + Owned, Outcome: Owned>(
       (parts.key(id) == steps) == (id_of(parts.trie.values, pattern) == id)
     }
   } by {
-    unfold parts.agree()
     if parts.stored(id) is some(its) {
       only_renamings_share_steps(symbols, parts.key(id), its.pattern, steps, pattern)
     }
-
-    renaming_has_the_id(parts.trie.values, id, pattern)
   }
 }
 
@@ -159,8 +151,6 @@ spec fn keeps_keys<S: Key + Copy + Owned, Outcome: Owned>(
 proof fn own_symbols_keep_keys<S: Key + Copy + Owned, Outcome: Owned>(parts: Parts<S, Outcome>) {
   require parts.agree()
   claim keeps_keys(parts, parts.symbols) and counts_uses(parts.symbols, parts.trie.rows)
-
-  unfold parts.agree()
 }
 
 proof fn row_is_counted(rows: [Row], id: Int) {
@@ -181,7 +171,6 @@ proof fn used_codes_keep_the_key<S: Key + Copy + Owned>(
 
   row_is_counted(rows, id)
   prove every step in rows[id].key { rows[id].key.count_of(step) > 0 }
-  spelling_is_kept(before, after, rows[id].key, pattern)
 }
 
 proof fn more_uses_keep_keys<S: Key + Copy + Owned, Outcome: Owned>(
@@ -195,9 +184,6 @@ proof fn more_uses_keep_keys<S: Key + Copy + Owned, Outcome: Owned>(
   claim keeps_keys(parts, symbols)
     and every code: Code { code < 0 or symbols.uses(code) >= steps.count_of(code) }
 
-  own_symbols_keep_keys(parts)
-  parts_are_valid(parts)
-  prove every code: Code { uses_in(parts.trie.rows, code) >= 0 }
   prove every id in 0..parts.trie.values.size {
     if parts.stored(id) is some(stored) { is_key_of(symbols, parts.key(id), stored.pattern) }
   } by {
@@ -297,14 +283,9 @@ proof fn one_change_spares_other_rules<S: Key + Copy + Owned, Outcome: Owned>(
   } by {
     was = id_of(before.trie.values, other)
     now = id_of(after.trie.values, other)
-    prove are_distinct(before.trie.values) by { unfold before.agree() }
-    prove are_distinct(after.trie.values) by { unfold after.agree() }
-    renaming_has_the_id(after.trie.values, id, other)
     renaming_has_the_id(after.trie.values, was, other)
-    renaming_has_the_id(before.trie.values, now, other)
     renaming_has_the_id(before.trie.values, now, pattern)
     if before.stored(was) is some(its) { renamings_are_alike(its.pattern, other, pattern) }
-    if after.stored(now) is some(its) { renamings_are_alike(its.pattern, other, pattern) }
   }
 }
 
@@ -324,21 +305,14 @@ proof fn sequences_are_earlier<S: Key + Copy + Owned, Outcome: Owned>(parts: Par
   require parts.agree()
   claim every id, listing in parts.rosters.listings {
     parts.stored(id) is not none and listing.order < parts.next_sequence
-  } by {
-    unfold parts.agree()
-    prove parts.agree_on(id)
   }
 
   claim every pattern: Term<S> {
     (rule_in(parts.trie.values, pattern)?.sequence else parts.next_sequence - 1)
       < parts.next_sequence
-  } by {
-    stored_is_known(parts, id_of(parts.trie.values, pattern))
   }
 
-  claim parts.size == parts.trie.values.count(value => value is not none) by {
-    unfold parts.agree()
-  }
+  claim parts.size == parts.trie.values.count(value => value is not none)
 }
 
 proof fn listing_is_stored<S: Key + Copy + Owned, Outcome: Owned>(
@@ -350,8 +324,6 @@ proof fn listing_is_stored<S: Key + Copy + Owned, Outcome: Owned>(
     and if parts.rosters.listings.has(id) {
       parts.stored(id) is not none and has_roster_key(parts.key(id))
     }
-
-  unfold parts.agree()
 }
 
 proof fn replacing_keeps_agreement<S: Key + Copy + Owned, Outcome: Owned>(
@@ -410,13 +382,6 @@ proof fn present_values_differ<S: Key + Copy + Owned, Outcome: Owned>(
   if values.size > 0 {
     earlier = values[..values.size - 1]
     present_values_differ(earlier)
-    before = earlier.filter_map(value => value)
-    if values[values.size - 1] is some(last) {
-      prove identical(present, before + [last])
-      prove every stored in before { stored.sequence != last.sequence }
-    } else {
-      prove identical(present, before)
-    }
   }
 }
 
@@ -437,8 +402,6 @@ proof fn values_are_the_rules<S: Key + Copy + Owned, Outcome: Owned>(
     }
   }
 
-  sequences_are_earlier(index.parts())
-  sequences_differ(index.parts())
   present_values_differ(index.trie.values)
   prove every id, value in index.trie.values {
     if value is some(stored) { id_of(index.trie.values, stored.pattern) == id }
@@ -447,6 +410,7 @@ proof fn values_are_the_rules<S: Key + Copy + Owned, Outcome: Owned>(
   }
 }
 
+// A pattern has the same rule under any names.
 pub proof fn renaming_has_the_same_rule<S: Key + Copy + Owned, Outcome: Owned>(
   index: Index<S, Outcome>,
   pattern: Term<S>,
@@ -455,14 +419,7 @@ pub proof fn renaming_has_the_same_rule<S: Key + Copy + Owned, Outcome: Owned>(
   claim if is_renaming(pattern, other) { identical(index.rule_for(pattern), index.rule_for(other)) }
 
   values = index.trie.values
-  sequences_differ(index.parts())
-  renaming_has_the_id(values, id_of(values, pattern), other)
-  renaming_has_the_id(values, id_of(values, other), pattern)
   if slot(values, id_of(values, pattern)) is some(stored) {
-    renamings_are_alike(pattern, other, stored.pattern)
-  }
-
-  if slot(values, id_of(values, other)) is some(stored) {
     renamings_are_alike(pattern, other, stored.pattern)
   }
 }

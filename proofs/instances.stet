@@ -73,7 +73,6 @@ proof fn key_goes_on<S: Key + Copy + Owned>(
     and spelling.unread(key, depth + 1, pattern) == children_of(left[0]) + left[1..]
 
   step_reads_its_subterm(symbols, key, pattern, depth)
-  subterm_lies_there(symbols, key, pattern, depth)
 }
 
 proof fn symbol_picks_the_child<T: Owned, S: Key + Copy + Owned>(
@@ -104,13 +103,7 @@ proof fn symbol_picks_the_child<T: Owned, S: Key + Copy + Owned>(
     }
   } by {
     depth = trie.paths[walk.link].steps.size
-    node_leads_on(trie, walk.link, id)
-    unfold trie.is_wanted(symbols, query, id, pattern)
-    unfold is_in_step(trie.rows[id].key, depth, query, walk, pattern)
     key_goes_on(symbols, trie.rows[id].key, pattern, depth)
-    prove fits_at(symbols, query, walk.position, pattern)
-    prove spelling.unread(trie.rows[id].key, depth + 1, pattern)
-      == spelling.unread(query, walk.position + 1, pattern)
   }
 
   claim child == nowhere
@@ -137,7 +130,6 @@ proof fn variable_reads_the_child<T: Owned, S: Key + Copy + Owned>(
   claim trie.is_walk(symbols, query, child)
 
   edge_leads_on(trie, walk.link, step)
-  edges_share_out_leaves(trie, walk.link)
   depth = trie.paths[walk.link].steps.size
   prove every id in 0..trie.rows.size {
     every pattern: Term<S> {
@@ -146,11 +138,6 @@ proof fn variable_reads_the_child<T: Owned, S: Key + Copy + Owned>(
       }
     }
   } by {
-    node_leads_on(trie, walk.link, id)
-    prove is_in_step(trie.rows[id].key, depth, query, walk, pattern)
-    unfold trie.is_wanted(symbols, query, id, pattern)
-    unfold is_in_step(trie.rows[id].key, depth, query, walk, pattern)
     key_goes_on(symbols, trie.rows[id].key, pattern, depth)
-    unfold is_in_step(trie.rows[id].key, depth + 1, query, child, pattern)
   }
 }

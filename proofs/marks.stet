@@ -48,25 +48,6 @@ spec fn own_marks(marks: Marks, end: Int) -> Int {
   own_marks(marks, end - 1) + Int(0 < marks[end - 1] < first_shared_mark)
 }
 
-proof fn child_turns_into<S: Key + Copy + Owned>(
-  general: Term<S>?,
-  by_name: Substitution<S>,
-  specific: Term<S>?,
-  at: Int,
-) {
-  require may_turn_into(general, by_name, specific)
-  claim may_turn_into(child_at(general, at), by_name, child_at(specific, at))
-}
-
-spec fn may_turn_into<S: Key + Copy + Owned>(
-  general: Term<S>?,
-  by_name: Substitution<S>,
-  specific: Term<S>?,
-) -> Bool {
-  part = general else return true
-  specific is some(subtree) and turns_into(part, by_name, subtree)
-}
-
 proof fn substitution_keeps_marks<S: Key + Copy + Owned>(
   symbols: Symbols<S>,
   query: Term<S>,
@@ -77,25 +58,11 @@ proof fn substitution_keeps_marks<S: Key + Copy + Owned>(
   claim keeps_marks(symbols, query, pattern)
 
   if has_twins(query) {
-    prove turns_into(children_of(query)[1], by_name, children_of(pattern)[1])
     turns_into_one_term(
       children_of(query)[0],
       by_name,
       children_of(pattern)[0],
       children_of(pattern)[1],
-    )
-  }
-
-  prove every column in first_symbol_column..column_count {
-    may_turn_into(marked(query, column), by_name, marked(pattern, column))
-  } by {
-    child = (column - first_symbol_column) / (1 + fanout)
-    child_turns_into(query, by_name, pattern, child)
-    child_turns_into(
-      child_at(query, child),
-      by_name,
-      child_at(pattern, child),
-      (column - first_symbol_column) % (1 + fanout) - 1,
     )
   }
 }
@@ -128,8 +95,6 @@ pub proof fn instance_has_the_marks<S: Key + Copy + Owned>(
   claim has_marks(marks, wanted)
 
   instance_keeps_marks(symbols, query, pattern)
-  unfold are_marks_of(symbols, wanted, query)
-  unfold are_marks_of(symbols, marks, pattern)
 }
 
 // Whether the top of a term has the same marks, and equal first children, once it's filled in.
@@ -156,8 +121,6 @@ pub proof fn renaming_has_the_same_marks<S: Key + Copy + Owned>(
 
   instance_keeps_marks(symbols, pattern, renamed)
   instance_keeps_marks(symbols, renamed, pattern)
-  unfold are_marks_of(symbols, marks, pattern)
-  unfold are_marks_of(symbols, marks, renamed)
 }
 
 // Marks depend only on the codes of the pattern's own symbols.
@@ -175,25 +138,17 @@ pub proof fn marks_are_kept<S: Key + Copy + Owned>(
 
   all = preorder(pattern)
   steps_fit_their_pattern(before, steps, pattern)
-  prove every at in 0..all.size { after.code_at(all[at]) == before.code_at(all[at]) } by {
-    step_reads_its_subterm(before, steps, pattern, at)
-    step_reads_its_subterm(after, steps, pattern, at)
-  }
 
   prove every column in first_symbol_column..column_count {
     mark_at(after, marked(pattern, column)) == mark_at(before, marked(pattern, column))
   } by {
     child = (column - first_symbol_column) / (1 + fanout)
-    child_is_a_subterm(pattern, child)
     if child_at(pattern, child) is some(inner) {
       child_is_a_subterm(inner, (column - first_symbol_column) % (1 + fanout) - 1)
     }
 
     prove if marked(pattern, column) is some(subterm) { all.has(subterm) }
   }
-
-  unfold are_marks_of(before, marks, pattern)
-  unfold are_marks_of(after, marks, pattern)
 }
 
 proof fn child_is_a_subterm<S: Key + Copy + Owned>(term: Term<S>, at: Int) {
@@ -251,11 +206,7 @@ proof fn children_add_up<S: Key + Copy + Owned>(
       and children.size == others.size)
   claim accounts_for(own + first + second + third, part, subtree)
 
-  unfold accounts_for(first, child_at(part, 0), child_at(subtree, 0))
-  unfold accounts_for(second, child_at(part, 1), child_at(subtree, 1))
-  unfold accounts_for(third, child_at(part, 2), child_at(subtree, 2))
   if part is some(:symbol(_, parts)) { first_three_and_the_rest(parts) }
-  unfold accounts_for(own + first + second + third, part, subtree)
 }
 
 spec fn symbols_at<S: Key + Copy + Owned>(parts: [Term<S>], at: Int) -> Int {
@@ -289,10 +240,6 @@ proof fn mark_accounts_for_a_root<S: Key + Copy + Owned>(
   require accounts_for(third, child_at(part, 2), child_at(subtree, 2))
   claim accounts_for(own_mark(symbols, part) + first + second + third, part, subtree)
 
-  if own_mark(symbols, part) == 1 and part is some(a) and subtree is some(b) {
-    code_tells_roots_apart(symbols, a, b)
-  }
-
   children_add_up(part, subtree, own_mark(symbols, part), first, second, third)
 }
 
@@ -316,7 +263,6 @@ proof fn marks_account_for_a_child<S: Key + Copy + Owned>(
     child_at(pattern, child),
   )
 
-  unfold are_marks_of(symbols, wanted, query)
   unfold are_marks_of(symbols, marks, pattern)
   part = child_at(query, child)
   subtree = child_at(pattern, child)
@@ -330,7 +276,6 @@ proof fn marks_account_for_a_child<S: Key + Copy + Owned>(
       )
   } by {
     prove wanted[column + 1 + at] == mark_at(symbols, child_at(part, at))
-    prove marks[column + 1 + at] == mark_at(symbols, child_at(subtree, at))
     mark_accounts_for_a_root(symbols, child_at(part, at), child_at(subtree, at), 0, 0, 0)
   }
 
@@ -398,8 +343,6 @@ proof fn covered_is_accepted<S: Key + Copy + Owned>(
   if count > 0 {
     covered_is_accepted(symbols, steps, query, pattern, count - 1)
     step_reads_its_subterm(symbols, steps, query, count - 1)
-    prove covers(unread(steps, count - 1, query)[0], unread(steps, count - 1, pattern)[0])
-    prove accepts(symbols, steps, count - 1, pattern)
   }
 }
 
@@ -424,7 +367,6 @@ pub proof fn settled_marks_make_an_instance<S: Key + Copy + Owned>(
   marks_account_for_a_child(symbols, wanted, query, marks, pattern, 0)
   marks_account_for_a_child(symbols, wanted, query, marks, pattern, 1)
   marks_account_for_a_child(symbols, wanted, query, marks, pattern, 2)
-  code_tells_roots_apart(symbols, query, pattern)
   first = own_marks(wanted, 6) - own_marks(wanted, 2)
   children_add_up(
     query,
@@ -434,14 +376,11 @@ pub proof fn settled_marks_make_an_instance<S: Key + Copy + Owned>(
     own_marks(wanted, 10) - own_marks(wanted, 6),
     own_marks(wanted, 14) - own_marks(wanted, 10),
   )
-  prove accounts_for(constraint_count(names(query)), query, pattern)
-  unfold accounts_for(constraint_count(names(query)), query, pattern)
   symbols_are_the_unnamed(query)
   repeats_are_the_other_constraints(names(query))
   names_are_in_preorder(query)
   prove every at in 0..steps.size { steps[at] >= fresh } by {
     step_reads_its_subterm(symbols, steps, query, at)
-    prove names(query)[-1 - steps[at]] == names(query)[at]
   }
 
   covered_is_accepted(symbols, steps, query, pattern, steps.size)

@@ -20,10 +20,6 @@ pub proof fn first_lies_there<S: Key + Copy + Owned>(all: [Term<S>], at: Int, te
   claim lie_at(all, at, [terms[0]]) and lie_at(all, at + 1, children_of(terms[0]))
 
   prove preorders(terms) == preorder(terms[0]) + preorders(terms[1..])
-  prove preorder(terms[0]) == [terms[0]] + preorders(children_of(terms[0]))
-  prove preorders(inside) == preorders(children_of(terms[0])) + preorders(terms[1..])
-  prove preorders([terms[0]]) == preorder(terms[0])
-  unfold lie_at(all, at, terms)
 }
 
 pub proof fn whole_lies_at_the_start<S: Key + Copy + Owned>(term: Term<S>) {
@@ -41,13 +37,9 @@ proof fn reads_up_to<S: Key + Copy + Owned>(
   claim lie_at(preorder(pattern), count, unread(steps, count, pattern))
   claim preorders(unread(steps, count, pattern)).size == steps.size - count
 
-  unfold spells(symbols, steps, pattern)
-  if count == 0 {
-    whole_lies_at_the_start(pattern)
-  } else {
+  if count == 0 {} else {
     reads_up_to(symbols, steps, pattern, count - 1)
     first_lies_there(preorder(pattern), count - 1, unread(steps, count - 1, pattern))
-    prove is_step_for(symbols, steps, preorder(pattern), count - 1)
   }
 }
 
@@ -64,7 +56,6 @@ pub proof fn step_reads_its_subterm<S: Key + Copy + Owned>(
     and unread(steps, at, pattern)[0] == preorder(pattern)[at]
   claim lie_at(preorder(pattern), at, [preorder(pattern)[at]])
 
-  unfold spells(symbols, steps, pattern)
   reads_up_to(symbols, steps, pattern, at)
   first_lies_there(preorder(pattern), at, unread(steps, at, pattern))
 }
@@ -78,7 +69,6 @@ pub proof fn steps_fit_their_pattern<S: Key + Copy + Owned>(
   claim fit(symbols, steps, pattern) and steps.size == preorder(pattern).size
   claim unread(steps, steps.size, pattern).size == 0
 
-  unfold spells(symbols, steps, pattern)
   reads_up_to(symbols, steps, pattern, steps.size)
   prove every at in 0..steps.size { fits_at(symbols, steps, at, pattern) } by {
     step_reads_its_subterm(symbols, steps, pattern, at)
@@ -110,8 +100,6 @@ pub proof fn turns_into_one_term<S: Key + Copy + Owned>(
     prove every at in 0..children.size { children_of(a)[at] == children_of(b)[at] } by {
       turns_into_one_term(children[at], by_name, children_of(a)[at], children_of(b)[at])
     }
-
-    prove children_of(a) == children_of(b)
   }
 }
 
@@ -131,12 +119,6 @@ pub proof fn instance_is_read_alike<S: Key + Copy + Owned>(
 
   if count > 0 {
     instance_is_read_alike(symbols, steps, general, by_name, specific, count - 1)
-    prove fits_at(symbols, steps, count - 1, general)
-    prove turns_into(
-      unread(steps, count - 1, general)[0],
-      by_name,
-      unread(steps, count - 1, specific)[0],
-    )
   }
 }
 
@@ -151,10 +133,8 @@ proof fn substitution_still_fits<S: Key + Copy + Owned>(
   claim fit(symbols, steps, specific)
 
   prove every at in 0..steps.size { fits_at(symbols, steps, at, specific) } by {
-    prove fits_at(symbols, steps, at, general)
     instance_is_read_alike(symbols, steps, general, by_name, specific, at)
     here = unread(steps, at, specific)[0]
-    prove turns_into(unread(steps, at, general)[0], by_name, here)
     if steps[at] < fresh {
       first = -1 - steps[at]
       instance_is_read_alike(symbols, steps, general, by_name, specific, first)
@@ -200,10 +180,6 @@ pub proof fn accepted_keeps_pace<S: Key + Copy + Owned>(
     at = count - 1
     accepted_keeps_pace(symbols, steps, pattern, subject, at)
     step_reads_its_subterm(symbols, steps, pattern, at)
-    prove accepts(symbols, steps, at, subject)
-    if steps[at] >= 0 {
-      code_tells_roots_apart(symbols, preorder(pattern)[at], unread(steps, at, subject)[0])
-    }
   }
 }
 
@@ -246,8 +222,6 @@ proof fn solution_binds<S: Key + Copy + Owned>(
     unread(steps, first, subject)[0],
   )
 
-  step_reads_its_subterm(symbols, steps, pattern, first)
-  step_reads_its_subterm(symbols, steps, pattern, count - 1)
   if first < count - 1 {
     solution_binds(symbols, steps, pattern, subject, first, count - 1)
   }
@@ -274,46 +248,10 @@ proof fn solution_solves_the_rest<S: Key + Copy + Owned>(
     solution_solves_the_rest(symbols, steps, pattern, subject, at + 1)
     step_reads_its_subterm(symbols, steps, pattern, at)
     prove accepts(symbols, steps, at, subject)
-    parts = unread(steps, at, pattern)
-    subtrees = unread(steps, at, subject)
-    if steps[at] >= 0 {
-      code_tells_roots_apart(symbols, parts[0], subtrees[0])
-      joins_turn_into(
-        children_of(parts[0]),
-        parts[1..],
-        by_name,
-        children_of(subtrees[0]),
-        subtrees[1..],
-      )
-    } else {
+    if steps[at] >= 0 {} else {
       first = if steps[at] == fresh { at } else { -1 - steps[at] }
       solution_binds(symbols, steps, pattern, subject, first, steps.size)
     }
-
-    prove turns_into(parts[0], by_name, subtrees[0])
-    prove turn_into(parts[1..], by_name, subtrees[1..])
-    prove every later in 1..parts.size { turns_into(parts[later], by_name, subtrees[later]) } by {
-      prove turns_into(parts[1..][later - 1], by_name, subtrees[1..][later - 1])
-    }
-  }
-}
-
-proof fn joins_turn_into<S: Key + Copy + Owned>(
-  a: [Term<S>],
-  b: [Term<S>],
-  by_name: Substitution<S>,
-  c: [Term<S>],
-  d: [Term<S>],
-) {
-  require turn_into(a + b, by_name, c + d), a.size == c.size
-  claim turn_into(a, by_name, c) and turn_into(b, by_name, d)
-
-  prove every at in 0..a.size { turns_into(a[at], by_name, c[at]) } by {
-    prove turns_into((a + b)[at], by_name, (c + d)[at])
-  }
-
-  prove every at in 0..b.size { turns_into(b[at], by_name, d[at]) } by {
-    prove turns_into((a + b)[a.size + at], by_name, (c + d)[a.size + at])
   }
 }
 
@@ -329,15 +267,9 @@ pub proof fn steps_accept_just_instances<S: Key + Copy + Owned>(
 
   steps_fit_their_pattern(symbols, steps, pattern)
   if is_instance(subject, pattern) { instance_still_fits(symbols, steps, pattern, subject) }
-  if fit(symbols, steps, subject) {
-    prove every at in 0..steps.size { accepts(symbols, steps, at, subject) } by {
-      prove fits_at(symbols, steps, at, subject)
-    }
-  }
 
   if accept(symbols, steps, steps.size, subject) {
     solution_solves_the_rest(symbols, steps, pattern, subject, 0)
-    prove turns_into(pattern, solution(steps, pattern, subject, steps.size), subject)
   }
 }
 
@@ -371,25 +303,13 @@ proof fn renamings_start_alike<S: Key + Copy + Owned>(
   if count > 0 {
     at = count - 1
     renamings_start_alike(symbols, a, first, b, second, at)
-    same_start_reads_alike(a, b, at, first)
     same_start_reads_alike(a, b, at, second)
     steps_fit_their_pattern(symbols, b, second)
-    prove fits_at(symbols, a, at, second)
-    prove at < b.size
-    prove fits_at(symbols, b, at, first)
     step_reads_its_subterm(symbols, a, first, at)
     step_reads_its_subterm(symbols, b, second, at)
-    if a[at] < fresh {
-      step_reads_its_subterm(symbols, a, first, -1 - a[at])
-      step_reads_its_subterm(symbols, b, second, -1 - a[at])
-    }
+    if a[at] < fresh { step_reads_its_subterm(symbols, b, second, -1 - a[at]) }
 
-    if b[at] < fresh {
-      step_reads_its_subterm(symbols, a, first, -1 - b[at])
-      step_reads_its_subterm(symbols, b, second, -1 - b[at])
-    }
-
-    prove a[at] == b[at]
+    if b[at] < fresh { step_reads_its_subterm(symbols, a, first, -1 - b[at]) }
   }
 }
 

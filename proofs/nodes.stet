@@ -110,16 +110,11 @@ proof fn node_is_laid_out(nodes: Nodes, node: Link) {
   require nodes.is_valid(), nodes.has(node)
   claim is_laid_out(nodes.blocks.held, node, nodes.models[node])
   claim every step: Step { nodes.link(node, step) == nodes.models[node].link(step) }
-
-  unfold nodes.is_valid()
 }
 
 pub proof fn links_are_known(nodes: Nodes, node: Link) {
   require nodes.is_valid(), nodes.has(node)
   claim nodes.link(node, unknown) == nowhere
-
-  node_is_laid_out(nodes, node)
-  children_have_slots(nodes.blocks.held[node], nodes.models[node].symbols)
 }
 
 proof fn slot_is_an_edge(nodes: Nodes, node: Link, slot: Int) {
@@ -149,8 +144,6 @@ proof fn counted_one_child(nodes: Nodes, node: Link) {
   require model.symbols.size() + model.chain.size + Int(model.fresh_child != nowhere) <= 1
 
   claim nodes.has_at_most_one_child(node)
-
-  node_is_laid_out(nodes, node)
 }
 
 proof fn layout_is_kept(before: Contents, after: Contents, node: Link, model: Model) {
@@ -183,18 +176,6 @@ proof fn others_are_kept(before: Nodes, after: Nodes, node: Link) {
     prove every repeat in model.chain { in_chain(model.chain, repeat.block) }
     layout_is_kept(before.blocks.held, after.blocks.held, other, model)
   }
-}
-
-proof fn adding_keeps_the_rest(before: Nodes, after: Nodes, node: Link) {
-  require before.is_valid(), not before.blocks.held.has(node)
-  require only_changes(before.blocks.held, after.blocks.held, node)
-  require is_laid_out(after.blocks.held, node, childless())
-  require identical(after.models, before.models.with_entry(node, childless()))
-  claim after.is_valid() and not before.has(node)
-
-  unfold before.is_valid()
-  unfold after.is_valid()
-  others_are_kept(before, after, node)
 }
 
 proof fn freeing_keeps_the_rest(before: Nodes, after: Nodes, node: Link) {
@@ -328,8 +309,4 @@ proof fn linking_keeps_the_chain(
     [Repeat { step, block }] + model.chain,
     model.repeats.with_entry(step, child),
   )
-
-  chain = [Repeat { step, block }] + model.chain
-  prove every at in 0..model.chain.size { chain[at + 1] == model.chain[at] }
-  prove chain[0].step == step
 }

@@ -35,8 +35,6 @@ spec fn has_pattern<S: Key + Copy + Owned, Outcome: Owned>(
 proof fn sequences_differ<S: Key + Copy + Owned, Outcome: Owned>(parts: Parts<S, Outcome>) {
   require parts.agree()
   claim are_distinct(parts.trie.values)
-
-  unfold parts.agree()
 }
 
 proof fn accepted_keys_are_the_matches<S: Key + Copy + Owned, Outcome: Owned>(
@@ -53,25 +51,16 @@ proof fn accepted_keys_are_the_matches<S: Key + Copy + Owned, Outcome: Owned>(
   claim index.are_all_hits(subject, hits) and hits.all_distinct(hit => hit.leaf.id)
 
   parts = index.parts()
-  parts_are_valid(parts)
   prove every hit in hits { index.is_hit(hit, subject) } by {
-    stored_is_known(parts, hit.leaf.id)
     steps_accept_just_instances(index.symbols, parts.key(hit.leaf.id), hit.stored.pattern, subject)
   }
 
   prove every id, value in index.trie.values {
     if value is some(stored) and is_instance(subject, stored.pattern) { hit_count(hits, id) == 1 }
   } by {
-    stored_is_known(parts, id)
     if value is some(its) {
       steps_accept_just_instances(index.symbols, parts.key(id), its.pattern, subject)
     }
-  }
-
-  prove every later in 0..hits.size {
-    every earlier in 0..later { hits[earlier].leaf.id != hits[later].leaf.id }
-  } by {
-    prove hit_count(hits, hits[later].leaf.id) <= 1
   }
 }
 
@@ -100,7 +89,6 @@ proof fn lower_rank_is_ahead<S: Key + Copy + Owned, Outcome: Owned>(
   }
 
   stored_is_known(index.parts(), first)
-  stored_is_known(index.parts(), second)
 }
 
 proof fn lowest_rank_is_ahead<S: Key + Copy + Owned, Outcome: Owned>(
@@ -117,11 +105,6 @@ proof fn lowest_rank_is_ahead<S: Key + Copy + Owned, Outcome: Owned>(
   }
 
   hits_have_every_match(index, subject, hits)
-  prove every hit in hits {
-    not index.is_ahead(hit.stored.pattern, hits[at].stored.pattern)
-  } by {
-    lower_rank_is_ahead(index, hit.leaf.id, hits[at].leaf.id)
-  }
 }
 
 proof fn ahead_is_ranked<S: Key + Copy + Owned, Outcome: Owned>(
@@ -142,7 +125,6 @@ proof fn ahead_is_ranked<S: Key + Copy + Owned, Outcome: Owned>(
         and not is_strict_instance(matches[later].pattern, matches[earlier].pattern)
     }
   } by {
-    unfold index.is_ahead(matches[earlier].pattern, matches[later].pattern)
     if is_strict_instance(matches[later].pattern, matches[earlier].pattern) {
       strict_instance_has_more_constraints(matches[later].pattern, matches[earlier].pattern)
     }

@@ -103,7 +103,6 @@ proof fn expansion_adds_constraints<S: Key + Copy + Owned>(by_name: Substitution
     last = all[all.size - 1]
     expansion_adds_constraints(by_name, earlier)
     count_of_join(expanded(by_name, earlier), piece(by_name, last))
-    prove every mark in earlier { expanded(by_name, earlier).has(piece(by_name, mark)[0]) }
   }
 }
 
@@ -195,7 +194,6 @@ pub proof fn renamings_have_one_count<S: Key + Copy + Owned>(a: Term<S>, b: Term
   claim constraint_count(names(a)) == constraint_count(names(b))
 
   instance_has_as_many_constraints(a, b)
-  instance_has_as_many_constraints(b, a)
 }
 
 proof fn renaming_has_an_inverse<S: Key + Copy + Owned>(by_name: Substitution<S>, all: [Text?]) {

@@ -95,32 +95,6 @@ pub spec fn Reader.has_read(self, steps: [Step], count: Int, cell: CellId) -> Bo
     and every at in 0..count { @is_at(@cells[at].marked, unread(steps, at, @subject)) }
 }
 
-proof fn cell_is_right<S: Key + Copy + Owned>(reader: Reader<S>, cell: Int) {
-  require reader.is_valid()
-  claim reader.rests.size == reader.cells.size
-  claim if 0 <= cell < reader.cells.size { reader.is_right(cell) }
-
-  unfold reader.is_valid()
-}
-
-proof fn one_cell_changes<S: Key + Copy + Owned>(before: Reader<S>, after: Reader<S>, cell: Int) {
-  require before.is_valid(), 0 <= cell < before.cells.size, after.cells.size == before.cells.size
-  require every other in 0..after.cells.size {
-    other == cell or identical(after.cells[other], before.cells[other])
-  }
-
-  require identical(after.symbols, before.symbols),
-    after.rests == before.rests,
-    identical(after.batches, before.batches)
-  require after.is_right(cell)
-  claim after.is_valid()
-
-  unfold before.is_valid()
-  prove every other in 0..after.cells.size { after.is_right(other) } by {
-    prove before.is_right(other)
-  }
-}
-
 // Whether the only new cells are for the first siblings. It says nothing of where they lead.
 spec fn are_added<S: Key + Copy + Owned>(
   before: Reader<S>,
@@ -144,37 +118,6 @@ spec fn are_added<S: Key + Copy + Owned>(
     }
 }
 
-proof fn added_cells_are_right<S: Key + Copy + Owned>(
-  before: Reader<S>,
-  after: Reader<S>,
-  siblings: [Term<S>],
-  next: CellId,
-  following: [Term<S>],
-) {
-  spec first = before.cells.size
-  spec last = after.cells.size - 1
-
-  require before.is_valid(), before.is_at(next, following), identical(after.symbols, before.symbols)
-  require are_added(before, after, siblings, following), first <= last
-  require every at in first..last { after.cells[at].after == at + 1 }
-  require if last + 1 - first == siblings.size {
-    after.cells[last].after == next and identical(after.batches, before.batches)
-  } else {
-    after.cells[last].after == -1 - before.batches.size
-      and after.batches.size == before.batches.size + 1
-      and (every at in 0..before.batches.size { identical(after.batches[at], before.batches[at]) })
-      and after.batches[before.batches.size].0 == siblings[last + 1 - first..]
-      and after.batches[before.batches.size].1 == next
-  }
-
-  claim after.is_valid()
-
-  unfold before.is_valid()
-  prove every at in 0..first { after.is_right(at) } by { prove before.is_right(at) }
-  prove every at in first..last { after.is_right(at) }
-  prove after.is_right(last)
-}
-
 pub proof fn reading_is_kept<S: Key + Copy + Owned>(
   before: Reader<S>,
   after: Reader<S>,
@@ -184,9 +127,6 @@ pub proof fn reading_is_kept<S: Key + Copy + Owned>(
 ) {
   require before.has_read(steps, count, cell), after.keeps(before, count)
   claim after.has_read(steps, count, cell) and after.has(cell)
-
-  unfold before.has_read(steps, count, cell)
-  unfold after.has_read(steps, count, cell)
 }
 
 pub proof fn longer_steps_read_alike<S: Key + Copy + Owned>(
@@ -197,14 +137,6 @@ pub proof fn longer_steps_read_alike<S: Key + Copy + Owned>(
 ) {
   require reader.has_read(path, path.size, cell), path.is_prefix_of(steps)
   claim reader.has_read(steps, path.size, cell)
-
-  unfold reader.has_read(path, path.size, cell)
-  same_start_reads_alike(path, steps, path.size, reader.subject)
-  prove every at in 0..path.size { accepts(reader.symbols, steps, at, reader.subject) } by {
-    prove accepts(reader.symbols, path, at, reader.subject)
-  }
-
-  unfold reader.has_read(steps, path.size, cell)
 }
 
 proof fn reading_had_something_left<S: Key + Copy + Owned>(
@@ -233,12 +165,9 @@ proof fn passing_is_accepting<S: Key + Copy + Owned>(
   claim reader.passes(steps[position], cell)
     == accepts(reader.symbols, steps, position, reader.subject)
 
-  unfold reader.has_read(steps, position, cell)
-  cell_is_right(reader, cell)
   if steps[position] < fresh {
     first = -1 - steps[position]
     reading_had_something_left(steps, first, position, reader.subject)
-    cell_is_right(reader, reader.cells[first].marked)
   }
 }
 
@@ -250,11 +179,6 @@ pub proof fn fitting_step_passes<S: Key + Copy + Owned>(
 ) {
   require reader.is_valid(), reader.has_read(steps, position, cell), 0 <= position < steps.size
   claim if fit(reader.symbols, steps, reader.subject) { reader.passes(steps[position], cell) }
-
-  if fit(reader.symbols, steps, reader.subject) {
-    prove fits_at(reader.symbols, steps, position, reader.subject)
-    passing_is_accepting(reader, steps, position, cell)
-  }
 }
 
 pub proof fn reading_goes_on<S: Key + Copy + Owned>(
@@ -272,12 +196,7 @@ pub proof fn reading_goes_on<S: Key + Copy + Owned>(
   require after.keeps(before, position + 1), after.goes_on(cell, steps[position], next)
   claim after.has_read(steps, position + 1, next)
 
-  unfold before.has_read(steps, position, cell)
   if unread(steps, position, before.subject).size > 0 and -1 - steps[position] < max(position, 1) {
     passing_is_accepting(before, steps, position, cell)
   }
-
-  prove accepts(before.symbols, steps, position, before.subject)
-  prove after.is_at(next, unread(steps, position + 1, after.subject))
-  unfold after.has_read(steps, position + 1, next)
 }

@@ -87,8 +87,6 @@ proof fn cell_is_its_own(before: [u8], marks: [u8], capacity: Int, column: Int, 
       (each == column and other == row)
         or cell(marks, capacity, each, other) == cell(before, capacity, each, other)
     }
-  } by {
-    prove each * capacity + other != at
   }
 }
 
@@ -109,17 +107,11 @@ proof fn pushed_member_is_listed(
   require every other in 0..old_rows.size { other == id or rows[other] == old_rows[other] }
 
   claim roster.lists(listing.root, rows, listings.with_entry(id, listing))
-
-  unfold before.lists(listing.root, old_rows, listings)
-  unfold roster.lists(listing.root, rows, listings.with_entry(id, listing))
 }
 
 proof fn empty_roster_lists_nothing(roster: Roster, root: Code, rows: [u32], listings: Listings) {
   require roster.is_valid(), roster.lists(root, rows, listings), roster.live == 0
   claim every _, listing in listings { listing.root != root }
-
-  unfold roster.is_valid()
-  unfold roster.lists(root, rows, listings)
 }
 
 proof fn other_rosters_are_kept(before: Rosters, after: Rosters, root: Code) {
@@ -145,15 +137,9 @@ proof fn other_rosters_are_kept(before: Rosters, after: Rosters, root: Code) {
 
   claim after.is_valid()
 
-  unfold before.is_valid()
   prove every other, roster in before.by_root {
     if other != root { roster.lists(other, after.rows, after.listings) }
-  } by {
-    unfold roster.lists(other, before.rows, before.listings)
-    unfold roster.lists(other, after.rows, after.listings)
   }
-
-  unfold after.is_valid()
 }
 
 proof fn rebuilding_keeps_the_members(
@@ -184,11 +170,6 @@ proof fn rebuilding_keeps_the_members(
   }
 
   claim roster.is_valid() and roster.lists(root, rows, listings)
-
-  unfold before.is_valid()
-  unfold before.lists(root, old_rows, listings)
-  prove roster.is_valid() by { unfold roster.is_valid() }
-  unfold roster.lists(root, rows, listings)
 }
 
 spec fn Roster.passes_tests(self, tests: [Test], row: Int) -> Bool {
@@ -229,11 +210,6 @@ proof fn one_more_test(roster: Roster, wanted: Marks, column: Int, before: [Test
       and tests[before.size].mark == wanted[column])
   claim every row in 0..roster.members.size {
     roster.passes_tests(tests, row) == roster.has_marks_from(wanted, column, row)
-  } by {
-    is_here = wanted[column] == 0 or roster.mark(column, row) == wanted[column]
-    prove roster.passes_tests(tests, row) == (roster.passes_tests(before, row) and is_here)
-    prove roster.has_marks_from(wanted, column, row)
-      == (roster.has_marks_from(wanted, column + 1, row) and is_here)
   }
 }
 
@@ -278,9 +254,6 @@ proof fn passing_rows_are_in_order(
 
   if end > 0 {
     passing_rows_are_in_order(roster, root, rows, listings, wanted, end - 1)
-    unfold roster.is_valid()
-    unfold roster.lists(root, rows, listings)
-    prove roster.has_marks_from(wanted, 0, end - 1) == roster.row_passes(wanted, end - 1)
   }
 }
 
@@ -295,6 +268,4 @@ proof fn passing_rows_are_a_scan(
   claim is_scan(listings, root, wanted, roster.passing(wanted, roster.members.size))
 
   passing_rows_are_in_order(roster, root, rows, listings, wanted, roster.members.size)
-  unfold roster.is_valid()
-  unfold roster.lists(root, rows, listings)
 }

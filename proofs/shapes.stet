@@ -49,12 +49,6 @@ proof fn step_is_added<S: Key + Copy + Owned>(
       + if all[at] is :variable(name) and seen.get(name) is none { 0 } else { 1 }
 
   names_are_in_preorder(pattern)
-  prove at == 0 or all[0] is :symbol(_, _)
-  prove every earlier in 0..at { is_step_for(symbols, steps, all, earlier) } by {
-    prove is_step_for(symbols, before, all, earlier)
-  }
-
-  prove is_step_for(symbols, steps, all, at)
 }
 
 spec fn keeps_all_codes<S: Key + Copy + Owned>(after: Symbols<S>, before: Symbols<S>) -> Bool {
@@ -73,14 +67,6 @@ proof fn acquiring_keeps_all_codes<S: Key + Copy + Owned>(
 ) {
   require before.is_valid(), after.has_uses(before, code, 1), after.keeps_codes(before)
   claim keeps_all_codes(after, before)
-
-  prove every symbol: S {
-    every arity: Size {
-      before.code(symbol, arity) == unknown or before.uses(before.code(symbol, arity)) > 0
-    }
-  } by {
-    code_is_in_use(before, symbol, arity)
-  }
 }
 
 pub proof fn codes_are_in_use<S: Key + Copy + Owned>(
@@ -92,12 +78,6 @@ pub proof fn codes_are_in_use<S: Key + Copy + Owned>(
   claim every step in steps { step <= 0 or symbols.uses(step) > 0 }
 
   unfold spells(symbols, steps, pattern)
-  prove every at in 0..steps.size { steps[at] <= 0 or symbols.uses(steps[at]) > 0 } by {
-    prove is_step_for(symbols, steps, preorder(pattern), at)
-    if preorder(pattern)[at] is :symbol(symbol, children) {
-      code_is_in_use(symbols, symbol, children.size)
-    }
-  }
 }
 
 pub proof fn spelling_is_kept<S: Key + Copy + Owned>(
@@ -109,10 +89,4 @@ pub proof fn spelling_is_kept<S: Key + Copy + Owned>(
   require spells(before, steps, pattern), after.keeps_codes(before)
   require every step in steps { step < 0 or (step > 0 and after.uses(step) > 0) }
   claim spells(after, steps, pattern)
-
-  unfold spells(before, steps, pattern)
-  unfold spells(after, steps, pattern)
-  prove every at in 0..steps.size { is_step_for(after, steps, preorder(pattern), at) } by {
-    prove is_step_for(before, steps, preorder(pattern), at)
-  }
 }

@@ -58,37 +58,11 @@ spec fn are_placed(
     }
 }
 
-proof fn counts_add_up(members: [Member], end: Int, level: Int) {
-  require 0 <= end <= members.size
-  decreases end
-  claim members[..end].count(member => member.specificity > level) + count_at(members, end, level)
-    == members[..end].count(member => member.specificity > level - 1)
-
-  if end > 0 { counts_add_up(members, end - 1, level) }
-}
-
-proof fn levels_adjoin(members: [Member], level: Int) {
-  claim count_above(members, level) + count_at(members, members.size, level)
-    == count_above(members, level - 1)
-
-  counts_add_up(members, members.size, level)
-}
-
-proof fn count_only_grows(members: [Member], end: Int, later: Int, level: Int) {
-  require 0 <= end <= later <= members.size
-  decreases later
-  claim count_at(members, end, level) <= count_at(members, later, level)
-
-  if end < later { count_only_grows(members, end, later - 1, level) }
-}
-
 proof fn higher_runs_come_first(members: [Member], end: Int, higher: Int, lower: Int) {
   require 0 <= end <= members.size, higher > lower
   decreases higher - lower
   claim count_above(members, higher) + count_at(members, end, higher) <= count_above(members, lower)
 
-  levels_adjoin(members, higher)
-  count_only_grows(members, end, members.size, higher)
   if higher - 1 > lower { higher_runs_come_first(members, end, higher - 1, lower) }
 }
 
@@ -114,11 +88,8 @@ proof fn one_more_is_placed(
   claim are_placed(listings, members, at + 1, places, sorted)
 
   prove every other in 0..starts.size { not is_filled(members, starts, other, starts[level]) } by {
-    if other > level { higher_runs_come_first(members, at, other, level) }
     if other < level { higher_runs_come_first(members, at + 1, level, other) }
   }
-
-  prove is_filled(members, places, level, starts[level]) and sorted[starts[level]] == members[at]
 }
 
 proof fn each_place_has_a_level(members: [Member], places: [Int], place: Int, level: Int) {
@@ -131,11 +102,8 @@ proof fn each_place_has_a_level(members: [Member], places: [Int], place: Int, le
   decreases places.size - level
   claim any each in 0..places.size { is_filled(members, places, each, place) }
 
-  levels_adjoin(members, level)
   if place < count_above(members, level) {
     each_place_has_a_level(members, places, place, level + 1)
-  } else {
-    prove is_filled(members, places, level, place)
   }
 }
 
@@ -146,21 +114,9 @@ proof fn all_are_placed(listings: Listings, members: [Member], places: [Int], so
   claim (every member in sorted { members.has(member) })
     and every member in members { sorted.has(member) }
 
-  prove count_above(members, -1) == members.size and count_above(members, places.size - 1) == 0
   prove every place in 0..sorted.size {
     is_filled(members, places, sorted[place].specificity, place)
   } by {
     each_place_has_a_level(members, places, place, 0)
-  }
-
-  prove every later in 0..sorted.size {
-    every earlier in 0..later { sorted[earlier].specificity >= sorted[later].specificity }
-  } by {
-    higher_runs_come_first(
-      members,
-      members.size,
-      sorted[later].specificity,
-      sorted[earlier].specificity,
-    )
   }
 }

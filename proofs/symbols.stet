@@ -55,8 +55,6 @@ proof fn chain_is_linked<S: Key + Copy + Owned>(symbols: Symbols<S>, symbol: S) 
     symbols.code(symbol, arity) == unknown
       or any link in symbols.chain(symbol) { link.arity == arity }
   }
-
-  unfold symbols.is_valid()
 }
 
 proof fn others_stay_linked<S: Key + Copy + Owned>(
@@ -79,12 +77,6 @@ proof fn others_stay_linked<S: Key + Copy + Owned>(
   claim every each: S {
     is_linked(after.chains.get(each), after.records, each, after.chain(each))
   }
-
-  prove every each: S {
-    is_linked(after.chains.get(each), after.records, each, after.chain(each))
-  } by {
-    chain_is_linked(before, each)
-  }
 }
 
 proof fn codes_follow_records<S: Key + Copy + Owned>(symbols: Symbols<S>) {
@@ -97,34 +89,11 @@ proof fn codes_follow_records<S: Key + Copy + Owned>(symbols: Symbols<S>) {
           and symbols.records[code].symbol == symbol
           and symbols.records[code].arity == arity)
     }
-  } by {
-    chain_is_linked(symbols, symbol)
   }
 
   claim every code, record in symbols.records {
     if record.symbol is some(symbol) { symbols.code(symbol, record.arity) == code }
-  } by {
-    unfold symbols.is_valid()
-    if record.symbol is some(its) { chain_is_linked(symbols, its) }
   }
-}
-
-proof fn counting_keeps_codes<S: Key + Copy + Owned>(
-  before: Symbols<S>,
-  after: Symbols<S>,
-  code: Code,
-) {
-  require before.is_valid(), before.uses(code) > 0, after.uses(code) > 0
-
-  spec record = Record { ..before.records[code], uses: after.records[code].uses }
-
-  require after.records == before.records.with_item_at(code, record), after.vacant == before.vacant
-  require identical(after.chains, before.chains), identical(after.model, before.model)
-
-  claim after.is_valid() and after.has_same_codes(before)
-
-  unfold before.is_valid()
-  unfold after.is_valid()
 }
 
 pub proof fn code_is_in_use<S: Key + Copy + Owned>(symbols: Symbols<S>, symbol: S, arity: Size) {
@@ -133,16 +102,11 @@ pub proof fn code_is_in_use<S: Key + Copy + Owned>(symbols: Symbols<S>, symbol: 
   spec code = symbols.code(symbol, arity)
   claim code == unknown
     or (code > 0 and symbols.uses(code) > 0 and symbols.arity_for(code) == arity)
-
-  codes_follow_records(symbols)
-  unfold symbols.is_valid()
 }
 
 pub proof fn unknown_is_unused<S: Key + Copy + Owned>(symbols: Symbols<S>) {
   require symbols.is_valid()
   claim symbols.arity_for(unknown) == 0 and symbols.uses(unknown) == 0
-
-  unfold symbols.is_valid()
 }
 
 pub proof fn code_tells_roots_apart<S: Key + Copy + Owned>(
@@ -157,6 +121,4 @@ pub proof fn code_tells_roots_apart<S: Key + Copy + Owned>(
     and b is :symbol(other, others)
     and symbol == other
     and children.size == others.size
-
-  codes_follow_records(symbols)
 }

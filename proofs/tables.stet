@@ -126,9 +126,6 @@ proof fn probing_finds(words: [i32], children: Children, code: Code, slot: Int) 
   require lists(words, children), is_probed(words, none), probing_stops(words, code, slot)
   claim children.has(code) == (words[slot] != unknown)
   claim words[slot + 1] == (children.get(code) else nowhere)
-
-  unfold lists(words, children)
-  unfold is_probed(words, none)
 }
 
 proof fn filling_adds(
@@ -143,14 +140,6 @@ proof fn filling_adds(
   require code > 0 and (words[slot] == code or not children.has(code))
   claim lists(with_slot(words, slot, code, child), children.with_entry(code, child))
   claim is_probed(with_slot(words, slot, code, child), unplaced)
-
-  filled = with_slot(words, slot, code, child)
-  unfold lists(words, children)
-  unfold is_probed(words, unplaced)
-  unfold lists(filled, children.with_entry(code, child))
-  unfold is_probed(filled, unplaced)
-  prove has_slot(filled, code)
-  prove every other, _ in children { has_slot(filled, other) }
 }
 
 proof fn emptying_leaves_a_gap(words: [i32], children: Children, unplaced: Int?, slot: Int) {
@@ -159,41 +148,22 @@ proof fn emptying_leaves_a_gap(words: [i32], children: Children, unplaced: Int?,
   claim words[slot] > 0 and children.get(words[slot]) == words[slot + 1]
   claim lists(with_slot(words, slot, unknown, nowhere), children.without(words[slot]))
   claim is_probed(with_slot(words, slot, unknown, nowhere), slot_after(slot, words.size))
-
-  emptied = with_slot(words, slot, unknown, nowhere)
-  unfold lists(words, children)
-  unfold is_probed(words, unplaced)
-  unfold lists(emptied, children.without(words[slot]))
-  unfold is_probed(emptied, slot_after(slot, words.size))
-  prove every other, _ in children { other == words[slot] or has_slot(emptied, other) }
 }
 
 proof fn empty_slot_ends_the_gap(words: [i32], slot: Int) {
   require is_slot(words.size, slot), words[slot] == unknown, is_probed(words, slot)
   claim is_probed(words, none)
-
-  unfold is_probed(words, slot)
-  unfold is_probed(words, none)
 }
 
 proof fn header_is_apart(before: [i32], words: [i32], children: Children) {
   require lists(before, children), is_probed(before, none), words.size == before.size
   require every at in header_size..words.size { words[at] == before[at] }
   claim lists(words, children) and is_probed(words, none)
-
-  unfold lists(before, children)
-  unfold is_probed(before, none)
-  unfold lists(words, children)
-  unfold is_probed(words, none)
-  prove every code, _ in children { has_slot(words, code) }
 }
 
 proof fn same_children(words: [i32], listed: Children, children: Children) {
   require lists(words, listed), every code: Code { listed.get(code) == children.get(code) }
   claim lists(words, children)
-
-  unfold lists(words, listed)
-  unfold lists(words, children)
 }
 
 proof fn slot_is_a_child(words: [i32], children: Children, slot: Int) {
@@ -205,13 +175,9 @@ proof fn slot_is_a_child(words: [i32], children: Children, slot: Int) {
   claim every other in 0..slot {
     if is_slot(words.size, other) and words[slot] != unknown { words[other] != words[slot] }
   }
-
-  unfold lists(words, children)
 }
 
 proof fn children_have_slots(words: [i32], children: Children) {
   require lists(words, children)
   claim every code, _ in children { code > 0 and has_slot(words, code) }
-
-  unfold lists(words, children)
 }

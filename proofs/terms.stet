@@ -37,39 +37,3 @@ spec fn are_filled_in<S: Key + Copy + Owned>(
   built.size == terms.size
     and every at in 0..terms.size { fills_in(terms[at], bindings, built[built.size - 1 - at]) }
 }
-
-proof fn building_fills_in<S: Key + Copy + Owned>(
-  terms: [Term<S>],
-  bindings: Bindings<S>,
-  before: [Term<S>],
-  built: [Term<S>],
-) {
-  require terms.size > 0, are_filled_in(terms[0].children() + terms[1..], bindings, before)
-  require built.size == terms.size, every at in 0..terms.size - 1 { built[at] == before[at] }
-
-  spec top = built[built.size - 1]
-
-  require match terms[0] {
-    :variable(_) => fills_in(terms[0], bindings, top)
-    :symbol(symbol, children) => top is :symbol(other, others)
-      and symbol == other
-      and children.size == others.size
-      and every at in 0..others.size { others[at] == before[before.size - 1 - at] }
-  }
-
-  claim are_filled_in(terms, bindings, built)
-
-  children = terms[0].children()
-  inside = children + terms[1..]
-  prove every at in 0..children.size { fills_in(children[at], bindings, top.children()[at]) } by {
-    prove fills_in(inside[at], bindings, before[before.size - 1 - at])
-  }
-
-  prove every at in 1..terms.size { fills_in(terms[at], bindings, built[built.size - 1 - at]) } by {
-    prove fills_in(
-      inside[children.size + at - 1],
-      bindings,
-      before[before.size - children.size - at],
-    )
-  }
-}

@@ -68,16 +68,12 @@ pub proof fn rows_match_values<T: Owned>(trie: Trie<T>) {
       row.block > 0 and row.key.size > 0 and id <= i32.max_value()
     }
   }
-
-  unfold are_stored(trie.keys.held, trie.rows, trie.values, trie.vacant, trie.single_step_keys)
 }
 
 proof fn key_is_stored<T: Owned>(trie: Trie<T>, id: Int) {
   require trie.stores_keys(), 0 <= id < trie.rows.size, trie.rows[id].block != 0
   claim is_stored(trie.keys.held, id, trie.rows[id])
   claim trie.rows[id].key.size != 1 or trie.single_step_keys > 0
-
-  unfold are_stored(trie.keys.held, trie.rows, trie.values, trie.vacant, trie.single_step_keys)
 }
 
 proof fn leaves_have_blocks<T: Owned>(trie: Trie<T>) {
@@ -87,9 +83,6 @@ proof fn leaves_have_blocks<T: Owned>(trie: Trie<T>) {
     link >= 0
       or any id, row in trie.rows { row.block == -link and is_stored(trie.keys.held, id, row) }
   }
-
-  unfold are_hung(trie.paths, trie.rows)
-  unfold are_stored(trie.keys.held, trie.rows, trie.values, trie.vacant, trie.single_step_keys)
 }
 
 proof fn leaf_hangs<T: Owned>(trie: Trie<T>, id: Int) {
@@ -100,9 +93,6 @@ proof fn leaf_hangs<T: Owned>(trie: Trie<T>, id: Int) {
     and trie.paths.has(-row.block)
     and trie.paths[-row.block].steps.is_prefix_of(row.key)
   claim every other, other_row in trie.rows { other == id or other_row.block != row.block }
-
-  unfold are_hung(trie.paths, trie.rows)
-  unfold are_stored(trie.keys.held, trie.rows, trie.values, trie.vacant, trie.single_step_keys)
 }
 
 proof fn edge_leads_on<T: Owned>(trie: Trie<T>, node: Link, step: Step) {
@@ -112,8 +102,6 @@ proof fn edge_leads_on<T: Owned>(trie: Trie<T>, node: Link, step: Step) {
   claim trie.nodes.is_valid() and trie.nodes.has(node)
   claim child == nowhere
     or (trie.paths.has(child) and trie.paths[child].steps == trie.paths[node].steps + [step])
-
-  edge_extends_the_path(trie.nodes, trie.root, trie.paths, node, step)
 }
 
 // A key that's stored stops at the node that its leaf hangs from.
@@ -227,8 +215,5 @@ proof fn removed_leaf_is_gone<T: Owned>(before: Trie<T>, after: Trie<T>, leaf: L
   require has_same_leaves(before.paths, after.paths, -leaf.key), not after.paths.has(-leaf.key)
   claim are_hung(after.paths, after.rows)
 
-  leaf_hangs(before, leaf.id)
-  unfold are_hung(before.paths, before.rows)
-  prove every id, row in before.rows { id == leaf.id or after.rows[id] == row }
   unfold are_hung(after.paths, after.rows)
 }

@@ -52,7 +52,6 @@ proof fn stored_instance_is_strict<S: Key + Copy + Owned, Outcome: Owned>(
       and specific.stored.specificity > general.stored.specificity
   }
 
-  sequences_differ(index.parts())
   if is_strict_instance(specific.stored.pattern, general.stored.pattern) {
     strict_instance_has_more_constraints(specific.stored.pattern, general.stored.pattern)
   }
@@ -84,11 +83,6 @@ proof fn next_hit_is_judged<S: Key + Copy + Owned, Outcome: Owned>(
     if has_instance(winners, hit.stored.pattern) { winners } else { winners + [hit] },
   )
 
-  unfold are_winners(hits, at, winners)
-  prove every winner in winners {
-    index.trie.is_hit(winner) and winner.stored.outranks(hit.stored)
-  }
-
   if has_instance(winners, hit.stored.pattern) {
     prove every winner in winners {
       if is_instance(winner.stored.pattern, hit.stored.pattern) {
@@ -97,24 +91,17 @@ proof fn next_hit_is_judged<S: Key + Copy + Owned, Outcome: Owned>(
     } by {
       stored_instance_is_strict(index, winner, hit)
     }
-
-    unfold are_winners(hits, at + 1, winners)
   } else {
     stored_is_known(index.parts(), hit.leaf.id)
     prove every other in 0..hits.size {
       not is_strict_instance(hits[other].stored.pattern, hit.stored.pattern)
     } by {
-      stored_instance_is_strict(index, hits[other], hit)
-      prove other < at
       prove every winner in winners {
         not is_instance(winner.stored.pattern, hits[other].stored.pattern)
       } by {
         instances_chain(winner.stored.pattern, hits[other].stored.pattern, hit.stored.pattern)
       }
     }
-
-    prove identical((winners + [hit])[winners.size], hit)
-    unfold are_winners(hits, at + 1, winners + [hit])
   }
 }
 
@@ -137,8 +124,4 @@ proof fn winners_have_no_narrower_match<S: Key + Copy + Owned, Outcome: Owned>(
   }
 
   hits_have_every_match(index, subject, hits)
-  unfold are_winners(hits, hits.size, winners)
-  prove every hit in hits {
-    wins(hits, hit.stored.pattern) != index.has_narrower_match(hit.stored.pattern, subject)
-  }
 }
