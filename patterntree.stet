@@ -27,7 +27,7 @@ import ./shapes {
   Shape, Step, acquire_shape, has_more_uses, is_shape_of, release_steps, shape_of, spelling_is_kept,
 }
 import ./spelling { children_of, fit, is_key_of, spells }
-import ./symbols { Code, Symbols, unknown }
+import ./symbols { Code, Symbols, code_is_in_use, code_tells_roots_apart, unknown }
 import ./terms
 import ./trie { Leaf, Row, Trie, hit_count, leaf_count, rows_match_values }
 

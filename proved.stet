@@ -58,6 +58,14 @@ pub fn stored_is_found(edit index: Rules, pattern: Tree, outcome: Int, subject: 
   index.matches(subject).any(found => found.pattern == pattern and found.outcome == outcome)
 }
 
+// Once a pattern is stored, looking it up under any names gives its outcome.
+pub fn stored_is_looked_up(edit index: Rules, pattern: Tree, outcome: Int, renamed: Tree) -> Int? {
+  claim if is_renaming(pattern, renamed) { result == outcome }
+
+  index.insert(pattern, outcome)
+  index.get(renamed)?.outcome
+}
+
 // Once a pattern is removed, under any names, no query gives it.
 pub fn remove_then_query(edit index: Rules, pattern: Tree, query: Tree) -> List<Tree> {
   claim every term in result { not is_renaming(pattern, term) }
