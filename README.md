@@ -64,12 +64,25 @@ bench/main.stet times random patterns over 40 Text symbols. These are microsecon
 Where a variable would make `instances` walk much of the tree, it filters the patterns under the query's first symbol by their top two levels instead. So it's slowest when many patterns are alike there, and differ only further down or in which variables they repeat. bench/unusual.stet times such inputs, and tiny ones.
 
 ## What's proved
-- In the results of `matches` and `most_specific`, a pattern never comes after one that it's a strict instance of. meaning.stet defines "instance" by substitution, apart from how the ranks are worked out.
-- The same order is checked on every call of `instances`, which would panic rather than break it. It's proved that the check is enough, and only tested that it passes.
-- `best_match` returns something exactly when `matches` does, and none of those matches is a strict instance of what it returns.
-- `is_equal_to` agrees with `==`. Matching a subject uses it for a repeated variable's subtrees, but picking those out is only tested.
+These hold for every index, whatever was stored and removed before. The claims are on the calls in patterntree.stet, and cover all of the code beneath them: the symbols' codes, the tree and its memory, and the filters of `instances`. meaning.stet defines "instance" by substitution, apart from that code. contents.stet has the claims' other words, and proved.stet has laws about several calls.
 
-The code is generic, and the proofs are checked with Text symbols. They cover calls that return.
+- **`matches`** gives every stored pattern that the subject is an instance of, each once and with its outcome, and nothing else. **`instances`** does the same for the stored patterns that are instances of the query.
+- **`most_specific`** gives exactly the matches that no other match is a strict instance of.
+- **`best_match`** gives the pattern and outcome that `matches` has first, and none exactly when that's empty.
+- **Bindings.** Each result has a binding for every variable of the general side and no other, and `substitute` turns that side into the specific one with them. So a repeated variable matches only equal subtrees.
+- **Order.** Results are ranked as described above, ties included, and a pattern never comes after one that it's a strict instance of. No check at run time is involved.
+- **`insert`, `remove` and `get`** act on the one stored pattern that differs from theirs only in its variables' names, and return what it had. Every other pattern keeps its names, its outcome and its place. `entries` lists them all in the order that they were stored, and `size` counts them.
+- **Names.** Two patterns count as the same exactly when giving one's variables new names, no two alike, turns it into the other.
+- **Symbols.** An index has a code for a symbol only for as long as some stored pattern has it.
+- `is_equal_to` agrees with `==`.
+
+Where the proofs stop:
+- They cover calls that return. They don't rule out a panic or an endless loop.
+- The code is generic, and they're checked with Text symbols and Int outcomes. A program that imports the package doesn't have to prove them again.
 
 ## What's only tested
-Which patterns a query finds, their bindings, the order of ties, storing and removing, and that only variable names are ignored. All of that is compared with trying each pattern in turn (tests/plain.tests), through random changes, on every small term, and on crowded indexes and wide terms. Other tests cover the tree's parts and that their memory is used again, `parse`, printing, terms 200,000 deep, and thousands of patterns that all match at once. Indexes into the tree are checked at run time.
+- **That calls return.** Indexes into the tree and the limits on sizes are checked at run time, and would panic. Every call is compared with trying each pattern in turn (tests/plain.tests), through random changes, on every small term, and on crowded indexes and wide terms. Other tests have terms 200,000 deep, and thousands of patterns that all match at once.
+- **That memory is used again,** for each part and for a whole index. Once its patterns are gone it holds nothing of them, and a steady turnover of patterns needs no more room.
+- **`parse` and printing.**
+
+Speed is only measured, by the programs in bench/.
