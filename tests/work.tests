@@ -1,4 +1,5 @@
 // Checks that a call's work depends on the patterns that it reaches, and not on the others.
+// A test counts CPU time in steps, so the machine's speed makes no difference.
 
 import patterntree { Index, Term, parse }
 import tasks
@@ -14,4 +15,55 @@ test "a symbol's many arities don't slow down a query that has just one of them"
   tasks.isolated(limits: tasks.Limits { cpu: :total(100ms) }, () => {
     for _ in 0..100 { expect index.get(query) is none }
   })
+}
+
+// The ways that an index can be crowded with patterns that don't match `nested_lists`.
+type Crowd = nobody | roots | siblings | arities | inner_arities | forks | repeats
+
+fn Crowd.member(self, n: Size) -> Term<Text> {
+  match self {
+    :nobody => parse("b")
+    :roots => parse("root{n}(?x)")
+    :siblings => parse("list(b{n})")
+    :arities => :symbol("list", List.filled(n + 2, :variable("x")))
+    :inner_arities => :symbol("other", [:symbol("list", List.filled(n, :variable("x")))])
+    :forks => nested_lists(n, "b")
+    :repeats => parse("list(pair(?x, ?x, b{n}))")
+  }
+}
+
+fn nested_lists(depth: Size, inner: Str) -> Term<Text> {
+  parse("list(".repeat(depth) + inner + ")".repeat(depth))
+}
+
+type Call = get | matches | most_specific | best_match | instances | remove_and_insert
+
+// Returns how many patterns the call found.
+fn Call.make(self, edit index: Index<Text, Int>, term: Term<Text>) -> Int {
+  match self {
+    :get => Int(index.get(term) is not none)
+    :matches => index.matches(term).size
+    :most_specific => index.most_specific(term).size
+    :best_match => Int(index.best_match(term) is not none)
+    :instances => index.instances(term).size
+    :remove_and_insert => Int(index.remove(term) is not none and index.insert(term, 0) is none)
+  }
+}
+
+// With nobody else there, the calls need less than a fifth of this limit.
+test "no crowd of other patterns makes a call many times slower" {
+  crowd = each(Crowd.all)
+  place = each(0, 200, 400)
+  term = nested_lists(1000, "a")
+  var index = Index<Text, Int>.new()
+  for n in 0..=400 {
+    index.insert(if n == place { term } else { crowd.member(n) }, n)
+  }
+
+  for call in Call.all {
+    tasks.isolated(limits: tasks.Limits { cpu: :total(100ms) }, () => {
+      var own = copy index
+      for _ in 0..100 { expect call.make(edit own, term) == 1 }
+    })
+  }
 }
