@@ -5,5 +5,5 @@ pub fn count<S: Key + Copy + Owned>(symbols: Symbols<S>) -> Int {
 }
 
 pub fn room<S: Key + Copy + Owned>(symbols: Symbols<S>) -> Int {
-  symbols.chains.size + symbols.records.size
+  symbols.arities.size + symbols.records.size
 }

@@ -11,46 +11,29 @@ pub type Code = i32
 pub const unknown: Code = 0
 
 pub type Symbols<S: Key + Copy + Owned> {
-  // Each symbol has a chain with a code for each of its arities, and most have only one.
-  chains: Map<S, Link>,
-
+  arities: Map<S, Arities>,
   records: List<Record<S>>,  // Indexed by code.
   vacant: List<Code>,
-  model: ProofOnly<Model<S>>,
 }
 
-type Record<S: Key + Copy + Owned> {
-  symbol: S? = none,
-  arity: Size = 0,
-  uses: Size = 0,
-  next: Link = Link {},
-}
+type Record<S: Key + Copy + Owned> { symbol: S? = none, arity: Size = 0, uses: Size = 0 }
 
-// The arity is repeated here, so that finding a code seldom has to read a record.
-type Link { code: Code = unknown, arity: Size = 0 }
+// A symbol's code for each of its arities. Most symbols have only one, which needs no Map. `code`
+// is `unknown` while that place is free.
+type Arities { arity: Size = 0, code: Code = unknown, others: Map<Size, Code> = Map() }
 
 pub fn Symbols.new() -> Symbols<S> {
   claim result.is_valid() and every code: Code { result.uses(code) == 0 }
 
-  Symbols { chains: Map(), records: [Record {}], vacant: [], model: proof_only(Model<S>()) }
+  Symbols { arities: Map(), records: [Record {}], vacant: [] }
 }
 
 internal inline fn Symbols.find(self, symbol: S, arity: Size) -> Code {
   proved require @is_valid()
   claim result == @code(symbol, arity)
 
-  spec chain = @chain(symbol)
-  spec var at = 0
-  var link: Link = @chains.get(symbol) else return unknown
-  while link.arity != arity and link.code != unknown {
-    invariant 0 <= at <= chain.size and links_to(link, chain, at)
-    invariant every earlier in 0..at { chain[earlier].arity != arity }
-
-    link = @records[link.code].next
-    spec at += 1
-  }
-
-  link.code
+  arities = @arities.get(symbol) else return unknown
+  arities.find(arity)
 }
 
 pub fn Symbols.arity(self, code: Code) -> Size {
@@ -91,19 +74,13 @@ fn Symbols.add(edit self, symbol: S, arity: Size) -> Code {
   claim @is_valid() and result > 0 and result == @code(symbol, arity)
   claim @has_uses(old self, result, 1) and @keeps_codes(old self)
 
-  spec before = @chain(symbol)
   code = @vacant.pop() else {
     @records.push(Record {})
     i32(@records.size - 1)
   }
 
-  next = replace(edit @chains.get_or_insert(symbol, Link {}), Link { code, arity })
-  @records[code] = Record { symbol: copy symbol, arity, uses: 1, next }
-  spec chain = [Link { code, arity }] + before
-  @model = proof_only(@model.with_entry(symbol, Chain { links: chain }))
-  prove is_linked(@chains.get(symbol), @records, symbol, chain)
-  proof codes_follow_records(old self)
-  proof codes_follow_records(self)
+  @arities.get_or_insert(symbol, Arities {}).add(arity, code)
+  @records[code] = Record { symbol: copy symbol, arity, uses: 1 }
   code
 }
 
@@ -111,52 +88,46 @@ fn Symbols.remove(edit self, code: Code) {
   proved require @is_valid() and @uses(code) == 1
   claim @is_valid() and @has_uses(old self, code, -1) and @keeps_codes(old self)
 
-  proof unfold @is_valid()
   record = replace(edit @records[code], Record {})
   symbol = record.symbol else panic("a code that's in use has a symbol")
   @vacant.push(code)
 
-  proof chain_is_linked(old self, symbol)
-  spec before = (old self).chain(symbol)
-  spec var at = 0
-  var earlier: Code = @chains[symbol].code
-  if earlier != code {
-    spec at = 1
-    while @records[earlier].next.code != code {
-      invariant 0 < at < before.size and earlier == before[at - 1].code
-      invariant every passed in 0..at { before[passed].code != code }
-
-      earlier = @records[earlier].next.code
-      spec at += 1
-    }
-
-    @records[earlier].next = record.next
-  } else if record.next.code != unknown {
-    @chains[symbol] = record.next
-  } else {
-    @chains.swap_remove(symbol)
-  }
-
-  prove 0 <= at < before.size and before[at].code == code
-  spec chain = before.without(at)
-  @model = proof_only(@model.with_entry(symbol, Chain { links: chain }))
-  prove every other in 0..before.size {
-    other == at or before[other] == chain[if other < at { other } else { other - 1 }]
-  }
-
-  prove is_linked(@chains.get(symbol), @records, symbol, chain)
-  proof others_stay_linked(old self, self, symbol)
-  prove @is_valid() by { unfold @is_valid() }
-  proof codes_follow_records(old self)
-  proof codes_follow_records(self)
+  edit arities = @arities[symbol]
+  arities.remove(record.arity)
+  if arities.is_empty() { @arities.swap_remove(symbol) }
 }
+
+inline fn Arities.find(self, arity: Size) -> Code {
+  if @has_in_place(arity) { @code } else { @others.get(arity) else unknown }
+}
+
+fn Arities.add(edit self, arity: Size, code: Code) {
+  proved require @is_valid() and @code_for(arity) == unknown and code != unknown
+  claim @is_valid() and every each: Size {
+    @code_for(each) == if each == arity { code } else { (old self).code_for(each) }
+  }
+
+  if @code == unknown { (@arity, @code) = (arity, code) } else { @others[arity] = code }
+}
+
+fn Arities.remove(edit self, arity: Size) {
+  if @has_in_place(arity) { @code = unknown } else { @others.swap_remove(arity) }
+}
+
+fn Arities.has_in_place(self, arity: Size) -> Bool { @arity == arity and @code != unknown }
+
+fn Arities.is_empty(self) -> Bool { @code == unknown and @others.is_empty() }
 
 // The claims above are written in these words, which are never compiled.
 
-pub spec fn Symbols.code(self, symbol: S, arity: Int) -> Code {
+pub spec fn Symbols.code(self, symbol: S, arity: Size) -> Code {
   opaque
 
-  @chain(symbol).first_where(link => link.arity == arity)?.code else unknown
+  @arities.get(symbol)?.code_for(arity) else unknown
+}
+
+spec fn Arities.code_for(self, arity: Size) -> Code {
+  @others.get(arity) else if @arity == arity { @code } else { unknown }
 }
 
 // The code of a term's root, which is `unknown` for a variable.

@@ -24,7 +24,7 @@ test "a symbol has a code of its own for as long as it's in use" (changes: List<
   }
 
   for (_, _, code) in held { symbols.release(code) }
-  expect symbols.chains.is_empty() and symbols.vacant.size == symbols.records.size - 1
+  expect symbols.arities.is_empty() and symbols.vacant.size == symbols.records.size - 1
 }
 
 test "a steady turnover of symbols needs no more memory" {
