@@ -5,6 +5,10 @@ test "symbols, constants and variables are read" {
   expect parse(" +( ?x,\n√(-1.5) ) ") == :symbol("+", [x, :symbol("√", [:symbol("-1.5", [])])])
 }
 
+test "a no-break space after a comma is just a space" {
+  expect parse("pair(a,\u{a0}b)") == parse("pair(a, b)")
+}
+
 test "a term prints as it's written" {
   text = each("?x", "nil", "f(g(h(a)), ?x, g(b, c))")
   expect "{parse(text)}" == text
