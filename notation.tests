@@ -9,6 +9,19 @@ test "a no-break space after a comma is just a space" {
   expect parse("pair(a,\u{a0}b)") == parse("pair(a, b)")
 }
 
+test "every character but the four marks is either a space or part of a name" {
+  plain = parse("f(?x, g(), a)")
+  for number in u32(0)..=0x10_ffff {
+    c = Char.of(number) else continue
+    if c.is_space() {
+      expect parse("{c}f{c}({c}?{c}x{c},{c}g{c}({c}){c},{c}a{c}){c}") == plain
+      expect parse("a{c}b") fails scan.ParseError { .. }
+    } else if c is not '(' | ')' | ',' | '?' {
+      expect parse("{c}a{c}") == :symbol("{c}a{c}", [])
+    }
+  }
+}
+
 test "a term prints as it's written" {
   text = each("?x", "nil", "f(g(h(a)), ?x, g(b, c))")
   expect "{parse(text)}" == text
