@@ -9,9 +9,9 @@ data Unclosed { symbol: Text, children: List<Term<Text>> = [] }
 pub fn parse(text: Str) -> Term<Text> fails scan.ParseError {
   var input = scan.new(text), unclosed = List<Unclosed>()
   loop {
-    is_variable = input.eat_token("?")
+    is_variable = eat_mark(edit input, "?")
     name = read_name(edit input)
-    if not is_variable and input.eat_token("(") and not input.eat_token(")") {
+    if not is_variable and eat_mark(edit input, "(") and not eat_mark(edit input, ")") {
       unclosed.push(Unclosed { symbol: name })
       continue
     }
@@ -19,17 +19,18 @@ pub fn parse(text: Str) -> Term<Text> fails scan.ParseError {
     var term: Term<Text> = if is_variable { :variable(name) } else { :symbol(name, []) }
     loop {
       var parent = unclosed.pop() else {
+        skip_spaces(edit input)
         input.expect_end()
         return term
       }
 
       parent.children.push(term)
-      if input.eat_token(",") {
+      if eat_mark(edit input, ",") {
         unclosed.push(parent)
         break
       }
 
-      if not input.eat_token(")") {
+      if not eat_mark(edit input, ")") {
         fail input.error("expected a comma or a closing parenthesis")
       }
 
@@ -39,9 +40,17 @@ pub fn parse(text: Str) -> Term<Text> fails scan.ParseError {
 }
 
 fn read_name(edit input: scan.Scanner) -> Text {
-  _ = input.skip_to_token()
+  skip_spaces(edit input)
   name = input.eat_chars_while(c => c is not '(' | ')' | ',' | '?' and not c.is_space())
   if name.is_empty() { fail input.error("expected a name") }
 
   name
 }
+
+fn eat_mark(edit input: scan.Scanner, mark: Str) -> Bool {
+  skip_spaces(edit input)
+  input.eat(mark)
+}
+
+// The Scanner's own calls skip only some of the spaces that end a name.
+fn skip_spaces(edit input: scan.Scanner) { _ = input.eat_chars_while(c => c.is_space()) }
