@@ -29,7 +29,7 @@ pair(?x, ?y) is still stored
 demo/main.stet is a simplifier over symbols of its own. Build it with `stet build demo/main.stet -o tmp/demo`.
 
 ## Terms
-A `Term<S>` is `:symbol(s, children)` or `:variable(name)`. S can be any type that owns its data and can be a Map's key, such as Text, Int or a variant of yours. Two symbols match if they're equal and have the same number of children. `parse` reads a `Term<Text>` from notation like that above, and a term prints in the same way.
+A `Term<S>` is `:symbol(s, children)` or `:variable(name)`. S can be any type that owns its data and can be a Map's key, such as Text, Int or a variant of yours. Two symbols match if they're equal and have the same number of children. `parse` reads a `Term<Text>` from notation like that above, and a term prints in the same way. Printing doesn't quote, so a symbol such as `a, b` or `?x` reads back as something else.
 
 `term.substitute(bindings)` fills in its variables. No call here limits a term's depth, but the built-in `==` can run out of stack on a very deep one, so compare those with `a.is_equal_to(b)`.
 
@@ -63,8 +63,10 @@ bench/main.stet times random patterns over 40 Text symbols. These are microsecon
 
 Where a variable would make `instances` walk much of the tree, it filters the patterns under the query's first symbol by their top two levels instead. So it's slowest when many patterns are alike there, and differ only further down or in which variables they repeat. bench/unusual.stet times such inputs, and tiny ones.
 
+`most_specific` searches the tree again for each winner, so it's slow when thousands of winners share thousands of generalizations. With 3,400 and 8,200 it took 0.8 s, where `matches` took 8 ms.
+
 ## What's proved
-These hold for every index, whatever was stored and removed before. The claims are on the calls in patterntree.stet, and cover all of the code beneath them: the symbols' codes, the tree and its memory, and the filters of `instances`. meaning.stet defines "instance" by substitution, apart from that code. contents.stet has the claims' other words, and proved.stet has laws about several calls.
+These hold for every index, whatever was stored and removed before. The claims are on the calls in patterntree.stet, and cover all of the code beneath them: the symbols' numbers, the tree and its memory, and the filters of `instances`. meaning.stet defines "instance" by substitution, apart from that code. contents.stet has the claims' other words, and proved.stet has laws about several calls.
 
 - **`matches`** gives every stored pattern that the subject is an instance of, each once and with its outcome, and nothing else. **`instances`** does the same for the stored patterns that are instances of the query.
 - **`most_specific`** gives exactly the matches that no other match is a strict instance of.
@@ -73,7 +75,7 @@ These hold for every index, whatever was stored and removed before. The claims a
 - **Order.** Results are ranked as described above, ties included, and a pattern never comes after one that it's a strict instance of. No check at run time is involved.
 - **`insert`, `remove` and `get`** act on the one stored pattern that differs from theirs only in its variables' names, and return what it had. Every other pattern keeps its names, its outcome and its place. `entries` lists them all in the order that they were stored, and `size` counts them.
 - **Names.** Two patterns count as the same exactly when giving one's variables new names, no two alike, turns it into the other.
-- **Symbols.** An index has a code for a symbol only for as long as some stored pattern has it.
+- **Symbols.** An index numbers its symbols, and a symbol has a number only while some stored pattern has it. That its memory is then used again is only tested.
 - `is_equal_to` agrees with `==`.
 
 Where the proofs stop:
@@ -83,6 +85,7 @@ Where the proofs stop:
 ## What's only tested
 - **That calls return.** Indexes into the tree and the limits on sizes are checked at run time, and would panic. Every call is compared with trying each pattern in turn (tests/plain.tests), through random changes, on every small term, and on crowded indexes and wide terms. Other tests have terms 200,000 deep, and thousands of patterns that all match at once.
 - **That memory is used again,** for each part and for a whole index. Once its patterns are gone it holds nothing of them, and a steady turnover of patterns needs no more room.
+- **That other patterns don't slow a call down much,** for several kinds of crowded index (tests/work.tests).
 - **`parse` and printing.**
 
-Speed is only measured, by the programs in bench/.
+Otherwise, speed is only measured, by the programs in bench/.
