@@ -16,6 +16,7 @@ import ./meaning {
   preorder, turns_into,
 }
 import ./notation
+import ./overlaps { overlap_of }
 import ./proofs/composing { instances_chain, renamings_are_alike }
 import ./proofs/matching {
   only_renamings_share_steps, step_reads_its_subterm, steps_accept_just_instances,
@@ -33,11 +34,20 @@ import ./trie { Leaf, Row, Trie, hit_count, leaf_count, rows_match_values }
 
 pub type Term<S: Key + Copy + Owned> = terms.Term<S>
 pub type Bindings<S: Key + Copy + Owned> = terms.Bindings<S>
+pub type Overlap<S: Key + Copy + Owned> = overlaps.Overlap<S>
+pub type OverlapTooLarge<S: Key + Copy + Owned> = overlaps.OverlapTooLarge<S>
 pub type ParseError = scan.ParseError
 
 // Reads a term such as `pair(?x, cons(1, nil))`, where `?x` is a variable. A name is any run of
 // characters other than spaces, commas, parentheses and question marks.
 pub fn parse(text: Str) -> Term<Text> fails ParseError { notation.parse(text) }
+
+// Returns the most general common instance of two terms, if they have one. Their variables are
+// separate, even where the names are alike.
+pub fn overlap<S: Key + Copy + Owned>(left: Term<S>, right: Term<S>) -> Overlap<S>?
+    fails OverlapTooLarge<S> {
+  overlap_of(left, right)
+}
 
 // Holds patterns over the symbols S, each with an Outcome.
 pub type Index<S: Key + Copy + Owned, Outcome: Owned> {

@@ -69,7 +69,7 @@ pub fn Term.is_equal_to(self, other: Term<S>) -> Bool {
   }
 }
 
-fn Term.has_same_root(self, other: Term<S>) -> Bool {
+internal fn Term.has_same_root(self, other: Term<S>) -> Bool {
   match self {
     :symbol(symbol, children) => other is :symbol(other_symbol, others)
       and children.size == others.size

@@ -1,8 +1,11 @@
 // Compares the package with trying every stored pattern in turn.
 
-import patterntree { Bindings, Index, Match }
+import patterntree { Bindings, Index, Match, Overlap, overlap }
 import random
-import ./plain { Answer, PlainIndex, Rule, Tree, is_strict_instance }
+import ./plain {
+  Answer, PlainIndex, PlainOverlap, Rule, Substitution, Tree, is_instance, is_strict_instance,
+  plain_overlap,
+}
 
 const names: List<Text> = ["x", "y", "z"]
 
@@ -48,9 +51,33 @@ fn check_ranking(matches: [Match<Int, Int>]) {
 }
 
 fn to_answer(found: Match<Int, Int>) -> Answer {
-  var bindings = Map<Text, Tree>()
-  for name, subtree in found.bindings { bindings.put(name, subtree) }
-  Answer { rule: Rule { pattern: found.pattern, outcome: found.outcome }, bindings }
+  Answer {
+    rule: Rule { pattern: found.pattern, outcome: found.outcome },
+    bindings: owned(found.bindings),
+  }
+}
+
+fn owned(bindings: Bindings<Int>) -> Substitution {
+  var copies = Substitution()
+  for name, subtree in bindings { copies.put(name, subtree) }
+  copies
+}
+
+fn to_plain(found: Overlap<Int>) -> PlainOverlap {
+  PlainOverlap {
+    term: found.term,
+    left: owned(found.left_bindings()),
+    right: owned(found.right_bindings()),
+  }
+}
+
+fn check_overlap(left: Tree, right: Tree) {
+  result = overlap(left, right)
+  expect result.map(to_plain) == plain_overlap(left, right)
+  if result is some(found) {
+    expect left.substitute(found.left_bindings()) == found.term
+    expect right.substitute(found.right_bindings()) == found.term
+  }
 }
 
 // There are few symbols and names, so terms overlap often. Each symbol has several arities.
@@ -126,6 +153,26 @@ test "it agrees on every small term, with all of them stored" {
   for outcome, term in terms { both.insert(term, outcome) }
   both.check_contents()
   for term in terms { both.check_query(term) }
+}
+
+test "overlaps agree on every pair of small terms" {
+  terms = [1, 2, 3, 4, 5].flat_map(all_terms)
+  for left in terms {
+    for right in terms { check_overlap(left, right) }
+  }
+}
+
+// This asks about instances directly, so it doesn't depend on how either version finds an overlap.
+test "every common instance of two terms is an instance of their overlap" (seed: u64) {
+  var rng = random.new(seed)
+  for _ in 0..50 {
+    common = random_instance(edit rng, random_instance(edit rng, random_term(edit rng, 3)))
+    (left, right) = (random_blur(edit rng, common), random_blur(edit rng, common))
+    check_overlap(left, right)
+    if is_instance(common, left) and is_instance(common, right) {
+      expect overlap(left, right) is some(found) and is_instance(common, found.term)
+    }
+  }
 }
 
 // A few symbols are common, and there are more rare ones than a byte can tell apart.

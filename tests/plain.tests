@@ -1,4 +1,5 @@
-// A slow and obvious index, written from SPEC.md. It uses none of the package's functions.
+// A slow and obvious index, written from SPEC.md and the tickets. It uses none of the package's
+// functions.
 
 import patterntree { Term }
 
@@ -37,6 +38,48 @@ pub fn is_instance(specific: Tree, general: Tree) -> Bool {
 
 pub fn is_strict_instance(specific: Tree, general: Tree) -> Bool {
   is_instance(specific, general) and not is_instance(general, specific)
+}
+
+pub data PlainOverlap { term: Tree, left: Substitution, right: Substitution }
+
+// Solves one equation at a time, and fills in each variable everywhere as soon as it's known.
+pub fn plain_overlap(left: Tree, right: Tree) -> PlainOverlap? {
+  var term = renamed(left, name => "left {name}")
+  var equations: List<(Tree, Tree)> = [(term, renamed(right, name => "right {name}"))]
+  while equations.pop() is some((a, b)) {
+    if a == b { continue }
+
+    if a is :variable(name) {
+      if names_in(b).has(name) { return none }
+      term = filled(term, name, b)
+      equations = equations.map(pair => (filled(pair.0, name, b), filled(pair.1, name, b)))
+    } else if b is :variable(_) {
+      equations.push((b, a))
+    } else if a is :symbol(symbol, children) and b is :symbol(other_symbol, others) {
+      if symbol != other_symbol or children.size != others.size { return none }
+      for at, child in children { equations.push((child, others[at])) }
+    }
+  }
+
+  order = Set.of(names_in(term)).keys()
+  numbered = renamed(term, name => "{1 + (order.find(name) else panic("it's listed"))}")
+  PlainOverlap {
+    term: numbered,
+    left: match_terms(left, numbered) else panic("it's an instance of the left side"),
+    right: match_terms(right, numbered) else panic("it's an instance of the right side"),
+  }
+}
+
+fn renamed(term: Tree, new_name: fn(Text) -> Text) -> Tree {
+  match term {
+    :variable(name) => :variable(new_name(name))
+    :symbol(symbol, children) => :symbol(symbol, children.map(child => renamed(child, new_name)))
+  }
+}
+
+fn filled(term: Tree, name: Text, value: Tree) -> Tree {
+  :symbol(symbol, children) = term else return if term == :variable(name) { value } else { term }
+  :symbol(symbol, children.map(child => filled(child, name, value)))
 }
 
 // Two patterns differ only in their variables' names if each is an instance of the other.

@@ -1,0 +1,84 @@
+// Examples of overlaps, and the limit on their size.
+
+import patterntree { Bindings, Overlap, OverlapTooLarge, Term, overlap, parse }
+import tasks
+
+fn listed(bindings: Bindings<Text>) -> Text {
+  bindings.map((name, term) => "{name}={term}").join(" ")
+}
+
+fn described(found: Overlap<Text>) -> Text {
+  "{found.term} [{listed(found.left_bindings())}] [{listed(found.right_bindings())}]"
+}
+
+fn overlap_of(left: Str, right: Str) -> Text? { overlap(parse(left), parse(right)).map(described) }
+
+// The sides' variables are separate, and the overlap's are numbered whatever theirs are called.
+expect overlap_of("f(a, ?x)", "f(?x, b)") == "f(a, b) [x=b] [x=a]"
+expect overlap_of("?x", "g(?x)") == "g(?1) [x=g(?1)] [x=?1]"
+expect overlap_of("f(?2, ?1)", "f(?x, ?x)") == "f(?1, ?1) [2=?1 1=?1] [x=?1]"
+expect overlap_of("f(g(?2), ?1)", "?1") == "f(g(?1), ?2) [2=?1 1=?2] [1=f(g(?1), ?2)]"
+
+expect overlap_of("f(g(?y, a), g(b, ?z))", "f(?x, ?x)")
+  == "f(g(b, a), g(b, a)) [y=b z=a] [x=g(b, a)]"
+
+// Symbols clash by name or by arity, and no variable stands for a term that contains it.
+expect overlap_of("f(?x, ?x)", each("f(a, b)", "f(g(a), g(a, a))", "f(?y)", "g(?y, ?y)")) is none
+expect overlap_of("f(?y, g(?y))", "f(?x, ?x)") is none
+expect overlap_of("f(?x, ?y, ?x, ?y, ?x)", "f(g(?u), g(g(?v)), ?u, ?v, ?v)") is none
+
+fn size_of(term: Term<Text>) -> Int { 1 + term.children().sum(size_of) }
+
+// Each variable stands for twice the one before. With `has_cycle`, the first is also the last.
+fn doubling(count: Size, has_cycle: Bool) -> (Term<Text>, Term<Text>) {
+  xs = List.filled_by(count, at => "?x{at + 1}").join(", ")
+  ys = List.filled_by(count, at => "?y{at + 1}").join(", ")
+  twins = List.filled_by(count, at => "g(?y{at}, ?y{at})").join(", ")
+  (last_x, last_y) = if has_cycle { (", ?x{count}", ", ?y0") } else { ("", "") }
+  (parse("f(h({xs}), h({xs}){last_x})"), parse("f(h({ys}), h({twins}){last_y})"))
+}
+
+const promptly = tasks.Limits { cpu: :total(10ms) }
+
+test "small terms can have an overlap of half a million nodes" {
+  (left, right) = doubling(16, false)
+  found = try overlap(left, right)
+  expect size_of(found.term) == 524_251
+  expect right.substitute(found.right_bindings()).is_equal_to(found.term)
+}
+
+test "an overlap that's too large fails promptly, and gives the two terms" {
+  (left, right) = doubling(each(17, 60, 200), false)
+  tasks.isolated(limits: promptly, () => {
+    expect overlap(left, right) fails OverlapTooLarge { left, right }
+  })
+}
+
+test "terms that would be huge but don't overlap promptly say so" {
+  (left, right) = doubling(60, true)
+  tasks.isolated(limits: promptly, () => {
+    expect overlap(left, right) is none and overlap(right, left) is none
+  })
+}
+
+// This has `size` nodes.
+fn flat(size: Size) -> Term<Int> { :symbol(1, List.filled(size - 1, :symbol(2, []))) }
+
+// Whether `f(?x, …, ?x)` has an overlap that's allowed, when x stands for `size` nodes.
+fn allows(repeats: Size, size: Size) -> Bool {
+  left: Term<Int> = :symbol(0, List.filled(repeats, :variable("x")))
+  right: Term<Int> = :symbol(0, [flat(size)] + List.filled(repeats - 1, :variable("y")))
+  (overlap(left, right) is not none) catch _ { false }
+}
+
+test "an overlap can have exactly a million nodes" {
+  expect allows(999, 1001) and not allows(1000, 1000)
+}
+
+// Apart from the million, the sides have `size` + 6 nodes together, and the overlap 2 * `size` + 1.
+test "a larger overlap can have exactly as many nodes as its terms have together" {
+  (size, is_allowed) = each((5, true), (6, false))
+  left: Term<Int> = :symbol(0, [:variable("x"), :variable("x"), :variable("y")])
+  right: Term<Int> = :symbol(0, [flat(size), :variable("z"), flat(1_000_000)])
+  expect ((overlap(left, right) is not none) catch _ { false }) == is_allowed
+}
