@@ -5,7 +5,7 @@
 // Merges can be undone, so that a search can try one term against many.
 
 import ./shapes { Step, fresh }
-import ./symbols { Symbols, unknown }
+import ./symbols { Code, Symbols, unknown }
 import ./terms { Term }
 
 pub type VertexId = i32
@@ -21,8 +21,8 @@ pub type Graph<S: Key + Copy + Owned> {
 }
 
 type Vertex<S: Key + Copy + Owned> {
-  term: read Term<S>,
-  step: Step = fresh,  // A symbol's code, which may be `unknown`, or `fresh` for any variable.
+  term: read Term<S>?,  // A vertex that `unify_symbol` added has none.
+  step: Step = fresh,   // A symbol's code, which may be `unknown`, or `fresh` for any variable.
   children: Span = Span { start: 0, end: 0 },
 
   // A class is a tree of parents, whose root is its own parent. Only the root has the class's
@@ -80,7 +80,7 @@ internal fn Graph.add(edit self, symbols: Symbols<S>, take term: read Term<S>) -
   Side { term, root, size: @vertices.size - root, variables }
 }
 
-fn Graph.add_vertex(edit self, take term: read Term<S>) -> ignorable VertexId {
+fn Graph.add_vertex(edit self, take term: read Term<S>?) -> ignorable VertexId {
   id = i32(@vertices.size)
   @vertices.push(Vertex { term, parent: id, head: id })
   id
@@ -96,6 +96,9 @@ fn Graph.root(self, id: VertexId) -> VertexId {
 
 // Two vertices are in one class if they have the same head.
 pub fn Graph.head(self, id: VertexId) -> VertexId { @vertices[@root(id)].head }
+
+// The code of a subtree's symbol, or `fresh` if it's still a variable.
+pub fn Graph.step(self, id: VertexId) -> Step { @vertices[@head(id)].step }
 
 // Makes two subtrees equal, or returns false if two symbols clash, with some merges left to undo.
 // This may put a class inside itself, which only `size_of` notices.
@@ -125,7 +128,24 @@ pub fn Graph.unify(edit self, left: VertexId, right: VertexId) -> Bool {
 }
 
 fn Vertex.has_same_symbol(self, other: Vertex<S>) -> Bool {
-  @step == other.step and (@step != unknown or @term.has_same_root(other.term))
+  @step == other.step and (@step != unknown or @source().has_same_root(other.source()))
+}
+
+fn Vertex.source(self) -> read Term<S> { @term else panic("the vertex came from a term") }
+
+// Makes a subtree begin with this symbol, and returns its children, or none if it has another. A
+// variable gets new variables for its children.
+pub fn Graph.unify_symbol(edit self, id: VertexId, code: Code, arity: Size) -> Span? {
+  head = @head(id)
+  if @vertices[head].step == code { return @vertices[head].children }
+  if @vertices[head].step != fresh { return none }
+
+  added = @add_vertex(none)
+  for _ in 0..arity { @add_vertex(none) }
+  @vertices[added].step = code
+  @vertices[added].children = Span { start: added + 1, end: i32(@vertices.size) }
+  @merge(head, added)
+  @vertices[added].children
 }
 
 // Joins two classes, which then have this head.
@@ -204,7 +224,7 @@ pub fn Graph.write(self, id: VertexId, edit numbered: Map<VertexId, Text>) -> Te
     }
 
     number = numbered.size + 1
-    term: Term<S> = match @vertices[head].term {
+    term: Term<S> = match @vertices[head].source() {
       :symbol(symbol, _) => :symbol(symbol, children)
       :variable(_) => :variable(numbered.get_or_insert_by(head, () => "{number}"))
     }

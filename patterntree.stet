@@ -7,6 +7,7 @@ part candidates, contents, proofs/candidates, proofs/index, proofs/order, proofs
 import scan
 import ./bindings { bind, rebind }
 import ./comparing { generalizes }
+import ./graph { Graph, Side }
 import ./marks {
   Marks, are_marks_of, instance_has_the_marks, marks_are_kept, marks_of,
   renaming_has_the_same_marks, says_it_all, settled_marks_make_an_instance, settles,
@@ -16,7 +17,7 @@ import ./meaning {
   preorder, turns_into,
 }
 import ./notation
-import ./overlaps { overlap_of }
+import ./overlaps { have_overlap, overlap_of, write_overlap }
 import ./proofs/composing { instances_chain, renamings_are_alike }
 import ./proofs/matching {
   only_renamings_share_steps, step_reads_its_subterm, steps_accept_just_instances,
@@ -84,6 +85,16 @@ pub data Match<S: Key + Copy + Owned, Outcome: Owned> {
   outcome: read Outcome,
   bindings: Bindings<S>,
 }
+
+// A stored pattern that overlaps a query, with its outcome. The query is the overlap's left side.
+pub data OverlapMatch<S: Key + Copy + Owned, Outcome: Owned> {
+  pattern: read Term<S>,
+  outcome: read Outcome,
+  overlap: Overlap<S>,
+}
+
+pub fn OverlapMatch.query_bindings(self) -> Bindings<S> { @overlap.left_bindings() }
+pub fn OverlapMatch.pattern_bindings(self) -> Bindings<S> { @overlap.right_bindings() }
 
 pub fn Index.new() -> Index<S, Outcome> {
   claim result.size == 0 and every pattern: Term<S> { result.rule_for(pattern) is none }
@@ -318,6 +329,35 @@ pub fn Index.instances(self, query: Term<S>) -> List<Match<S, Outcome>> {
 
   proof members_give_the_instances(self, query, members, matches)
   matches
+}
+
+// Finds every stored pattern that overlaps the query, most specific first. If an overlap is too
+// large, the failure has the query on its left.
+pub fn Index.overlaps(self, query: Term<S>) -> List<OverlapMatch<S, Outcome>>
+    fails OverlapTooLarge<S> {
+  from self
+
+  proof parts_are_valid(@parts())
+  var graph = Graph<S>.new()
+  left = graph.add(@symbols, query)
+  var leaves = @trie.unifiable(@symbols, edit graph, left.root)
+  leaves.sort_by(leaf => @trie.value(leaf).rank())
+
+  // All of them are measured before any is written out, so that a failure is prompt.
+  var overlapping = List<(Leaf, Side<S>)>()
+  for leaf in leaves {
+    right = graph.add(@symbols, @trie.value(leaf).pattern)
+    if have_overlap(edit graph, left, right) { overlapping.push((leaf, right)) }
+  }
+
+  overlapping.map(((leaf, right)) => {
+    stored = @trie.value(leaf)
+    OverlapMatch {
+      pattern: stored.pattern,
+      outcome: stored.outcome,
+      overlap: write_overlap(edit graph, left, right),
+    }
+  })
 }
 
 // Finds the patterns that match, in no particular order.

@@ -11,9 +11,12 @@ part proofs/branches
 part proofs/generalizations
 part proofs/instances
 part proofs/trie
+part unifiable
 
 import ./blocks { Block, Blocks, Contents, start_of }
 import ./comparing { arity_of, subterm_lies_there }
+import ./cursors { Cursor }
+import ./graph { Checkpoint, Graph, VertexId }
 import ./nodes { Edge, Link, Nodes, has_step, links_are_known, nowhere }
 import ./proofs/matching { step_reads_its_subterm }
 import ./reader {

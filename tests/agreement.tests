@@ -41,6 +41,10 @@ fn Both.check_query(self, query: Tree) {
   expect instances.map(to_answer) == @plain.instances(query)
   expect instances.all(found => query.substitute(found.bindings) == found.pattern)
   check_ranking(instances)
+
+  expect @index.overlaps(query).map(
+    found => (Rule { pattern: found.pattern, outcome: found.outcome }, to_plain(found.overlap))
+  ) == @plain.overlaps(query)
 }
 
 // This asks about instances directly, so it doesn't depend on how the ranks are worked out.

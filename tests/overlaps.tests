@@ -1,6 +1,6 @@
 // Examples of overlaps, and the limit on their size.
 
-import patterntree { Bindings, Overlap, OverlapTooLarge, Term, overlap, parse }
+import patterntree { Bindings, Index, Overlap, OverlapTooLarge, Term, overlap, parse }
 import tasks
 
 fn listed(bindings: Bindings<Text>) -> Text {
@@ -27,6 +27,44 @@ expect overlap_of("f(?x, ?x)", each("f(a, b)", "f(g(a), g(a, a))", "f(?y)", "g(?
 expect overlap_of("f(?y, g(?y))", "f(?x, ?x)") is none
 expect overlap_of("f(?x, ?y, ?x, ?y, ?x)", "f(g(?u), g(g(?v)), ?u, ?v, ?v)") is none
 
+// Each pattern's outcome is its place in the list.
+fn index_of(patterns: [Term<Text>]) -> Index<Text, Int> {
+  var index = Index<Text, Int>.new()
+  for at, pattern in patterns { index.insert(pattern, at) }
+  index
+}
+
+fn storing(patterns: [Str]) -> Index<Text, Int> { index_of(patterns.map(parse)) }
+
+fn overlapping(index: Index<Text, Int>, query: Str) -> List<Text> {
+  index.overlaps(parse(query)).map(found => {
+    bindings = "[{listed(found.query_bindings())}] [{listed(found.pattern_bindings())}]"
+    "{found.pattern} -> {found.outcome}: {found.overlap.term} {bindings}"
+  })
+}
+
+expect overlapping(storing(["f(?x, b)"]), "f(a, ?x)") == ["f(?x, b) -> 0: f(a, b) [x=b] [x=a]"]
+expect overlapping(storing([]), "?x") == []
+
+test "a query finds the patterns that overlap it, most specific first" {
+  index = storing(["?z", "f(?x, ?x)", "f(b, ?y)", "f(g(?x), ?y)", "f(?x, a)"])
+  expect overlapping(index, "f(g(?u), ?v)") == [
+    "f(?x, ?x) -> 1: f(g(?1), g(?1)) [u=?1 v=g(?1)] [x=g(?1)]",
+    "f(g(?x), ?y) -> 3: f(g(?1), ?2) [u=?1 v=?2] [x=?1 y=?2]",
+    "f(?x, a) -> 4: f(g(?1), a) [u=?1 v=a] [x=g(?1)]",
+    "?z -> 0: f(g(?1), ?2) [u=?1 v=?2] [z=f(g(?1), ?2)]",
+  ]
+}
+
+// None of g, a and b is in the index, and they still have to be told apart.
+test "a stored repeat makes two parts of the query equal" {
+  index = storing(["f(?x, ?x)"])
+  expect overlapping(index, each("f(?y, g(?y))", "f(a, b)", "f(g(a), g(a, a))")) == []
+  expect overlapping(index, "f(g(?y, a), g(b, ?z))")
+    == ["f(?x, ?x) -> 0: f(g(b, a), g(b, a)) [y=b z=a] [x=g(b, a)]"]
+  expect overlapping(index, "f(?2, ?1)") == ["f(?x, ?x) -> 0: f(?1, ?1) [2=?1 1=?1] [x=?1]"]
+}
+
 fn size_of(term: Term<Text>) -> Int { 1 + term.children().sum(size_of) }
 
 // Each variable stands for twice the one before. With `has_cycle`, the first is also the last.
@@ -51,6 +89,8 @@ test "an overlap that's too large fails promptly, and gives the two terms" {
   (left, right) = doubling(each(17, 60, 200), false)
   tasks.isolated(limits: promptly, () => {
     expect overlap(left, right) fails OverlapTooLarge { left, right }
+    expect index_of([left]).overlaps(right) fails OverlapTooLarge { left: right, right: left }
+    expect index_of([right]).overlaps(left) fails OverlapTooLarge { left, right }
   })
 }
 
@@ -58,6 +98,8 @@ test "terms that would be huge but don't overlap promptly say so" {
   (left, right) = doubling(60, true)
   tasks.isolated(limits: promptly, () => {
     expect overlap(left, right) is none and overlap(right, left) is none
+    expect index_of([left]).overlaps(right).is_empty()
+      and index_of([right]).overlaps(left).is_empty()
   })
 }
 

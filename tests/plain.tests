@@ -120,12 +120,17 @@ pub fn PlainIndex.instances(self, query: Tree) -> List<Answer> {
   ranked(@rules.filter_map(rule => Answer { rule, bindings: try match_terms(query, rule.pattern) }))
 }
 
+pub fn PlainIndex.overlaps(self, query: Tree) -> List<(Rule, PlainOverlap)> {
+  all = @rules.filter_map(rule => (rule, try plain_overlap(query, rule.pattern)))
+  all.sorted_by(((rule, _)) => rank_of(rule.pattern))
+}
+
 // The sort is stable, so ties stay in the order that they were stored.
 fn ranked(answers: [Answer]) -> List<Answer> {
-  answers.sorted_by(
-    answer => Set.of(names_in(answer.rule.pattern)).size - size_of(answer.rule.pattern)
-  )
+  answers.sorted_by(answer => rank_of(answer.rule.pattern))
 }
+
+fn rank_of(pattern: Tree) -> Int { Set.of(names_in(pattern)).size - size_of(pattern) }
 
 fn names_in(term: Tree) -> List<Text> {
   match term {

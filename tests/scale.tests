@@ -23,6 +23,15 @@ test "terms are far deeper than the stack" {
   expect index.remove(parse("f({deep}, {deep})")) == 0
 }
 
+test "overlaps are far deeper than the stack" {
+  var index = Index<Text, Int>.new()
+  index.insert(parse(nested(200_000, "?x")), 0)
+  query = parse(nested(200_001, "z"))
+  results = index.overlaps(query)
+  expect results.size == 1 and results[0].overlap.term.is_equal_to(query)
+  expect "{results[0].pattern_bindings()["x"]}" == "s(z)" and results[0].query_bindings().is_empty()
+}
+
 test "a pattern has 50,000 variables, each used twice" {
   count = 50_000
   pattern: Term<Int> = :symbol(0, List.filled_by(2 * count, at => :variable("v{at % count}")))

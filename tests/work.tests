@@ -36,7 +36,7 @@ fn nested_lists(depth: Size, inner: Str) -> Term<Text> {
   parse("list(".repeat(depth) + inner + ")".repeat(depth))
 }
 
-type Call = get | matches | most_specific | best_match | instances | remove_and_insert
+type Call = get | matches | most_specific | best_match | instances | overlaps | remove_and_insert
 
 // Returns how many patterns the call found.
 fn Call.make(self, edit index: Index<Text, Int>, term: Term<Text>) -> Int {
@@ -46,6 +46,7 @@ fn Call.make(self, edit index: Index<Text, Int>, term: Term<Text>) -> Int {
     :most_specific => index.most_specific(term).size
     :best_match => Int(index.best_match(term) is not none)
     :instances => index.instances(term).size
+    :overlaps => index.overlaps(term).size
     :remove_and_insert => Int(index.remove(term) is not none and index.insert(term, 0) is none)
   }
 }
