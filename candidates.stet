@@ -1,4 +1,5 @@
-// Finds the stored patterns that a query generalizes, among candidates from the tree or a roster.
+// Finds the stored patterns that a query generalizes or may overlap, among candidates from the tree
+// or a roster.
 
 part of patterntree
 
@@ -109,4 +110,31 @@ fn Index.keep_instances(
   }
 
   members.truncate(kept)
+}
+
+// Finds the leaves whose keys don't clash with the query, in no particular order. As for instances,
+// the walk of the tree is given up for the roster, if it doesn't finish soon.
+fn Index.unifiable(self, edit graph: Graph<S>, query: Side<S>) -> List<Leaf> {
+  proof parts_are_valid(@parts())
+  root = graph.step(query.root)
+  budget = if root == fresh { Int.max_value() } else { @rosters.size_of(root) / rows_per_child }
+  if @trie.unifiable(@symbols, edit graph, query.root, budget) is some(leaves) { return leaves }
+
+  var leaves = @rosters.meeting(root, demands_of(@symbols, query.term))
+  if @trie.unifiable(@symbols, edit graph, query.root, leaves.size / candidates_per_child)
+      is some(walked) {
+    return walked
+  }
+
+  before = graph.checkpoint()
+  var cursor = Cursor.new(query.root)
+  leaves.retain(leaf => {
+    fits = cursor.follow_rest(edit graph, @symbols, @trie.key(leaf), 0)
+    graph.undo(before)
+    fits
+  })
+
+  // A lone variable overlaps everything, and is in no roster.
+  if @trie.find([fresh]) is some(leaf) { leaves.push(leaf) }
+  leaves
 }

@@ -107,6 +107,27 @@ pub fn says_it_all(marks: Marks, specificity: Int) -> Bool {
   1 + own == specificity
 }
 
+// A pattern can overlap a query only if its mark in this column is this one, or 0 for a variable.
+pub data Demand { column: Size, mark: u8 }
+
+// There's a demand for each of the query's symbols that has a column.
+internal fn demands_of<S: Key + Copy + Owned>(symbols: Symbols<S>, query: Term<S>) -> List<Demand> {
+  proved require symbols.is_valid()
+
+  var demands = List<Demand>()
+  for at, child in query.children().first_items(fanout) {
+    column = first_symbol_column + at * (1 + fanout)
+    for offset in 0..=min(child.children().size, fanout) {
+      :symbol(symbol, children) =
+        (if offset == 0 { child } else { child.children()[offset - 1] }) else continue
+      mark = mark_of(symbols.find(symbol, children.size))
+      demands.push(Demand { column: column + offset, mark })
+    }
+  }
+
+  demands
+}
+
 fn mark_of(step: Step) -> u8 {
   claim result == mark_for(max(step, unknown))
 

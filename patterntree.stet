@@ -7,9 +7,10 @@ part candidates, contents, proofs/candidates, proofs/index, proofs/order, proofs
 import scan
 import ./bindings { bind, rebind }
 import ./comparing { generalizes }
+import ./cursors { Cursor }
 import ./graph { Graph, Side }
 import ./marks {
-  Marks, are_marks_of, instance_has_the_marks, marks_are_kept, marks_of,
+  Marks, are_marks_of, demands_of, instance_has_the_marks, marks_are_kept, marks_of,
   renaming_has_the_same_marks, says_it_all, settled_marks_make_an_instance, settles,
 }
 import ./meaning {
@@ -26,7 +27,8 @@ import ./proofs/matching {
 import ./proofs/ranking { renamings_have_one_count, strict_instance_has_more_constraints }
 import ./rosters { Member, Rosters, are_in_order, is_scan, most_specific_first }
 import ./shapes {
-  Shape, Step, acquire_shape, has_more_uses, is_shape_of, release_steps, shape_of, spelling_is_kept,
+  Shape, Step, acquire_shape, fresh, has_more_uses, is_shape_of, release_steps, shape_of,
+  spelling_is_kept,
 }
 import ./spelling { children_of, fit, is_key_of, spells }
 import ./symbols { Code, Symbols, code_is_in_use, code_tells_roots_apart, unknown }
@@ -340,7 +342,7 @@ pub fn Index.overlaps(self, query: Term<S>) -> List<OverlapMatch<S, Outcome>>
   proof parts_are_valid(@parts())
   var graph = Graph<S>.new()
   left = graph.add(@symbols, query)
-  var leaves = @trie.unifiable(@symbols, edit graph, left.root)
+  var leaves = @unifiable(edit graph, left)
   leaves.sort_by(leaf => @trie.value(leaf).rank())
 
   // All of them are measured before any is written out, so that a failure is prompt.

@@ -7,7 +7,7 @@
 part proofs/rosters, proofs/sorting
 
 import masks { bitmask_x64, clear_first_set_bit, first_set_bit }
-import ./marks { Marks, column_count, has_marks, live_column }
+import ./marks { Demand, Marks, column_count, has_marks, live_column }
 import ./symbols { Code }
 import ./trie { Leaf }
 
@@ -90,6 +90,32 @@ internal fn Rosters.scan(self, root: Code, wanted: Marks) -> List<Member> {
   roster = @by_root.get(root) else return []
   proof passing_rows_are_a_scan(roster, root, @rows, @listings, wanted)
   roster.scan(wanted)
+}
+
+// Lists the leaves of the members that meet a query's demands.
+pub fn Rosters.meeting(self, root: Code, demands: [Demand]) -> List<Leaf> {
+  roster = @by_root.get(root) else return []
+  roster.meeting(demands)
+}
+
+simd fn Roster.meeting(self, demands: [Demand]) -> List<Leaf> {
+  var found = List<Leaf>()
+  for first in 0..@members.size by lanes {
+    live = @marks[live_column * @capacity + first..][..lanes]
+    var passing = u64.max_value() >> max(first + lanes - @members.size, 0)
+    passing &= bitmask_x64(lane => live[lane] != 0)
+    for Demand { column, mark } in demands {
+      group = @marks[column * @capacity + first..][..lanes]
+      passing &= bitmask_x64(lane => (group[lane] == mark) | (group[lane] == 0))
+    }
+
+    while passing != 0 {
+      found.push(@members[first + first_set_bit(passing)].leaf)
+      passing = clear_first_set_bit(passing)
+    }
+  }
+
+  found
 }
 
 fn Roster.push(edit self, member: Member, marks: Marks, listing: ProofOnly<Listing>) {

@@ -9,20 +9,24 @@ part of trie
 type Attempt { edge: Edge, position: Size, checkpoint: Checkpoint }
 
 // Finds the leaves whose keys don't clash with the query, in no particular order. A variable may
-// still have to contain itself. This leaves the graph as it was.
+// still have to contain itself. This gives up if the query's variables would try more than `budget`
+// children, and either way it leaves the graph as it was.
 internal fn Trie.unifiable<T: Owned, S: Key + Copy + Owned>(
   self,
   symbols: Symbols<S>,
   edit graph: Graph<S>,
   query: VertexId,
-) -> List<Leaf> {
+  budget: Int,
+) -> List<Leaf>? {
   proved require @is_valid()
-  claim every leaf in result { @has(leaf) }
+  claim if result is some(leaves) {
+    every leaf in leaves { @has(leaf) }
+  }
 
   start = graph.checkpoint()
   var cursor = Cursor.new(query), found = List<Leaf>()
   var pending = List<Attempt>(), edges = List<Edge>()
-  var link = @root, position: Size = 0
+  var link = @root, position: Size = 0, tried = 0
   loop {
     invariant link != nowhere and @paths.has(link) and every leaf in found { @has(leaf) }
     invariant every attempt in pending { @is_reached(attempt.edge) }
@@ -31,7 +35,14 @@ internal fn Trie.unifiable<T: Owned, S: Key + Copy + Owned>(
       leaf = @leaf_at(link)
       if cursor.follow_rest(edit graph, symbols, @key(leaf), position) { found.push(leaf) }
     } else {
-      @list_unifiable_edges(link, graph.step(cursor.vertex(position)), edit edges)
+      step = graph.step(cursor.vertex(position))
+      if is_variable(step) { tried += @nodes.child_count(link) }
+      if tried > budget {
+        graph.undo(start)
+        return none
+      }
+
+      @list_unifiable_edges(link, step, edit edges)
       for edge in edges {
         pending.push(Attempt { edge, position, checkpoint: graph.checkpoint() })
       }

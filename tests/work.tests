@@ -68,3 +68,22 @@ test "no crowd of other patterns makes a call many times slower" {
     })
   }
 }
+
+// Reading even a few steps of each pattern would go over this limit.
+test "a query for overlaps doesn't try each pattern, wherever the variables and repeats are" {
+  (pattern, query, count) = each(
+    ("f(aN, g(bN))", "f(?x, g(b7))", 1),
+    ("f(aN, g(bN))", "f(?x, g(never_stored))", 0),
+    ("f(g(h(aN)), ?x)", "f(g(h(a7)), ?y)", 1),
+    ("f(?x, ?x, aN)", "f(never, stored, ?y)", 0),
+    ("f(?x, ?x, aN)", "f(a7, ?y, ?y)", 1),
+    ("f(a, aN)", "f(?x, ?x)", 0),
+  )
+  var index = Index<Text, Int>.new()
+  for n in 0..10_000 { index.insert(parse(pattern.replace("N", "{n}")), n) }
+
+  term = parse(query)
+  tasks.isolated(limits: tasks.Limits { cpu: :total(100ms) }, () => {
+    for _ in 0..100 { expect index.overlaps(term).size == count }
+  })
+}
