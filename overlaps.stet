@@ -69,6 +69,21 @@ pub fn have_overlap<S: Key + Copy + Owned>(
 }
 
 // The sides must have passed `have_overlap`. This leaves the graph as it was.
+pub fn write_overlap_term<S: Key + Copy + Owned>(
+  edit graph: Graph<S>,
+  left: Side<S>,
+  right: Side<S>,
+) -> Term<S> {
+  before = graph.checkpoint()
+  if not graph.unify(left.root, right.root) { panic("the sides overlap") }
+
+  var numbered = Map<VertexId, Text>()
+  term = graph.write(left.root, edit numbered)
+  graph.undo(before)
+  term
+}
+
+// Does the same, and writes the bindings too.
 pub fn write_overlap<S: Key + Copy + Owned>(
   edit graph: Graph<S>,
   left: Side<S>,

@@ -18,7 +18,8 @@ import ./meaning {
   preorder, turns_into,
 }
 import ./notation
-import ./overlaps { have_overlap, overlap_of, write_overlap }
+import ./overlaps { have_overlap, overlap_of, write_overlap, write_overlap_term }
+import ./pairs { overlapping_pairs }
 import ./proofs/composing { instances_chain, renamings_are_alike }
 import ./proofs/matching {
   only_renamings_share_steps, step_reads_its_subterm, steps_accept_just_instances,
@@ -97,6 +98,13 @@ pub data OverlapMatch<S: Key + Copy + Owned, Outcome: Owned> {
 
 pub fn OverlapMatch.query_bindings(self) -> Bindings<S> { @overlap.left_bindings() }
 pub fn OverlapMatch.pattern_bindings(self) -> Bindings<S> { @overlap.right_bindings() }
+
+// An overlap of two stored patterns that isn't stored itself. Its rivals are its most specific
+// matches, of which there are at least two.
+pub data Ambiguity<S: Key + Copy + Owned, Outcome: Owned> {
+  overlap: Term<S>,
+  rivals: List<Entry<S, Outcome>>,
+}
 
 pub fn Index.new() -> Index<S, Outcome> {
   claim result.size == 0 and every pattern: Term<S> { result.rule_for(pattern) is none }
@@ -362,6 +370,30 @@ pub fn Index.overlaps(self, query: Term<S>) -> List<OverlapMatch<S, Outcome>>
   })
 }
 
+// Lists each ambiguity once, most specific first. Those that tie go by the first pair of patterns
+// that gives them. If an overlap is too large, the failure has the older pattern on its left.
+pub fn Index.ambiguities(self) -> List<Ambiguity<S, Outcome>> fails OverlapTooLarge<S> {
+  proof parts_are_valid(@parts())
+  var graph = Graph<S>.new(), patterns = List<Side<S>>()
+  for entry in @entries() { patterns.push(graph.add(@symbols, entry.pattern)) }
+
+  var seen = Set<List<Step>>(), found = List<(Int, Term<S>)>()
+  for pair in overlapping_pairs(edit graph, @symbols, patterns) {
+    term = write_overlap_term(edit graph, patterns[pair.older], patterns[pair.newer])
+    Shape { steps, specificity, .. } = shape_of(@symbols, term)
+    if @trie.find(steps) is none and seen.add(steps) { found.push((specificity, term)) }
+  }
+
+  found.sort_by_int(((specificity, _)) => -specificity)
+  var ambiguities = List<Ambiguity<S, Outcome>>()
+  for (_, term) in take found {
+    rivals = @winners(@ranked_hits(term)).map(hit => hit.stored.entry())
+    ambiguities.push(Ambiguity { overlap: term, rivals })
+  }
+
+  ambiguities
+}
+
 // Finds the patterns that match, in no particular order.
 fn Index.hits(self, subject: Term<S>) -> List<Hit<S, Outcome>> {
   from self
@@ -373,6 +405,7 @@ fn Index.hits(self, subject: Term<S>) -> List<Hit<S, Outcome>> {
 }
 
 fn Index.ranked_hits(self, subject: Term<S>) -> List<Hit<S, Outcome>> {
+  from self
   claim @are_all_hits(subject, result) and is_descending(result)
 
   var hits = @hits(subject)

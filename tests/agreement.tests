@@ -47,6 +47,18 @@ fn Both.check_query(self, query: Tree) {
   ) == @plain.overlaps(query)
 }
 
+fn Both.check_report(self) {
+  report = @index.ambiguities().map(found => {
+    (
+      found.overlap,
+      found.rivals.map(rival => Rule { pattern: rival.pattern, outcome: rival.outcome }),
+    )
+  })
+
+  expect report == @plain.ambiguities()
+  expect report.all(((_, rivals)) => rivals.size >= 2)
+}
+
 // This asks about instances directly, so it doesn't depend on how the ranks are worked out.
 fn check_ranking(matches: [Match<Int, Int>]) {
   for at, later in matches {
@@ -131,6 +143,45 @@ test "it agrees through any mix of changes and queries" (seed: u64) {
     if rng.below(3) == 0 { both.remove(term) } else { both.insert(term, outcome) }
     both.check_contents()
     both.check_query(related_term(edit rng, both.plain.rules))
+  }
+}
+
+test "the report agrees, as patterns come and go" (seed: u64) {
+  var rng = random.new(seed), both = Both.new()
+  for outcome in 0..40 {
+    term = related_term(edit rng, both.plain.rules)
+    if rng.below(4) == 0 { both.remove(term) } else { both.insert(term, outcome) }
+    if outcome % 10 == 9 { both.check_report() }
+  }
+}
+
+// With one root and many repeats, the groups of patterns stay large until their last children.
+test "the report agrees on a crowd of patterns that are alike" {
+  var rng = random.new(each(0..12)), both = Both.new()
+  for outcome in 0..70 {
+    both.insert(
+      :symbol(0, List.filled_by(5, _ => match rng.below(8) {
+        0..=3 => :variable(names[rng.below(2)])
+        4 => :symbol(0, [:variable(names[rng.below(3)])])
+        else => :symbol(rng.below(3), [])
+      })),
+      outcome,
+    )
+  }
+
+  both.check_report()
+}
+
+// This asks `most_specific` directly, so it doesn't depend on how either version finds overlaps.
+test "once the report is empty, no subject has two most specific matches" (seed: u64) {
+  var rng = random.new(seed), index = Index<Int, Int>.new()
+  terms = [1, 2, 3, 4, 5].flat_map(all_terms)
+  for _ in 0..12 { index.insert(terms[rng.below(terms.size)], 0) }
+  while index.ambiguities().first() is some(found) { index.insert(copy found.overlap, 1) }
+
+  for term in terms {
+    expect index.most_specific(term).size <= 1
+    expect index.most_specific(random_instance(edit rng, term)).size <= 1
   }
 }
 

@@ -1,4 +1,4 @@
-// Examples of overlaps, and the limit on their size.
+// Examples of overlaps and ambiguities, and the limit on their size.
 
 import patterntree { Bindings, Index, Overlap, OverlapTooLarge, Term, overlap, parse }
 import tasks
@@ -65,6 +65,54 @@ test "a stored repeat makes two parts of the query equal" {
   expect overlapping(index, "f(?2, ?1)") == ["f(?x, ?x) -> 0: f(?1, ?1) [2=?1 1=?1] [x=?1]"]
 }
 
+fn report(index: Index<Text, Int>) -> List<Text> {
+  index.ambiguities().map(found => {
+    "{found.overlap}: " + found.rivals.map(rival => "{rival.pattern} -> {rival.outcome}").join("; ")
+  })
+}
+
+expect report(storing([])) == [] and report(storing(["?x", "f(?x)", "f(a)", "g"])) == []
+
+test "an ambiguity is listed once, for as long as its overlap isn't stored" {
+  var index = storing(["div(?x, ?x)", "div(0, ?x)", "div(?x, 0)", "div(?x, ?y)"])
+  expected: List<Text> = ["div(0, 0): div(?x, ?x) -> 0; div(0, ?x) -> 1; div(?x, 0) -> 2"]
+  expect report(index) == expected
+
+  index.insert(parse("div(0, 0)"), 4)
+  expect report(index) == []
+
+  index.remove(parse("div(0, 0)"))
+  expect report(index) == expected
+}
+
+test "settling ambiguities may raise others" {
+  var index = storing(["f(a, ?x, ?y)", "f(?x, b, ?y)", "f(?x, ?y, c)"])
+  expect report(index) == [
+    "f(a, b, ?1): f(a, ?x, ?y) -> 0; f(?x, b, ?y) -> 1",
+    "f(a, ?1, c): f(a, ?x, ?y) -> 0; f(?x, ?y, c) -> 2",
+    "f(?1, b, c): f(?x, b, ?y) -> 1; f(?x, ?y, c) -> 2",
+  ]
+
+  for at, pattern in ["f(a, b, ?z)", "f(a, ?z, c)", "f(?z, b, c)"] {
+    index.insert(parse(pattern), 3 + at)
+  }
+
+  expect report(index) == ["f(a, b, c): f(a, b, ?z) -> 3; f(a, ?z, c) -> 4; f(?z, b, c) -> 5"]
+
+  index.insert(parse("f(a, b, c)"), 6)
+  expect report(index) == []
+}
+
+test "ambiguities are ranked as patterns are, and so are their rivals" {
+  expect report(storing(["f(a, ?x)", "f(?x, b)", "f(?x, g(c))"]))
+    == ["f(a, g(c)): f(?x, g(c)) -> 2; f(a, ?x) -> 0", "f(a, b): f(a, ?x) -> 0; f(?x, b) -> 1"]
+}
+
+test "ambiguities that tie go by their newer pattern, and then by their older one" {
+  index = storing(["f(a, ?x)", "g(a, ?x)", "f(c, ?x)", "g(?x, b)", "f(?x, b)"])
+  expect index.ambiguities().map(found => "{found.overlap}") == ["g(a, b)", "f(a, b)", "f(c, b)"]
+}
+
 fn size_of(term: Term<Text>) -> Int { 1 + term.children().sum(size_of) }
 
 // Each variable stands for twice the one before. With `has_cycle`, the first is also the last.
@@ -91,6 +139,7 @@ test "an overlap that's too large fails promptly, and gives the two terms" {
     expect overlap(left, right) fails OverlapTooLarge { left, right }
     expect index_of([left]).overlaps(right) fails OverlapTooLarge { left: right, right: left }
     expect index_of([right]).overlaps(left) fails OverlapTooLarge { left, right }
+    expect index_of([left, right]).ambiguities() fails OverlapTooLarge { left, right }
   })
 }
 
@@ -100,6 +149,7 @@ test "terms that would be huge but don't overlap promptly say so" {
     expect overlap(left, right) is none and overlap(right, left) is none
     expect index_of([left]).overlaps(right).is_empty()
       and index_of([right]).overlaps(left).is_empty()
+    expect index_of([left, right]).ambiguities().is_empty()
   })
 }
 

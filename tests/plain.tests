@@ -125,6 +125,19 @@ pub fn PlainIndex.overlaps(self, query: Tree) -> List<(Rule, PlainOverlap)> {
   all.sorted_by(((rule, _)) => rank_of(rule.pattern))
 }
 
+// Gives each ambiguity with its rivals.
+pub fn PlainIndex.ambiguities(self) -> List<(Tree, List<Rule>)> {
+  var found = List<Tree>()
+  for at, newer in @rules {
+    for older in @rules[..at] {
+      overlap = plain_overlap(older.pattern, newer.pattern) else continue
+      if @find(overlap.term) is none { found.push_unique(overlap.term) }
+    }
+  }
+
+  found.sorted_by(rank_of).map(term => (term, @most_specific(term).map(answer => answer.rule)))
+}
+
 // The sort is stable, so ties stay in the order that they were stored.
 fn ranked(answers: [Answer]) -> List<Answer> {
   answers.sorted_by(answer => rank_of(answer.rule.pattern))

@@ -32,6 +32,17 @@ test "overlaps are far deeper than the stack" {
   expect "{results[0].pattern_bindings()["x"]}" == "s(z)" and results[0].query_bindings().is_empty()
 }
 
+test "an ambiguity is far deeper than the stack" {
+  var index = Index<Text, Int>.new()
+  for at, inner in ["f(a, ?x)", "f(?x, b)", "c", "d", "e"] {
+    index.insert(parse(nested(200_000, inner)), at)
+  }
+
+  report = index.ambiguities()
+  expect report.size == 1 and "{report[0].overlap}" == nested(200_000, "f(a, b)")
+  expect report[0].rivals.map(rival => rival.outcome) == [0, 1]
+}
+
 test "a pattern has 50,000 variables, each used twice" {
   count = 50_000
   pattern: Term<Int> = :symbol(0, List.filled_by(2 * count, at => :variable("v{at % count}")))

@@ -87,3 +87,20 @@ test "a query for overlaps doesn't try each pattern, wherever the variables and 
     for _ in 0..100 { expect index.overlaps(term).size == count }
   })
 }
+
+// Each N gives `count` ambiguities.
+test "the report doesn't try every pair, wherever the variables are" {
+  (first, second, count) = each(
+    ("f(aN, ?x)", "f(aN, b)", 0),
+    ("f(?x, aN)", "f(bN, g(?x))", 0),
+    ("f(aN, ?x, g(h(cN)))", "f(?x, bN, g(h(cN)))", 1),
+  )
+  var index = Index<Text, Int>.new()
+  for n in 0..2000 {
+    for pattern in [first, second] { index.insert(parse(pattern.replace("N", "{n}")), n) }
+  }
+
+  tasks.isolated(limits: tasks.Limits { cpu: :total(100ms) }, () => {
+    expect index.ambiguities().size == 2000 * count
+  })
+}
