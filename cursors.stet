@@ -1,7 +1,7 @@
 // Reads a term of a graph in step with a pattern, and unifies the two as it goes.
 
 import ./graph { Graph, Span, VertexId }
-import ./shapes { Step, first_position, fresh, is_variable }
+import ./shapes { Step, first_position, is_repeat, is_variable }
 import ./symbols { Symbols }
 
 // There's a place for each position that the pattern has reached. A search backs up by following
@@ -38,7 +38,7 @@ pub fn Cursor.follow<S: Key + Copy + Owned>(
       @places.push(Place { siblings: children, outer: resumed })
       return true
     }
-  } else if step != fresh and not graph.unify(@vertex(first_position(step)), here) {
+  } else if is_repeat(step) and not graph.unify(@vertex(first_position(step)), here) {
     return false
   }
 

@@ -56,6 +56,8 @@ pub type Checkpoint { vertices: Size, merges: Size }
 
 pub fn Graph.new() -> Graph<S> { Graph {} }
 
+pub fn Graph.vertex_count(self) -> Size { @vertices.size }
+
 // Adds a term, whose variables are separate from those of any other.
 internal fn Graph.add(edit self, symbols: Symbols<S>, take term: read Term<S>) -> Side<S> {
   from term

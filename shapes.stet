@@ -21,6 +21,7 @@ pub fn repeat(first: Size) -> Step { i32(-1 - first) }
 pub fn first_position(repeat: Step) -> Int { -1 - Int(repeat) }
 
 pub fn is_variable(step: Step) -> Bool { step < 0 }
+pub fn is_repeat(step: Step) -> Bool { step < fresh }
 
 // There's a step for each position.
 //

@@ -174,3 +174,17 @@ test "a larger overlap can have exactly as many nodes as its terms have together
   right: Term<Int> = :symbol(0, [flat(size), :variable("z"), flat(1_000_000)])
   expect ((overlap(left, right) is not none) catch _ { false }) == is_allowed
 }
+
+// These are read in two groups, and each one's repeats make the other's y60 huge or endless.
+test "a crowd of terms that would be huge but don't overlap promptly says so" {
+  (left, right) = doubling(60, each(false, true))
+  patterns = List.filled_by(80, at => {
+    halves = if at % 2 == 0 { "{left}, {right}" } else { "{right}, {left}" }
+    parse("tagged({halves}, ?y60, c{at})")
+  })
+
+  index = index_of(patterns)
+  tasks.isolated(limits: tasks.Limits { cpu: :total(200ms) }, () => {
+    expect index.ambiguities().is_empty()
+  })
+}

@@ -89,11 +89,15 @@ test "a query for overlaps doesn't try each pattern, wherever the variables and 
 }
 
 // Each N gives `count` ambiguities.
-test "the report doesn't try every pair, wherever the variables are" {
+test "the report doesn't try every pair, wherever the variables and repeats are" {
   (first, second, count) = each(
     ("f(aN, ?x)", "f(aN, b)", 0),
     ("f(?x, aN)", "f(bN, g(?x))", 0),
     ("f(aN, ?x, g(h(cN)))", "f(?x, bN, g(h(cN)))", 1),
+    ("f(?x, ?x, aN)", "f(aN, ?y, ?y)", 1),
+    ("f(?x, aN, ?x)", "f(?y, ?y, aN)", 1),
+    ("f(aN, ?z, ?x, ?x)", "f(?w, bN, cN, dN)", 0),
+    ("f(?x, ?x, aN, ?z)", "f(?y, g(?y), ?w, bN)", 0),
   )
   var index = Index<Text, Int>.new()
   for n in 0..2000 {
