@@ -12,6 +12,10 @@ pub type VertexId = i32
 
 pub type Graph<S: Key + Copy + Owned> {
   vertices: List<Vertex<S>> = [],
+
+  // Each vertex's code, which may be `unknown`, or `fresh` for any variable. These are kept apart
+  // so that siblings' are quick to compare.
+  steps: List<Step> = [],
   merges: List<Merge> = [],
 
   // These are scratch space.
@@ -22,7 +26,6 @@ pub type Graph<S: Key + Copy + Owned> {
 
 type Vertex<S: Key + Copy + Owned> {
   term: read Term<S>?,  // A vertex that `unify_symbol` added has none.
-  step: Step = fresh,   // A symbol's code, which may be `unknown`, or `fresh` for any variable.
   children: Span = Span { start: 0, end: 0 },
 
   // A class is a tree of parents, whose root is its own parent. Only the root has the class's
@@ -73,7 +76,7 @@ internal fn Graph.add(edit self, symbols: Symbols<S>, take term: read Term<S>) -
         start = i32(@vertices.size)
         for child in children { @add_vertex(child) }
         for at, child in reverse children { unread.push((start + i32(at), child)) }
-        @vertices[id].step = symbols.find(symbol, children.size)
+        @steps[id] = symbols.find(symbol, children.size)
         @vertices[id].children = Span { start, end: i32(@vertices.size) }
       }
     }
@@ -85,6 +88,7 @@ internal fn Graph.add(edit self, symbols: Symbols<S>, take term: read Term<S>) -
 fn Graph.add_vertex(edit self, take term: read Term<S>?) -> ignorable VertexId {
   id = i32(@vertices.size)
   @vertices.push(Vertex { term, parent: id, head: id })
+  @steps.push(fresh)
   id
 }
 
@@ -100,7 +104,7 @@ fn Graph.root(self, id: VertexId) -> VertexId {
 pub fn Graph.head(self, id: VertexId) -> VertexId { @vertices[@root(id)].head }
 
 // The code of a subtree's symbol, or `fresh` if it's still a variable.
-pub fn Graph.step(self, id: VertexId) -> Step { @vertices[@head(id)].step }
+pub fn Graph.step(self, id: VertexId) -> Step { @steps[@head(id)] }
 
 // Makes two subtrees equal, or returns false if two symbols clash, with some merges left to undo.
 // This may put a class inside itself, which only `size_of` notices.
@@ -111,11 +115,11 @@ pub fn Graph.unify(edit self, left: VertexId, right: VertexId) -> Bool {
     (a, b) = (@head(pair.0), @head(pair.1))
     if a == b { continue }
 
-    if @vertices[a].step == fresh {
+    if @steps[a] == fresh {
       @merge(a, b)
-    } else if @vertices[b].step == fresh {
+    } else if @steps[b] == fresh {
       @merge(b, a)
-    } else if @vertices[a].has_same_symbol(@vertices[b]) {
+    } else if @have_same_symbol(a, b) and not @have_clashing_children(a, b) {
       @merge(a, b)
       (ours, theirs) = (@vertices[a].children, @vertices[b].children)
       for at in reverse 0..ours.end - ours.start {
@@ -129,8 +133,21 @@ pub fn Graph.unify(edit self, left: VertexId, right: VertexId) -> Bool {
   true
 }
 
-fn Vertex.has_same_symbol(self, other: Vertex<S>) -> Bool {
-  @step == other.step and (@step != unknown or @source().has_same_root(other.source()))
+fn Graph.have_same_symbol(self, a: VertexId, b: VertexId) -> Bool {
+  @steps[a] == @steps[b]
+    and (@steps[a] != unknown or @vertices[a].source().has_same_root(@vertices[b].source()))
+}
+
+// Most pairs that clash are caught by this look ahead, before there's anything to undo.
+fn Graph.have_clashing_children(self, a: VertexId, b: VertexId) -> Bool {
+  (ours, theirs) = (@vertices[a].children, @vertices[b].children)
+  others = @steps[theirs.start..theirs.end]
+  var clashes = false
+  for at, step in @steps[ours.start..ours.end] {
+    clashes |= (step != others[at]) & (step != fresh) & (others[at] != fresh)
+  }
+
+  clashes
 }
 
 fn Vertex.source(self) -> read Term<S> { @term else panic("the vertex came from a term") }
@@ -139,12 +156,12 @@ fn Vertex.source(self) -> read Term<S> { @term else panic("the vertex came from 
 // variable gets new variables for its children.
 pub fn Graph.unify_symbol(edit self, id: VertexId, code: Code, arity: Size) -> Span? {
   head = @head(id)
-  if @vertices[head].step == code { return @vertices[head].children }
-  if @vertices[head].step != fresh { return none }
+  if @steps[head] == code { return @vertices[head].children }
+  if @steps[head] != fresh { return none }
 
   added = @add_vertex(none)
   for _ in 0..arity { @add_vertex(none) }
-  @vertices[added].step = code
+  @steps[added] = code
   @vertices[added].children = Span { start: added + 1, end: i32(@vertices.size) }
   @merge(head, added)
   @vertices[added].children
@@ -173,6 +190,7 @@ pub fn Graph.undo(edit self, checkpoint: Checkpoint) {
 
   @merges.truncate(checkpoint.merges)
   @vertices.truncate(checkpoint.vertices)
+  @steps.truncate(checkpoint.vertices)
 }
 
 // Counts the nodes that a subtree would have if it were written out, as far as an Int goes. Returns

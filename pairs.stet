@@ -16,9 +16,8 @@ type Id = i32
 
 pub data Pair { newer: Id, older: Id }
 
-// Two groups whose steps have agreed so far, so that any pair of one from each may overlap. Each
-// pair, with the older on the left, is in at most one task. A pattern can be in both groups, since
-// then it's only asked to follow its own steps.
+// Two groups whose steps have agreed so far, so that any pair of one from each may overlap. They're
+// either the same group, or have no pattern in common. Each pair is in at most one task.
 type Task { left: Group, right: Group, position: Size, checkpoint: Checkpoint }
 
 // `step` is what these patterns ask of the other group at the task's position.
@@ -35,7 +34,7 @@ type Readings<S: Key + Copy + Owned> {
 }
 
 // With this few pairs for each pattern, trying them is quicker than splitting the groups again.
-const pairs_per_pattern = 2
+const pairs_per_pattern = 8
 
 // The patterns are oldest first, and their symbols all have codes. The pairs are sorted by their
 // newer pattern, and then by their older one.
@@ -57,14 +56,11 @@ pub fn overlapping_pairs<S: Key + Copy + Owned>(
   loop {
     if readings.should_split(left, right, position) {
       checkpoint = graph.checkpoint()
-      split(
-        left,
-        right,
-        id => readings.step(graph, id, position),
-        (ours, theirs) => {
-          pending.push(Task { left: ours, right: theirs, position, checkpoint })
-        },
-      )
+      (ours, theirs) =
+        (readings.parts(graph, left, position), readings.parts(graph, right, position))
+      split(ours, theirs, left[0] == right[0], (one, other) => {
+        pending.push(Task { left: one, right: other, position, checkpoint })
+      })
     } else {
       try_pairs(edit graph, patterns, left, right, edit pairs)
     }
@@ -121,28 +117,54 @@ fn Readings.follow(
   })
 }
 
-// Gives groups that between them have each pair whose steps may agree, just once.
-fn split(left: [Id], right: [Id], step_of: fn(Id) -> Step, add: fn(take Group, take Group)) {
-  (ours, theirs) = (left.group_by(step_of), right.group_by(step_of))
-  for step, ids in ours {
+// A group's patterns, by their steps at one position.
+type Parts {
+  by_symbol: Map<Step, List<Id>> = Map(),
+  by_variable: Map<Step, List<Id>> = Map(),
+  with_symbols: List<Id> = [],
+}
+
+fn Readings.parts(edit self, graph: Graph<S>, ids: [Id], position: Size) -> Parts {
+  var parts = Parts {}
+  for id in ids {
+    step = @step(graph, id, position)
     if is_variable(step) {
-      without_repeats = right.filter(id => not is_repeat(step_of(id)))
-      add(Group { ids, step }, Group { ids: without_repeats, step: fresh })
-      for other_step, others in theirs {
-        if is_repeat(other_step) {
-          add(Group { ids, step }, Group { ids: others, step: other_step })
-        }
-      }
-    } else if theirs.get(step) is some(others) {
+      parts.by_variable.get_or_insert(step, []).push(id)
+    } else {
+      parts.by_symbol.get_or_insert(step, []).push(id)
+      parts.with_symbols.push(id)
+    }
+  }
+
+  parts
+}
+
+// Gives two groups at a time, which between them have each pair whose steps may agree, just once.
+fn split(left: Parts, right: Parts, is_same: Bool, add: fn(take Group, take Group)) {
+  for step, ids in left.by_symbol {
+    if right.by_symbol.get(step) is some(others) {
       add(Group { ids, step }, Group { ids: others, step })
     }
   }
 
-  for step, others in theirs {
-    if is_variable(step) {
-      with_symbols = left.filter(id => not is_variable(step_of(id)))
-      add(Group { ids: with_symbols, step: fresh }, Group { ids: others, step })
+  for step, ids in left.by_variable {
+    // A fresh variable asks nothing, so it needn't be kept apart from the symbols that are skipped.
+    var skipped = copy right.with_symbols
+    for other_step, others in right.by_variable {
+      if other_step == fresh and not is_same {
+        skipped.extend(others)
+      } else if not is_same or other_step <= step {
+        add(Group { ids, step }, Group { ids: others, step: other_step })
+      }
     }
+
+    add(Group { ids, step }, Group { ids: skipped, step: fresh })
+  }
+
+  if is_same { return }
+
+  for step, others in right.by_variable {
+    add(Group { ids: left.with_symbols, step: fresh }, Group { ids: others, step })
   }
 }
 
@@ -153,9 +175,11 @@ fn try_pairs<S: Key + Copy + Owned>(
   right: [Id],
   edit pairs: List<Pair>,
 ) {
-  for older in left {
-    for newer in right {
-      if older < newer and have_overlap(edit graph, patterns[older], patterns[newer]) {
+  is_same = left.first() == right.first()
+  for at, id in left {
+    for other in if is_same { right[..at] } else { right } {
+      (older, newer) = (min(id, other), max(id, other))
+      if have_overlap(edit graph, patterns[older], patterns[newer]) {
         pairs.push(Pair { newer, older })
       }
     }
