@@ -34,7 +34,7 @@ internal fn Trie.unifiable<T: Owned, S: Key + Copy + Owned>(
     if is_leaf(link) {
       leaf = @leaf_at(link)
       if cursor.follow_rest(edit graph, symbols, @key(leaf), position) { found.push(leaf) }
-    } else {
+    } else if not @is_dead_end(link, edit graph, cursor.vertex(position), query) {
       step = graph.step(cursor.vertex(position))
       if is_variable(step) { tried += @nodes.child_count(link) }
       if tried > budget {
@@ -59,6 +59,22 @@ internal fn Trie.unifiable<T: Owned, S: Key + Copy + Owned>(
       if cursor.follow(edit graph, symbols, attempt.position, attempt.edge.step) { break }
     }
   }
+}
+
+// Whether a variable is already inside itself. Looking costs as much as the graph's size, so it's
+// only done before a variable would try more children than that.
+fn Trie.is_dead_end<T: Owned, S: Key + Copy + Owned>(
+  self,
+  node: Link,
+  edit graph: Graph<S>,
+  here: VertexId,
+  query: VertexId,
+) -> Bool {
+  proved require @is_valid() and node > 0 and @paths.has(node)
+
+  is_variable(graph.step(here))
+    and @nodes.child_count(node) > graph.vertex_count()
+    and graph.size_of(query) is none
 }
 
 // Fills a list with those of a node's edges that the query's step may unify with.

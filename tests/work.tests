@@ -78,6 +78,7 @@ test "a query for overlaps doesn't try each pattern, wherever the variables and 
     ("f(?x, ?x, aN)", "f(never, stored, ?y)", 0),
     ("f(?x, ?x, aN)", "f(a7, ?y, ?y)", 1),
     ("f(a, aN)", "f(?x, ?x)", 0),
+    ("f(?x, ?x, aN)", "f(?y, g(?y), ?z)", 0),
   )
   var index = Index<Text, Int>.new()
   for n in 0..10_000 { index.insert(parse(pattern.replace("N", "{n}")), n) }
