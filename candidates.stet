@@ -126,6 +126,7 @@ fn Index.unifiable(self, edit graph: Graph<S>, query: Side<S>) -> List<Leaf> {
     return walked
   }
 
+  prove every leaf in leaves { @trie.has(leaf) } by { listing_is_stored(@parts(), leaf.id) }
   before = graph.checkpoint()
   var cursor = Cursor.new(query.root)
   leaves.retain(leaf => {

@@ -154,7 +154,7 @@ fn split(left: Parts, right: Parts, is_same: Bool, add: fn(take Group, take Grou
       if other_step == fresh and not is_same {
         skipped.extend(others)
       } else if not is_same or other_step <= step {
-        add(Group { ids, step }, Group { ids: others, step: other_step })
+        add(Group { ids: copy ids, step }, Group { ids: others, step: other_step })
       }
     }
 
@@ -164,7 +164,7 @@ fn split(left: Parts, right: Parts, is_same: Bool, add: fn(take Group, take Grou
   if is_same { return }
 
   for step, others in right.by_variable {
-    add(Group { ids: left.with_symbols, step: fresh }, Group { ids: others, step })
+    add(Group { ids: copy left.with_symbols, step: fresh }, Group { ids: others, step })
   }
 }
 

@@ -93,23 +93,38 @@ internal fn Rosters.scan(self, root: Code, wanted: Marks) -> List<Member> {
 }
 
 // Lists the leaves of the members that meet a query's demands.
-pub fn Rosters.meeting(self, root: Code, demands: [Demand]) -> List<Leaf> {
+internal fn Rosters.meeting(self, root: Code, demands: [Demand]) -> List<Leaf> {
+  proved require @is_valid()
+  claim every leaf in result { @listings.get(leaf.id)?.member.leaf == leaf }
+
   roster = @by_root.get(root) else return []
+  proof unfold @is_valid()
+  proof unfold roster.is_valid()
+  proof unfold roster.lists(root, @rows, @listings)
   roster.meeting(demands)
 }
 
 simd fn Roster.meeting(self, demands: [Demand]) -> List<Leaf> {
+  claim every leaf in result { @has_live(leaf) }
+
   var found = List<Leaf>()
   for first in 0..@members.size by lanes {
-    live = @marks[live_column * @capacity + first..][..lanes]
-    var passing = u64.max_value() >> max(first + lanes - @members.size, 0)
-    passing &= bitmask_x64(lane => live[lane] != 0)
+    invariant every leaf in found { @has_live(leaf) }
+
+    var passing = @passing_lanes([Test { start: live_column * @capacity, mark: 1 }], first)
     for Demand { column, mark } in demands {
       group = @marks[column * @capacity + first..][..lanes]
       passing &= bitmask_x64(lane => (group[lane] == mark) | (group[lane] == 0))
     }
 
     while passing != 0 {
+      invariant every leaf in found { @has_live(leaf) }
+      invariant every lane in 0..lanes {
+        if has_bit(passing, lane) {
+          first + lane < @members.size and @mark(live_column, first + lane) != 0
+        }
+      }
+
       found.push(@members[first + first_set_bit(passing)].leaf)
       passing = clear_first_set_bit(passing)
     }

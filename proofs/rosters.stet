@@ -10,6 +10,10 @@ spec fn cell(marks: [u8], capacity: Int, column: Int, row: Int) -> u8 {
 
 spec fn Roster.mark(self, column: Int, row: Int) -> u8 { cell(@marks, @capacity, column, row) }
 
+spec fn Roster.has_live(self, leaf: Leaf) -> Bool {
+  any row in 0..@members.size { @members[row].leaf == leaf and @mark(live_column, row) != 0 }
+}
+
 spec fn Roster.is_valid(self) -> Bool {
   opaque
 
