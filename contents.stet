@@ -83,6 +83,26 @@ pub spec fn Index.has_narrower_match(self, pattern: Term<S>, subject: Term<S>) -
   }
 }
 
+// Whether these are just the subject's most specific matches, in rank order and with their
+// outcomes.
+pub spec fn Index.are_rivals(self, rivals: [Entry<S, Outcome>], subject: Term<S>) -> Bool {
+  opaque
+
+  (every rival in rivals {
+    @gives(rival.pattern, rival.outcome)
+      and is_instance(subject, rival.pattern)
+      and not @has_narrower_match(rival.pattern, subject)
+  })
+    and (every pattern: Term<S> {
+      if @has_match(pattern, subject) and not @has_narrower_match(pattern, subject) {
+        any rival in rivals { rival.pattern == pattern }
+      }
+    })
+    and every later in 0..rivals.size {
+      every earlier in 0..later { @is_ahead(rivals[earlier].pattern, rivals[later].pattern) }
+    }
+}
+
 pub spec fn includes<S: Key + Copy + Owned, Outcome: Owned>(
   results: [Match<S, Outcome>],
   pattern: Term<S>,

@@ -373,25 +373,58 @@ pub fn Index.overlaps(self, query: Term<S>) -> List<OverlapMatch<S, Outcome>>
 // Lists each ambiguity once, most specific first. Those that tie go by the first pair of patterns
 // that gives them. If an overlap is too large, the failure has the older pattern on its left.
 pub fn Index.ambiguities(self) -> List<Ambiguity<S, Outcome>> fails OverlapTooLarge<S> {
+  claim if succeeds {
+    every found in result {
+      @rule_for(found.overlap) is none and @are_rivals(found.rivals, found.overlap)
+    }
+  }
+
   proof parts_are_valid(@parts())
+  proof own_symbols_keep_keys(@parts())
   var graph = Graph<S>.new(), patterns = List<Side<S>>()
   for entry in @entries() { patterns.push(graph.add(@symbols, entry.pattern)) }
 
   var seen = Set<List<Step>>(), found = List<(Int, Term<S>)>()
   for pair in overlapping_pairs(edit graph, @symbols, patterns) {
+    invariant every each in found { @rule_for(each.1) is none }
+
     term = write_overlap_term(edit graph, patterns[pair.older], patterns[pair.newer])
     Shape { steps, specificity, .. } = shape_of(@symbols, term)
+    proof steps_find_the_id(@parts(), @symbols, steps, term)
     if @trie.find(steps) is none and seen.add(steps) { found.push((specificity, term)) }
   }
 
   found.sort_by_int(((specificity, _)) => -specificity)
   var ambiguities = List<Ambiguity<S, Outcome>>()
   for (_, term) in take found {
-    rivals = @winners(@ranked_hits(term)).map(hit => hit.stored.entry())
+    invariant every each in ambiguities {
+      @rule_for(each.overlap) is none and @are_rivals(each.rivals, each.overlap)
+    }
+
+    rivals = @rivals(term)
     ambiguities.push(Ambiguity { overlap: term, rivals })
   }
 
   ambiguities
+}
+
+// Does the work of `most_specific` without the bindings, which would borrow the subject.
+fn Index.rivals(self, subject: Term<S>) -> List<Entry<S, Outcome>> {
+  from self
+  claim @are_rivals(result, subject)
+
+  hits = @ranked_hits(subject)
+  spec all = hits
+  winners = @winners(hits)
+  proof winners_have_no_narrower_match(self, subject, all, winners)
+  prove every hit in winners {
+    @gives(hit.stored.pattern, hit.stored.outcome)
+      and @sequence_of(hit.stored.pattern) == hit.stored.sequence
+  } by {
+    stored_is_known(@parts(), hit.leaf.id)
+  }
+
+  winners.map(hit => hit.stored.entry())
 }
 
 // Finds the patterns that match, in no particular order.
