@@ -143,6 +143,19 @@ test "an overlap that's too large fails promptly, and gives the two terms" {
   })
 }
 
+// The query's second half is too large only against the last pattern, which ranks last too.
+test "a failure doesn't wait for the large overlaps that come before it" {
+  (large, too_large) = (doubling(16, false), doubling(17, false))
+  padding = "s(".repeat(50) + "z" + ")".repeat(50)
+  query = parse("t({large.1}, {"{too_large.1}".replace("?y", "?w")}, ?tag)")
+  last = parse("t(?any, {too_large.0}, b)")
+  index = index_of([parse("t({large.0}, ?any, {padding})"), query, last])
+  tasks.isolated(limits: promptly, () => {
+    expect index.overlaps(query) fails OverlapTooLarge { left: query, right: last }
+    expect index.ambiguities() fails OverlapTooLarge { left: query, right: last }
+  })
+}
+
 test "terms that would be huge but don't overlap promptly say so" {
   (left, right) = doubling(60, true)
   tasks.isolated(limits: promptly, () => {
@@ -187,4 +200,19 @@ test "a crowd of terms that would be huge but don't overlap promptly says so" {
   tasks.isolated(limits: tasks.Limits { cpu: :total(200ms) }, () => {
     expect index.ambiguities().is_empty()
   })
+}
+
+// This can't be printed or ordered.
+type Opaque { id: Int }
+
+test "symbols can be of any type that the index takes" {
+  (f, a) = (Opaque { id: 0 }, Opaque { id: 1 })
+  left: Term<Opaque?> = :symbol(f, [:variable("x"), :symbol(none, [])])
+  right: Term<Opaque?> = :symbol(f, [:symbol(a, []), :variable("x")])
+  both: Term<Opaque?> = :symbol(f, [:symbol(a, []), :symbol(none, [])])
+  var index = Index<Opaque?, Bool>.new()
+  for pattern in [left, right] { index.insert(pattern, true) }
+
+  expect overlap(left, right)?.term == both and index.overlaps(both).size == 2
+  expect index.ambiguities().map(found => found.overlap) == [both]
 }

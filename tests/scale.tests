@@ -55,6 +55,20 @@ test "a pattern has 50,000 variables, each used twice" {
   expect index.instances(pattern).size == 1
 }
 
+// Each variable of one side is made equal to the next, so they'd form a chain 50,000 long.
+test "an overlap makes 50,000 variables equal" {
+  count = 50_000
+  left: Term<Int> = :symbol(0, List.filled_by(2 * count, at => :variable("v{at / 2}")))
+  right: Term<Int> = :symbol(0, List.filled_by(2 * count, at => :variable("v{(at + 1) / 2}")))
+  var index = Index<Int, Bool>.new()
+  index.insert(left, true)
+
+  results = index.overlaps(right)
+  found = try results.first()
+  expect found.overlap.term == :symbol(0, List.filled(2 * count, :variable("1")))
+  expect found.query_bindings().size == count + 1 and found.pattern_bindings().size == count
+}
+
 test "one node has 20,000 children, and half are removed" {
   var index = Index<Text, Int>.new()
   for n in 0..20_000 { index.insert(parse("f({n}, ?x, ?x)"), n) }
