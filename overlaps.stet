@@ -1,6 +1,7 @@
 // Works out the overlap of two terms, which is their most general common instance.
 
 import ./graph { Graph, Side, VertexId }
+import ./patterntree { OverlapTooLarge }
 import ./symbols { Symbols }
 import ./terms { Bindings, Term }
 
@@ -15,16 +16,6 @@ pub type Overlap<S: Key + Copy + Owned> {
 }
 
 type Subtrees<S: Key + Copy + Owned> = List<(Text, Term<S>)>
-
-// Two terms whose overlap would have more than a million nodes, and more than they have together.
-pub data OverlapTooLarge<S: Key + Copy + Owned> { left: Term<S>, right: Term<S> }
-
-// This leaves out the terms, since they may be huge and their symbols may not print.
-pub OverlapTooLarge<S: Key + Copy + Owned> is Shown {
-  fn text(self) -> LogLine {
-    "the overlap of two terms would have more than a million nodes"
-  }
-}
 
 // Gives what each variable of the left term stands for in the overlap.
 pub fn Overlap.left_bindings(self) -> Bindings<S> { lend(@left) }

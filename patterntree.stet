@@ -39,12 +39,22 @@ import ./trie { Leaf, Row, Trie, hit_count, leaf_count, rows_match_values }
 pub type Term<S: Key + Copy + Owned> = terms.Term<S>
 pub type Bindings<S: Key + Copy + Owned> = terms.Bindings<S>
 pub type Overlap<S: Key + Copy + Owned> = overlaps.Overlap<S>
-pub type OverlapTooLarge<S: Key + Copy + Owned> = overlaps.OverlapTooLarge<S>
 pub type ParseError = scan.ParseError
 
 // Reads a term such as `pair(?x, cons(1, nil))`, where `?x` is a variable. A name is any run of
 // characters other than spaces, commas, parentheses and question marks.
 pub fn parse(text: Str) -> Term<Text> fails ParseError { notation.parse(text) }
+
+// Two terms whose overlap would have more than a million nodes, and more than they have together.
+// It's declared here, since `catch` can't name a generic type by an alias.
+pub data OverlapTooLarge<S: Key + Copy + Owned> { left: Term<S>, right: Term<S> }
+
+// This leaves out the terms, since they may be huge and their symbols may not print.
+pub OverlapTooLarge<S: Key + Copy + Owned> is Shown {
+  fn text(self) -> LogLine {
+    "the overlap of two terms would have more than a million nodes"
+  }
+}
 
 // Returns the most general common instance of two terms, if they have one. Their variables are
 // separate, even where the names are alike.

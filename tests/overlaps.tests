@@ -143,6 +143,16 @@ test "an overlap that's too large fails promptly, and gives the two terms" {
   })
 }
 
+test "the failure can be caught by its type, apart from a failure to parse" {
+  (left, right) = doubling(17, false)
+  _ = overlap(parse("{left}"), right) catch OverlapTooLarge(failure) {
+    expect failure.left == left and failure.right == right
+    return
+  }
+
+  expect false
+}
+
 // The query's second half is too large only against the last pattern, which ranks last too.
 test "a failure doesn't wait for the large overlaps that come before it" {
   (large, too_large) = (doubling(16, false), doubling(17, false))
