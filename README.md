@@ -1,5 +1,5 @@
 # patterntree
-An index of tree patterns, for simplifiers, dispatchers and other symbolic tools. You store patterns over your own symbols, each with an outcome, and add or remove them at any time. A query gives the patterns that match a term, or those that it generalizes, with bindings and most specific first. The patterns share a discrimination tree, so a query doesn't try each one.
+An index of tree patterns, for simplifiers, dispatchers and other symbolic tools. You store patterns over your own symbols, each with an outcome, and add or remove them at any time. A query gives the patterns that match a term, or those that it generalizes, with bindings and most specific first. The patterns share a discrimination tree, so a query doesn't try each one. It can also find the patterns that overlap a term with unknowns, and report where your patterns are ambiguous.
 
 Add it to a project with `stet add DIR local/patterntree`, where DIR is this folder.
 
@@ -44,11 +44,53 @@ A `Term<S>` is `:symbol(s, children)` or `:variable(name)`. S can be any type th
 | `most_specific(subject)` | The matches that no other match is a strict instance of. If there are several, your patterns are ambiguous there. |
 | `best_match(subject)` | The first of `matches`, or none. |
 | `instances(query)` | Every pattern that the query generalizes, ranked. The bindings are for the query's variables. |
+| `overlaps(query)` | Every pattern that overlaps the query, ranked. See Overlaps, below. |
+| `ambiguities()` | Every overlap of two stored patterns that isn't stored itself. See Ambiguities, below. |
 
-Each result has the stored `pattern`, its `outcome`, and `bindings`, a Map from names to subtrees. Results borrow from the index and the query, so copy what you want to keep across a change.
+Each match or instance has the stored `pattern`, its `outcome`, and `bindings`, a Map from names to subtrees. Results borrow from the index and the query, so copy what you want to keep across a change.
 
 - **Ranking.** The pattern with more symbols and repeats of variables comes first, which always puts a strict instance ahead of its generalization. Of two that tie, the one that was stored earlier comes first. Replacing a pattern keeps its place.
-- **Matching goes one way.** Variables on the specific side are never bound, and never clash with the general side's names. There's no wildcard, so `?_` twice asks for two equal subtrees, like any other name.
+- **Matching goes one way,** except in overlaps. Variables on the specific side are never bound, and never clash with the general side's names. There's no wildcard, so `?_` twice asks for two equal subtrees, like any other name.
+
+## Overlaps
+The overlap of two terms is their most general common instance. `overlap(left, right)` gives it without an index, or none if they have no common instance. The two sides' variables are separate, even where their names are alike, and no variable can stand for a larger term that contains it.
+
+An `Overlap` has its `term`, whose variables are `?1`, `?2` and so on in order of first appearance. `left_bindings()` and `right_bindings()` each make a Map with every variable of that side, which `substitute` takes. So `f(a, ?x)` and `f(?x, b)` overlap in `f(a, b)`, where the left x is `b` and the right x is `a`.
+
+Each result of `index.overlaps(query)` has the stored `pattern`, its `outcome` and the `overlap`, with `query_bindings()` and `pattern_bindings()`.
+
+**Size.** Small terms can have a huge overlap. If one would have more than a million nodes, and also more than its two terms have together, `overlap`, `overlaps` and `ambiguities` promptly fail with `OverlapTooLarge`. Its `left` and `right` are the two terms, with the query or the older pattern on the left. Catch it with `catch OverlapTooLarge(failure) { … }`. Terms that don't overlap never cause this.
+
+## Ambiguities
+An ambiguity is an overlap of two stored patterns that isn't stored itself, under any names. `ambiguities()` lists each one once. If there are none, no subject has more than one most specific match.
+
+```stet
+import local/patterntree { Index, parse }
+
+fn main() {
+  var rules = Index<Text, Text>.new()
+  rules.insert(parse("div(?x, ?x)"), "1")
+  rules.insert(parse("div(0, ?x)"), "0")
+  rules.insert(parse("div(?x, 0)"), "undefined")
+  for ambiguity in rules.ambiguities() {
+    Console.print("{ambiguity.overlap} is ambiguous:")
+    for rival in ambiguity.rivals { Console.print("  {rival.pattern} gives {rival.outcome}") }
+  }
+
+  rules.insert(parse("div(0, 0)"), "undefined")
+  Console.print("{rules.ambiguities().size} left")
+}
+```
+```text
+div(0, 0) is ambiguous:
+  div(?x, ?x) gives 1
+  div(0, ?x) gives 0
+  div(?x, 0) gives undefined
+0 left
+```
+- **`rivals`** are the overlap's most specific matches, in their usual order. There are always at least two.
+- **Order.** Ambiguities are ranked as patterns are, by symbols and repeats. Of two that tie, the one that an earlier pair gives comes first. Pairs go by their newer pattern's place in the stored order, and then by their older one's.
+- **Storing an overlap settles it,** though that may raise others. Outcomes play no part.
 
 ## Speed
 bench/simplifier.stet times a simplifier's work: 20,000 patterns, 2,000,000 queries with their bindings read, 100,000 adds and removes, and 20,000 calls of `instances` that return 4.6 million results. A round of that takes about 0.8 s, with Text symbols or a variant. The index takes about 27 MB with Text symbols, and most of that is the patterns' own terms.
@@ -65,6 +107,19 @@ Where a variable would make `instances` walk much of the tree, it filters the pa
 
 `most_specific` searches the tree again for each winner, so it's slow when thousands of winners share thousands of generalizations. With 3,400 and 8,200 it took 0.8 s, where `matches` took 8 ms.
 
+bench/overlaps.stet times `ambiguities` and `overlaps` on 20,000 patterns that each overlap a few others.
+
+| Patterns | Ambiguities | The report | A query |
+|-|-:|-:|-:|
+| Four rules for each of 5,000 symbols | 30,000 | 30 ms | 2 µs |
+| `f(aN, ?x, cN)` and `f(?x, bN, cN)`, for each N | 10,000 | 20 ms | 8 µs |
+| The same, inside two more symbols | 10,000 | 30 ms | 600 µs |
+| `f(?x, ?x, aN)` and `f(aN, ?y, ?y)` | 10,000 | 20 ms | 150 µs |
+| Random, with about 16 overlaps each | 121,000 | 0.9 s | 60 µs |
+| 30 children, of which a random half are variables | 43,000 | 1 s | 1,000 µs |
+
+`overlaps` falls back on the top two levels as `instances` does. So it's slowest when many patterns are alike there, and differ first where the query has a variable. The report is slowest when no one place tells many patterns apart, as in the last row.
+
 ## What's proved
 These hold for every index, whatever was stored and removed before. The claims are on the calls in patterntree.stet, and cover all of the code beneath them: the symbols' numbers, the tree and its memory, and the filters of `instances`. meaning.stet defines "instance" by substitution, apart from that code. contents.stet has the claims' other words, and proved.stet has laws about several calls.
 
@@ -74,6 +129,7 @@ These hold for every index, whatever was stored and removed before. The claims a
 - **Bindings.** Each result has a binding for every variable of the general side and no other, and `substitute` turns that side into the specific one with them. So a repeated variable matches only equal subtrees.
 - **Order.** Results are ranked as described above, ties included, and a pattern never comes after one that it's a strict instance of. No check at run time is involved.
 - **`insert`, `remove` and `get`** act on the one stored pattern that differs from theirs only in its variables' names, and return what it had. Every other pattern keeps its names, its outcome and its place. `entries` lists them all in the order that they were stored, and `size` counts them.
+- **`ambiguities`** lists nothing that's stored, under any names. Each one's rivals are exactly its most specific matches, in order and with their outcomes. That it lists the right overlaps is only tested.
 - **Names.** Two patterns count as the same exactly when giving one's variables new names, no two alike, turns it into the other.
 - **Symbols.** An index numbers its symbols, and a symbol has a number only while some stored pattern has it. That its memory is then used again is only tested.
 - `is_equal_to` agrees with `==`.
@@ -84,8 +140,10 @@ Where the proofs stop:
 
 ## What's only tested
 - **That calls return.** Indexes into the tree and the limits on sizes are checked at run time, and would panic. Every call is compared with trying each pattern in turn (tests/plain.tests), through random changes, on every small term, and on crowded indexes and wide terms. Other tests have terms 200,000 deep, and thousands of patterns that all match at once.
+- **`overlap` and `overlaps`:** the overlap itself, its names and bindings, which patterns the query finds, their order, and the limit on size. They're compared with a plain version on every pair of small terms and through random changes, and checked against common instances directly.
+- **Which ambiguities are listed,** that each comes once and in order, and that each has two rivals. The report is compared with trying every pair. Other tests settle it until it's empty, and then look for a subject with two most specific matches.
 - **That memory is used again,** for each part and for a whole index. Once its patterns are gone it holds nothing of them, and a steady turnover of patterns needs no more room.
-- **That other patterns don't slow a call down much,** for several kinds of crowded index (tests/work.tests).
+- **That other patterns don't slow a call down much,** for several kinds of crowded index, and that the report doesn't try every pair (tests/work.tests).
 - **`parse` and printing.**
 
 Otherwise, speed is only measured, by the programs in bench/.
