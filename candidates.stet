@@ -115,7 +115,6 @@ fn Index.keep_instances(
 // Finds the leaves whose keys don't clash with the query, in no particular order. As for instances,
 // the walk of the tree is given up for the roster, if it doesn't finish soon.
 fn Index.unifiable(self, edit graph: Graph<S>, query: Side<S>) -> List<Leaf> {
-  proof parts_are_valid(@parts())
   root = graph.step(query.root)
   budget = if root == fresh { Int.max_value() } else { @rosters.size_of(root) / rows_per_child }
   if @trie.unifiable(@symbols, edit graph, query.root, budget) is some(leaves) { return leaves }
@@ -126,7 +125,7 @@ fn Index.unifiable(self, edit graph: Graph<S>, query: Side<S>) -> List<Leaf> {
     return walked
   }
 
-  prove every leaf in leaves { @trie.has(leaf) } by { listing_is_stored(@parts(), leaf.id) }
+  prove every leaf in leaves { @trie.has(leaf) }
   before = graph.checkpoint()
   var cursor = Cursor.new(query.root)
   leaves.retain(leaf => {

@@ -357,7 +357,6 @@ pub fn Index.overlaps(self, query: Term<S>) -> List<OverlapMatch<S, Outcome>>
     fails OverlapTooLarge<S> {
   from self
 
-  proof parts_are_valid(@parts())
   var graph = Graph<S>.new()
   left = graph.add(@symbols, query)
   var leaves = @unifiable(edit graph, left)

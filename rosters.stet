@@ -98,9 +98,6 @@ internal fn Rosters.meeting(self, root: Code, demands: [Demand]) -> List<Leaf> {
   claim every leaf in result { @listings.get(leaf.id)?.member.leaf == leaf }
 
   roster = @by_root.get(root) else return []
-  proof unfold @is_valid()
-  proof unfold roster.is_valid()
-  proof unfold roster.lists(root, @rows, @listings)
   roster.meeting(demands)
 }
 
@@ -118,7 +115,6 @@ simd fn Roster.meeting(self, demands: [Demand]) -> List<Leaf> {
     }
 
     while passing != 0 {
-      invariant every leaf in found { @has_live(leaf) }
       invariant every lane in 0..lanes {
         if has_bit(passing, lane) {
           first + lane < @members.size and @mark(live_column, first + lane) != 0

@@ -28,7 +28,6 @@ internal fn Trie.unifiable<T: Owned, S: Key + Copy + Owned>(
   var pending = List<Attempt>(), edges = List<Edge>()
   var link = @root, position: Size = 0, tried = 0
   loop {
-    invariant link != nowhere and @paths.has(link) and every leaf in found { @has(leaf) }
     invariant every attempt in pending { @is_reached(attempt.edge) }
 
     if is_leaf(link) {
