@@ -1,20 +1,26 @@
 # Notes
 
 ## Open questions
-None.
+1. Should a priority be able to put a pattern ahead of its own strict instance? The ticket on priorities says that a higher priority comes first, but SPEC.md and rule 5 say that a strict instance always does, and the ticket doesn't mention that. I kept rule 5. So `f(?x)` at priority 9 still comes after `f(a)` at 0.
+2. If not, should the instance gain its generalization's priority? I took it that it shouldn't, since a catch-all at 0 would then cancel every negative priority. The generalization waits instead. So if you store `msg(user(?n), shutdown)` beside `msg(?from, shutdown)`, it needs a priority of its own to beat `msg(user(7), ?body)`.
 
 ## Rules that must always hold
 1. A query finds exactly the patterns that I'd find by trying each stored pattern in turn, each one once, whatever I've added and removed before. That includes the query for overlaps.
 2. A variable that appears twice only matches two equal subtrees.
 3. If I fill a match's bindings into the general side, I get the specific side back exactly.
 4. Patterns that differ only in their variables' names are the same pattern, and no others are.
-5. A strict instance always ranks ahead of its generalization, whichever I stored first.
+5. A strict instance always ranks ahead of its generalization, whichever I stored first, and whatever their priorities.
 6. Removing a pattern leaves every other pattern as it was, and its memory is used again.
 7. If I fill either side's bindings into that side, I get the overlap exactly, and every common instance of the two sides is an instance of it.
 8. If the report of ambiguities is empty, no subject has more than one most specific match. Every ambiguity that it lists has at least two rivals.
 9. Two terms that don't overlap never cause an error, and never take exponential time.
+10. A priority never changes which patterns match a subject, or their bindings.
+11. The best match is always the first of the matches.
+12. While every priority is 0, every answer is as it would be without priorities, and about as fast.
 
 ## Other rules
+- Among a subject's matches, a higher priority comes first, except where that would break rule 5. Each place goes to the match with the highest priority, of those whose strict instances have all been listed. Equal priorities go by symbols and repeats, and then by the stored order.
+- A priority is any Int. It starts at 0, is kept when its pattern is stored again, and is forgotten when that's removed.
 - An index numbers things with 31 bits. So it holds about two billion patterns or symbols, a pattern can have about that many nodes, and all of them together can have several billion. It panics beyond that.
 - An index keeps the room that its tree needed at its largest, for later patterns of about the same sizes.
 - `parse` reads `f()` as the constant `f`. A space is any of Unicode's white space. Other invisible characters, such as a file's byte order mark, are part of a name.
