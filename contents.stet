@@ -3,11 +3,13 @@
 
 part of patterntree
 
-// A stored pattern and its outcome. One that was stored earlier has a lower `sequence`.
+// A stored pattern, its outcome and its priority. One that was stored earlier has a lower
+// `sequence`.
 pub spec data Rule<S: Key + Copy + Owned, Outcome: Owned> {
   pattern: Term<S>,
   outcome: Outcome,
   sequence: Int,
+  priority: Int,
 }
 
 // The rule whose pattern differs from this one only in its variables' names.
@@ -24,6 +26,7 @@ pub spec fn Index.gives(self, pattern: Term<S>, outcome: Outcome) -> Bool {
 }
 
 pub spec fn Index.sequence_of(self, pattern: Term<S>) -> Int { @rule_for(pattern)?.sequence else 0 }
+pub spec fn Index.priority_of(self, pattern: Term<S>) -> Int { @rule_for(pattern)?.priority else 0 }
 
 // Whether a pattern has this rule under any names, and every other pattern has the one that it had.
 pub spec fn Index.only_changes(
@@ -153,5 +156,10 @@ spec fn rule_of<S: Key + Copy + Owned, Outcome: Owned>(
   value: Stored<S, Outcome>?,
 ) -> Rule<S, Outcome>? {
   stored = value else return none
-  Rule { pattern: stored.pattern, outcome: stored.outcome, sequence: stored.sequence }
+  Rule {
+    pattern: stored.pattern,
+    outcome: stored.outcome,
+    sequence: stored.sequence,
+    priority: stored.priority,
+  }
 }

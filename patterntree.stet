@@ -80,6 +80,7 @@ type Stored<S: Key + Copy + Owned, Outcome: Owned> {
   variable_count: Size,
   specificity: Int,
   sequence: Int,
+  priority: Int,
 }
   claim @specificity == constraint_count(names(@pattern))
   claim @variable_count == names(@pattern).size - @specificity
@@ -129,8 +130,8 @@ pub fn Index.new() -> Index<S, Outcome> {
 }
 
 // Stores a pattern. If it's already there, under any variable names, this returns its old outcome.
-// The pattern then keeps its place in the order, but takes the new names, which the new outcome may
-// refer to.
+// The pattern then keeps its priority and its place in the order, but takes the new names, which
+// the new outcome may refer to.
 pub fn Index.insert(edit self, take pattern: Term<S>, take outcome: Outcome) -> ignorable Outcome? {
   spec was = (old self).rule_for(old pattern)
   claim identical(result, was?.outcome) and @size == old @size + Int(was is none)
@@ -145,6 +146,8 @@ pub fn Index.insert(edit self, take pattern: Term<S>, take outcome: Outcome) -> 
     }
   }
 
+  claim @priority_of(old pattern) == (was?.priority else 0)
+
   spec before = @parts()
   proof parts_are_valid(before)
   proof sequences_are_earlier(before)
@@ -156,8 +159,8 @@ pub fn Index.insert(edit self, take pattern: Term<S>, take outcome: Outcome) -> 
   proof only_renamings_share_steps(acquired, steps, pattern, steps, pattern)
   if @trie.find(steps) is some(leaf) {
     release_steps(edit @symbols, steps)
-    sequence = @trie.value(leaf).sequence
-    stored = Stored { pattern, outcome, variable_count, specificity, sequence }
+    Stored { sequence, priority, .. } = @trie.value(leaf)
+    stored = Stored { pattern, outcome, variable_count, specificity, sequence, priority }
     replaced = @trie.replace_value(leaf, stored)
     proof replacing_keeps_agreement(before, acquired, @parts(), leaf.id, old pattern)
     proof one_change_spares_other_rules(before, @parts(), leaf.id, old pattern)
@@ -171,6 +174,7 @@ pub fn Index.insert(edit self, take pattern: Term<S>, take outcome: Outcome) -> 
     variable_count,
     specificity,
     sequence: @next_sequence,
+    priority: 0,
   })
 
   if has_roster(steps) {
@@ -229,6 +233,35 @@ pub fn Index.get(self, pattern: Term<S>) -> Entry<S, Outcome>? {
   steps = shape_of(@symbols, pattern).steps
   proof steps_find_the_id(@parts(), @symbols, steps, pattern)
   @trie.value(try @trie.find(steps)).entry()
+}
+
+// Returns a pattern's priority, under any variable names, or none if it isn't stored.
+pub fn Index.priority(self, pattern: Term<S>) -> Int? {
+  claim result == @rule_for(pattern)?.priority
+
+  proof parts_are_valid(@parts())
+  proof own_symbols_keep_keys(@parts())
+  steps = shape_of(@symbols, pattern).steps
+  proof steps_find_the_id(@parts(), @symbols, steps, pattern)
+  @trie.value(try @trie.find(steps)).priority
+}
+
+// Sets a pattern's priority, under any variable names, and returns the old one. If the pattern
+// isn't stored, this returns none and changes nothing.
+pub fn Index.set_priority(edit self, pattern: Term<S>, priority: Int) -> ignorable Int? {
+  spec was = (old self).rule_for(pattern)
+  claim result == was?.priority and @size == old @size
+  claim match was {
+    none => identical(self, old self)
+    some(rule) => @only_changes(old self, pattern, Rule { ..rule, priority })
+  }
+
+  proof parts_are_valid(@parts())
+  proof own_symbols_keep_keys(@parts())
+  steps = shape_of(@symbols, pattern).steps
+  proof steps_find_the_id(@parts(), @symbols, steps, pattern)
+  leaf = try @trie.find(steps)
+  replace(edit @trie.value(leaf).priority, priority)
 }
 
 // Lists the patterns in the order that they were stored.

@@ -70,7 +70,7 @@ pub fn Trie.new() -> Trie<T> {
   }
 }
 
-pub fn Trie.value(self, leaf: Leaf) -> read T {
+pub fn Trie.value(self, leaf: Leaf) -> edit T {
   @values[leaf.id] else panic("a Leaf isn't kept once it's removed")
 }
 

@@ -20,14 +20,20 @@ fn Both.insert(edit self, pattern: Tree, outcome: Int) {
 
 fn Both.remove(edit self, pattern: Tree) { expect @index.remove(pattern) == @plain.remove(pattern) }
 
+fn Both.set_priority(edit self, pattern: Tree, priority: Int) {
+  expect @index.set_priority(pattern, priority) == @plain.set_priority(pattern, priority)
+}
+
 fn Both.check_contents(self) {
   expect @index.size == @plain.rules.size
   expect @index.entries().map(entry => Rule { pattern: entry.pattern, outcome: entry.outcome })
     == @plain.rules
+  expect @plain.rules.filter_map(rule => @index.priority(rule.pattern)) == @plain.priorities
 }
 
 fn Both.check_query(self, query: Tree) {
   expect @index.get(query)?.outcome == @plain.find(query).map(at => @plain.rules[at].outcome)
+  expect @index.priority(query) == @plain.priority(query)
 
   matches = @index.matches(query)
   expect matches.map(to_answer) == @plain.matches(query)
@@ -143,6 +149,25 @@ test "it agrees through any mix of changes and queries" (seed: u64) {
     if rng.below(3) == 0 { both.remove(term) } else { both.insert(term, outcome) }
     both.check_contents()
     both.check_query(related_term(edit rng, both.plain.rules))
+  }
+}
+
+// Most are small, so that they often tie.
+fn random_priority(edit rng: random.Rng) -> Int {
+  priorities = [Int.min_value(), -2, -1, -1, 0, 1, 1, 2, Int.max_value()]
+  priorities[rng.below(priorities.size)]
+}
+
+test "it agrees as priorities are set, kept and forgotten" (seed: u64) {
+  var rng = random.new(seed), both = Both.new()
+  for outcome in 0..60 {
+    term = related_term(edit rng, both.plain.rules)
+    if rng.below(4) == 0 { both.remove(term) } else { both.insert(term, outcome) }
+    for _ in 0..2 {
+      both.set_priority(related_term(edit rng, both.plain.rules), random_priority(edit rng))
+    }
+
+    both.check_contents()
   }
 }
 

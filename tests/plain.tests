@@ -8,8 +8,8 @@ pub type Substitution = Map<Text, Tree>
 pub data Rule { pattern: Tree, outcome: Int }
 pub data Answer { rule: Rule, bindings: Substitution }
 
-// The rules are in the order that they were stored.
-pub data PlainIndex { rules: List<Rule> = [] }
+// The rules are in the order that they were stored, and each has its priority at the same place.
+pub data PlainIndex { rules: List<Rule> = [], priorities: List<Int> = [] }
 
 // Returns the bindings that turn the general term into the specific one, if there are any.
 pub fn match_terms(general: Tree, specific: Tree) -> Substitution? {
@@ -92,6 +92,7 @@ pub fn PlainIndex.find(self, pattern: Tree) -> Int? {
 pub fn PlainIndex.insert(edit self, pattern: Tree, outcome: Int) -> Int? {
   at = @find(pattern) else {
     @rules.push(Rule { pattern, outcome })
+    @priorities.push(0)
     return none
   }
 
@@ -99,7 +100,16 @@ pub fn PlainIndex.insert(edit self, pattern: Tree, outcome: Int) -> Int? {
 }
 
 pub fn PlainIndex.remove(edit self, pattern: Tree) -> Int? {
-  @rules.remove(try @find(pattern)).outcome
+  at = try @find(pattern)
+  _ = @priorities.remove(at)
+  @rules.remove(at).outcome
+}
+
+pub fn PlainIndex.priority(self, pattern: Tree) -> Int? { @priorities[try @find(pattern)] }
+
+pub fn PlainIndex.set_priority(edit self, pattern: Tree, priority: Int) -> Int? {
+  at = try @find(pattern)
+  replace(edit @priorities[at], priority)
 }
 
 pub fn PlainIndex.matches(self, subject: Tree) -> List<Answer> {
