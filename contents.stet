@@ -61,6 +61,37 @@ pub spec fn Index.are_in_rank_order(self, results: [Match<S, Outcome>]) -> Bool 
   }
 }
 
+// Whether one stored pattern has a higher priority than another, or the same one and ranks ahead.
+pub spec fn Index.is_preferred(self, first: Term<S>, second: Term<S>) -> Bool {
+  opaque
+
+  (a, b) = (@priority_of(first), @priority_of(second))
+  a > b or (a == b and @is_ahead(first, second))
+}
+
+// Whether each result is preferred to the later ones, so that none is given twice.
+pub spec fn Index.are_in_priority_order(self, results: [Match<S, Outcome>]) -> Bool {
+  every later in 0..results.size {
+    every earlier in 0..later {
+      results[earlier].pattern != results[later].pattern
+        and @is_preferred(results[earlier].pattern, results[later].pattern)
+    }
+  }
+}
+
+// The same, except that a result may pass one that's still waiting for a strict instance.
+pub spec fn Index.are_in_match_order(self, results: [Match<S, Outcome>]) -> Bool {
+  every later in 0..results.size {
+    every earlier in 0..later {
+      results[earlier].pattern != results[later].pattern
+        and (@is_preferred(results[earlier].pattern, results[later].pattern)
+          or any at in earlier..later {
+            is_strict_instance(results[at].pattern, results[later].pattern)
+          })
+    }
+  }
+}
+
 // Whether this is a stored pattern with its outcome, and its bindings turn it into the subject.
 pub spec fn Index.is_match(self, found: Match<S, Outcome>, subject: Term<S>) -> Bool {
   @gives(found.pattern, found.outcome)
@@ -86,7 +117,7 @@ pub spec fn Index.has_narrower_match(self, pattern: Term<S>, subject: Term<S>) -
   }
 }
 
-// Whether these are just the subject's most specific matches, in rank order and with their
+// Whether these are just the subject's most specific matches, in priority order and with their
 // outcomes.
 pub spec fn Index.are_rivals(self, rivals: [Entry<S, Outcome>], subject: Term<S>) -> Bool {
   opaque
@@ -102,7 +133,9 @@ pub spec fn Index.are_rivals(self, rivals: [Entry<S, Outcome>], subject: Term<S>
       }
     })
     and every later in 0..rivals.size {
-      every earlier in 0..later { @is_ahead(rivals[earlier].pattern, rivals[later].pattern) }
+      every earlier in 0..later {
+        @is_preferred(rivals[earlier].pattern, rivals[later].pattern)
+      }
     }
 }
 

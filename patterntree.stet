@@ -2,7 +2,14 @@
 
 pub module
 
-part candidates, contents, proofs/candidates, proofs/index, proofs/order, proofs/winners, winners
+part candidates
+part contents
+part priorities
+part proofs/candidates
+part proofs/index
+part proofs/order
+part proofs/winners
+part winners
 
 import scan
 import ./bindings { bind, rebind }
@@ -297,17 +304,18 @@ pub fn Index.entries(self) -> List<Entry<S, Outcome>> {
   entries
 }
 
-// Finds every stored pattern that matches the subject, most specific first. The bindings are for
-// the pattern's variables. A variable in the subject is like a constant that no pattern mentions.
+// Finds every stored pattern that matches the subject, by priority and then most specific first.
+// But a pattern always comes after its strict instances. The bindings are for the pattern's
+// variables. A variable in the subject is like a constant that no pattern mentions.
 pub fn Index.matches(self, subject: Term<S>) -> List<Match<S, Outcome>> {
   claim every found in result { @is_match(found, subject) }
   claim every pattern: Term<S> {
     if @has_match(pattern, subject) { includes(result, pattern) }
   }
 
-  claim @are_in_rank_order(result) and is_ranked(result)
+  claim @are_in_match_order(result) and is_ranked(result)
 
-  hits = @ranked_hits(subject)
+  hits = @ordered_hits(subject)
   @to_matches(hits, subject)
 }
 
@@ -324,16 +332,14 @@ pub fn Index.most_specific(self, subject: Term<S>) -> List<Match<S, Outcome>> {
     }
   }
 
-  claim @are_in_rank_order(result) and is_ranked(result)
+  claim @are_in_priority_order(result) and is_ranked(result)
 
-  hits = @ranked_hits(subject)
-  spec all = hits
-  winners = @winners(hits)
-  proof winners_have_no_narrower_match(self, subject, all, winners)
+  winners = @ordered_winners(subject)
   @to_matches(winners, subject)
 }
 
-// Returns the first of `matches`, without ranking or binding the rest.
+// Returns the first of `matches`, without binding the rest. It only orders them if the preferred
+// one has to wait for a strict instance.
 pub fn Index.best_match(self, subject: Term<S>) -> Match<S, Outcome>? {
   claim if result is some(found) { @is_match(found, subject) }
   claim if @matches(subject) returns all {
@@ -347,7 +353,14 @@ pub fn Index.best_match(self, subject: Term<S>) -> Match<S, Outcome>? {
   }
 
   hits = @hits(subject)
-  at = try hits.find_min_by(hit => hit.stored.rank())
+  at = try hits.find_min_by(hit => hit.stored.preference())
+  var starts = List<Int>()
+  for hit in hits {
+    if @is_narrower(hit, hits[at], edit starts) {
+      return @to_match(@ordered_hits(subject)[0], subject)
+    }
+  }
+
   proof lowest_rank_is_ahead(self, subject, hits, at)
   @to_match(hits[at], subject)
 }
@@ -455,10 +468,7 @@ fn Index.rivals(self, subject: Term<S>) -> List<Entry<S, Outcome>> {
   from self
   claim @are_rivals(result, subject)
 
-  hits = @ranked_hits(subject)
-  spec all = hits
-  winners = @winners(hits)
-  proof winners_have_no_narrower_match(self, subject, all, winners)
+  winners = @ordered_winners(subject)
   prove every hit in winners {
     @gives(hit.stored.pattern, hit.stored.outcome)
       and @sequence_of(hit.stored.pattern) == hit.stored.sequence
@@ -525,7 +535,7 @@ inline fn Index.to_match(self, hit: Hit<S, Outcome>, subject: Term<S>) -> Match<
   hit.stored.to_match(subject)
 }
 
-// The lower rank comes first.
+// The lower rank comes first, where priorities are equal or play no part.
 fn Stored.rank(self) -> (Int, Int) { (-@specificity, @sequence) }
 
 fn Stored.to_match(self, subject: Term<S>) -> Match<S, Outcome> {

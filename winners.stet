@@ -43,21 +43,32 @@ inline fn Index.is_beaten(
     and every winner in winners { @trie.is_hit(winner) and winner.leaf.id != hit.leaf.id }
   claim result == has_instance(winners, hit.stored.pattern)
 
-  proof stored_is_known(@parts(), hit.leaf.id)
-  key = @trie.key(hit.leaf)
-  general: ProofOnly<Term<S>> = proof_only(hit.stored.pattern)
   for winner in winners {
     proof stored_instance_is_strict(self, winner, hit)
-    if winner.stored.specificity <= hit.stored.specificity { continue }
-
-    proof stored_is_known(@parts(), winner.leaf.id)
-    specific: ProofOnly<Term<S>> = proof_only(winner.stored.pattern)
-    if generalizes(@symbols, key, general, @trie.key(winner.leaf), specific, edit starts) {
-      return true
-    }
+    if @is_narrower(winner, hit, edit starts) { return true }
   }
 
   false
+}
+
+// `starts` is scratch space.
+inline fn Index.is_narrower(
+  self,
+  hit: Hit<S, Outcome>,
+  other: Hit<S, Outcome>,
+  edit starts: List<Int>,
+) -> Bool {
+  proved require @trie.is_hit(hit) and @trie.is_hit(other)
+  claim result == is_strict_instance(hit.stored.pattern, other.stored.pattern)
+
+  proof stored_instance_is_strict(self, hit, other)
+  if hit.stored.specificity <= other.stored.specificity { return false }
+
+  proof stored_is_known(@parts(), hit.leaf.id)
+  proof stored_is_known(@parts(), other.leaf.id)
+  general: ProofOnly<Term<S>> = proof_only(other.stored.pattern)
+  specific: ProofOnly<Term<S>> = proof_only(hit.stored.pattern)
+  generalizes(@symbols, @trie.key(other.leaf), general, @trie.key(hit.leaf), specific, edit starts)
 }
 
 // Searches the tree for each winner's generalizations, which come after it.

@@ -168,7 +168,64 @@ test "it agrees as priorities are set, kept and forgotten" (seed: u64) {
     }
 
     both.check_contents()
+    both.check_query(related_term(edit rng, both.plain.rules))
+    if outcome == 30 { both.check_report() }
   }
+}
+
+test "it agrees on every way to give three priorities to these five patterns" {
+  (x, y, a): (Tree, Tree, Tree) = (:variable("x"), :variable("y"), :symbol(1, []))
+  var patterns: List<Tree> = [x], both = Both.new()
+  for (left, right) in [(a, x), (x, x), (x, a), (x, y)] { patterns.push(:symbol(0, [left, right])) }
+  for outcome, pattern in patterns {
+    both.insert(pattern, outcome)
+    both.set_priority(pattern, each(-1, 0, 1))
+  }
+
+  both.check_query(:symbol(0, [a, a]))
+  both.check_report()
+}
+
+// This compares the package's own answers, so it doesn't depend on how the plain version orders.
+test "whatever the priorities, a subject has the same matches and instances come first" (
+  seed: u64,
+) {
+  var rng = random.new(seed), index = Index<Int, Int>.new()
+  subject = crowded_subject()
+  for outcome in 0..60 { index.insert(random_blur(edit rng, subject), outcome) }
+  before = copy index
+  for entry in before.entries() { index.set_priority(entry.pattern, random_priority(edit rng)) }
+
+  matches = index.matches(subject)
+  winners = index.most_specific(subject)
+  expect by_outcome(matches) == by_outcome(before.matches(subject))
+  expect by_outcome(winners) == by_outcome(before.most_specific(subject))
+  check_ranking(matches)
+  expect index.best_match(subject).map(to_answer) == matches.map(to_answer).first()
+  expect winners.map(to_answer)
+    == matches.map(to_answer).filter(answer => by_outcome(winners).has(answer))
+}
+
+fn by_outcome(matches: [Match<Int, Int>]) -> List<Answer> {
+  matches.map(to_answer).sorted_by(answer => answer.rule.outcome)
+}
+
+fn crowded_subject() -> Tree {
+  twin: Tree = :symbol(0, [:symbol(1, []), :symbol(1, [])])
+  :symbol(0, [twin, twin, twin])
+}
+
+test "it agrees when dozens of patterns with priorities match at once" (seed: u64) {
+  var rng = random.new(seed), both = Both.new()
+  subject = crowded_subject()
+  for outcome in 0..100 {
+    pattern = random_blur(edit rng, subject)
+    both.insert(pattern, outcome)
+    if rng.below(2) == 0 { both.set_priority(pattern, random_priority(edit rng)) }
+  }
+
+  both.remove(subject)
+  both.check_query(subject)
 }
 
 test "the report agrees, as patterns come and go" (seed: u64) {
@@ -282,8 +339,7 @@ test "it agrees when hundreds of patterns share a root, as they come and go" {
 
 test "it agrees when dozens of patterns match at once" (seed: u64) {
   var rng = random.new(seed), both = Both.new()
-  twin: Tree = :symbol(0, [:symbol(1, []), :symbol(1, [])])
-  subject: Tree = :symbol(0, [twin, twin, twin])
+  subject = crowded_subject()
   for outcome in 0..150 {
     both.insert(random_blur(edit rng, subject), outcome)
     if outcome % 50 == 49 {

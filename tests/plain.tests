@@ -112,15 +112,33 @@ pub fn PlainIndex.set_priority(edit self, pattern: Tree, priority: Int) -> Int? 
   replace(edit @priorities[at], priority)
 }
 
-pub fn PlainIndex.matches(self, subject: Tree) -> List<Answer> {
-  ranked(@rules.filter_map(rule => Answer {
+// A higher priority comes first, and equal ones go by rank.
+pub fn PlainIndex.by_priority(self, subject: Tree) -> List<Answer> {
+  all = ranked(@rules.filter_map(rule => Answer {
     rule,
     bindings: try match_terms(rule.pattern, subject),
   }))
+
+  // Sorting goes upward, and ties have to stay in order.
+  all.reversed()
+    .sorted_by(answer => @priority(answer.rule.pattern) else panic("it's stored"))
+    .reversed()
+}
+
+// Takes the first that has no strict instance among those that are left, again and again.
+pub fn PlainIndex.matches(self, subject: Tree) -> List<Answer> {
+  var left = @by_priority(subject), listed = List<Answer>()
+  while left.find_where(
+    answer => not left.any(other => is_strict_instance(other.rule.pattern, answer.rule.pattern))
+  ) is some(at) {
+    listed.push(left.remove(at))
+  }
+
+  listed
 }
 
 pub fn PlainIndex.most_specific(self, subject: Tree) -> List<Answer> {
-  all = @matches(subject)
+  all = @by_priority(subject)
   all.filter(
     answer => not all.any(other => is_strict_instance(other.rule.pattern, answer.rule.pattern))
   )
