@@ -37,6 +37,19 @@ fn time_all(
   time("{name}: instances", calls, call => rules.instances(queries[call % queries.size]).size)
 }
 
+// Times the calls that pick a rule, once each pattern has a priority that depends on its place.
+fn time_priorities(
+  name: Str,
+  patterns: [Term<Text>],
+  subject: Term<Text>,
+  priority_at: fn(Int) -> Int,
+) {
+  var rules = rules_of(patterns)
+  for at, pattern in patterns { rules.set_priority(pattern, priority_at(at)) }
+  time("{name}: matches", 5, _ => rules.matches(subject).size)
+  time("{name}: best_match", 5, _ => Int(rules.best_match(subject) is not none))
+}
+
 fn many(count: Size, spell: fn(Int) -> Text) -> List<Term<Text>> {
   List.filled_by(count, n => parse(spell(n)))
 }
@@ -68,6 +81,13 @@ fn main() {
 
   masks = many(4095, n => call_of(12, at => if (n >> at) % 2 == 1 { "a" } else { "?v{at}" }))
   time_all("4,095 that all match", masks, [parse(call_of(12, _ => "a"))], [parse("?x")], 20)
+
+  full = parse(call_of(12, _ => "a"))
+  time_priorities("  priorities all 0", masks, full, _ => 0)
+  time_priorities("  one raised", masks, full, at => Int(at == 63))
+  time_priorities("  one lowered", masks, full, at => -Int(at == 4094))
+  time_priorities("  scattered", masks, full, at => at * 7919 % 101)
+  time_priorities("  general ones highest", masks, full, at => -at)
 
   wide = many(2, n => call_of(1000, at => if at == 0 { "k{n}" } else { "?v{at}" }))
   misfit = parse(call_of(1000, _ => "k2"))

@@ -107,6 +107,22 @@ test "thousands of patterns all match one subject" {
     == List.filled_by(12, at => 2048 >> at)
 }
 
+test "thousands of patterns all match one subject, and priorities favor the general ones" {
+  var index = Index<Int, Int>.new()
+  for mask in 0..8191 { index.insert(masked(mask, 13), mask) }
+  for mask in each(0, 8190)..8191 { index.set_priority(masked(mask, 13), -mask) }
+
+  subject = masked(8191, 13)
+  masks = index.matches(subject).map(found => found.outcome)
+  places = Map.of_pairs(List.filled_by(masks.size, at => (masks[at], at)))
+  expect masks.size == 8191 and places.size == 8191
+  for mask, place in places {
+    for bit in 0..13 { expect places[mask & ~(1 << bit)] >= place }
+  }
+
+  expect masks[0] == 4095 and index.best_match(subject)?.outcome == 4095
+}
+
 test "a query tells apart more symbols than a byte can" {
   var index = Index<Text, Int>.new()
   for n in 0..600 { index.insert(parse("f(a{n % 7}, c{n})"), n) }

@@ -109,3 +109,19 @@ test "the report doesn't try every pair, wherever the variables and repeats are"
     expect index.ambiguities().size == 2000 * count
   })
 }
+
+// Comparing the matches in pairs would go over this limit. Those that wait for an instance are
+// compared, so lowering 8190, which thousands would wait for, is in scale.tests with no limit.
+test "one priority among thousands of matches doesn't have them all compared" {
+  var index = Index<Int, Int>.new()
+  patterns: List<Term<Int>> = List.filled_by(8192, mask => :symbol(0, List.filled_by(13, at => {
+    if (mask >> at) % 2 == 1 { :symbol(1, []) } else { :variable("v{at}") }
+  })))
+
+  for mask, pattern in patterns { index.insert(pattern, mask) }
+  (mask, priority) = each((0, -1), (0, 1), (63, -1), (63, 0), (63, 1), (8190, 1))
+  index.set_priority(patterns[mask], priority)
+  tasks.isolated(limits: tasks.Limits { cpu: :total(10ms) }, () => {
+    expect index.matches(patterns[8191]).size == 8192
+  })
+}
