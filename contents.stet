@@ -117,6 +117,17 @@ pub spec fn Index.has_narrower_match(self, pattern: Term<S>, subject: Term<S>) -
   }
 }
 
+// Whether this is a most specific match for the subject, and is preferred to each of the others.
+pub spec fn Index.is_best(self, pattern: Term<S>, subject: Term<S>) -> Bool {
+  @has_match(pattern, subject)
+    and not @has_narrower_match(pattern, subject)
+    and every other: Term<S> {
+      if other != pattern and @has_match(other, subject) {
+        @is_preferred(pattern, other) or @has_narrower_match(other, subject)
+      }
+    }
+}
+
 // Whether these are just the subject's most specific matches, in priority order and with their
 // outcomes.
 pub spec fn Index.are_rivals(self, rivals: [Entry<S, Outcome>], subject: Term<S>) -> Bool {

@@ -8,6 +8,7 @@ part priorities
 part proofs/candidates
 part proofs/index
 part proofs/order
+part proofs/priorities
 part proofs/winners
 part winners
 
@@ -268,7 +269,10 @@ pub fn Index.set_priority(edit self, pattern: Term<S>, priority: Int) -> ignorab
   steps = shape_of(@symbols, pattern).steps
   proof steps_find_the_id(@parts(), @symbols, steps, pattern)
   leaf = try @trie.find(steps)
-  replace(edit @trie.value(leaf).priority, priority)
+  spec before = @parts()
+  replaced = replace(edit @trie.value(leaf).priority, priority)
+  proof new_priority_changes_one_rule(before, @parts(), leaf.id, pattern)
+  replaced
 }
 
 // Lists the patterns in the order that they were stored.
@@ -314,9 +318,15 @@ pub fn Index.matches(self, subject: Term<S>) -> List<Match<S, Outcome>> {
   }
 
   claim @are_in_match_order(result) and is_ranked(result)
+  claim result.is_empty() or @is_best(result[0].pattern, subject)
 
   hits = @ordered_hits(subject)
-  @to_matches(hits, subject)
+  spec placed = hits
+  matches = @to_matches(hits, subject)
+  proof placed_hits_are_in_order(self, placed, matches)
+  proof hits_have_every_match(self, subject, placed)
+  proof first_placed_is_best(self, subject, placed)
+  matches
 }
 
 // Finds the matches that no other match is a strict instance of, in the order of `matches`. If
@@ -335,13 +345,19 @@ pub fn Index.most_specific(self, subject: Term<S>) -> List<Match<S, Outcome>> {
   claim @are_in_priority_order(result) and is_ranked(result)
 
   winners = @ordered_winners(subject)
-  @to_matches(winners, subject)
+  spec sorted = winners
+  matches = @to_matches(winners, subject)
+  proof winners_are_in_order(self, subject, sorted, matches)
+  matches
 }
 
 // Returns the first of `matches`, without binding the rest. It only orders them if the preferred
 // one has to wait for a strict instance.
 pub fn Index.best_match(self, subject: Term<S>) -> Match<S, Outcome>? {
-  claim if result is some(found) { @is_match(found, subject) }
+  claim if result is some(found) {
+    @is_match(found, subject) and @is_best(found.pattern, subject)
+  }
+
   claim if @matches(subject) returns all {
     match result {
       none => all.is_empty()
@@ -357,11 +373,13 @@ pub fn Index.best_match(self, subject: Term<S>) -> Match<S, Outcome>? {
   var starts = List<Int>()
   for hit in hits {
     if @is_narrower(hit, hits[at], edit starts) {
-      return @to_match(@ordered_hits(subject)[0], subject)
+      ordered = @ordered_hits(subject)
+      proof first_placed_is_best(self, subject, ordered)
+      return @to_match(ordered[0], subject)
     }
   }
 
-  proof lowest_rank_is_ahead(self, subject, hits, at)
+  proof preferred_winner_is_best(self, subject, hits, at)
   @to_match(hits[at], subject)
 }
 
@@ -472,10 +490,12 @@ fn Index.rivals(self, subject: Term<S>) -> List<Entry<S, Outcome>> {
   prove every hit in winners {
     @gives(hit.stored.pattern, hit.stored.outcome)
       and @sequence_of(hit.stored.pattern) == hit.stored.sequence
+      and @priority_of(hit.stored.pattern) == hit.stored.priority
   } by {
     stored_is_known(@parts(), hit.leaf.id)
   }
 
+  proof preferred_hits_are_in_order(self, winners)
   winners.map(hit => hit.stored.entry())
 }
 
@@ -503,13 +523,13 @@ fn Index.to_matches(
   take hits: List<Hit<S, Outcome>>,
   subject: Term<S>,
 ) -> List<Match<S, Outcome>> {
-  proved require is_descending(hits) and every hit in hits { @is_hit(hit, subject) }
+  proved require every hit in hits { @is_hit(hit, subject) }
   claim every found in result {
     @is_match(found, subject) and has_pattern(old hits, found.pattern)
   }
 
   claim every hit in old hits { includes(result, hit.stored.pattern) }
-  claim @are_in_rank_order(result) and is_ranked(result)
+  claim have_same_patterns(old hits, result)
 
   var matches = List<Match<S, Outcome>>()
   matches.reserve_exact(hits.size)
@@ -522,7 +542,6 @@ fn Index.to_matches(
     matches.push(@to_match(hit, subject))
   }
 
-  proof ahead_is_ranked(self, matches)
   matches
 }
 

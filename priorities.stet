@@ -11,19 +11,32 @@ fn Stored.preference(self) -> (Int, Int, Int) { (-1 - @priority, -@specificity, 
 // doesn't change the order of the others.
 fn Index.ordered_hits(self, subject: Term<S>) -> List<Hit<S, Outcome>> {
   from self
+  claim @are_all_hits(subject, result) and are_placed(result)
 
   hits = @ranked_hits(subject)
-  if hits.all(hit => hit.stored.priority == hits[0].stored.priority) { return hits }
+  spec all = hits
+  if hits.all(hit => hit.stored.priority == hits[0].stored.priority) {
+    proof equal_priorities_go_by_rank(self, hits)
+    return hits
+  }
 
   // `lows` has the lowest priority up to each place.
   var ordered = List<Hit<S, Outcome>>(), lows = List<Int>(), starts = List<Int>()
-  for hit in take hits {
+  for at, hit in take hits {
+    invariant are_placed(ordered) and are_lows(lows, ordered) and are_the_first(all, at, ordered)
+
+    proof next_hit_ranks_last(self, all, at, ordered)
     place = @place_for(hit, ordered, lows, edit starts)
+    spec (before, lows_before) = (ordered, lows)
     priority = hit.stored.priority
     lows.insert(place, if place == 0 { priority } else { min(lows[place - 1], priority) })
     ordered.insert(place, hit)
+    proof placing_keeps_the_order(self, before, hit, place, ordered)
+    proof placing_keeps_the_lows(lows_before, before, hit, place, lows, ordered)
+    proof placing_adds_one(all, at, before, place, ordered)
   }
 
+  proof reordering_keeps_all_hits(self, subject, all, ordered)
   ordered
 }
 
@@ -35,8 +48,19 @@ inline fn Index.place_for(
   lows: [Int],
   edit starts: List<Int>,
 ) -> Int {
+  proved require @trie.is_hit(hit) and every other in ordered { @trie.is_hit(other) }
+  proved require are_lows(lows, ordered)
+  claim is_place_for(hit, ordered, result)
+
   var place: Int = ordered.size
   for at, other in reverse ordered {
+    invariant at <= place <= ordered.size
+      and (place == ordered.size or ordered[place].stored.priority < hit.stored.priority)
+    invariant every seen in at..ordered.size {
+      not is_strict_instance(ordered[seen].stored.pattern, hit.stored.pattern)
+        and (seen >= place or ordered[seen].stored.priority >= hit.stored.priority)
+    }
+
     if lows[at] >= hit.stored.priority or @is_narrower(other, hit, edit starts) { break }
     if other.stored.priority < hit.stored.priority { place = at }
   }
@@ -47,8 +71,14 @@ inline fn Index.place_for(
 // No winner is an instance of another, so these go by preference alone.
 fn Index.ordered_winners(self, subject: Term<S>) -> List<Hit<S, Outcome>> {
   from self
+  claim @are_all_winners(subject, result) and are_by_preference(result)
 
-  var winners = @winners(@ranked_hits(subject))
+  hits = @ranked_hits(subject)
+  spec all = hits
+  var winners = @winners(hits)
+  proof winners_have_no_narrower_match(self, subject, all, winners)
+  spec ranked = winners
   winners.sort_by(hit => hit.stored.preference())
+  proof sorting_keeps_the_winners(self, subject, ranked, winners)
   winners
 }

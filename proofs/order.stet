@@ -91,22 +91,6 @@ proof fn lower_rank_is_ahead<S: Key + Copy + Owned, Outcome: Owned>(
   stored_is_known(index.parts(), first)
 }
 
-proof fn lowest_rank_is_ahead<S: Key + Copy + Owned, Outcome: Owned>(
-  index: Index<S, Outcome>,
-  subject: Term<S>,
-  hits: [Hit<S, Outcome>],
-  at: Int,
-) {
-  require index.are_all_hits(subject, hits),
-    0 <= at < hits.size,
-    every hit in hits { not hit.stored.outranks(hits[at].stored) }
-  claim every pattern: Term<S> {
-    if index.has_match(pattern, subject) { not index.is_ahead(pattern, hits[at].stored.pattern) }
-  }
-
-  hits_have_every_match(index, subject, hits)
-}
-
 proof fn ahead_is_ranked<S: Key + Copy + Owned, Outcome: Owned>(
   index: Index<S, Outcome>,
   matches: [Match<S, Outcome>],

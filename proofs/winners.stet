@@ -40,6 +40,17 @@ spec fn are_winners<S: Key + Copy + Owned, Outcome: Owned>(
     }
 }
 
+spec fn Index.are_all_winners(self, subject: Term<S>, winners: [Hit<S, Outcome>]) -> Bool {
+  (every winner in winners {
+    @is_hit(winner, subject) and not @has_narrower_match(winner.stored.pattern, subject)
+  })
+    and every pattern: Term<S> {
+      if @has_match(pattern, subject) and not @has_narrower_match(pattern, subject) {
+        has_pattern(winners, pattern)
+      }
+    }
+}
+
 proof fn stored_instance_is_strict<S: Key + Copy + Owned, Outcome: Owned>(
   index: Index<S, Outcome>,
   specific: Hit<S, Outcome>,
@@ -112,16 +123,7 @@ proof fn winners_have_no_narrower_match<S: Key + Copy + Owned, Outcome: Owned>(
   winners: [Hit<S, Outcome>],
 ) {
   require index.are_all_hits(subject, hits), are_winners(hits, hits.size, winners)
-  claim is_descending(winners)
-  claim every winner in winners {
-    index.is_hit(winner, subject) and not index.has_narrower_match(winner.stored.pattern, subject)
-  }
-
-  claim every pattern: Term<S> {
-    if index.has_match(pattern, subject) and not index.has_narrower_match(pattern, subject) {
-      has_pattern(winners, pattern)
-    }
-  }
+  claim is_descending(winners) and index.are_all_winners(subject, winners)
 
   hits_have_every_match(index, subject, hits)
 }
