@@ -1,7 +1,8 @@
 // Laws about several calls, in a user's terms. This file is only here for its proofs.
 
-import ./meaning { fills_in, is_instance, is_renaming }
-import ./patterntree { Bindings, Index, Match, Term }
+import ./meaning { fills_in, is_instance, is_renaming, is_strict_instance }
+import ./patterntree { Bindings, Index, Match, Term, renaming_has_the_same_rule }
+import ./proofs/ranking { strict_instance_has_more_constraints }
 
 type Tree = Term<Text>
 type Rules = Index<Text, Int>
@@ -75,6 +76,81 @@ pub fn remove_then_query(edit index: Rules, pattern: Tree, query: Tree) -> List<
   for found in index.matches(query) + index.instances(query) { terms.push(found.pattern) }
 
   terms
+}
+
+// Setting a priority changes no subject's matches. Their bindings follow from `is_match`.
+pub fn priority_keeps_matches(edit index: Rules, pattern: Tree, priority: Int, subject: Tree) {
+  claim every found: Match<Text, Int> {
+    index.is_match(found, subject) == (old index).is_match(found, subject)
+  }
+
+  claim every other: Tree {
+    index.has_match(other, subject) == (old index).has_match(other, subject)
+  }
+
+  spec before = index
+  index.set_priority(pattern, priority)
+  prove every other: Tree {
+    if is_renaming(pattern, other) { identical(before.rule_for(pattern), before.rule_for(other)) }
+  } by {
+    renaming_has_the_same_rule(before, pattern, other)
+  }
+}
+
+// A stored pattern's priority reads back under any names, even if it's stored again.
+pub fn priority_is_kept(edit index: Rules, pattern: Tree, priority: Int, renamed: Tree) -> Int? {
+  claim if is_renaming(pattern, renamed) { result == priority }
+
+  index.insert(pattern, 0)
+  index.set_priority(pattern, priority)
+  index.insert(renamed, 1)
+  index.priority(renamed)
+}
+
+// Matches go by priority alone, unless one has a higher priority than its own strict instance.
+pub proof fn only_a_clash_makes_a_match_wait(index: Rules, all: [Match<Text, Int>]) {
+  require index.are_in_match_order(all)
+  require every specific in all {
+    every general in all {
+      if is_strict_instance(specific.pattern, general.pattern) {
+        index.priority_of(specific.pattern) >= index.priority_of(general.pattern)
+      }
+    }
+  }
+
+  decreases all.size
+  claim index.are_in_priority_order(all)
+
+  if all.size > 0 {
+    last = all.size - 1
+    only_a_clash_makes_a_match_wait(index, all[..last])
+    prove every at in 0..last {
+      if is_strict_instance(all[at].pattern, all[last].pattern) {
+        index.is_preferred(all[at].pattern, all[last].pattern)
+      }
+    } by {
+      if is_strict_instance(all[at].pattern, all[last].pattern) {
+        strict_instance_has_more_constraints(all[at].pattern, all[last].pattern)
+      }
+    }
+  }
+}
+
+// While every priority is 0, the matches and the most specific ones go by rank alone.
+pub fn rank_decides(
+  index: Rules,
+  subject: Tree,
+) -> (List<Match<Text, Int>>, List<Match<Text, Int>>) {
+  claim if every pattern: Tree { index.priority_of(pattern) == 0 } {
+    index.are_in_rank_order(result.0) and index.are_in_rank_order(result.1)
+  }
+
+  all = index.matches(subject)
+  proof if every pattern: Tree { index.priority_of(pattern) == 0 } {
+    only_a_clash_makes_a_match_wait(index, all)
+  }
+
+  (all, index.most_specific(subject))
 }
 
 // The subtree that's reached by going to each of these children in turn.
