@@ -119,6 +119,8 @@ pub spec fn Index.has_narrower_match(self, pattern: Term<S>, subject: Term<S>) -
 
 // Whether this is a most specific match for the subject, and is preferred to each of the others.
 pub spec fn Index.is_best(self, pattern: Term<S>, subject: Term<S>) -> Bool {
+  opaque
+
   @has_match(pattern, subject)
     and not @has_narrower_match(pattern, subject)
     and every other: Term<S> {

@@ -368,6 +368,8 @@ pub fn Index.best_match(self, subject: Term<S>) -> Match<S, Outcome>? {
     }
   }
 
+  // This spares the prover a long search.
+  proof only_one_is_best(self, subject)
   hits = @hits(subject)
   at = try hits.find_min_by(hit => hit.stored.preference())
   var starts = List<Int>()

@@ -387,6 +387,17 @@ proof fn preferred_winner_is_best<S: Key + Copy + Owned, Outcome: Owned>(
   }
 }
 
+proof fn only_one_is_best<S: Key + Copy + Owned, Outcome: Owned>(
+  index: Index<S, Outcome>,
+  subject: Term<S>,
+) {
+  claim every a: Term<S> {
+    every b: Term<S> {
+      if index.is_best(a, subject) and index.is_best(b, subject) { a == b }
+    }
+  }
+}
+
 proof fn new_priority_changes_one_rule<S: Key + Copy + Owned, Outcome: Owned>(
   before: Parts<S, Outcome>,
   after: Parts<S, Outcome>,
