@@ -351,33 +351,22 @@ pub fn Index.most_specific(self, subject: Term<S>) -> List<Match<S, Outcome>> {
   matches
 }
 
-// Returns the first of `matches`, without binding the rest. It only orders them if the preferred
-// one has to wait for a strict instance.
+// Returns the first of `matches`, without binding the rest. If the preferred one has to wait for a
+// strict instance, this does the work of `most_specific`, whose first is the same.
 pub fn Index.best_match(self, subject: Term<S>) -> Match<S, Outcome>? {
-  claim if result is some(found) {
-    @is_match(found, subject) and @is_best(found.pattern, subject)
+  claim match result {
+    some(found) => @is_match(found, subject) and @is_best(found.pattern, subject)
+    none => every pattern: Term<S> { not @has_match(pattern, subject) }
   }
 
-  claim if @matches(subject) returns all {
-    match result {
-      none => all.is_empty()
-      some(found) => not all.is_empty()
-        and found.pattern == all[0].pattern
-        and identical(found.outcome, all[0].outcome)
-        and every other in all { not is_strict_instance(other.pattern, found.pattern) }
-    }
-  }
-
-  // This spares the prover a long search.
-  proof only_one_is_best(self, subject)
   hits = @hits(subject)
   at = try hits.find_min_by(hit => hit.stored.preference())
   var starts = List<Int>()
   for hit in hits {
     if @is_narrower(hit, hits[at], edit starts) {
-      ordered = @ordered_hits(subject)
-      proof first_placed_is_best(self, subject, ordered)
-      return @to_match(ordered[0], subject)
+      winners = @ordered_winners(subject)
+      proof first_winner_is_best(self, subject, winners)
+      return @to_match(winners[0], subject)
     }
   }
 

@@ -1,7 +1,7 @@
 // Laws about several calls, in a user's terms. This file is only here for its proofs.
 
 import ./meaning { fills_in, is_instance, is_renaming, is_strict_instance }
-import ./patterntree { Bindings, Index, Match, Term, renaming_has_the_same_rule }
+import ./patterntree { Bindings, Index, Match, Term, only_one_is_best, renaming_has_the_same_rule }
 import ./proofs/ranking { strict_instance_has_more_constraints }
 
 type Tree = Term<Text>
@@ -76,6 +76,21 @@ pub fn remove_then_query(edit index: Rules, pattern: Tree, query: Tree) -> List<
   for found in index.matches(query) + index.instances(query) { terms.push(found.pattern) }
 
   terms
+}
+
+// The best match is the first of the matches, and no match is a strict instance of it.
+pub proof fn best_is_first(index: Rules, subject: Tree) {
+  claim if index.matches(subject) returns all and index.best_match(subject) returns best {
+    match best {
+      none => all.is_empty()
+      some(found) => not all.is_empty()
+        and found.pattern == all[0].pattern
+        and identical(found.outcome, all[0].outcome)
+        and every other in all { not is_strict_instance(other.pattern, found.pattern) }
+    }
+  }
+
+  only_one_is_best(index, subject)
 }
 
 // Setting a priority changes no subject's matches. Their bindings follow from `is_match`.

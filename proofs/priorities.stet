@@ -363,6 +363,18 @@ proof fn first_placed_is_best<S: Key + Copy + Owned, Outcome: Owned>(
   }
 }
 
+proof fn first_winner_is_best<S: Key + Copy + Owned, Outcome: Owned>(
+  index: Index<S, Outcome>,
+  subject: Term<S>,
+  winners: [Hit<S, Outcome>],
+) {
+  require index.are_all_winners(subject, winners), are_by_preference(winners)
+  claim winners.size == 0 or index.is_best(winners[0].stored.pattern, subject)
+
+  preferred_hits_are_in_order(index, winners)
+  if winners.size > 0 { stored_is_known(index.parts(), winners[0].leaf.id) }
+}
+
 proof fn preferred_winner_is_best<S: Key + Copy + Owned, Outcome: Owned>(
   index: Index<S, Outcome>,
   subject: Term<S>,
@@ -387,7 +399,7 @@ proof fn preferred_winner_is_best<S: Key + Copy + Owned, Outcome: Owned>(
   }
 }
 
-proof fn only_one_is_best<S: Key + Copy + Owned, Outcome: Owned>(
+pub proof fn only_one_is_best<S: Key + Copy + Owned, Outcome: Owned>(
   index: Index<S, Outcome>,
   subject: Term<S>,
 ) {
