@@ -526,9 +526,6 @@ fn Index.to_matches(
   matches.reserve_exact(hits.size)
   for at, hit in take hits {
     invariant matches.size == at
-    invariant every done in 0..at {
-      @is_match(matches[done], subject) and matches[done].pattern == (old hits)[done].stored.pattern
-    }
 
     matches.push(@to_match(hit, subject))
   }

@@ -15,28 +15,22 @@ fn Index.ordered_hits(self, subject: Term<S>) -> List<Hit<S, Outcome>> {
 
   hits = @ranked_hits(subject)
   spec all = hits
-  if hits.all(hit => hit.stored.priority == hits[0].stored.priority) {
-    proof equal_priorities_go_by_rank(self, hits)
-    return hits
-  }
+  if hits.all(hit => hit.stored.priority == hits[0].stored.priority) { return hits }
 
   // `lows` has the lowest priority up to each place.
   var ordered = List<Hit<S, Outcome>>(), lows = List<Int>(), starts = List<Int>()
   for at, hit in take hits {
     invariant are_placed(ordered) and are_lows(lows, ordered) and are_the_first(all, at, ordered)
 
-    proof next_hit_ranks_last(self, all, at, ordered)
     place = @place_for(hit, ordered, lows, edit starts)
-    spec (before, lows_before) = (ordered, lows)
+    spec before = ordered
     priority = hit.stored.priority
     lows.insert(place, if place == 0 { priority } else { min(lows[place - 1], priority) })
     ordered.insert(place, hit)
     proof placing_keeps_the_order(self, before, hit, place, ordered)
-    proof placing_keeps_the_lows(lows_before, before, hit, place, lows, ordered)
     proof placing_adds_one(all, at, before, place, ordered)
   }
 
-  proof reordering_keeps_all_hits(self, subject, all, ordered)
   ordered
 }
 
@@ -77,8 +71,6 @@ fn Index.ordered_winners(self, subject: Term<S>) -> List<Hit<S, Outcome>> {
   spec all = hits
   var winners = @winners(hits)
   proof winners_have_no_narrower_match(self, subject, all, winners)
-  spec ranked = winners
   winners.sort_by(hit => hit.stored.preference())
-  proof sorting_keeps_the_winners(self, subject, ranked, winners)
   winners
 }

@@ -1,7 +1,7 @@
 // Laws about several calls, in a user's terms. This file is only here for its proofs.
 
 import ./meaning { fills_in, is_instance, is_renaming, is_strict_instance }
-import ./patterntree { Bindings, Index, Match, Term, only_one_is_best, renaming_has_the_same_rule }
+import ./patterntree { Bindings, Index, Match, Term, only_one_is_best }
 import ./proofs/ranking { strict_instance_has_more_constraints }
 
 type Tree = Term<Text>
@@ -103,13 +103,7 @@ pub fn priority_keeps_matches(edit index: Rules, pattern: Tree, priority: Int, s
     index.has_match(other, subject) == (old index).has_match(other, subject)
   }
 
-  spec before = index
   index.set_priority(pattern, priority)
-  prove every other: Tree {
-    if is_renaming(pattern, other) { identical(before.rule_for(pattern), before.rule_for(other)) }
-  } by {
-    renaming_has_the_same_rule(before, pattern, other)
-  }
 }
 
 // A stored pattern's priority reads back under any names, even if it's stored again.

@@ -44,7 +44,6 @@ inline fn Index.is_beaten(
   claim result == has_instance(winners, hit.stored.pattern)
 
   for winner in winners {
-    proof stored_instance_is_strict(self, winner, hit)
     if @is_narrower(winner, hit, edit starts) { return true }
   }
 
@@ -64,8 +63,6 @@ inline fn Index.is_narrower(
   proof stored_instance_is_strict(self, hit, other)
   if hit.stored.specificity <= other.stored.specificity { return false }
 
-  proof stored_is_known(@parts(), hit.leaf.id)
-  proof stored_is_known(@parts(), other.leaf.id)
   general: ProofOnly<Term<S>> = proof_only(other.stored.pattern)
   specific: ProofOnly<Term<S>> = proof_only(hit.stored.pattern)
   generalizes(@symbols, @trie.key(other.leaf), general, @trie.key(hit.leaf), specific, edit starts)

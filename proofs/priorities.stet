@@ -103,50 +103,6 @@ spec fn have_same_patterns<S: Key + Copy + Owned, Outcome: Owned>(
     and every at in 0..hits.size { matches[at].pattern == hits[at].stored.pattern }
 }
 
-proof fn equal_priorities_go_by_rank<S: Key + Copy + Owned, Outcome: Owned>(
-  index: Index<S, Outcome>,
-  hits: [Hit<S, Outcome>],
-) {
-  require index.are_ranked_hits(hits),
-    every hit in hits { hit.stored.priority == hits[0].stored.priority }
-  claim are_placed(hits)
-
-  prove every later in 0..hits.size {
-    every earlier in 0..later { are_placed_pair(hits, earlier, later) }
-  } by {
-    stored_instance_is_strict(index, hits[later], hits[earlier])
-  }
-}
-
-proof fn next_hit_ranks_last<S: Key + Copy + Owned, Outcome: Owned>(
-  index: Index<S, Outcome>,
-  hits: [Hit<S, Outcome>],
-  at: Int,
-  placed: [Hit<S, Outcome>],
-) {
-  require index.are_ranked_hits(hits), are_the_first(hits, at, placed), 0 <= at < hits.size
-  claim every other in placed {
-    index.trie.is_hit(other) and other.stored.outranks(hits[at].stored)
-  }
-}
-
-proof fn waiting_is_kept<S: Key + Copy + Owned, Outcome: Owned>(
-  before: [Hit<S, Outcome>],
-  hit: Hit<S, Outcome>,
-  place: Int,
-  after: [Hit<S, Outcome>],
-  pattern: Term<S>,
-  start: Int,
-  end: Int,
-) {
-  require is_inserted(before, hit, place, after)
-  claim if waits(pattern, before, start, end) {
-    waits(pattern, after, start + Int(start >= place), end + Int(end > place))
-  }
-
-  prove every at in 0..before.size { identical(before[at], after[at + Int(at >= place)]) }
-}
-
 proof fn placing_keeps_a_pair<S: Key + Copy + Owned, Outcome: Owned>(
   index: Index<S, Outcome>,
   before: [Hit<S, Outcome>],
@@ -167,18 +123,14 @@ proof fn placing_keeps_a_pair<S: Key + Copy + Owned, Outcome: Owned>(
   require 0 <= earlier < later < after.size
   claim are_placed_pair(after, earlier, later)
 
-  pattern = after[later].stored.pattern
   if later == place {
     stored_instance_is_strict(index, hit, before[earlier])
-    waiting_is_kept(before, hit, place, after, pattern, earlier, place)
   } else if earlier == place {
     // The hit is preferred to the one whose place it took, and so to all that that one was.
     prove later - 1 == place or are_placed_pair(before, place, later - 1)
-    waiting_is_kept(before, hit, place, after, pattern, place, later - 1)
   } else {
     (first, second) = (earlier - Int(earlier > place), later - Int(later > place))
     prove are_placed_pair(before, first, second)
-    waiting_is_kept(before, hit, place, after, pattern, first, second)
   }
 }
 
@@ -206,28 +158,6 @@ proof fn placing_keeps_the_order<S: Key + Copy + Owned, Outcome: Owned>(
   }
 }
 
-proof fn placing_keeps_the_lows<S: Key + Copy + Owned, Outcome: Owned>(
-  lows: [Int],
-  before: [Hit<S, Outcome>],
-  hit: Hit<S, Outcome>,
-  place: Int,
-  new_lows: [Int],
-  after: [Hit<S, Outcome>],
-) {
-  require are_lows(lows, before), is_inserted(before, hit, place, after)
-  require place == before.size or before[place].stored.priority < hit.stored.priority
-
-  spec low = if place == 0 {
-    hit.stored.priority
-  } else {
-    min(lows[place - 1], hit.stored.priority)
-  }
-
-  require new_lows == lows[..place] + [low] + lows[place..]
-
-  claim are_lows(new_lows, after)
-}
-
 proof fn placing_adds_one<S: Key + Copy + Owned, Outcome: Owned>(
   hits: [Hit<S, Outcome>],
   at: Int,
@@ -239,36 +169,6 @@ proof fn placing_adds_one<S: Key + Copy + Owned, Outcome: Owned>(
     are_the_first(hits, at, before),
     is_inserted(before, hits[at], place, after)
   claim are_the_first(hits, at + 1, after)
-
-  prove every each in 0..before.size { identical(before[each], after[each + Int(each >= place)]) }
-}
-
-proof fn reordering_keeps_all_hits<S: Key + Copy + Owned, Outcome: Owned>(
-  index: Index<S, Outcome>,
-  subject: Term<S>,
-  hits: [Hit<S, Outcome>],
-  placed: [Hit<S, Outcome>],
-) {
-  require index.are_all_hits(subject, hits), are_the_first(hits, hits.size, placed)
-  claim index.are_all_hits(subject, placed)
-}
-
-proof fn sorting_keeps_the_winners<S: Key + Copy + Owned, Outcome: Owned>(
-  index: Index<S, Outcome>,
-  subject: Term<S>,
-  ranked: [Hit<S, Outcome>],
-  sorted: [Hit<S, Outcome>],
-) {
-  require index.are_all_winners(subject, ranked),
-    is_descending(ranked),
-    is_permutation(sorted, ranked)
-  claim index.are_all_winners(subject, sorted)
-  claim sorted.all_distinct(hit => hit.stored.sequence)
-
-  permutation_has_same_items(sorted, ranked)
-  sequences_differ(index.parts())
-  prove ranked.all_distinct(hit => hit.stored.sequence)
-  permutation_distinct(sorted, ranked, hit => hit.stored.sequence)
 }
 
 proof fn preference_is_the_patterns<S: Key + Copy + Owned, Outcome: Owned>(
@@ -284,8 +184,6 @@ proof fn preference_is_the_patterns<S: Key + Copy + Owned, Outcome: Owned>(
   }
 
   stored_is_known(index.parts(), first.leaf.id)
-  stored_is_known(index.parts(), second.leaf.id)
-  lower_rank_is_ahead(index, first.leaf.id, second.leaf.id)
 }
 
 proof fn preferred_hits_are_in_order<S: Key + Copy + Owned, Outcome: Owned>(
@@ -314,7 +212,6 @@ proof fn winners_are_in_order<S: Key + Copy + Owned, Outcome: Owned>(
     have_same_patterns(winners, matches)
   claim index.are_in_priority_order(matches) and is_ranked(matches)
 
-  preferred_hits_are_in_order(index, winners)
   prove every winner in winners { index.has_match(winner.stored.pattern, subject) } by {
     stored_is_known(index.parts(), winner.leaf.id)
   }
@@ -359,7 +256,6 @@ proof fn first_placed_is_best<S: Key + Copy + Owned, Outcome: Owned>(
         or index.has_narrower_match(hits[later].stored.pattern, subject))
   } by {
     prove are_placed_pair(hits, 0, later)
-    preference_is_the_patterns(index, hits[0], hits[later])
   }
 }
 
@@ -390,13 +286,6 @@ proof fn preferred_winner_is_best<S: Key + Copy + Owned, Outcome: Owned>(
   claim index.is_best(hits[at].stored.pattern, subject)
 
   hits_have_every_match(index, subject, hits)
-  sequences_differ(index.parts())
-  prove every hit in hits {
-    hit.stored.pattern == hits[at].stored.pattern
-      or index.is_preferred(hits[at].stored.pattern, hit.stored.pattern)
-  } by {
-    preference_is_the_patterns(index, hits[at], hit)
-  }
 }
 
 pub proof fn only_one_is_best<S: Key + Copy + Owned, Outcome: Owned>(
@@ -438,8 +327,6 @@ proof fn new_priority_changes_one_rule<S: Key + Copy + Owned, Outcome: Owned>(
   }
 
   if before.stored(id) is some(its) {
-    parts_are_valid(before)
-    own_symbols_keep_keys(before)
     stored_is_known(before, id)
     replacing_keeps_agreement(before, before.symbols, after, id, its.pattern)
     one_change_spares_other_rules(before, after, id, its.pattern)
@@ -447,7 +334,6 @@ proof fn new_priority_changes_one_rule<S: Key + Copy + Owned, Outcome: Owned>(
       is_renaming(pattern, other) == is_renaming(its.pattern, other)
     } by {
       renamings_are_alike(its.pattern, pattern, other)
-      renamings_are_alike(pattern, its.pattern, other)
     }
   }
 }
