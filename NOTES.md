@@ -19,8 +19,6 @@
 12. While every priority is 0, every answer is as it would be without priorities, and about as fast.
 
 ## Other rules
-- Among a subject's matches, a higher priority comes first, except where that would break rule 5. Each place goes to the match with the highest priority, of those whose strict instances have all been listed. Equal priorities go by symbols and repeats, and then by the stored order.
-- A priority is any Int. It starts at 0, is kept when its pattern is stored again, and is forgotten when that's removed.
 - An index numbers things with 31 bits. So it holds about two billion patterns or symbols, a pattern can have about that many nodes, and all of them together can have several billion. It panics beyond that.
 - An index keeps the room that its tree needed at its largest, for later patterns of about the same sizes.
 - `parse` reads `f()` as the constant `f`. A space is any of Unicode's white space. Other invisible characters, such as a file's byte order mark, are part of a name.

@@ -1,5 +1,5 @@
 # patterntree
-An index of tree patterns, for simplifiers, dispatchers and other symbolic tools. You store patterns over your own symbols, each with an outcome, and add or remove them at any time. A query gives the patterns that match a term, or those that it generalizes, with bindings and most specific first. The patterns share a discrimination tree, so a query doesn't try each one. It can also find the patterns that overlap a term with unknowns, and report where your patterns are ambiguous.
+An index of tree patterns, for simplifiers, dispatchers and other symbolic tools. You store patterns over your own symbols, each with an outcome, and add or remove them at any time. A query gives the patterns that match a term, or those that it generalizes, with bindings and most specific first. You can give a pattern a priority, to say that it matters more. The patterns share a discrimination tree, so a query doesn't try each one. It can also find the patterns that overlap a term with unknowns, and report where your patterns are ambiguous.
 
 Add it to a project with `stet add DIR local/patterntree`, where DIR is this folder.
 
@@ -39,9 +39,11 @@ A `Term<S>` is `:symbol(s, children)` or `:variable(name)`. S can be any type th
 | `insert(pattern, outcome)` | Stores a pattern. If it was there already, under any variable names, this replaces its names and outcome, and returns the old outcome. |
 | `remove(pattern)` | Removes a pattern, and returns its outcome. |
 | `get(pattern)` | Looks up that very pattern, with no matching. |
+| `set_priority(pattern, priority)` | Sets a stored pattern's priority, and returns the old one. See Priorities, below. |
+| `priority(pattern)` | Reads it. Both calls take any variable names, and give none if the pattern isn't stored. |
 | `entries()`, `size` | The patterns in the order that they were stored, and how many there are. |
-| `matches(subject)` | Every pattern that matches the subject, ranked. |
-| `most_specific(subject)` | The matches that no other match is a strict instance of. If there are several, your patterns are ambiguous there. |
+| `matches(subject)` | Every pattern that matches the subject, by priority and then ranked. |
+| `most_specific(subject)` | The matches that no other match is a strict instance of, in the same order. If there are several, your patterns are ambiguous there. |
 | `best_match(subject)` | The first of `matches`, or none. |
 | `instances(query)` | Every pattern that the query generalizes, ranked. The bindings are for the query's variables. |
 | `overlaps(query)` | Every pattern that overlaps the query, ranked. See Overlaps, below. |
@@ -51,6 +53,32 @@ Each match or instance has the stored `pattern`, its `outcome`, and `bindings`, 
 
 - **Ranking.** The pattern with more symbols and repeats of variables comes first, which always puts a strict instance ahead of its generalization. Of two that tie, the one that was stored earlier comes first. Replacing a pattern keeps its place.
 - **Matching goes one way,** except in overlaps. Variables on the specific side are never bound, and never clash with the general side's names. There's no wildcard, so `?_` twice asks for two equal subtrees, like any other name.
+
+## Priorities
+A priority is any Int, and starts at 0. Storing a pattern again keeps it, and removing the pattern forgets it. Among a subject's matches, a higher priority comes first, and equal ones go by rank.
+
+```stet
+import local/patterntree { Index, parse }
+
+fn main() {
+  var rules = Index<Text, Text>.new()
+  rules.insert(parse("msg(?from, shutdown)"), "shut down")
+  rules.insert(parse("msg(user(7), ?body)"), "inbox 7")
+
+  subject = parse("msg(user(7), shutdown)")
+  if rules.best_match(subject) is some(found) { Console.print(found.outcome) }
+
+  rules.set_priority(parse("msg(?x, shutdown)"), 1)
+  if rules.best_match(subject) is some(found) { Console.print(found.outcome) }
+}
+```
+```text
+inbox 7
+shut down
+```
+- **A strict instance still comes first,** whatever the priorities. A pattern waits until its strict instances among the matches are listed, and each place goes to the first match that isn't waiting. So the best match is always the first of the most specific ones.
+- **An instance doesn't gain its generalization's priority.** If you add `msg(user(?n), shutdown)` above, it's at 0 and `msg(?from, shutdown)` waits for it, so the inbox wins again until you give the new pattern a priority too.
+- **Only the order changes,** in `matches`, `best_match`, `most_specific` and an ambiguity's rivals. `instances`, `overlaps`, `entries` and the list of ambiguities take no notice of priorities.
 
 ## Overlaps
 The overlap of two terms is their most general common instance. `overlap(left, right)` gives it without an index, or none if they have no common instance. The two sides' variables are separate, even where their names are alike, and no variable can stand for a larger term that contains it.
@@ -107,6 +135,8 @@ Where a variable would make `instances` walk much of the tree, it filters the pa
 
 `most_specific` searches the tree again for each winner, so it's slow when thousands of winners share thousands of generalizations. With 3,400 and 8,200 it took 0.8 s, where `matches` took 8 ms.
 
+Priorities cost next to nothing while a subject's matches all have the same one. Otherwise `matches` compares each match with those that it passes or waits among, which is quadratic at worst. With 4,095 matches for one subject it took up to 30 ms, against 1 ms, and with 65,535 up to 19 s, against 70 ms. If the match with the highest priority has to wait, `best_match` does the work of `most_specific`.
+
 bench/overlaps.stet times `ambiguities` and `overlaps` on 20,000 patterns that each overlap a few others.
 
 | Patterns | Ambiguities | The report | A query |
@@ -127,8 +157,9 @@ These hold for every index, whatever was stored and removed before. The claims a
 - **`most_specific`** gives exactly the matches that no other match is a strict instance of.
 - **`best_match`** gives the pattern and outcome that `matches` has first, and none exactly when that's empty.
 - **Bindings.** Each result has a binding for every variable of the general side and no other, and `substitute` turns that side into the specific one with them. So a repeated variable matches only equal subtrees.
-- **Order.** Results are ranked as described above, ties included, and a pattern never comes after one that it's a strict instance of. No check at run time is involved.
-- **`insert`, `remove` and `get`** act on the one stored pattern that differs from theirs only in its variables' names, and return what it had. Every other pattern keeps its names, its outcome and its place. `entries` lists them all in the order that they were stored, and `size` counts them.
+- **Order.** The results of `matches`, `most_specific` and `instances` are in the orders described above, ties included, and a pattern never comes after one that it's a strict instance of, whatever the priorities. Matches depart from the order of their priorities only if one of them has a higher priority than a match that's its strict instance. While every priority is 0, they go by rank alone. No check at run time is involved.
+- **`set_priority` and `priority`** act on the one stored pattern that differs from theirs only in its variables' names, and return the priority that it had, or none if there's no such pattern. Setting changes nothing else, so every subject has the same matches and bindings. A new pattern has priority 0, and one that's stored again keeps its own.
+- **`insert`, `remove` and `get`** act on the one stored pattern that differs from theirs only in its variables' names, and return what it had. Every other pattern keeps its names, its outcome, its priority and its place. `entries` lists them all in the order that they were stored, and `size` counts them.
 - **`ambiguities`** lists nothing that's stored, under any names. Each one's rivals are exactly its most specific matches, in order and with their outcomes. That it lists the right overlaps is only tested.
 - **Names.** Two patterns count as the same exactly when giving one's variables new names, no two alike, turns it into the other.
 - **Symbols.** An index numbers its symbols, and a symbol has a number only while some stored pattern has it. That its memory is then used again is only tested.
@@ -139,11 +170,11 @@ Where the proofs stop:
 - The code is generic, and they're checked with Text symbols and Int outcomes. A program that imports the package doesn't have to prove them again.
 
 ## What's only tested
-- **That calls return.** Indexes into the tree and the limits on sizes are checked at run time, and would panic. Every call is compared with trying each pattern in turn (tests/plain.tests), through random changes, on every small term, and on crowded indexes and wide terms. Other tests have terms 200,000 deep, and thousands of patterns that all match at once.
+- **That calls return.** Indexes into the tree and the limits on sizes are checked at run time, and would panic. Every call is compared with trying each pattern in turn (tests/plain.tests), through random changes and priorities, on every small term, and on crowded indexes and wide terms. Other tests have terms 200,000 deep, and thousands of patterns that all match at once.
 - **`overlap` and `overlaps`:** the overlap itself, its names and bindings, which patterns the query finds, their order, and the limit on size. They're compared with a plain version on every pair of small terms and through random changes, and checked against common instances directly.
-- **Which ambiguities are listed,** that each comes once and in order, and that each has two rivals. The report is compared with trying every pair. Other tests settle it until it's empty, and then look for a subject with two most specific matches.
+- **Which ambiguities are listed,** that each comes once and in order, and that each has two rivals. The report is compared with trying every pair, with and without priorities. Other tests settle it until it's empty, and then look for a subject with two most specific matches.
 - **That memory is used again,** for each part and for a whole index. Once its patterns are gone it holds nothing of them, and a steady turnover of patterns needs no more room.
-- **That other patterns don't slow a call down much,** for several kinds of crowded index, and that the report doesn't try every pair (tests/work.tests).
+- **That other patterns don't slow a call down much,** for several kinds of crowded index, that the report doesn't try every pair, and that one priority doesn't have thousands of matches compared unless they wait for it (tests/work.tests).
 - **`parse` and printing.**
 
 Otherwise, speed is only measured, by the programs in bench/.
