@@ -151,30 +151,33 @@ bench/overlaps.stet times `ambiguities` and `overlaps` on 20,000 patterns that e
 `overlaps` falls back on the top two levels as `instances` does. So it's slowest when many patterns are alike there, and differ first where the query has a variable. The report is slowest when no one place tells many patterns apart, as in the last row.
 
 ## What's proved
-These hold for every index, whatever was stored and removed before. The claims are on the calls in patterntree.stet, and cover all of the code beneath them: the symbols' numbers, the tree and its memory, and the filters of `instances`. meaning.stet defines "instance" by substitution, apart from that code. contents.stet has the claims' other words, and proved.stet has laws about several calls.
+These hold for every index, whatever was stored and removed before.
 
 - **`matches`** gives every stored pattern that the subject is an instance of, each once and with its outcome, and nothing else. **`instances`** does the same for the stored patterns that are instances of the query.
 - **`most_specific`** gives exactly the matches that no other match is a strict instance of.
 - **`best_match`** gives the pattern and outcome that `matches` has first, and none exactly when that's empty.
-- **Bindings.** Each result has a binding for every variable of the general side and no other, and `substitute` turns that side into the specific one with them. So a repeated variable matches only equal subtrees.
-- **Order.** The results of `matches`, `most_specific` and `instances` are in the orders described above, ties included, and a pattern never comes after one that it's a strict instance of, whatever the priorities. Matches depart from the order of their priorities only if one of them has a higher priority than a match that's its strict instance. While every priority is 0, they go by rank alone. No check at run time is involved.
+- **Bindings.** Each result of those four calls has a binding for every variable of the general side and no other, and `substitute` turns that side into the specific one with them. So a repeated variable matches only equal subtrees.
+- **Order.** `matches`, `most_specific` and `instances` are in the orders described above, ties included. A strict instance always comes before its generalization. Matches go by priority and then by rank, unless that would break this rule. So while every priority is 0, they go by rank alone.
 - **`set_priority` and `priority`** act on the one stored pattern that differs from theirs only in its variables' names, and return the priority that it had, or none if there's no such pattern. Setting changes nothing else, so every subject has the same matches and bindings. A new pattern has priority 0, and one that's stored again keeps its own.
 - **`insert`, `remove` and `get`** act on the one stored pattern that differs from theirs only in its variables' names, and return what it had. Every other pattern keeps its names, its outcome, its priority and its place. `entries` lists them all in the order that they were stored, and `size` counts them.
-- **`ambiguities`** lists nothing that's stored, under any names. Each one's rivals are exactly its most specific matches, in order and with their outcomes. That it lists the right overlaps is only tested.
+- **`ambiguities`** lists nothing that's stored, under any names. Each one's rivals are exactly its most specific matches, in order and with their outcomes. That it lists the right overlaps and misses none is only tested, so an empty report isn't a proof that no subject is ambiguous.
 - **Names.** Two patterns count as the same exactly when giving one's variables new names, no two alike, turns it into the other.
 - **Symbols.** An index numbers its symbols, and a symbol has a number only while some stored pattern has it. That its memory is then used again is only tested.
 - `is_equal_to` agrees with `==`.
 
 Where the proofs stop:
-- They cover calls that return. They don't rule out a panic or an endless loop.
+- They cover calls that return. They don't rule out a panic or an endless loop, and say nothing of speed.
+- They say nothing of what `overlap`, `overlaps` or `parse` gives.
 - The code is generic, and they're checked with Text symbols and Int outcomes. A program that imports the package doesn't have to prove them again.
+
+The claims are on the calls in patterntree.stet, and proved.stet has those about several calls. meaning.stet and contents.stet define their words, such as "instance".
 
 ## What's only tested
 - **That calls return.** Indexes into the tree and the limits on sizes are checked at run time, and would panic. Every call is compared with trying each pattern in turn (tests/plain.tests), through random changes and priorities, on every small term, and on crowded indexes and wide terms. Other tests have terms 200,000 deep, and thousands of patterns that all match at once.
 - **`overlap` and `overlaps`:** the overlap itself, its names and bindings, which patterns the query finds, their order, and the limit on size. They're compared with a plain version on every pair of small terms and through random changes, and checked against common instances directly.
 - **Which ambiguities are listed,** that each comes once and in order, and that each has two rivals. The report is compared with trying every pair, with and without priorities. Other tests settle it until it's empty, and then look for a subject with two most specific matches.
 - **That memory is used again,** for each part and for a whole index. Once its patterns are gone it holds nothing of them, and a steady turnover of patterns needs no more room.
-- **That other patterns don't slow a call down much,** for several kinds of crowded index, that the report doesn't try every pair, and that one priority doesn't have thousands of matches compared unless they wait for it (tests/work.tests).
+- **Limits on work,** for a few kinds of index (tests/work.tests): that other patterns don't slow a call down much, that the report doesn't try every pair, and that one priority doesn't have thousands of matches compared unless they wait for it.
 - **`parse` and printing.**
 
 Otherwise, speed is only measured, by the programs in bench/.
