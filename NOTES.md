@@ -1,8 +1,7 @@
 # Notes
 
 ## Open questions
-1. Should a priority be able to put a pattern ahead of its own strict instance? The ticket on priorities says that a higher priority comes first, but SPEC.md and rule 5 say that a strict instance always does, and the ticket doesn't mention that. I kept rule 5. So `f(?x)` at priority 9 still comes after `f(a)` at 0.
-2. If not, should the instance gain its generalization's priority? I took it that it shouldn't, since a catch-all at 0 would then cancel every negative priority. The generalization waits instead. So if you store `msg(user(?n), shutdown)` beside `msg(?from, shutdown)`, it needs a priority of its own to beat `msg(user(7), ?body)`.
+There are none.
 
 ## Rules that must always hold
 1. A query finds exactly the patterns that I'd find by trying each stored pattern in turn, each one once, whatever I've added and removed before. That includes the query for overlaps.
