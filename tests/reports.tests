@@ -1,0 +1,37 @@
+// Checks that the report is quick on the kinds of rules that people write, and right on them too.
+// A test counts CPU time in steps, so the machine's speed makes no difference.
+
+import patterntree { Index, Term, parse }
+import random
+import tasks
+
+// Each ambiguity is written with its rivals' places in the list.
+fn report_within(limit: Duration, patterns: [Term<Text>]) -> List<Text> {
+  var index = Index<Text, Int>.new()
+  for at, pattern in patterns { index.insert(pattern, at) }
+
+  found = tasks.isolated(limits: tasks.Limits { cpu: :total(limit) }, () => {
+    index.ambiguities().map(each => (each.overlap, each.rivals.map(rival => copy rival.outcome)))
+  })
+
+  found.map(((overlap, rivals)) => "{overlap} {rivals}")
+}
+
+// A flag is on if its bit is set, and is otherwise a variable of its own.
+fn flags(bits: Int, count: Size) -> List<Text> {
+  List.filled_by(count, at => if (bits >> at) % 2 == 1 { "on" } else { "?v{at}" })
+}
+
+fn user_rules(flag_count: Size) -> List<Term<Text>> {
+  List.filled_by(20_000, n => parse("msg(opts({flags(n, flag_count).join(", ")}), user({n}))"))
+}
+
+test "optional flags before a user don't slow the report down" {
+  expect report_within(500ms, user_rules(each(12, 16))) == []
+}
+
+test "nor do random flags that are the user's siblings" {
+  var rng = random.new(1)
+  rules = List.filled_by(20_000, n => parse("f({flags(rng.below(1 << 16), 16).join(", ")}, u{n})"))
+  expect report_within(500ms, rules) == []
+}
