@@ -35,3 +35,43 @@ test "nor do random flags that are the user's siblings" {
   rules = List.filled_by(20_000, n => parse("f({flags(rng.below(1 << 16), 16).join(", ")}, u{n})"))
   expect report_within(500ms, rules) == []
 }
+
+// Shuffles the parts and wraps them in symbols, in a way that depends only on the seed and their
+// number. A wrapper may have a constant or a variable of its own too.
+fn arranged(seed: u64, take parts: List<Text>) -> Text {
+  var rng = random.new(seed), wrappers = 0
+  rng.shuffle(edit parts)
+  while parts.size > 1 or rng.below(4) > 0 {
+    start = rng.below(parts.size)
+    end = start + 1 + rng.below(min(parts.size - start, 1 + rng.below(20)))
+    var children = copy parts[start..end]
+    if rng.below(3) == 0 {
+      children.insert(
+        rng.below(children.size + 1),
+        if rng.below(2) == 0 { "c" } else { "?w{wrappers}" },
+      )
+    }
+
+    parts.remove_range(start, end)
+    parts.insert(start, "w{rng.below(3)}({children.join(", ")})")
+    wrappers += 1
+  }
+
+  parts[0]
+}
+
+const rule_count = 1000
+
+// Trying a tenth of the pairs would go over this limit.
+const in_step = 50ms
+
+test "if one place tells the rules apart, the report is quick wherever that is" (seed: u64) {
+  var rng = random.new(seed)
+  states = ["?", "on", "off", "some(?)"][..2 + rng.below(3)]
+  rules = List.filled_by(rule_count, n => {
+    options = List.filled_by(16, at => states[rng.below(states.size)].replace("?", "?v{at}"))
+    parse(arranged(seed, options + ["user({n})"]))
+  })
+
+  expect report_within(in_step, rules) == []
+}
