@@ -36,6 +36,37 @@ test "nor do random flags that are the user's siblings" {
   expect report_within(500ms, rules) == []
 }
 
+// Gives the two rules for each number in turn, with that number in place of N.
+fn numbered(count: Size, first: Str, second: Str) -> List<Term<Text>> {
+  List.filled_by(2 * count, at => parse([first, second][at % 2].replace("N", "{at / 2}")))
+}
+
+// Each number's two rules are the rivals for this overlap.
+fn one_for_each(count: Size, overlap: Str) -> List<Text> {
+  List.filled_by(count, n => overlap.replace("N", "{n}") + " [{2 * n}, {2 * n + 1}]")
+}
+
+test "left and right identity rules don't slow the report down" {
+  (count, limit) = each((10_000, 500ms), (50_000, 2500ms))
+  rules = numbered(count, "mul(eN, ?x, ?x)", "mul(?x, eN, ?x)")
+  expect report_within(limit, rules) == one_for_each(count, "mul(eN, eN, eN)")
+}
+
+test "nor do they inside other symbols" {
+  unit = "unit(group(eN))"
+  rules = numbered(
+    10_000,
+    "rule(holds(eq(mul({unit}, ?x), ?x)), ?p)",
+    "rule(holds(eq(mul(?x, {unit}), ?x)), ?p)",
+  )
+  expect report_within(1s, rules)
+    == one_for_each(10_000, "rule(holds(eq(mul({unit}, {unit}), {unit})), ?1)")
+}
+
+test "nor do rules of that shape that don't overlap" {
+  expect report_within(500ms, numbered(10_000, "f(aN, ?x, ?x)", "f(?x, bN, ?x)")) == []
+}
+
 // Shuffles the parts and wraps them in symbols, in a way that depends only on the seed and their
 // number. A wrapper may have a constant or a variable of its own too.
 fn arranged(seed: u64, take parts: List<Text>) -> Text {
