@@ -1,7 +1,7 @@
 // Checks that the report is quick on the kinds of rules that people write, and right on them too.
 // A test counts CPU time in steps, so the machine's speed makes no difference.
 
-import patterntree { Index, Term, parse }
+import patterntree { Index, Term, overlap, parse }
 import random
 import tasks
 
@@ -14,7 +14,7 @@ fn report_within(limit: Duration, patterns: [Term<Text>]) -> List<Text> {
     index.ambiguities().map(each => (each.overlap, each.rivals.map(rival => copy rival.outcome)))
   })
 
-  found.map(((overlap, rivals)) => "{overlap} {rivals}")
+  found.map(((term, rivals)) => "{term} {rivals}")
 }
 
 // A flag is on if its bit is set, and is otherwise a variable of its own.
@@ -42,8 +42,8 @@ fn numbered(count: Size, first: Str, second: Str) -> List<Term<Text>> {
 }
 
 // Each number's two rules are the rivals for this overlap.
-fn one_for_each(count: Size, overlap: Str) -> List<Text> {
-  List.filled_by(count, n => overlap.replace("N", "{n}") + " [{2 * n}, {2 * n + 1}]")
+fn one_for_each(count: Size, term: Str) -> List<Text> {
+  List.filled_by(count, n => term.replace("N", "{n}") + " [{2 * n}, {2 * n + 1}]")
 }
 
 test "left and right identity rules don't slow the report down" {
@@ -105,4 +105,35 @@ test "if one place tells the rules apart, the report is quick wherever that is" 
   })
 
   expect report_within(in_step, rules) == []
+}
+
+// The parts of two rules that are stored for each N. They overlap no rule that has another N, but
+// that only shows once their repeats are filled in.
+const rivals_by_repeats: List<(Text, Text)> = [
+  ("eN ?x ?x", "?x eN ?x"),
+  ("aN ?x ?x", "?x bN ?x"),
+  ("unit(group(eN)) ?x ?x", "?x unit(group(eN)) ?x"),
+  ("s(eN) ?x s(?x)", "?x eN ?x"),
+  ("left ?y eN ?x ?x", "?y right ?x eN ?x"),
+  ("eN ?x ?x ?y ?y", "?x eN ?y ?x ?y"),
+]
+
+test "if repeats tell the rules apart, the report is quick wherever those are" (seed: u64) {
+  var rng = random.new(seed), rules = List<Term<Text>>(), expected = List<Text>()
+  (first, second) = rivals_by_repeats[rng.below(rivals_by_repeats.size)]
+  flag_count = 8 * rng.below(2)
+  for n in 0..rule_count / 2 {
+    options = flags(rng.below(256), flag_count)
+    for parts in [first, second] {
+      own = parts.replace("N", "{n}").words().map(word => copy word)
+      rules.push(parse(arranged(seed, options + own)))
+    }
+
+    if overlap(rules[2 * n], rules[2 * n + 1]) is some(found) {
+      expected.push("{found.term} [{2 * n}, {2 * n + 1}]")
+    }
+  }
+
+  // Flags change the ambiguities' ranks, so their order is left to the other tests.
+  expect report_within(in_step, rules).sorted() == expected.sorted()
 }
