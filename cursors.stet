@@ -18,9 +18,6 @@ pub fn Cursor.new(root: VertexId) -> Cursor {
 
 pub fn Cursor.vertex(self, position: Size) -> VertexId { @places[position].siblings.start }
 
-// Whether the steps before this position, which were the last to be followed, read the whole term.
-pub fn Cursor.has_ended(self, position: Size) -> Bool { position == @places.size }
-
 // Takes the pattern's step at a position, and returns false if the term clashes with it.
 pub fn Cursor.follow<S: Key + Copy + Owned>(
   edit self,

@@ -106,6 +106,8 @@ pub fn Graph.head(self, id: VertexId) -> VertexId { @vertices[@root(id)].head }
 // The code of a subtree's symbol, or `fresh` if it's still a variable.
 pub fn Graph.step(self, id: VertexId) -> Step { @steps[@head(id)] }
 
+pub fn Graph.children(self, id: VertexId) -> Span { @vertices[@head(id)].children }
+
 // Makes two subtrees equal, or returns false if two symbols clash, with some merges left to undo.
 // This may put a class inside itself, which only `size_of` notices.
 pub fn Graph.unify(edit self, left: VertexId, right: VertexId) -> Bool {

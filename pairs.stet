@@ -4,11 +4,16 @@
 // child there. So this reads two groups of patterns in step, and splits both by their steps. A
 // variable skips the whole of the other group's subtrees at once, and that group stays together. A
 // repeat unifies two parts of each of its patterns, which rules some out and fills in others.
+//
+// The places can be read in any order, and more than once. So a position here counts the steps that
+// a task has taken, and not the subterms before it.
 
-import ./cursors { Cursor }
-import ./graph { Checkpoint, Graph, Side }
+part places
+
+import random
+import ./graph { Checkpoint, Graph, Side, VertexId }
 import ./overlaps { have_overlap }
-import ./shapes { Step, fresh, is_repeat, is_variable, repeat }
+import ./shapes { Step, first_position, fresh, is_repeat, is_variable, repeat }
 import ./symbols { Symbols }
 
 // A pattern's place in the list.
@@ -18,19 +23,29 @@ pub data Pair { newer: Id, older: Id }
 
 // Two groups whose steps have agreed so far, so that any pair of one from each may overlap. They're
 // either the same group, or have no pattern in common. Each pair is in at most one task.
-type Task { left: Group, right: Group, position: Size, checkpoint: Checkpoint }
+type Task { left: Group, right: Group, place: Place, position: Size, checkpoint: Checkpoint }
 
-// `step` is what these patterns ask of the other group at the task's position.
+// `step` is what these patterns ask of the other group at the task's place.
 type Group { ids: List<Id>, step: Step }
+
+// A subtree that each of a task's patterns has. It's this many siblings after the vertex that the
+// pattern's trail has at this position.
+type Place { position: i32, offset: i32 }
 
 // How far each pattern has been read.
 type Readings<S: Key + Copy + Owned> {
   symbols: read Symbols<S>,
   patterns: [Side<S>],
-  cursors: List<Cursor>,
+
+  // A pattern's trail has its root, and then a vertex for each step. That's the first child if the
+  // step went into a symbol, and otherwise the subtree that it skipped.
+  trails: List<List<VertexId>>,
 
   // Where each variable was first read, by its head. One may be left from another task.
   first_positions: List<Size>,
+
+  // This only decides how soon the pairs are found, and its seed is fixed.
+  rng: random.Rng,
 }
 
 // With this few pairs for each pattern, trying them is quicker than splitting the groups again.
@@ -47,29 +62,37 @@ pub fn overlapping_pairs<S: Key + Copy + Owned>(
   var readings = Readings {
     symbols,
     patterns,
-    cursors: patterns.map(pattern => Cursor.new(pattern.root)),
+    trails: patterns.map(pattern => [pattern.root]),
     first_positions: List.filled(graph.vertex_count(), 0),
+    rng: random.new(0),
   }
 
-  var pairs = List<Pair>(), pending = List<Task>()
-  var left = List.filled_by(patterns.size, at => i32(at)), right = copy left, position: Size = 0
+  var pairs = List<Pair>(), pending = List<(Task, Frozen<Agenda>)>()
+  var left = List.filled_by(patterns.size, at => i32(at)), right = copy left, position: Size = 1
+  var agenda = Frozen.of(Agenda { unread: [Place { position: 0, offset: 0 }] })
   loop {
-    if readings.should_split(left, right, position) {
+    if readings.should_split(left, right, position)
+        and agenda.edit_value(own => readings.choose(edit graph, edit own, left, right, position))
+          is some(place) {
       checkpoint = graph.checkpoint()
-      (ours, theirs) =
-        (readings.parts(graph, left, position), readings.parts(graph, right, position))
+      ours = readings.parts(graph, left, place, position)
+      theirs = readings.parts(graph, right, place, position)
       split(ours, theirs, left[0] == right[0], (one, other) => {
-        pending.push(Task { left: one, right: other, position, checkpoint })
+        pending.push((Task { left: one, right: other, place, position, checkpoint }, agenda))
       })
     } else {
       try_pairs(edit graph, patterns, left, right, edit pairs)
     }
 
-    task = pending.pop() else break
+    (task, inherited) = pending.pop() else break
     graph.undo(task.checkpoint)
-    left = readings.follow(edit graph, task.left.ids, task.position, task.right)
-    right = readings.follow(edit graph, task.right.ids, task.position, task.left)
+    left = readings.follow(edit graph, task.left.ids, task, task.right)
+    right = readings.follow(edit graph, task.right.ids, task, task.left)
     position = task.position + 1
+    agenda = inherited
+    if readings.should_split(left, right, position) {
+      agenda.edit_value(own => own.advance(symbols, task))
+    }
   }
 
   graph.undo(start)
@@ -78,20 +101,27 @@ pub fn overlapping_pairs<S: Key + Copy + Owned>(
 }
 
 // Filling in variables can make a pattern exponentially long, or endless, so reading stops once it
-// has gone as far as two of them were written.
+// could have read two of them twice, as they were written.
 fn Readings.should_split(self, left: [Id], right: [Id], position: Size) -> Bool {
   left.size * right.size > pairs_per_pattern * (left.size + right.size)
-    and not @cursors[left[0]].has_ended(position)
-    and position < @patterns[left[0]].size + @patterns[right[0]].size
+    and position <= 2 * @size_of_two(left, right)
 }
 
-// A pattern's own step at a position, given what has been unified in it.
-fn Readings.step(edit self, graph: Graph<S>, id: Id, position: Size) -> Step {
-  head = graph.head(@cursors[id].vertex(position))
+fn Readings.size_of_two(self, left: [Id], right: [Id]) -> Int {
+  @patterns[left[0]].size + @patterns[right[0]].size
+}
+
+fn Readings.vertex(self, id: Id, place: Place) -> VertexId {
+  @trails[id][place.position] + place.offset
+}
+
+// A pattern's own step at a place, given what has been unified in it.
+fn Readings.step(edit self, graph: Graph<S>, id: Id, place: Place, position: Size) -> Step {
+  head = graph.head(@vertex(id, place))
   if graph.step(head) != fresh { return graph.step(head) }
 
   first = @first_positions[head]
-  if first < position and graph.head(@cursors[id].vertex(first)) == head { return repeat(first) }
+  if 0 < first < position and graph.head(@trails[id][first]) == head { return repeat(first) }
 
   @first_positions[head] = position
   fresh
@@ -102,18 +132,24 @@ fn Readings.follow(
   edit self,
   edit graph: Graph<S>,
   ids: [Id],
-  position: Size,
+  task: Task,
   other: Group,
 ) -> List<Id> {
   from constants
 
   ids.filter(id => {
-    if not @cursors[id].follow(edit graph, @symbols, position, other.step) { return false }
+    here = @vertex(id, task.place)
+    @trails[id].truncate(task.position)
+    @trails[id].push(if is_variable(other.step) { here } else { graph.children(here).start })
+    if not is_repeat(other.step) { return true }
+
+    first = @trails[id][first_position(other.step)]
+    if graph.head(first) == graph.head(here) { return true }
 
     // A repeat may put a variable inside itself. Looking costs as much as the pattern's size, which
     // only pays if that could save trying as many pairs.
-    should_look = is_repeat(other.step) and @patterns[id].size < other.ids.size
-    not should_look or graph.size_of(@patterns[id].root) is not none
+    graph.unify(first, here)
+      and (@patterns[id].size >= other.ids.size or graph.size_of(@patterns[id].root) is not none)
   })
 }
 
@@ -124,10 +160,10 @@ type Parts {
   with_symbols: List<Id> = [],
 }
 
-fn Readings.parts(edit self, graph: Graph<S>, ids: [Id], position: Size) -> Parts {
+fn Readings.parts(edit self, graph: Graph<S>, ids: [Id], place: Place, position: Size) -> Parts {
   var parts = Parts {}
   for id in ids {
-    step = @step(graph, id, position)
+    step = @step(graph, id, place, position)
     if is_variable(step) {
       parts.by_variable.get_or_insert(step, []).push(id)
     } else {
