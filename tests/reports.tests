@@ -30,6 +30,16 @@ test "optional flags before a user don't slow the report down" {
   expect report_within(500ms, user_rules(each(12, 16))) == []
 }
 
+test "nor do they when a rule for every user overlaps each of those" {
+  all_on = flags(0xffff, 16).join(", ")
+  rules = user_rules(16) + [parse("msg(opts({all_on}), ?who)")]
+  expect report_within(1s, rules) == List.filled_by(20_000, n => {
+    // One user has 14 flags on, and so as many symbols as the last rule.
+    rivals = if n == 16_383 { [n, 20_000] } else { [20_000, n] }
+    "msg(opts({all_on}), user({n})) {rivals}"
+  })
+}
+
 test "nor do random flags that are the user's siblings" {
   var rng = random.new(1)
   rules = List.filled_by(20_000, n => parse("f({flags(rng.below(1 << 16), 16).join(", ")}, u{n})"))
