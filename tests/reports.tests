@@ -117,6 +117,25 @@ test "if one place tells the rules apart, the report is quick wherever that is" 
   expect report_within(in_step, rules) == []
 }
 
+// The first rules are for every user, and don't overlap each other.
+test "if one place tells the rules apart, their rivals are quick to find" (seed: u64) {
+  var rng = random.new(seed), rules = List<Term<Text>>(), expected = List<Text>()
+  general_count = 1 + rng.below(3)
+  for n in 0..general_count {
+    rules.push(parse(arranged(seed, flags(0xffff, 16) + ["kind{n}", "?who"])))
+  }
+
+  for n in 0..rule_count {
+    (general, user) = (n % general_count, "user({n})")
+    rule = parse(arranged(seed, flags(rng.below(1 << 12), 16) + ["kind{general}", user]))
+    found = overlap(rules[general], rule) else panic("a user's rule overlaps its kind's")
+    expected.push("{found.term} [{general}, {rules.size}]")
+    rules.push(rule)
+  }
+
+  expect report_within(in_step, rules) == expected
+}
+
 // The parts of two rules that are stored for each N. They overlap no rule that has another N, but
 // that only shows once their repeats are filled in.
 const rivals_by_repeats: List<(Text, Text)> = [
