@@ -38,7 +38,7 @@ type Readings<S: Key + Copy + Owned> {
   patterns: [Side<S>],
 
   // A pattern's trail has its root, and then a vertex for each step. That's the first child if the
-  // step went into a symbol, and otherwise the subtree that it skipped.
+  // step went inside a symbol, and otherwise the subtree that it read.
   trails: List<List<VertexId>>,
 
   // Where each variable was first read, by its head. One may be left from another task.
@@ -137,10 +137,11 @@ fn Readings.follow(
 ) -> List<Id> {
   from constants
 
+  goes_inside = not is_variable(other.step) and @symbols.arity(other.step) > 0
   ids.filter(id => {
     here = @vertex(id, task.place)
     @trails[id].truncate(task.position)
-    @trails[id].push(if is_variable(other.step) { here } else { graph.children(here).start })
+    @trails[id].push(if goes_inside { graph.children(here).start } else { here })
     if not is_repeat(other.step) { return true }
 
     first = @trails[id][first_position(other.step)]

@@ -13,13 +13,7 @@ fn random_term(edit rng: random.Rng, depth: Int) -> Term<Int> {
   )
 }
 
-test "splitting finds the same pairs as trying each one" {
-  var rng = random.new(each(0..5))
-  width = each(2, 4, 6)
-  terms: List<Term<Int>> = List.filled_by(400, _ => {
-    :symbol(0, List.filled_by(width, _ => random_term(edit rng, 2)))
-  })
-
+fn check_pairs(terms: [Term<Int>]) {
   var symbols = Symbols<Int>.new(), graph = Graph<Int>.new(), patterns = List<Side<Int>>()
   for term in terms { _ = acquire_shape(edit symbols, term) }
   for term in terms { patterns.push(graph.add(symbols, term)) }
@@ -35,4 +29,42 @@ test "splitting finds the same pairs as trying each one" {
   }
 
   expect pairs == expected
+}
+
+test "splitting finds the same pairs as trying each one" {
+  var rng = random.new(each(0..5))
+  width = each(2, 4, 6)
+  terms: List<Term<Int>> = List.filled_by(400, _ => {
+    :symbol(0, List.filled_by(width, _ => random_term(edit rng, 2)))
+  })
+
+  check_pairs(terms)
+}
+
+// Most places are alike in every term, so the places are read in many orders, and a variable's
+// position differs from one task to the next.
+fn variation(edit rng: random.Rng, term: Term<Int>, name_count: Int) -> Term<Int> {
+  match rng.below(if term.children().is_empty() { 3 } else { 12 }) {
+    0 => :variable("v{rng.below(name_count)}")
+    1 if term.children().is_empty() => :symbol(rng.below(3), [])
+    else => match term {
+      :symbol(symbol, children) =>
+        :symbol(symbol, children.map(child => variation(edit rng, child, name_count)))
+      :variable(_) => term
+    }
+  }
+}
+
+fn check_variations(seed: u64) {
+  var rng = random.new(seed)
+  theme: Term<Int> = :symbol(0, List.filled_by(2 + rng.below(6), _ => random_term(edit rng, 3)))
+  name_count = 2 + rng.below(20)
+  check_pairs(List.filled_by(200, _ => variation(edit rng, theme, name_count)))
+}
+
+test "it finds the same pairs among variations on one term" (seed: u64) { check_variations(seed) }
+
+// The last term's last constant has no vertex after it.
+test "a constant is read before a variable that another task read at its position" {
+  check_variations(1000)
 }
