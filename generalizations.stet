@@ -7,19 +7,17 @@ pub data Hit<T: Owned> { leaf: Leaf, stored: read T }
 // A child whose step has matched, with the position and the cell that it reads next.
 type Branch { link: Link, position: u32, cell: CellId }
 
-// Finds the leaves that match, in no particular order.
+// Finds the leaves that match, in no particular order. This gives up if it would have to back up
+// more than `budget` times.
 internal inline fn Trie.generalizations<T: Owned, S: Key + Copy + Owned>(
   self,
   symbols: Symbols<S>,
   subject: Term<S>,
-) -> List<Hit<T>> {
+  budget: Int,
+) -> List<Hit<T>>? {
   from self
   proved require @is_valid() and symbols.is_valid()
-  claim @are_accepted(symbols, subject, result)
-  claim every id, row in @rows {
-    hit_count(result, id) <= 1
-      and (row.block == 0 or not fit(symbols, row.key, subject) or hit_count(result, id) == 1)
-  }
+  claim if result is some(hits) { @are_generalizations(symbols, subject, hits) }
 
   // About half of an expression's subtrees are leaves, and few patterns match those.
   var hits = List<Hit<T>>()
@@ -30,7 +28,7 @@ internal inline fn Trie.generalizations<T: Owned, S: Key + Copy + Owned>(
 
   var reader = Reader.new(symbols, subject), pending = List<Branch>()
   pending.reserve(16)
-  var branch = Branch { link: @root, position: 0, cell: whole }
+  var branch = Branch { link: @root, position: 0, cell: whole }, backups = 0
   loop {
     invariant reader.reads(symbols, subject) and @are_accepted(symbols, subject, hits)
 
@@ -51,6 +49,8 @@ internal inline fn Trie.generalizations<T: Owned, S: Key + Copy + Owned>(
     }
 
     branch = pending.pop() else return hits
+    if backups == budget { return none }
+    backups += 1
   }
 }
 
@@ -195,6 +195,19 @@ pub spec fn hit_count<T: Owned>(hits: [Hit<T>], id: Int) -> Int {
 
 pub spec fn Trie.is_hit(self, hit: Hit<T>) -> Bool {
   @has(hit.leaf) and @values[hit.leaf.id] is some(value) and identical(value, hit.stored)
+}
+
+// Whether these are accepted, with none twice, and include each key that fits.
+pub spec fn Trie.are_generalizations<T: Owned, S: Key + Copy + Owned>(
+  self,
+  symbols: Symbols<S>,
+  subject: Term<S>,
+  hits: [Hit<T>],
+) -> Bool {
+  @are_accepted(symbols, subject, hits) and every id, row in @rows {
+    hit_count(hits, id) <= 1
+      and (row.block == 0 or not fit(symbols, row.key, subject) or hit_count(hits, id) == 1)
+  }
 }
 
 pub spec fn Trie.are_accepted<T: Owned, S: Key + Copy + Owned>(

@@ -42,7 +42,7 @@ import ./shapes {
 import ./spelling { children_of, fit, is_key_of, spells }
 import ./symbols { Code, Symbols, code_is_in_use, code_tells_roots_apart, unknown }
 import ./terms
-import ./trie { Leaf, Row, Trie, hit_count, leaf_count, rows_match_values }
+import ./trie { Anchors, Leaf, Row, Trie, hit_count, leaf_count, rows_match_values }
 
 pub type Term<S: Key + Copy + Owned> = terms.Term<S>
 pub type Bindings<S: Key + Copy + Owned> = terms.Bindings<S>
@@ -459,13 +459,14 @@ pub fn Index.ambiguities(self) -> List<Ambiguity<S, Outcome>> fails OverlapTooLa
   }
 
   found.sort_by_int(((specificity, _)) => -specificity)
+  anchors = @trie.anchors(@symbols)
   var ambiguities = List<Ambiguity<S, Outcome>>()
   for (_, term) in take found {
     invariant every each in ambiguities {
       @rule_for(each.overlap) is none and @are_rivals(each.rivals, each.overlap)
     }
 
-    rivals = @rivals(term)
+    rivals = @rivals(anchors, term)
     ambiguities.push(Ambiguity { overlap: term, rivals })
   }
 
@@ -473,11 +474,15 @@ pub fn Index.ambiguities(self) -> List<Ambiguity<S, Outcome>> fails OverlapTooLa
 }
 
 // Does the work of `most_specific` without the bindings, which would borrow the subject.
-fn Index.rivals(self, subject: Term<S>) -> List<Entry<S, Outcome>> {
+fn Index.rivals(self, anchors: Anchors, subject: Term<S>) -> List<Entry<S, Outcome>> {
   from self
+  proved require @trie.is_anchored_by(anchors)
   claim @are_rivals(result, subject)
 
-  winners = @ordered_winners(subject)
+  var hits = @trie.anchored_generalizations(@symbols, anchors, subject)
+  proof accepted_keys_are_the_matches(self, subject, hits)
+  hits.sort_by(hit => hit.stored.rank())
+  winners = @ordered_winners_among(hits, proof_only(subject))
   prove every hit in winners {
     @gives(hit.stored.pattern, hit.stored.outcome)
       and @sequence_of(hit.stored.pattern) == hit.stored.sequence
@@ -495,7 +500,7 @@ fn Index.hits(self, subject: Term<S>) -> List<Hit<S, Outcome>> {
   from self
   claim @are_all_hits(subject, result) and result.all_distinct(hit => hit.leaf.id)
 
-  hits = @trie.generalizations(@symbols, subject)
+  hits = @trie.generalizations(@symbols, subject, Int.max_value()) else panic("there's no limit")
   proof accepted_keys_are_the_matches(self, subject, hits)
   hits
 }

@@ -67,7 +67,17 @@ fn Index.ordered_winners(self, subject: Term<S>) -> List<Hit<S, Outcome>> {
   from self
   claim @are_all_winners(subject, result) and are_by_preference(result)
 
-  hits = @ranked_hits(subject)
+  @ordered_winners_among(@ranked_hits(subject), proof_only(subject))
+}
+
+fn Index.ordered_winners_among(
+  self,
+  take hits: List<Hit<S, Outcome>>,
+  subject: ProofOnly<Term<S>>,
+) -> List<Hit<S, Outcome>> {
+  proved require @are_all_hits(subject, hits) and is_descending(hits)
+  claim @are_all_winners(subject, result) and are_by_preference(result)
+
   spec all = hits
   var winners = @winners(hits)
   proof winners_have_no_narrower_match(self, subject, all, winners)

@@ -42,6 +42,11 @@ pub fn Symbols.arity(self, code: Code) -> Size {
   @records[code].arity
 }
 
+// Whether the stored patterns use one code fewer times than another.
+pub fn Symbols.is_rarer(self, code: Code, other: Code) -> Bool {
+  @records[code].uses < @records[other].uses
+}
+
 // Returns a symbol's code, which stays the same until each call has had its `release`.
 internal inline fn Symbols.acquire(edit self, symbol: S, arity: Size) -> Code {
   proved require @is_valid()

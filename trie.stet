@@ -4,6 +4,7 @@
 // leaves. There's a node only for a beginning that two keys share. A leaf hangs from the last such
 // node, and the rest of its steps are read from its key.
 
+part anchors
 part branches
 part generalizations
 part instances

@@ -42,12 +42,7 @@ proof fn accepted_keys_are_the_matches<S: Key + Copy + Owned, Outcome: Owned>(
   subject: Term<S>,
   hits: [Hit<S, Outcome>],
 ) {
-  require index.trie.are_accepted(index.symbols, subject, hits)
-  require every id, row in index.trie.rows {
-    hit_count(hits, id) <= 1
-      and (row.block == 0 or not fit(index.symbols, row.key, subject) or hit_count(hits, id) == 1)
-  }
-
+  require index.trie.are_generalizations(index.symbols, subject, hits)
   claim index.are_all_hits(subject, hits) and hits.all_distinct(hit => hit.leaf.id)
 
   parts = index.parts()

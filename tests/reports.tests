@@ -5,17 +5,23 @@ import patterntree { Index, Term, overlap, parse }
 import random
 import tasks
 
+// The report needs at most half of this, however many patterns there are.
+const time_per_node = 3us
+
 // Each ambiguity is written with its rivals' places in the list.
-fn report_within(limit: Duration, patterns: [Term<Text>]) -> List<Text> {
+fn quick_report(patterns: [Term<Text>]) -> List<Text> {
   var index = Index<Text, Int>.new()
   for at, pattern in patterns { index.insert(pattern, at) }
 
+  limit = time_per_node * patterns.sum(size_of)
   found = tasks.isolated(limits: tasks.Limits { cpu: :total(limit) }, () => {
     index.ambiguities().map(each => (each.overlap, each.rivals.map(rival => copy rival.outcome)))
   })
 
   found.map(((term, rivals)) => "{term} {rivals}")
 }
+
+fn size_of(term: Term<Text>) -> Int { 1 + term.children().sum(size_of) }
 
 // A flag is on if its bit is set, and is otherwise a variable of its own.
 fn flags(bits: Int, count: Size) -> List<Text> {
@@ -27,13 +33,13 @@ fn user_rules(flag_count: Size) -> List<Term<Text>> {
 }
 
 test "optional flags before a user don't slow the report down" {
-  expect report_within(500ms, user_rules(each(12, 16))) == []
+  expect quick_report(user_rules(each(12, 16))) == []
 }
 
 test "nor do they when a rule for every user overlaps each of those" {
   all_on = flags(0xffff, 16).join(", ")
   rules = user_rules(16) + [parse("msg(opts({all_on}), ?who)")]
-  expect report_within(1s, rules) == List.filled_by(20_000, n => {
+  expect quick_report(rules) == List.filled_by(20_000, n => {
     // One user has 14 flags on, and so as many symbols as the last rule.
     rivals = if n == 16_383 { [n, 20_000] } else { [20_000, n] }
     "msg(opts({all_on}), user({n})) {rivals}"
@@ -43,7 +49,7 @@ test "nor do they when a rule for every user overlaps each of those" {
 test "nor do random flags that are the user's siblings" {
   var rng = random.new(1)
   rules = List.filled_by(20_000, n => parse("f({flags(rng.below(1 << 16), 16).join(", ")}, u{n})"))
-  expect report_within(500ms, rules) == []
+  expect quick_report(rules) == []
 }
 
 // Gives the two rules for each number in turn, with that number in place of N.
@@ -57,9 +63,9 @@ fn one_for_each(count: Size, term: Str) -> List<Text> {
 }
 
 test "left and right identity rules don't slow the report down" {
-  (count, limit) = each((10_000, 500ms), (50_000, 2500ms))
+  count = each(10_000, 50_000)
   rules = numbered(count, "mul(eN, ?x, ?x)", "mul(?x, eN, ?x)")
-  expect report_within(limit, rules) == one_for_each(count, "mul(eN, eN, eN)")
+  expect quick_report(rules) == one_for_each(count, "mul(eN, eN, eN)")
 }
 
 test "nor do they inside other symbols" {
@@ -69,12 +75,12 @@ test "nor do they inside other symbols" {
     "rule(holds(eq(mul({unit}, ?x), ?x)), ?p)",
     "rule(holds(eq(mul(?x, {unit}), ?x)), ?p)",
   )
-  expect report_within(1s, rules)
+  expect quick_report(rules)
     == one_for_each(10_000, "rule(holds(eq(mul({unit}, {unit}), {unit})), ?1)")
 }
 
 test "nor do rules of that shape that don't overlap" {
-  expect report_within(500ms, numbered(10_000, "f(aN, ?x, ?x)", "f(?x, bN, ?x)")) == []
+  expect quick_report(numbered(10_000, "f(aN, ?x, ?x)", "f(?x, bN, ?x)")) == []
 }
 
 // Shuffles the parts and wraps them in symbols, in a way that depends only on the seed and their
@@ -103,9 +109,6 @@ fn arranged(seed: u64, take parts: List<Text>) -> Text {
 
 const rule_count = 1000
 
-// Trying a tenth of the pairs would go over this limit.
-const in_step = 50ms
-
 test "if one place tells the rules apart, the report is quick wherever that is" (seed: u64) {
   var rng = random.new(seed)
   states = ["?", "on", "off", "some(?)"][..2 + rng.below(3)]
@@ -114,7 +117,7 @@ test "if one place tells the rules apart, the report is quick wherever that is" 
     parse(arranged(seed, options + ["user({n})"]))
   })
 
-  expect report_within(in_step, rules) == []
+  expect quick_report(rules) == []
 }
 
 // The first rules are for every user, and don't overlap each other.
@@ -133,7 +136,7 @@ test "if one place tells the rules apart, their rivals are quick to find" (seed:
     rules.push(rule)
   }
 
-  expect report_within(in_step, rules) == expected
+  expect quick_report(rules) == expected
 }
 
 // The parts of two rules that are stored for each N. They overlap no rule that has another N, but
@@ -164,5 +167,5 @@ test "if repeats tell the rules apart, the report is quick wherever those are" (
   }
 
   // Flags change the ambiguities' ranks, so their order is left to the other tests.
-  expect report_within(in_step, rules).sorted() == expected.sorted()
+  expect quick_report(rules).sorted() == expected.sorted()
 }
