@@ -212,6 +212,55 @@ test "a crowd of terms that would be huge but don't overlap promptly says so" {
   })
 }
 
+// Gives a term a last child.
+fn tagged(term: Term<Text>, tag: Str) -> Term<Text> { :symbol("f", term.children() + [parse(tag)]) }
+
+// Each of these has an overlap of 524,252 nodes with `swelling("?t")`.
+fn swollen_patterns(count: Size) -> List<Term<Text>> {
+  List.filled_by(count, n => tagged(doubling(16, false).0, "c{n}"))
+}
+
+fn swelling(tag: Str) -> Term<Text> { tagged(doubling(16, false).1, tag) }
+
+const small_and_prompt = tasks.Limits { cpu: :total(50ms), memory: 16 << 20 }
+
+test "swollen overlaps that are too large together fail promptly, and give two of the terms" {
+  (patterns, query) = (swollen_patterns(each(10, 400)), swelling("?t"))
+  (index, with_query) = (index_of(patterns), index_of(patterns + [query]))
+  tasks.isolated(limits: small_and_prompt, () => {
+    expect too_large(() => index.overlaps(query).size) is some(failure)
+      and failure.left == query
+      and patterns.has(failure.right)
+    expect too_large(() => with_query.ambiguities().size) is some(failure)
+      and patterns.has(failure.left)
+      and failure.right == query
+  })
+}
+
+fn too_large(call: fn() -> Size fails OverlapTooLarge<Text>) -> OverlapTooLarge<Text>? {
+  _ = call() catch failure { return failure }
+  none
+}
+
+test "nine of them aren't too large" {
+  (patterns, query) = (swollen_patterns(9), swelling("?t"))
+  expect index_of(patterns).overlaps(query).map(found => size_of(found.overlap.term))
+    == List.filled(9, 524_252)
+  expect index_of(patterns + [query]).ambiguities().size == 9
+}
+
+test "terms that would swell but don't overlap count for nothing" {
+  patterns = swollen_patterns(400)
+  expect index_of(patterns).overlaps(swelling("d")).is_empty()
+  expect index_of(patterns + [swelling("d")]).ambiguities().is_empty()
+}
+
+test "overlaps that aren't swollen can have more than five million nodes together" {
+  index = index_of(List.filled_by(20_000, n => parse("f(a{n}, ?x)")))
+  results = index.overlaps(parse("f(?y, t({List.filled(300, "c").join(", ")}))"))
+  expect results.map(found => size_of(found.overlap.term)) == List.filled(20_000, 303)
+}
+
 // This can't be printed or ordered.
 type Opaque { id: Int }
 
