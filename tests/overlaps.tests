@@ -1,6 +1,7 @@
 // Examples of overlaps and ambiguities, and the limit on their size.
 
 import patterntree { Bindings, Index, Overlap, OverlapTooLarge, Term, overlap, parse }
+import random
 import tasks
 
 fn listed(bindings: Bindings<Text>) -> Text {
@@ -259,6 +260,97 @@ test "overlaps that aren't swollen can have more than five million nodes togethe
   index = index_of(List.filled_by(20_000, n => parse("f(a{n}, ?x)")))
   results = index.overlaps(parse("f(?y, t({List.filled(300, "c").join(", ")}))"))
   expect results.map(found => size_of(found.overlap.term)) == List.filled(20_000, 303)
+}
+
+// The query for `repeating` patterns of this width. Its first child has `size` nodes.
+fn spreading(size: Size, width: Size) -> Term<Text> {
+  first: Term<Text> = :symbol("t", List.filled(size - 1, parse("c")))
+  :symbol("f", [first] + List.filled_by(width - 1, at => :variable("y{at}")) + [parse("g(?t)")])
+}
+
+// In its overlap with that query, this has the first child `repeats` times.
+fn repeating(repeats: Size, width: Size, tag: Str) -> Term<Text> {
+  children: List<Term<Text>> =
+    List.filled_by(width, at => :variable(if at < repeats { "x" } else { "z{at}" }))
+  :symbol("f", children + [parse(tag)])
+}
+
+// The patterns don't overlap each other. If the calls fail, it's with one of those to blame.
+fn check_limits(query: Term<Text>, patterns: [Term<Text>], count: Size, to_blame: [Term<Text>]) {
+  var index = index_of(patterns)
+  if to_blame.is_empty() {
+    expect index.overlaps(query).size == count
+    index.insert(query, -1)
+    expect index.ambiguities().size == count
+    return
+  }
+
+  expect too_large(() => index.overlaps(query).size) is some(failure)
+    and failure.left == query
+    and to_blame.has(failure.right)
+  index.insert(query, -1)
+  expect too_large(() => index.ambiguities().size) is some(failure)
+    and to_blame.has(failure.left)
+    and failure.right == query
+}
+
+test "a call fails just when one overlap is too large, or its swollen ones are together" (
+  seed: u64,
+) {
+  var rng = random.new(seed), patterns = List<Term<Text>>(), sizes = List<(Term<Text>, Int)>()
+  width = 200
+  query = spreading(5100, width)
+  for n in 0..20 + rng.below(30) {
+    (repeats, overlaps) = (1 + rng.below(width), rng.below(5) > 0)
+    patterns.push(repeating(repeats, width, if overlaps { "g(c{n})" } else { "c{n}" }))
+    if overlaps {
+      sizes.push((patterns[n], 3 + 5100 * repeats + width - repeats))
+    }
+  }
+
+  alone = sizes.filter(((_, size)) => size > 1_000_000)
+  swollen = sizes.filter(((pattern, size)) => size > 10 * (size_of(query) + size_of(pattern)))
+  together = if swollen.sum(((_, size)) => size) > 5_000_000 { swollen } else { [] }
+  to_blame = (if alone.is_empty() { together } else { alone }).map(((pattern, _)) => pattern)
+  check_limits(query, patterns, sizes.size, to_blame)
+}
+
+// Each overlap has 3 + 499,997 nodes, and one more with the longer tag.
+test "swollen overlaps can have exactly five million nodes together" {
+  (tag, is_allowed) = each(("g(d)", true), ("g(g(d))", false))
+  tags = List.filled_by(9, n => "g(c{n})") + [tag]
+  patterns = tags.map(each => repeating(23, 23, each))
+  check_limits(spreading(21_739, 23), patterns, 10, if is_allowed { [] } else { patterns })
+}
+
+// With 267 the terms have 294 nodes together and the overlap 2,940, and with 268, 295 and 2,951.
+test "an overlap with exactly ten times the nodes of its terms isn't swollen" {
+  (size, is_allowed) = each((267, true), (268, false))
+  patterns = List.filled_by(1750, n => repeating(11, 11, "g(c{n})"))
+  check_limits(spreading(size, 11), patterns, 1750, if is_allowed { [] } else { patterns })
+}
+
+test "an overlap that's too large by itself takes precedence, though it comes last" {
+  last = repeating(200, 200, "g(d)")
+  long_tag = "s(".repeat(200) + "cN" + ")".repeat(200)
+  patterns = List.filled_by(20, n => repeating(100, 200, "g({long_tag.replace("N", "{n}")})"))
+  check_limits(spreading(5100, 200), patterns + [last], 0, [last])
+}
+
+// Each of the first patterns lacks one c, and so has the same overlap with the last.
+test "in the report each pair counts, even if its overlap is stored or another pair gives it" {
+  (count, is_stored) = (each(9, 10), each(false, true))
+  (left, right) = doubling(16, false)
+  var patterns = List.filled_by(count, n => {
+    tagged(left, "p({List.filled_by(10, at => if at == n { "?a" } else { "c" }).join(", ")})")
+  })
+
+  last = tagged(right, "p({List.filled(10, "c").join(", ")})")
+  patterns.push(last)
+  if is_stored { patterns.push((try overlap(patterns[0], last)).term) }
+
+  index = index_of(patterns)
+  expect too_large(() => index.ambiguities().size)?.right == if count == 10 { last } else { none }
 }
 
 // This can't be printed or ordered.
