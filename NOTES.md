@@ -12,7 +12,7 @@ There are none.
 6. Removing a pattern leaves every other pattern as it was, and its memory is used again.
 7. If I fill either side's bindings into that side, I get the overlap exactly, and every common instance of the two sides is an instance of it.
 8. If the report of ambiguities is empty, no subject has more than one most specific match. Every ambiguity that it lists has at least two rivals.
-9. Two terms that don't overlap never cause an error, and never take exponential time.
+9. Two terms that don't overlap never cause an error, and never take exponential time. The only errors are an overlap that's too large by itself, and a call's swollen overlaps passing their limit.
 10. A priority never changes which patterns match a subject, or their bindings.
 11. The best match is always the first of the matches.
 12. While every priority is 0, every answer is as it would be without priorities, and about as fast.
@@ -21,5 +21,5 @@ There are none.
 - An index numbers things with 31 bits. So it holds about two billion patterns or symbols, a pattern can have about that many nodes, and all of them together can have several billion. It panics beyond that.
 - An index keeps the room that its tree needed at its largest, for later patterns of about the same sizes.
 - `parse` reads `f()` as the constant `f`. A space is any of Unicode's white space. Other invisible characters, such as a file's byte order mark, are part of a name.
-- The limit on an overlap's size is for each overlap, and not for all of a call's together. The report fails on one that's too large even if it's stored.
-- If several overlaps are too large, the query's error has the pattern that ranks first, and the report's has any one of those pairs.
+- The report fails on an overlap that's too large even if it's stored.
+- If several overlaps are each too large, the query's error has the pattern that ranks first, and the report's has any one of those pairs.

@@ -8,6 +8,11 @@ import ./terms { Bindings, Term }
 // An overlap can have this many nodes, or as many as its two terms have together.
 const max_nodes = 1_000_000
 
+// One with more than this many times its two terms' nodes is swollen. One call's swollen overlaps
+// can have this many nodes together.
+const max_growth = 10
+const max_swollen_nodes = 5_000_000
+
 // The variables of `term` are named 1, 2 and so on, in the order that they first appear.
 pub type Overlap<S: Key + Copy + Owned> {
   pub readonly term: Term<S>,
@@ -36,30 +41,66 @@ pub fn overlap_of<S: Key + Copy + Owned>(left: Term<S>, right: Term<S>) -> Overl
   symbols = Symbols<S>.new()
   var graph = Graph<S>.new()
   sides = (graph.add(symbols, left), graph.add(symbols, right))
-  if not have_overlap(edit graph, sides.0, sides.1) { return none }
+  if overlap_size(edit graph, sides.0, sides.1) is none { return none }
 
   write_overlap(edit graph, sides.0, sides.1)
 }
 
-// Fails if they have one that's too large. This writes nothing out, and leaves the graph as it was.
-pub fn have_overlap<S: Key + Copy + Owned>(
+// Counts the nodes of the sides' overlap, if they have one, and fails if it's too large by itself.
+// This writes nothing out, and leaves the graph as it was.
+pub fn overlap_size<S: Key + Copy + Owned>(
   edit graph: Graph<S>,
   left: Side<S>,
   right: Side<S>,
-) -> Bool {
+) -> Int? {
   before = graph.checkpoint()
   measured = if graph.unify(left.root, right.root) { graph.size_of(left.root) } else { none }
   graph.undo(before)
 
-  size = measured else return false
+  size = try measured
   if size > max(max_nodes, left.size + right.size) {
     fail OverlapTooLarge { left: left.term, right: right.term }
   }
 
-  true
+  size
 }
 
-// The sides must have passed `have_overlap`. This leaves the graph as it was.
+// Whether two terms' overlap is too large by itself.
+pub fn is_too_large<S: Key + Copy + Owned>(left: Term<S>, right: Term<S>) -> Bool {
+  symbols = Symbols<S>.new()
+  var graph = Graph<S>.new()
+  sides = (graph.add(symbols, left), graph.add(symbols, right))
+  _ = overlap_size(edit graph, sides.0, sides.1) catch _ { return true }
+  false
+}
+
+// Adds up one call's swollen overlaps. Passing the limit doesn't fail until `finish`, since a later
+// overlap that's too large by itself takes precedence.
+pub type Tally<S: Key + Copy + Owned> {
+  swollen_nodes: Int = 0,
+  failure: OverlapTooLarge<S>? = none,
+}
+
+pub fn Tally.new() -> Tally<S> { Tally {} }
+
+// Returns whether the sides have an overlap to write out, which none do once the limit is passed.
+pub fn Tally.admit(edit self, edit graph: Graph<S>, left: Side<S>, right: Side<S>) -> Bool {
+  size = overlap_size(edit graph, left, right) else return false
+  if @failure is not none { return false }
+
+  if size > max_growth * (left.size + right.size) { @swollen_nodes += size }
+  if @swollen_nodes > max_swollen_nodes {
+    @failure = OverlapTooLarge { left: left.term, right: right.term }
+  }
+
+  @failure is none
+}
+
+pub fn Tally.finish(take self) {
+  if take @failure is some(failure) { fail failure }
+}
+
+// The sides must have an `overlap_size`. This leaves the graph as it was.
 pub fn write_overlap_term<S: Key + Copy + Owned>(
   edit graph: Graph<S>,
   left: Side<S>,

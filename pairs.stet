@@ -12,7 +12,7 @@ part places
 
 import random
 import ./graph { Checkpoint, Graph, Side, VertexId }
-import ./overlaps { have_overlap }
+import ./overlaps { Tally }
 import ./shapes { Step, first_position, fresh, is_repeat, is_variable, repeat }
 import ./symbols { Symbols }
 
@@ -52,7 +52,7 @@ type Readings<S: Key + Copy + Owned> {
 const pairs_per_pattern = 8
 
 // The patterns are oldest first, and their symbols all have codes. The pairs are sorted by their
-// newer pattern, and then by their older one.
+// newer pattern, and then by their older one. This fails if their overlaps would be too large.
 pub fn overlapping_pairs<S: Key + Copy + Owned>(
   edit graph: Graph<S>,
   symbols: Symbols<S>,
@@ -67,7 +67,7 @@ pub fn overlapping_pairs<S: Key + Copy + Owned>(
     rng: random.new(0),
   }
 
-  var pairs = List<Pair>(), pending = List<(Task, Frozen<Agenda>)>()
+  var pairs = List<Pair>(), tally = Tally<S>.new(), pending = List<(Task, Frozen<Agenda>)>()
   var left = List.filled_by(patterns.size, at => i32(at)), right = copy left, position: Size = 1
   var agenda = Frozen.of(Agenda { unread: [Place { position: 0, offset: 0 }] })
   loop {
@@ -81,7 +81,7 @@ pub fn overlapping_pairs<S: Key + Copy + Owned>(
         pending.push((Task { left: one, right: other, place, position, checkpoint }, agenda))
       })
     } else {
-      try_pairs(edit graph, patterns, left, right, edit pairs)
+      try_pairs(edit graph, patterns, left, right, edit tally, edit pairs)
     }
 
     (task, inherited) = pending.pop() else break
@@ -96,6 +96,7 @@ pub fn overlapping_pairs<S: Key + Copy + Owned>(
   }
 
   graph.undo(start)
+  tally.finish()
   pairs.sort_by(pair => (pair.newer, pair.older))
   pairs
 }
@@ -210,13 +211,14 @@ fn try_pairs<S: Key + Copy + Owned>(
   patterns: [Side<S>],
   left: [Id],
   right: [Id],
+  edit tally: Tally<S>,
   edit pairs: List<Pair>,
 ) {
   is_same = left.first() == right.first()
   for at, id in left {
     for other in if is_same { right[..at] } else { right } {
       (older, newer) = (min(id, other), max(id, other))
-      if have_overlap(edit graph, patterns[older], patterns[newer]) {
+      if tally.admit(edit graph, patterns[older], patterns[newer]) {
         pairs.push(Pair { newer, older })
       }
     }

@@ -1,4 +1,5 @@
 import random
+import ./overlaps { overlap_size }
 import ./shapes { acquire_shape }
 import ./terms { Term }
 
@@ -22,7 +23,7 @@ fn check_pairs(terms: [Term<Int>]) {
   var expected = List<Pair>()
   for newer, pattern in patterns {
     for older in 0..newer {
-      if have_overlap(edit graph, patterns[older], pattern) {
+      if overlap_size(edit graph, patterns[older], pattern) is not none {
         expected.push(Pair { newer: i32(newer), older: i32(older) })
       }
     }

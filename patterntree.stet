@@ -26,7 +26,7 @@ import ./meaning {
   preorder, turns_into,
 }
 import ./notation
-import ./overlaps { have_overlap, overlap_of, write_overlap, write_overlap_term }
+import ./overlaps { Tally, is_too_large, overlap_of, write_overlap, write_overlap_term }
 import ./pairs { overlapping_pairs }
 import ./proofs/composing { instances_chain, renamings_are_alike }
 import ./proofs/matching {
@@ -54,13 +54,20 @@ pub type ParseError = scan.ParseError
 pub fn parse(text: Str) -> Term<Text> fails ParseError { notation.parse(text) }
 
 // Two terms whose overlap would have more than a million nodes, and more than they have together.
+// Or else it's one of a call's swollen overlaps, which would have more than five million together.
+// An overlap is swollen if it has more than ten times the nodes of its two terms.
+//
 // It's declared here, since `catch` can't name a generic type by an alias.
 pub data OverlapTooLarge<S: Key + Copy + Owned> { left: Term<S>, right: Term<S> }
 
 // This leaves out the terms, since they may be huge and their symbols may not print.
 pub OverlapTooLarge<S: Key + Copy + Owned> is Shown {
   fn text(self) -> LogLine {
-    "the overlap of two terms would have more than a million nodes"
+    if is_too_large(@left, @right) {
+      "the overlap of two terms would have more than a million nodes"
+    } else {
+      "one call's swollen overlaps would have more than five million nodes together"
+    }
   }
 }
 
@@ -406,8 +413,8 @@ pub fn Index.instances(self, query: Term<S>) -> List<Match<S, Outcome>> {
   matches
 }
 
-// Finds every stored pattern that overlaps the query, most specific first. If an overlap is too
-// large, the failure has the query on its left.
+// Finds every stored pattern that overlaps the query, most specific first. If the overlaps are too
+// large, alone or together, the failure has the query on its left.
 pub fn Index.overlaps(self, query: Term<S>) -> List<OverlapMatch<S, Outcome>>
     fails OverlapTooLarge<S> {
   from self
@@ -418,12 +425,13 @@ pub fn Index.overlaps(self, query: Term<S>) -> List<OverlapMatch<S, Outcome>>
   leaves.sort_by(leaf => @trie.value(leaf).rank())
 
   // All of them are measured before any is written out, so that a failure is prompt.
-  var overlapping = List<(Leaf, Side<S>)>()
+  var overlapping = List<(Leaf, Side<S>)>(), tally = Tally<S>.new()
   for leaf in leaves {
     right = graph.add(@symbols, @trie.value(leaf).pattern)
-    if have_overlap(edit graph, left, right) { overlapping.push((leaf, right)) }
+    if tally.admit(edit graph, left, right) { overlapping.push((leaf, right)) }
   }
 
+  tally.finish()
   overlapping.map(((leaf, right)) => {
     stored = @trie.value(leaf)
     OverlapMatch {
@@ -435,7 +443,8 @@ pub fn Index.overlaps(self, query: Term<S>) -> List<OverlapMatch<S, Outcome>>
 }
 
 // Lists each ambiguity once, most specific first. Those that tie go by the first pair of patterns
-// that gives them. If an overlap is too large, the failure has the older pattern on its left.
+// that gives them. If the overlaps are too large, alone or together, the failure has the older
+// pattern on its left.
 pub fn Index.ambiguities(self) -> List<Ambiguity<S, Outcome>> fails OverlapTooLarge<S> {
   claim if succeeds {
     every found in result {

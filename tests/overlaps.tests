@@ -243,7 +243,17 @@ fn too_large(call: fn() -> Size fails OverlapTooLarge<Text>) -> OverlapTooLarge<
   none
 }
 
-test "nine of them aren't too large" {
+test "the failure's text says which limit was passed" {
+  (left, right) = doubling(17, false)
+  expect "{try too_large(() => index_of([left]).overlaps(right).size)}"
+    == "the overlap of two terms would have more than a million nodes"
+
+  (index, query) = (index_of(swollen_patterns(10)), swelling("?t"))
+  expect "{try too_large(() => index.overlaps(query).size)}"
+    == "one call's swollen overlaps would have more than five million nodes together"
+}
+
+test "nine overlaps of half a million nodes aren't too large" {
   (patterns, query) = (swollen_patterns(9), swelling("?t"))
   expect index_of(patterns).overlaps(query).map(found => size_of(found.overlap.term))
     == List.filled(9, 524_252)
