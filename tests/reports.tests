@@ -83,6 +83,24 @@ test "nor do rules of that shape that don't overlap" {
   expect quick_report(numbered(10_000, "f(aN, ?x, ?x)", "f(?x, bN, ?x)")) == []
 }
 
+// A list that has these items, and then anything.
+fn beginning(items: [Text], rest: Str = "?rest") -> Text {
+  items.map(item => "cons({item}, ").join("") + rest + ")".repeat(items.size)
+}
+
+test "a pattern for each length of list doesn't slow the report down" {
+  var rules =
+    List.filled_by(1000, length => parse(beginning(List.filled_by(length, at => "?a{at}"))))
+  expect quick_report(rules) == []
+
+  rules.push(parse("cons(a, ?rest)"))
+  expect quick_report(rules) == List.filled_by(998, at => {
+    length = 999 - at
+    items = List.filled_by(length, item => if item == 0 { "a" } else { "?{item}" })
+    beginning(items, "?{length}") + " [{length}, 1000]"
+  })
+}
+
 // Shuffles the parts and wraps them in symbols, in a way that depends only on the seed and their
 // number. A wrapper may have a constant or a variable of its own too.
 fn arranged(seed: u64, take parts: List<Text>) -> Text {
