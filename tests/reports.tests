@@ -1,7 +1,7 @@
 // Checks that the report is quick on the kinds of rules that people write, and right on them too.
 // A test counts CPU time in steps, so the machine's speed makes no difference.
 
-import patterntree { Index, Term, overlap, parse }
+import patterntree { Bindings, Index, Term, overlap, parse }
 import random
 import tasks
 
@@ -186,4 +186,26 @@ test "if repeats tell the rules apart, the report is quick wherever those are" (
 
   // Flags change the ambiguities' ranks, so their order is left to the other tests.
   expect quick_report(rules).sorted() == expected.sorted()
+}
+
+// Each rule fills in one variable of the one before, with a symbol or with another variable.
+test "rules that are all instances of one another are quick, whatever their shape" (seed: u64) {
+  var rng = random.new(seed), rules: List<Term<Text>> = [parse("?v0")], names: List<Text> = ["v0"]
+  for n in 1..150 {
+    name = names.remove(if rng.below(2) == 0 { names.size - 1 } else { rng.below(names.size) })
+    filling = if names.size > 2 and rng.below(10) == 0 {
+      parse("?{names[rng.below(names.size)]}")
+    } else {
+      added = List.filled_by(1 + rng.below(3), at => "v{n}_{at}")
+      names.extend(added)
+      parse("f{rng.below(3)}({added.map(each => "?{each}").join(", ")})")
+    }
+
+    var bindings = Bindings<Text>()
+    bindings.put(name, filling)
+    rules.push(rules[n - 1].substitute(bindings))
+  }
+
+  rng.shuffle(edit rules)
+  expect quick_report(rules) == []
 }
