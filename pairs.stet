@@ -12,12 +12,10 @@ part places
 
 import random
 import ./graph { Checkpoint, Graph, Side, VertexId }
+import ./nesting { Id, Nesting }
 import ./overlaps { Tally }
 import ./shapes { Step, first_position, fresh, is_repeat, is_variable, repeat }
 import ./symbols { Symbols }
-
-// A pattern's place in the list.
-type Id = i32
 
 pub data Pair { newer: Id, older: Id }
 
@@ -53,10 +51,13 @@ const pairs_per_pattern = 8
 
 // The patterns are oldest first, and their symbols all have codes. The pairs are sorted by their
 // newer pattern, and then by their older one. This fails if their overlaps would be too large.
+//
+// A pair may be left out if `generalizations_of` gives one of its patterns for the other.
 pub fn overlapping_pairs<S: Key + Copy + Owned>(
   edit graph: Graph<S>,
   symbols: Symbols<S>,
   patterns: [Side<S>],
+  generalizations_of: fn(Id) -> Set<Id>,
 ) -> List<Pair> {
   start = graph.checkpoint()
   var readings = Readings {
@@ -67,7 +68,8 @@ pub fn overlapping_pairs<S: Key + Copy + Owned>(
     rng: random.new(0),
   }
 
-  var pairs = List<Pair>(), tally = Tally<S>.new(), pending = List<(Task, Frozen<Agenda>)>()
+  var pairs = List<Pair>(), pending = List<(Task, Frozen<Agenda>)>()
+  var tally = Tally<S>.new(), nesting = Nesting.new(patterns.size)
   var left = List.filled_by(patterns.size, at => i32(at)), right = copy left, position: Size = 1
   var agenda = Frozen.of(Agenda { unread: [Place { position: 0, offset: 0 }] })
   loop {
@@ -81,7 +83,13 @@ pub fn overlapping_pairs<S: Key + Copy + Owned>(
         pending.push((Task { left: one, right: other, place, position, checkpoint }, agenda))
       })
     } else {
-      try_pairs(edit graph, patterns, left, right, edit tally, edit pairs)
+      each_pair(left, right, (older, newer) => {
+        if nesting.has(older, newer) { return }
+        if not tally.admit(edit graph, patterns[older], patterns[newer]) { return }
+
+        for id in [older, newer] { nesting.note_overlap(id, generalizations_of) }
+        if not nesting.has(older, newer) { pairs.push(Pair { newer, older }) }
+      })
     }
 
     (task, inherited) = pending.pop() else break
@@ -206,21 +214,10 @@ fn split(left: Parts, right: Parts, is_same: Bool, add: fn(take Group, take Grou
   }
 }
 
-fn try_pairs<S: Key + Copy + Owned>(
-  edit graph: Graph<S>,
-  patterns: [Side<S>],
-  left: [Id],
-  right: [Id],
-  edit tally: Tally<S>,
-  edit pairs: List<Pair>,
-) {
+// Gives each pair of one pattern from each group, just once.
+fn each_pair<E>(left: [Id], right: [Id], visit: fn(Id, Id) fails E) fails E {
   is_same = left.first() == right.first()
   for at, id in left {
-    for other in if is_same { right[..at] } else { right } {
-      (older, newer) = (min(id, other), max(id, other))
-      if tally.admit(edit graph, patterns[older], patterns[newer]) {
-        pairs.push(Pair { newer, older })
-      }
-    }
+    for other in if is_same { right[..at] } else { right } { visit(min(id, other), max(id, other)) }
   }
 }

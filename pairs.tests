@@ -19,7 +19,7 @@ fn check_pairs(terms: [Term<Int>]) {
   for term in terms { _ = acquire_shape(edit symbols, term) }
   for term in terms { patterns.push(graph.add(symbols, term)) }
 
-  pairs = overlapping_pairs(edit graph, symbols, patterns)
+  pairs = overlapping_pairs(edit graph, symbols, patterns, _ => Set())
   var expected = List<Pair>()
   for newer, pattern in patterns {
     for older in 0..newer {

@@ -455,10 +455,18 @@ pub fn Index.ambiguities(self) -> List<Ambiguity<S, Outcome>> fails OverlapTooLa
   proof parts_are_valid(@parts())
   proof own_symbols_keep_keys(@parts())
   var graph = Graph<S>.new(), patterns = List<Side<S>>()
-  for entry in @entries() { patterns.push(graph.add(@symbols, entry.pattern)) }
+  var all = @trie.stored_values()
+  all.sort_by_int(stored => stored.sequence)
+  for stored in all { patterns.push(graph.add(@symbols, stored.pattern)) }
+
+  anchors = @trie.anchors(@symbols)
+  pairs = overlapping_pairs(edit graph, @symbols, patterns, id => {
+    hits = @trie.anchored_generalizations(@symbols, anchors, all[id].pattern)
+    Set.of(hits.map(hit => i32(all.partition_point(each => each.sequence < hit.stored.sequence))))
+  })
 
   var seen = Set<List<Step>>(), found = List<(Int, Term<S>)>()
-  for pair in overlapping_pairs(edit graph, @symbols, patterns) {
+  for pair in pairs {
     invariant every each in found { @rule_for(each.1) is none }
 
     term = write_overlap_term(edit graph, patterns[pair.older], patterns[pair.newer])
@@ -468,7 +476,6 @@ pub fn Index.ambiguities(self) -> List<Ambiguity<S, Outcome>> fails OverlapTooLa
   }
 
   found.sort_by_int(((specificity, _)) => -specificity)
-  anchors = @trie.anchors(@symbols)
   var ambiguities = List<Ambiguity<S, Outcome>>()
   for (_, term) in take found {
     invariant every each in ambiguities {
