@@ -15,25 +15,47 @@ const first_budget = 16
 const budget_per_candidate = 2
 
 internal fn Trie.anchors<T: Owned, S: Key + Copy + Owned>(self, symbols: Symbols<S>) -> Anchors {
-  proved require @is_valid() and symbols.is_valid()
+  proved require @is_valid() and symbols.is_valid() and @has_keys(symbols)
   claim @is_anchored_by(result)
 
-  var anchors = Anchors { leaves: Map() }
+  // A lone variable generalizes every pattern.
   var search = @search(symbols, [fresh])
   _ = @advance(symbols, [fresh], edit search, Int.max_value())
-  for leaf in search.found {
-    var anchor = fresh
-    for step in @key(leaf) {
-      if not is_variable(step) and (anchor == fresh or symbols.is_rarer(step, anchor)) {
-        anchor = step
-      }
-    }
+  proof lone_variable_finds_every_leaf(self, symbols, search.found)
+  var anchors = Anchors { leaves: Map() }
+  for at, leaf in search.found {
+    invariant @has_leaves_of(anchors)
+    invariant every done in 0..at { @is_filed(anchors, search.found[done].id) }
 
-    anchors.leaves.get_or_insert(anchor, []).push(leaf)
+    anchors.add(anchor_of(symbols, @key(leaf)), leaf)
   }
 
   anchors
 }
+
+fn anchor_of<S: Key + Copy + Owned>(symbols: Symbols<S>, key: [Step]) -> Step {
+  claim can_anchor(result, key)
+
+  var anchor = fresh
+  for step in key {
+    invariant can_anchor(anchor, key)
+
+    if not is_variable(step) and (anchor == fresh or symbols.is_rarer(step, anchor)) {
+      anchor = step
+    }
+  }
+
+  anchor
+}
+
+fn Anchors.add(edit self, anchor: Step, leaf: Leaf) {
+  claim @group(anchor) == (old self).group(anchor) + [leaf]
+  claim every other: Step { other == anchor or @group(other) == (old self).group(other) }
+
+  @leaves.get_or_insert(anchor, []).push(leaf)
+}
+
+fn Anchors.group(self, anchor: Step) -> [Leaf] { @leaves.get(anchor) else [] }
 
 // Finds the leaves that match, in no particular order.
 internal fn Trie.anchored_generalizations<T: Owned, S: Key + Copy + Owned>(
@@ -52,37 +74,70 @@ internal fn Trie.anchored_generalizations<T: Owned, S: Key + Copy + Owned>(
   count = steps.keys().sum(step => anchors.group(step).size)
   if @generalizations(symbols, subject, count * budget_per_candidate) is some(hits) { return hits }
 
-  var candidates = Set<Leaf>()
-  for step in steps { candidates.extend(anchors.group(step)) }
-  @matching(symbols, candidates.keys(), subject)
+  candidates = anchors.leaves_under(steps)
+  proof fitting_keys_are_candidates(self, symbols, anchors, subject, steps, candidates)
+  @generalizations_among(symbols, candidates, subject)
 }
 
-fn Anchors.group(self, anchor: Step) -> [Leaf] { @leaves.get(anchor) else [] }
-
-// Every anchor that a match for this subject could have.
+// Gives every anchor that a match for this subject could have.
 fn anchors_in<S: Key + Copy + Owned>(symbols: Symbols<S>, subject: Term<S>) -> Set<Step> {
   proved require symbols.is_valid()
+  claim has_anchors_of(symbols, subject, result)
 
   var steps = Set.of([fresh])
-  for term in subject.subterms() {
+  for at, term in subject.subterms() {
+    invariant steps.has(fresh) and every done in 0..at {
+      preorder(subject)[done] is :variable(_) or steps.has(symbols.code_at(preorder(subject)[done]))
+    }
+
     if term is :symbol(symbol, children) { steps.add(symbols.find(symbol, children.size)) }
   }
 
   steps
 }
 
-// Tries each of these leaves in turn.
-fn Trie.matching<T: Owned, S: Key + Copy + Owned>(
+fn Anchors.leaves_under(self, steps: Set<Step>) -> List<Leaf> {
+  claim result.all_distinct(leaf => leaf)
+  claim every leaf: Leaf {
+    result.has(leaf) == any step: Step { steps.has(step) and @group(step).has(leaf) }
+  }
+
+  Set.of(steps.keys().flat_map(step => copy @group(step))).keys()
+}
+
+// Tries each candidate in turn. They have to include every key that fits.
+fn Trie.generalizations_among<T: Owned, S: Key + Copy + Owned>(
   self,
   symbols: Symbols<S>,
-  leaves: [Leaf],
+  candidates: [Leaf],
   subject: Term<S>,
 ) -> List<Hit<T>> {
   from self
+  proved require @is_valid() and symbols.is_valid()
+  proved require candidates.all_distinct(leaf => leaf) and every leaf in candidates { @has(leaf) }
+  proved require every id in 0..@rows.size {
+    if @fits(symbols, id, subject) {
+      any leaf in candidates { leaf.id == id }
+    }
+  }
+
+  claim @are_generalizations(symbols, subject, result)
 
   var reader = Reader.new(symbols, subject), hits = List<Hit<T>>()
-  for leaf in leaves {
-    if reader.fits(@key(leaf), 0, whole) { hits.push(Hit { leaf, stored: @value(leaf) }) }
+  spec start = reader
+  for at, leaf in candidates {
+    invariant reader.reads(symbols, subject) and reader.keeps(start, 0)
+    invariant @are_accepted(symbols, subject, hits)
+    invariant every id in 0..@rows.size { hit_count(hits, id) <= 1 }
+    invariant every later in at..candidates.size { hit_count(hits, candidates[later].id) == 0 }
+    invariant every done in 0..at {
+      if @fits(symbols, candidates[done].id, subject) { hit_count(hits, candidates[done].id) == 1 }
+    }
+
+    key = @key(leaf)
+    proof reading_is_kept(start, reader, [], 0, whole)
+    proof longer_steps_read_alike(reader, [], key, whole)
+    if reader.fits(key, 0, whole) { hits.push(Hit { leaf, stored: @value(leaf) }) }
   }
 
   hits
@@ -90,18 +145,39 @@ fn Trie.matching<T: Owned, S: Key + Copy + Owned>(
 
 // The claims above are written in these words, which are never compiled.
 
-// Whether these are stored leaves, and each one is under an anchor that its key could have.
+// Whether each stored key is some pattern's.
+pub spec fn Trie.has_keys<T: Owned, S: Key + Copy + Owned>(self, symbols: Symbols<S>) -> Bool {
+  every row in @rows {
+    row.block == 0 or any pattern: Term<S> { is_key_of(symbols, row.key, pattern) }
+  }
+}
+
+// Whether these are just the stored leaves, and each is under an anchor that its key can have.
 pub spec fn Trie.is_anchored_by(self, anchors: Anchors) -> Bool {
-  (every anchor: Step {
+  @has_leaves_of(anchors) and every id, row in @rows { row.block == 0 or @is_filed(anchors, id) }
+}
+
+spec fn Trie.has_leaves_of(self, anchors: Anchors) -> Bool {
+  every anchor: Step {
     every leaf in anchors.group(anchor) { @has(leaf) }
-  })
-    and every id, row in @rows {
-      row.block == 0 or any anchor: Step {
-        can_anchor(anchor, row.key) and any leaf in anchors.group(anchor) { leaf.id == id }
-      }
-    }
+  }
+}
+
+spec fn Trie.is_filed(self, anchors: Anchors, id: Int) -> Bool {
+  0 <= id < @rows.size and any anchor: Step {
+    can_anchor(anchor, @rows[id].key) and any leaf in anchors.group(anchor) { leaf.id == id }
+  }
 }
 
 spec fn can_anchor(anchor: Step, key: [Step]) -> Bool {
   anchor == fresh or (anchor >= 0 and key.has(anchor))
+}
+
+spec fn has_anchors_of<S: Key + Copy + Owned>(
+  symbols: Symbols<S>,
+  subject: Term<S>,
+  steps: Set<Step>,
+) -> Bool {
+  steps.has(fresh)
+    and every term in preorder(subject) { term is :variable(_) or steps.has(symbols.code_at(term)) }
 }

@@ -8,6 +8,7 @@ part anchors
 part branches
 part generalizations
 part instances
+part proofs/anchors
 part proofs/branches
 part proofs/generalizations
 part proofs/instances
@@ -18,6 +19,7 @@ import ./blocks { Block, Blocks, Contents, start_of }
 import ./comparing { arity_of, subterm_lies_there }
 import ./cursors { Cursor }
 import ./graph { Checkpoint, Graph, VertexId }
+import ./meaning { preorder }
 import ./nodes { Edge, Link, Nodes, has_step, links_are_known, nowhere }
 import ./proofs/matching { step_reads_its_subterm }
 import ./reader {
@@ -25,7 +27,7 @@ import ./reader {
   whole,
 }
 import ./shapes { Step, fresh, is_variable }
-import ./spelling { accept, children_of, fit, fits_at, is_key_of }
+import ./spelling { accept, children_of, fit, fits_at, is_key_of, unread }
 import ./symbols { Symbols, unknown }
 import ./terms { Term }
 
