@@ -155,6 +155,21 @@ test "if one place tells the rules apart, their rivals are quick to find" (seed:
   expect quick_report(rules) == expected
 }
 
+// The last 64 rules generalize all the others, so each overlap has too many matches to compare in
+// pairs. Finding and ranking those is allowed for.
+test "rivals are quick to pick out from dozens of matches too" {
+  (all_on, tags) = (flags(0xffff, 16).join(", "), "tags({flags(63, 6).join(", ")})")
+  var rules =
+    List.filled_by(8000, n => parse("msg(opts({flags(n, 16).join(", ")}), user({n}), {tags})"))
+  rules.push(parse("msg(opts({all_on}), ?who, {tags})"))
+  for bits in 0..64 {
+    rules.push(parse("msg(?opts, ?who, tags({flags(bits, 6).join(", ")}))"))
+  }
+
+  expect quick_report(rules, time_per_node: 12us)
+    == List.filled_by(8000, n => "msg(opts({all_on}), user({n}), {tags}) [8000, {n}]")
+}
+
 // The parts of two rules that are stored for each N. They overlap no rule that has another N, but
 // that only shows once their repeats are filled in.
 const rivals_by_repeats: List<(Text, Text)> = [
