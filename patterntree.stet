@@ -461,7 +461,7 @@ pub fn Index.ambiguities(self) -> List<Ambiguity<S, Outcome>> fails OverlapTooLa
 
   anchors = @trie.anchors(@symbols)
   pairs = overlapping_pairs(edit graph, @symbols, patterns, id => {
-    hits = @trie.anchored_generalizations(@symbols, anchors, all[id].pattern)
+    hits = @hits(all[id].pattern, anchors)
     Set.of(hits.map(hit => i32(all.partition_point(each => each.sequence < hit.stored.sequence))))
   })
 
@@ -482,7 +482,7 @@ pub fn Index.ambiguities(self) -> List<Ambiguity<S, Outcome>> fails OverlapTooLa
       @rule_for(each.overlap) is none and @are_rivals(each.rivals, each.overlap)
     }
 
-    rivals = @rivals(anchors, term)
+    rivals = @rivals(term, anchors)
     ambiguities.push(Ambiguity { overlap: term, rivals })
   }
 
@@ -490,15 +490,12 @@ pub fn Index.ambiguities(self) -> List<Ambiguity<S, Outcome>> fails OverlapTooLa
 }
 
 // Does the work of `most_specific` without the bindings, which would borrow the subject.
-fn Index.rivals(self, anchors: Anchors, subject: Term<S>) -> List<Entry<S, Outcome>> {
+fn Index.rivals(self, subject: Term<S>, anchors: Anchors) -> List<Entry<S, Outcome>> {
   from self
   proved require @trie.is_anchored_by(anchors)
   claim @are_rivals(result, subject)
 
-  var hits = @trie.anchored_generalizations(@symbols, anchors, subject)
-  proof accepted_keys_are_the_matches(self, subject, hits)
-  hits.sort_by(hit => hit.stored.rank())
-  winners = @ordered_winners_among(hits, proof_only(subject))
+  winners = @ordered_winners(subject, anchors)
   prove every hit in winners {
     @gives(hit.stored.pattern, hit.stored.outcome)
       and @sequence_of(hit.stored.pattern) == hit.stored.sequence
@@ -511,21 +508,32 @@ fn Index.rivals(self, anchors: Anchors, subject: Term<S>) -> List<Entry<S, Outco
   winners.map(hit => hit.stored.entry())
 }
 
-// Finds the patterns that match, in no particular order.
-fn Index.hits(self, subject: Term<S>) -> List<Hit<S, Outcome>> {
+// Finds the patterns that match, in no particular order. Only the report has anchors, since making
+// them reads every pattern.
+fn Index.hits(self, subject: Term<S>, anchors: read Anchors? = none) -> List<Hit<S, Outcome>> {
   from self
+  proved require @can_use(anchors)
   claim @are_all_hits(subject, result) and result.all_distinct(hit => hit.leaf.id)
 
-  hits = @trie.generalizations(@symbols, subject, Int.max_value()) else panic("there's no limit")
+  hits = match anchors {
+    some(own) => @trie.anchored_generalizations(@symbols, own, subject)
+    none => @trie.generalizations(@symbols, subject, Int.max_value()) else panic("it has no limit")
+  }
+
   proof accepted_keys_are_the_matches(self, subject, hits)
   hits
 }
 
-fn Index.ranked_hits(self, subject: Term<S>) -> List<Hit<S, Outcome>> {
+fn Index.ranked_hits(
+  self,
+  subject: Term<S>,
+  anchors: read Anchors? = none,
+) -> List<Hit<S, Outcome>> {
   from self
+  proved require @can_use(anchors)
   claim @are_all_hits(subject, result) and is_descending(result)
 
-  var hits = @hits(subject)
+  var hits = @hits(subject, anchors)
   hits.sort_by(hit => hit.stored.rank())
   hits
 }

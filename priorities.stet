@@ -63,23 +63,18 @@ inline fn Index.place_for(
 }
 
 // No winner is an instance of another, so these go by preference alone.
-fn Index.ordered_winners(self, subject: Term<S>) -> List<Hit<S, Outcome>> {
-  from self
-  claim @are_all_winners(subject, result) and are_by_preference(result)
-
-  @ordered_winners_among(@ranked_hits(subject), proof_only(subject))
-}
-
-fn Index.ordered_winners_among(
+fn Index.ordered_winners(
   self,
-  take hits: List<Hit<S, Outcome>>,
-  subject: ProofOnly<Term<S>>,
+  subject: Term<S>,
+  anchors: read Anchors? = none,
 ) -> List<Hit<S, Outcome>> {
-  proved require @are_all_hits(subject, hits) and is_descending(hits)
+  from self
+  proved require @can_use(anchors)
   claim @are_all_winners(subject, result) and are_by_preference(result)
 
+  hits = @ranked_hits(subject, anchors)
   spec all = hits
-  var winners = @winners(hits)
+  var winners = @winners(hits, anchors)
   proof winners_have_no_narrower_match(self, subject, all, winners)
   winners.sort_by(hit => hit.stored.preference())
   winners

@@ -6,8 +6,13 @@ part of patterntree
 const max_hits_to_pair = 32
 
 // The hits have to be ranked, and stay in that order.
-fn Index.winners(self, take hits: List<Hit<S, Outcome>>) -> List<Hit<S, Outcome>> {
-  proved require @are_ranked_hits(hits)
+fn Index.winners(
+  self,
+  take hits: List<Hit<S, Outcome>>,
+  anchors: read Anchors?,
+) -> List<Hit<S, Outcome>> {
+  from hits, self
+  proved require @are_ranked_hits(hits) and @can_use(anchors)
   claim are_winners(old hits, (old hits).size, result)
 
   if hits.size <= 1 {
@@ -15,7 +20,11 @@ fn Index.winners(self, take hits: List<Hit<S, Outcome>>) -> List<Hit<S, Outcome>
     return hits
   }
 
-  if hits.size <= max_hits_to_pair { @winners_by_pairs(hits) } else { @winners_by_search(hits) }
+  if hits.size <= max_hits_to_pair {
+    @winners_by_pairs(hits)
+  } else {
+    @winners_by_search(hits, anchors)
+  }
 }
 
 // Compares each hit with the winners before it. If any hit is a strict instance of it, one of those
@@ -69,8 +78,13 @@ inline fn Index.is_narrower(
 }
 
 // Searches the tree for each winner's generalizations, which come after it.
-fn Index.winners_by_search(self, take hits: List<Hit<S, Outcome>>) -> List<Hit<S, Outcome>> {
-  proved require @are_ranked_hits(hits)
+fn Index.winners_by_search(
+  self,
+  take hits: List<Hit<S, Outcome>>,
+  anchors: read Anchors?,
+) -> List<Hit<S, Outcome>> {
+  from hits
+  proved require @are_ranked_hits(hits) and @can_use(anchors)
   claim are_winners(old hits, (old hits).size, result)
 
   spec all = hits
@@ -85,7 +99,7 @@ fn Index.winners_by_search(self, take hits: List<Hit<S, Outcome>>) -> List<Hit<S
     if ruled_out.has(hit.leaf.id) { continue }
 
     spec before = ruled_out
-    if hit.stored.specificity != lowest { @rule_out(hit.stored.pattern, edit ruled_out) }
+    if hit.stored.specificity != lowest { @rule_out(hit.stored.pattern, anchors, edit ruled_out) }
     prove every later in at + 1..all.size {
       ruled_out.has(all[later].leaf.id)
         == (before.has(all[later].leaf.id)
@@ -101,7 +115,8 @@ fn Index.winners_by_search(self, take hits: List<Hit<S, Outcome>>) -> List<Hit<S
 }
 
 // Adds the ids of a pattern's generalizations.
-inline fn Index.rule_out(self, pattern: Term<S>, edit ids: Set<i32>) {
+inline fn Index.rule_out(self, pattern: Term<S>, anchors: read Anchors?, edit ids: Set<i32>) {
+  proved require @can_use(anchors)
   claim every hit: Hit<S, Outcome> {
     if @trie.is_hit(hit) {
       ids.has(hit.leaf.id)
@@ -109,7 +124,7 @@ inline fn Index.rule_out(self, pattern: Term<S>, edit ids: Set<i32>) {
     }
   }
 
-  generals = @hits(pattern)
+  generals = @hits(pattern, anchors)
   for at, general in generals {
     invariant every id: i32 {
       ids.has(id) == ((old ids).has(id) or any done in 0..at { generals[done].leaf.id == id })

@@ -13,6 +13,10 @@ spec fn is_descending<S: Key + Copy + Owned, Outcome: Owned>(hits: [Hit<S, Outco
   }
 }
 
+spec fn Index.can_use(self, anchors: Anchors?) -> Bool {
+  if anchors is some(own) { @trie.is_anchored_by(own) } else { true }
+}
+
 spec fn Index.is_hit(self, hit: Hit<S, Outcome>, subject: Term<S>) -> Bool {
   @trie.is_hit(hit) and is_instance(subject, hit.stored.pattern)
 }

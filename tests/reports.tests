@@ -92,7 +92,7 @@ test "a pattern for each length of list doesn't slow the report down" {
   expect quick_report(rules) == []
 
   rules.push(parse("cons(a, ?rest)"))
-  expect quick_report(rules) == List.filled_by(998, at => {
+  expect quick_report(rules, time_per_node: 5us) == List.filled_by(998, at => {
     length = 999 - at
     items = List.filled_by(length, item => if item == 0 { "a" } else { "?{item}" })
     beginning(items, "?{length}") + " [{length}, 1000]"
