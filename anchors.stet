@@ -126,8 +126,7 @@ fn Trie.generalizations_among<T: Owned, S: Key + Copy + Owned>(
   var reader = Reader.new(symbols, subject), hits = List<Hit<T>>()
   spec start = reader
   for at, leaf in candidates {
-    invariant reader.reads(symbols, subject) and reader.keeps(start, 0)
-    invariant @are_accepted(symbols, subject, hits)
+    // No leaf is found twice, and each candidate so far that fits has been found.
     invariant every id in 0..@rows.size { hit_count(hits, id) <= 1 }
     invariant every later in at..candidates.size { hit_count(hits, candidates[later].id) == 0 }
     invariant every done in 0..at {
@@ -136,7 +135,6 @@ fn Trie.generalizations_among<T: Owned, S: Key + Copy + Owned>(
 
     key = @key(leaf)
     proof reading_is_kept(start, reader, [], 0, whole)
-    proof longer_steps_read_alike(reader, [], key, whole)
     if reader.fits(key, 0, whole) { hits.push(Hit { leaf, stored: @value(leaf) }) }
   }
 

@@ -10,13 +10,6 @@ proof fn lone_variable_finds_every_leaf<T: Owned, S: Key + Copy + Owned>(
   require trie.has_keys(symbols), trie.has_found(symbols, [fresh], found)
   claim every id, row in trie.rows {
     row.block == 0 or any leaf in found { leaf.id == id }
-  } by {
-    prove every pattern: Term<S> {
-      if row.block != 0 and is_key_of(symbols, row.key, pattern) { leaf_count(found, id) == 1 }
-    } by {
-      prove fits_at(symbols, [fresh], 0, pattern)
-      prove trie.is_wanted(symbols, [fresh], id, pattern)
-    }
   }
 }
 
@@ -43,8 +36,6 @@ proof fn subject_has_the_anchor<S: Key + Copy + Owned>(
   require fit(symbols, key, subject), has_anchors_of(symbols, subject, steps)
   claim every at in 0..key.size { key[at] < 0 or steps.has(key[at]) } by {
     unread_terms_are_subterms(key, at, subject)
-    prove fits_at(symbols, key, at, subject)
-    prove preorder(subject).has(unread(key, at, subject)[0])
   }
 }
 
@@ -69,6 +60,5 @@ proof fn fitting_keys_are_candidates<T: Owned, S: Key + Copy + Owned>(
     }
   } by {
     subject_has_the_anchor(symbols, trie.rows[id].key, subject, steps)
-    prove trie.is_filed(anchors, id)
   }
 }
