@@ -23,6 +23,9 @@ pub data Pair { newer: Id, older: Id }
 // either the same group, or have no pattern in common. Each pair is in at most one task.
 type Task { left: Group, right: Group, place: Place, position: Size, checkpoint: Checkpoint }
 
+// The tasks that are left from one split. The last to be done takes the agenda without copying it.
+type Fork { tasks: List<Task>, agenda: Agenda }
+
 // `step` is what these patterns ask of the other group at the task's place.
 type Group { ids: List<Id>, step: Step }
 
@@ -68,20 +71,22 @@ pub fn overlapping_pairs<S: Key + Copy + Owned>(
     rng: random.new(0),
   }
 
-  var pairs = List<Pair>(), pending = List<(Task, Frozen<Agenda>)>()
+  var pairs = List<Pair>(), forks = List<Fork>()
   var tally = Tally<S>.new(), nesting = Nesting.new(patterns.size)
   var left = List.filled_by(patterns.size, at => i32(at)), right = copy left, position: Size = 1
-  var agenda = Frozen.of(Agenda { unread: [Place { position: 0, offset: 0 }] })
+  var agenda = Agenda { unread: [Place { position: 0, offset: 0 }] }
   loop {
     if readings.should_split(left, right, position)
-        and agenda.edit_value(own => readings.choose(edit graph, edit own, left, right, position))
-          is some(place) {
+        and readings.choose(edit graph, edit agenda, left, right, position) is some(place) {
       checkpoint = graph.checkpoint()
       ours = readings.parts(graph, left, place, position)
       theirs = readings.parts(graph, right, place, position)
+      var tasks = List<Task>()
       split(ours, theirs, left[0] == right[0], (one, other) => {
-        pending.push((Task { left: one, right: other, place, position, checkpoint }, agenda))
+        tasks.push(Task { left: one, right: other, place, position, checkpoint })
       })
+
+      if not tasks.is_empty() { forks.push(Fork { tasks, agenda }) }
     } else {
       each_pair(left, right, (older, newer) => {
         if nesting.has(older, newer) { return }
@@ -92,15 +97,21 @@ pub fn overlapping_pairs<S: Key + Copy + Owned>(
       })
     }
 
-    (task, inherited) = pending.pop() else break
+    var fork = forks.pop() else break
+    task = fork.tasks.pop() else panic("a fork is dropped with its last task")
     graph.undo(task.checkpoint)
     left = readings.follow(edit graph, task.left.ids, task, task.right)
     right = readings.follow(edit graph, task.right.ids, task, task.left)
     position = task.position + 1
-    agenda = inherited
-    if readings.should_split(left, right, position) {
-      agenda.edit_value(own => own.advance(symbols, task))
+    should_split = readings.should_split(left, right, position)
+    if fork.tasks.is_empty() {
+      agenda = take fork.agenda
+    } else {
+      agenda = if should_split { copy fork.agenda } else { Agenda { unread: [] } }
+      forks.push(fork)
     }
+
+    if should_split { agenda.advance(symbols, task) }
   }
 
   graph.undo(start)
