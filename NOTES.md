@@ -12,10 +12,12 @@ There are none.
 6. Removing a pattern leaves every other pattern as it was, and its memory is used again.
 7. If I fill either side's bindings into that side, I get the overlap exactly, and every common instance of the two sides is an instance of it.
 8. If the report of ambiguities is empty, no subject has more than one most specific match. Every ambiguity that it lists has at least two rivals.
-9. Two terms that don't overlap never cause an error, and never take exponential time. The only errors are an overlap that's too large by itself, and a call's swollen overlaps passing their limit.
+9. Two terms that don't overlap never cause an error, and never take exponential time.
 10. A priority never changes which patterns match a subject, or their bindings.
 11. The best match is always the first of the matches.
 12. While every priority is 0, every answer is as it would be without priorities, and about as fast.
+13. A call fails only if an overlap is too large by itself, or its swollen overlaps pass their limit together.
+14. On rules with optional flags and a user, or left and right identity rules, the report's time grows about in step with their number, however their children are ordered and whatever symbols wrap them.
 
 ## Other rules
 - An index numbers things with 31 bits. So it holds about two billion patterns or symbols, a pattern can have about that many nodes, and all of them together can have several billion. It panics beyond that.
@@ -23,3 +25,4 @@ There are none.
 - `parse` reads `f()` as the constant `f`. A space is any of Unicode's white space. Other invisible characters, such as a file's byte order mark, are part of a name.
 - The report fails on an overlap that's too large even if it's stored.
 - If several overlaps are each too large, the query's error has the pattern that ranks first, and the report's has any one of those pairs.
+- `OverlapTooLarge` prints a different sentence for each of the two limits.

@@ -87,7 +87,9 @@ An `Overlap` has its `term`, whose variables are `?1`, `?2` and so on in order o
 
 Each result of `index.overlaps(query)` has the stored `pattern`, its `outcome` and the `overlap`, with `query_bindings()` and `pattern_bindings()`.
 
-**Size.** Small terms can have a huge overlap. If one would have more than a million nodes, and also more than its two terms have together, `overlap`, `overlaps` and `ambiguities` promptly fail with `OverlapTooLarge`. Its `left` and `right` are the two terms, with the query or the older pattern on the left. Catch it with `catch OverlapTooLarge(failure) { … }`. Terms that don't overlap never cause this.
+**Size.** Small terms can have a huge overlap. If one would have more than a million nodes, and also more than its two terms have together, `overlap`, `overlaps` and `ambiguities` promptly fail with `OverlapTooLarge`. Its `left` and `right` are the two terms, with the query or the older pattern on the left. Catch it with `catch OverlapTooLarge(failure) { … }`.
+
+An overlap is *swollen* if it has more than ten times the nodes of its two terms together. If one call's swollen overlaps would together have more than five million nodes, it fails in the same way, with the two terms of any one of them. In the report each pair counts, even if its overlap is stored or another pair gives it too. An overlap that's too large by itself takes precedence, so every pair is still measured, but none is written out. Overlaps that aren't swollen have no limit together, and terms that don't overlap never cause either failure.
 
 ## Ambiguities
 An ambiguity is an overlap of two stored patterns that isn't stored itself, under any names. `ambiguities()` lists each one once. If there are none, no subject has more than one most specific match.
@@ -145,10 +147,21 @@ bench/overlaps.stet times `ambiguities` and `overlaps` on 20,000 patterns that e
 | `f(aN, ?x, cN)` and `f(?x, bN, cN)`, for each N | 10,000 | 20 ms | 8 µs |
 | The same, inside two more symbols | 10,000 | 30 ms | 600 µs |
 | `f(?x, ?x, aN)` and `f(aN, ?y, ?y)` | 10,000 | 20 ms | 150 µs |
+| `mul(eN, ?x, ?x)` and `mul(?x, eN, ?x)` | 10,000 | 30 ms | 500 µs |
+| `msg(opts(…), user(N))`, with 16 flags that are each `on` or a variable | 0 | 50 ms | 60 µs |
+| The same, and a rule for every user that has all its flags on | 20,000 | 0.2 s | 60 µs |
 | Random, with about 16 overlaps each | 121,000 | 0.9 s | 60 µs |
 | 30 children, of which a random half are variables | 43,000 | 1 s | 1,000 µs |
 
-`overlaps` falls back on the top two levels as `instances` does. So it's slowest when many patterns are alike there, and differ first where the query has a variable. The report is slowest when no one place tells many patterns apart, as in the last row.
+`overlaps` falls back on the top two levels as `instances` does. So it's slowest when many patterns are alike there, and differ first where the query has a variable. The query's size matters too, and those in the table are small. A stored pattern's repeated variable has parts of the query compared, and that's done again for each pattern, so at worst the time is the query's size times the number of patterns. With 2,000 patterns `f(aN, ?x, ?x)`, the query `f(?z, A, B)` takes about 4 s to find nothing, if A and B are lists of 50,000 items that differ only at the end.
+
+The report looks for the places that tell your patterns apart, so on rules like those with flags or identities above, its time grows in step with their number, whatever their children's order or the symbols around them. These kinds stay slow, and there may be others:
+- **Many pairs overlap.** Each pair's overlap is written out, even if it's stored or another pair gives it. A million small ones take about 1 s.
+- **Large patterns are instances of many others.** Those pairs aren't written out, but each is matched. A pattern for each length of list takes 0.5 s up to 1,000 and 3 s up to 2,000, and two or three times that if the lists nest to the left.
+- **No one place tells many patterns apart,** as in the table's last row.
+- **Patterns fail to overlap only because a variable would have to contain itself.** Those pairs may each be tried. 20,000 of `f(?x, aN, p(?x, ?x))` and `f(p(?y, aN), ?z, ?y)` take 10 s.
+- **Many ambiguities match the beginnings of many patterns, and have no rare symbol.** Their rivals are then slow to find. The rule for every user takes about 30 s if each user is spelled in digits, as in `user(0, 4, 2, 1, 7)`.
+- **An ambiguity has thousands of rivals,** which cost what they do in `most_specific`.
 
 ## What's proved
 These hold for every index, whatever was stored and removed before.
@@ -174,10 +187,10 @@ The claims are on the calls in patterntree.stet, and proved.stet has those about
 
 ## What's only tested
 - **That calls return.** Indexes into the tree and the limits on sizes are checked at run time, and would panic. Every call is compared with trying each pattern in turn (tests/plain.tests), through random changes and priorities, on every small term, and on crowded indexes and wide terms. Other tests have terms 200,000 deep, and thousands of patterns that all match at once.
-- **`overlap` and `overlaps`:** the overlap itself, its names and bindings, which patterns the query finds, their order, and the limit on size. They're compared with a plain version on every pair of small terms and through random changes, and checked against common instances directly.
+- **`overlap` and `overlaps`:** the overlap itself, its names and bindings, which patterns the query finds, their order, and the limits on size. They're compared with a plain version on every pair of small terms and through random changes, and checked against common instances directly.
 - **Which ambiguities are listed,** that each comes once and in order, and that each has two rivals. The report is compared with trying every pair, with and without priorities. Other tests settle it until it's empty, and then look for a subject with two most specific matches.
 - **That memory is used again,** for each part and for a whole index. Once its patterns are gone it holds nothing of them, and a steady turnover of patterns needs no more room.
-- **Limits on work,** for a few kinds of index (tests/work.tests): that other patterns don't slow a call down much, that the report doesn't try every pair, and that one priority doesn't have thousands of matches compared unless they wait for it.
+- **Limits on work,** for a few kinds of index (tests/work.tests and tests/reports.tests): that other patterns don't slow a call down much, that the report doesn't try every pair however flags and identity rules are ordered and wrapped, that it doesn't unify every pattern with all its generalizations, and that one priority doesn't have thousands of matches compared unless they wait for it.
 - **`parse` and printing.**
 
 Otherwise, speed is only measured, by the programs in bench/.
