@@ -1,23 +1,17 @@
 # Notes
 
-## Open questions
-There are none.
-
 ## Rules that must always hold
-1. A query finds exactly the patterns that I'd find by trying each stored pattern in turn, each one once, whatever I've added and removed before. That includes the query for overlaps.
+1. A query finds exactly the patterns that I'd find by trying each stored pattern in turn, each one once and with the same bindings, whatever I've added and removed before, and whatever their priorities. That includes the query for overlaps.
 2. A variable that appears twice only matches two equal subtrees.
 3. If I fill a match's bindings into the general side, I get the specific side back exactly.
 4. Patterns that differ only in their variables' names are the same pattern, and no others are.
-5. A strict instance always ranks ahead of its generalization, whichever I stored first, and whatever their priorities.
-6. Removing a pattern leaves every other pattern as it was, and its memory is used again.
-7. If I fill either side's bindings into that side, I get the overlap exactly, and every common instance of the two sides is an instance of it.
-8. If the report of ambiguities is empty, no subject has more than one most specific match. Every ambiguity that it lists has at least two rivals.
-9. Two terms that don't overlap never cause an error, and never take exponential time.
-10. A priority never changes which patterns match a subject, or their bindings.
-11. The best match is always the first of the matches.
-12. While every priority is 0, every answer is as it would be without priorities, and about as fast.
-13. A call fails only if an overlap is too large by itself, or its swollen overlaps pass their limit together.
-14. On rules with optional flags and a user, or left and right identity rules, the report's time grows about in step with their number, however their children are ordered and whatever symbols wrap them.
+5. A strict instance always ranks ahead of its generalization, whichever I stored first, and whatever their priorities. While every priority is 0, matches go by rank alone.
+6. The best match is always the first of the matches.
+7. Removing a pattern leaves every other pattern as it was, and its memory is used again.
+8. If I fill either side's bindings into that side, I get the overlap exactly, and every common instance of the two sides is an instance of it.
+9. If the report of ambiguities is empty, no subject has more than one most specific match. Every ambiguity that it lists has at least two rivals.
+10. A call fails only if an overlap is too large by itself, or its swollen overlaps pass their limit together. So two terms that don't overlap never cause an error, and they never take exponential time either.
+11. On rules with optional flags and a user, or left and right identity rules, the report's time grows about in step with their number, however their children are ordered and whatever symbols wrap them.
 
 ## Other rules
 - An index numbers things with 31 bits. So it holds about two billion patterns or symbols, a pattern can have about that many nodes, and all of them together can have several billion. It panics beyond that.
