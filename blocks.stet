@@ -122,20 +122,6 @@ fn class_of(size: Size) -> (Int, Int) {
   (largest_exact + bits, 1 << bits)
 }
 
-// Counts the words of the blocks that haven't been freed, by going through those that have.
-pub fn Blocks.words_in_use(self) -> Int {
-  var units = @words.size / unit - 1
-  for class, first in @vacant {
-    var block = first
-    while block != 0 {
-      units -= if class <= largest_exact { class } else { 1 << (class - largest_exact) }
-      block = @words[start_of(block)]
-    }
-  }
-
-  unit * units
-}
-
 pub spec fn zeros(size: Size) -> [i32] {
   claim result.size == size and every i in 0..size { result[i] == 0 }
 

@@ -24,7 +24,7 @@ test "blocks start empty, don't overlap, and are used again" (changes: List<Chan
 
   room = blocks.words.size
   for (block, size) in held { blocks.free(block, size) }
-  expect blocks.words_in_use() == 0
+  expect words_in_use(blocks) == 0
   for (_, size) in held { _ = blocks.allocate(size) }
   expect blocks.words.size == room
 }

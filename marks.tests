@@ -7,10 +7,6 @@ fn marks_for(edit symbols: Symbols<Text>, text: Str) -> Marks {
   marks_of(symbols, shape.steps, proof_only(pattern))
 }
 
-fn passes_for(marks: Marks, wanted: Marks) -> Bool {
-  List.filled_by(column_count, at => at).all(at => wanted[at] == 0 or wanted[at] == marks[at])
-}
-
 test "marks tell patterns apart by their top two levels, and by equal first children" {
   (query, pattern, passes) = each(
     ("f(?x, g(?y, a))", "f(h(b), g(h(b), a))", true),

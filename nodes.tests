@@ -1,4 +1,5 @@
 import random
+import ./blocks { words_in_use }
 
 test "a node agrees with a Map as it fills and empties" (seed: u64) {
   var rng = random.new(seed), nodes = Nodes.new(), model = Map<Step, Link>()
@@ -29,5 +30,5 @@ test "a node agrees with a Map as it fills and empties" (seed: u64) {
   }
 
   nodes.free(node)
-  expect nodes.blocks.words_in_use() == 0
+  expect words_in_use(nodes.blocks) == 0
 }

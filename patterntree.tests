@@ -1,16 +1,11 @@
-// Each pattern's outcome is its place in the list.
-fn index_of(patterns: [Str]) -> Index<Text, Int> {
-  var index = Index<Text, Int>.new()
-  for at, pattern in patterns { index.insert(parse(pattern), at) }
-  index
-}
+import ./tests/helpers { index_of_texts }
 
-fn listed(index: Index<Text, Int>) -> List<Text> {
+fn entry_texts(index: Index<Text, Int>) -> List<Text> {
   index.entries().map(entry => "{entry.pattern} -> {entry.outcome}")
 }
 
 test "a pattern is found under any variable names" {
-  index = index_of(["pair(?x, ?x)", "pair(?x, ?y)"])
+  index = index_of_texts(["pair(?x, ?x)", "pair(?x, ?y)"])
   expect index.size == 2
   expect index.get(parse("pair(?b, ?b)"))?.outcome == 0
   expect index.get(parse("pair(?y, ?x)"))?.outcome == 1
@@ -18,33 +13,33 @@ test "a pattern is found under any variable names" {
 }
 
 test "storing a pattern again replaces its names and its outcome, and keeps its place" {
-  var index = index_of(["f(?x, ?x)", "g"])
+  var index = index_of_texts(["f(?x, ?x)", "g"])
   expect index.insert(parse("f(?y, ?y)"), 7) == 0
   expect index.insert(parse("f(?y, ?z)"), 8) is none
   expect index.size == 3
-  expect listed(index) == ["f(?y, ?y) -> 7", "g -> 1", "f(?y, ?z) -> 8"]
+  expect entry_texts(index) == ["f(?y, ?y) -> 7", "g -> 1", "f(?y, ?z) -> 8"]
 }
 
 test "a pattern is removed under any variable names, and its neighbors stay" {
-  var index = index_of(["f(?x, a)", "f(?x, ?x)", "f(?x, ?y)"])
+  var index = index_of_texts(["f(?x, a)", "f(?x, ?x)", "f(?x, ?y)"])
   expect index.remove(parse("f(?x, b)")) is none
   expect index.remove(parse("f(?z, ?z)")) == 1 and index.remove(parse("f(?z, ?z)")) is none
   expect index.size == 2
 
   index.insert(parse("f(?x, ?x)"), 3)
-  expect listed(index) == ["f(?x, a) -> 0", "f(?x, ?y) -> 2", "f(?x, ?x) -> 3"]
+  expect entry_texts(index) == ["f(?x, a) -> 0", "f(?x, ?y) -> 2", "f(?x, ?x) -> 3"]
 }
 
-fn described(found: Match<Text, Int>) -> Text {
+fn match_text(found: Match<Text, Int>) -> Text {
   "{found.pattern}" + found.bindings.map((name, term) => " {name}={term}").join("")
 }
 
 fn matching(index: Index<Text, Int>, subject: Str) -> List<Text> {
-  index.matches(parse(subject)).map(described)
+  index.matches(parse(subject)).map(match_text)
 }
 
 test "a repeated variable matches only equal subtrees" {
-  index = index_of(["pair(?x, ?x)"])
+  index = index_of_texts(["pair(?x, ?x)"])
   expect matching(index, "pair(f(a, b), f(a, b))") == ["pair(?x, ?x) x=f(a, b)"]
   expect matching(index, each("pair(f(a, b), f(a, c))", "pair(f(a), f(a, a))", "pair(a, a, a)"))
     == []
@@ -53,7 +48,7 @@ test "a repeated variable matches only equal subtrees" {
 test "an instance outranks its generalization, whichever was stored first" {
   var patterns: List<Str> = ["?x", "pair(?x, ?y)", "pair(?x, ?x)", "pair(f(?x), f(?x))"]
   if each(false, true) { patterns.reverse() }
-  expect matching(index_of(patterns), "pair(f(a), f(a))") == [
+  expect matching(index_of_texts(patterns), "pair(f(a), f(a))") == [
     "pair(f(?x), f(?x)) x=a",
     "pair(?x, ?x) x=f(a)",
     "pair(?x, ?y) x=f(a) y=f(a)",
@@ -62,61 +57,64 @@ test "an instance outranks its generalization, whichever was stored first" {
 }
 
 test "equally specific matches are in the order that they were stored" {
-  expect matching(index_of(["f(a, ?x)", "f(?x, a)"]), "f(a, a)") == ["f(a, ?x) x=a", "f(?x, a) x=a"]
-  expect matching(index_of(["f(?x, a)", "f(a, ?x)"]), "f(a, a)") == ["f(?x, a) x=a", "f(a, ?x) x=a"]
+  expect matching(index_of_texts(["f(a, ?x)", "f(?x, a)"]), "f(a, a)")
+    == ["f(a, ?x) x=a", "f(?x, a) x=a"]
+  expect matching(index_of_texts(["f(?x, a)", "f(a, ?x)"]), "f(a, a)")
+    == ["f(?x, a) x=a", "f(a, ?x) x=a"]
 }
 
 test "a subject's variables are never bound, even if a pattern has the same names" {
-  index = index_of(["f(?x, ?x)", "f(?y, ?x)", "f(x, ?y)"])
+  index = index_of_texts(["f(?x, ?x)", "f(?y, ?x)", "f(x, ?y)"])
   expect matching(index, "f(?x, ?y)") == ["f(?y, ?x) y=?x x=?y"]
   expect matching(index, "f(?y, ?y)") == ["f(?x, ?x) x=?y", "f(?y, ?x) y=?y x=?y"]
 }
 
 test "reading resumes at the right place after a nested pattern" {
-  index = index_of(["f(g(h(?x)), g(?y, h(?z)), ?x)", "f(?x, g(?y, ?z), a)"])
+  index = index_of_texts(["f(g(h(?x)), g(?y, h(?z)), ?x)", "f(?x, g(?y, ?z), a)"])
   expect matching(index, "f(g(h(a)), g(b, h(c)), a)")
     == ["f(g(h(?x)), g(?y, h(?z)), ?x) x=a y=b z=c", "f(?x, g(?y, ?z), a) x=g(h(a)) y=b z=h(c)"]
 }
 
-expect matching(index_of([]), "a") == []
+expect matching(index_of_texts([]), "a") == []
 
 test "the most specific matches are those with no strict instance among the rest" {
-  var index = index_of(["?x", "f(?x, ?y)", "f(?x, b)", "f(g(a), ?y)", "f(g(?x), ?y)"])
+  var index = index_of_texts(["?x", "f(?x, ?y)", "f(?x, b)", "f(g(a), ?y)", "f(g(?x), ?y)"])
   subject = parse("f(g(a), b)")
   expect index.most_specific(subject).map(found => found.outcome) == [3, 2]
-  expect index.best_match(subject).map(described) == "f(g(a), ?y) y=b"
+  expect index.best_match(subject).map(match_text) == "f(g(a), ?y) y=b"
 
   index.insert(parse("f(g(a), b)"), 5)
   expect index.most_specific(subject).map(found => found.outcome) == [5]
 }
 
 test "with no match, there's no best one" {
-  index = index_of(["f(?x, ?x)"])
+  index = index_of_texts(["f(?x, ?x)"])
   subject = parse("f(a, b)")
   expect index.most_specific(subject).is_empty() and index.best_match(subject) is none
 }
 
 fn instances_of(index: Index<Text, Int>, query: Str) -> List<Text> {
-  index.instances(parse(query)).map(described)
+  index.instances(parse(query)).map(match_text)
 }
 
 test "a query finds the patterns that it generalizes, most specific first" {
-  index = index_of(["?x", "f(?a, ?b)", "f(g(?a), b)", "f(a)", "g(a, b)"])
+  index = index_of_texts(["?x", "f(?a, ?b)", "f(g(?a), b)", "f(a)", "g(a, b)"])
   expect instances_of(index, "f(?p, ?q)") == ["f(g(?a), b) p=g(?a) q=b", "f(?a, ?b) p=?a q=?b"]
   expect instances_of(index, "f(a, ?q)") == []
   expect instances_of(index, "?all").size == 5
 }
 
 test "a query's repeated variable needs equal subtrees, with the same variables in them" {
-  index = index_of(["f(?x, ?y)", "f(?x, ?x)", "f(g(?x, ?y), g(?y, ?x))", "f(g(?x, ?y), g(?x, ?y))"])
+  index =
+    index_of_texts(["f(?x, ?y)", "f(?x, ?x)", "f(g(?x, ?y), g(?y, ?x))", "f(g(?x, ?y), g(?x, ?y))"])
   expect instances_of(index, "f(?x, ?x)")
     == ["f(g(?x, ?y), g(?x, ?y)) x=g(?x, ?y)", "f(?x, ?x) x=?x"]
 }
 
-expect instances_of(index_of([]), "?x") == []
+expect instances_of(index_of_texts([]), "?x") == []
 
 test "a leaf matches a lone variable or constant, for as long as one is stored" {
-  var index = index_of(["f(?x)", "a", "?x"])
+  var index = index_of_texts(["f(?x)", "a", "?x"])
   expect matching(index, "a") == ["a", "?x x=a"] and matching(index, "?y") == ["?x x=?y"]
 
   index.remove(parse("?x"))
@@ -177,7 +175,7 @@ test "an index holds on to nothing of the patterns that have gone" (changes: Lis
 
 // Every pattern has symbols of its own, so whatever is kept of it needs more room.
 test "a steady turnover of patterns needs no more memory" {
-  var index = index_of(["?x", "f(?x, ?y, ?x)"]), rooms = List<Int>()
+  var index = index_of_texts(["?x", "f(?x, ?y, ?x)"]), rooms = List<Int>()
   for round in 0..40 {
     patterns = List.filled_by(30, at => {
       own = "s{round}_{at}"

@@ -1,8 +1,5 @@
 import random
-
-fn passes_for(marks: Marks, wanted: Marks) -> Bool {
-  List.filled_by(column_count, at => at).all(at => wanted[at] == 0 or wanted[at] == marks[at])
-}
+import ./marks { passes_for }
 
 fn random_marks(edit rng: random.Rng, rarity: Int) -> Marks {
   var marks = [u8(0); column_count]

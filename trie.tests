@@ -56,8 +56,8 @@ test "it has a node for each beginning that keys share, and no more" (changes: L
   }
 
   for key, _ in model { _ = trie.remove(key, try trie.find(key)) }
-  expect trie.nodes.child_count(trie.root) == 0 and trie.keys.words_in_use() == 0
-  expect trie.nodes.blocks.words_in_use() == Trie<Int>.new().nodes.blocks.words_in_use()
+  expect trie.nodes.child_count(trie.root) == 0 and words_in_use(trie.keys) == 0
+  expect words_in_use(trie.nodes.blocks) == words_in_use(Trie<Int>.new().nodes.blocks)
   expect trie.values.all(value => value is none) and trie.vacant.size == trie.values.size
 }
 

@@ -3,16 +3,19 @@
 import patterntree { Bindings, Index, Overlap, OverlapTooLarge, Term, overlap, parse }
 import random
 import tasks
+import ./helpers { index_of, index_of_texts, size_of }
 
-fn listed(bindings: Bindings<Text>) -> Text {
+fn bindings_text(bindings: Bindings<Text>) -> Text {
   bindings.map((name, term) => "{name}={term}").join(" ")
 }
 
-fn described(found: Overlap<Text>) -> Text {
-  "{found.term} [{listed(found.left_bindings())}] [{listed(found.right_bindings())}]"
+fn overlap_text(found: Overlap<Text>) -> Text {
+  "{found.term} [{bindings_text(found.left_bindings())}] [{bindings_text(found.right_bindings())}]"
 }
 
-fn overlap_of(left: Str, right: Str) -> Text? { overlap(parse(left), parse(right)).map(described) }
+fn overlap_of(left: Str, right: Str) -> Text? {
+  overlap(parse(left), parse(right)).map(overlap_text)
+}
 
 // The sides' variables are separate, and the overlap's are numbered whatever theirs are called.
 expect overlap_of("f(a, ?x)", "f(?x, b)") == "f(a, b) [x=b] [x=a]"
@@ -28,27 +31,21 @@ expect overlap_of("f(?x, ?x)", each("f(a, b)", "f(g(a), g(a, a))", "f(?y)", "g(?
 expect overlap_of("f(?y, g(?y))", "f(?x, ?x)") is none
 expect overlap_of("f(?x, ?y, ?x, ?y, ?x)", "f(g(?u), g(g(?v)), ?u, ?v, ?v)") is none
 
-// Each pattern's outcome is its place in the list.
-fn index_of(patterns: [Term<Text>]) -> Index<Text, Int> {
-  var index = Index<Text, Int>.new()
-  for at, pattern in patterns { index.insert(pattern, at) }
-  index
-}
-
-fn storing(patterns: [Str]) -> Index<Text, Int> { index_of(patterns.map(parse)) }
-
 fn overlapping(index: Index<Text, Int>, query: Str) -> List<Text> {
   index.overlaps(parse(query)).map(found => {
-    bindings = "[{listed(found.query_bindings())}] [{listed(found.pattern_bindings())}]"
+    bindings =
+      "[{bindings_text(found.query_bindings())}] [{bindings_text(found.pattern_bindings())}]"
     "{found.pattern} -> {found.outcome}: {found.overlap.term} {bindings}"
   })
 }
 
-expect overlapping(storing(["f(?x, b)"]), "f(a, ?x)") == ["f(?x, b) -> 0: f(a, b) [x=b] [x=a]"]
-expect overlapping(storing([]), "?x") == []
+expect overlapping(index_of_texts(["f(?x, b)"]), "f(a, ?x)")
+  == ["f(?x, b) -> 0: f(a, b) [x=b] [x=a]"]
+
+expect overlapping(index_of_texts([]), "?x") == []
 
 test "a query finds the patterns that overlap it, most specific first" {
-  index = storing(["?z", "f(?x, ?x)", "f(b, ?y)", "f(g(?x), ?y)", "f(?x, a)"])
+  index = index_of_texts(["?z", "f(?x, ?x)", "f(b, ?y)", "f(g(?x), ?y)", "f(?x, a)"])
   expect overlapping(index, "f(g(?u), ?v)") == [
     "f(?x, ?x) -> 1: f(g(?1), g(?1)) [u=?1 v=g(?1)] [x=g(?1)]",
     "f(g(?x), ?y) -> 3: f(g(?1), ?2) [u=?1 v=?2] [x=?1 y=?2]",
@@ -59,7 +56,7 @@ test "a query finds the patterns that overlap it, most specific first" {
 
 // None of g, a and b is in the index, and they still have to be told apart.
 test "a stored repeat makes two parts of the query equal" {
-  index = storing(["f(?x, ?x)"])
+  index = index_of_texts(["f(?x, ?x)"])
   expect overlapping(index, each("f(?y, g(?y))", "f(a, b)", "f(g(a), g(a, a))")) == []
   expect overlapping(index, "f(g(?y, a), g(b, ?z))")
     == ["f(?x, ?x) -> 0: f(g(b, a), g(b, a)) [y=b z=a] [x=g(b, a)]"]
@@ -72,10 +69,11 @@ fn report(index: Index<Text, Int>) -> List<Text> {
   })
 }
 
-expect report(storing([])) == [] and report(storing(["?x", "f(?x)", "f(a)", "g"])) == []
+expect report(index_of_texts([])) == []
+  and report(index_of_texts(["?x", "f(?x)", "f(a)", "g"])) == []
 
 test "an ambiguity is listed once, for as long as its overlap isn't stored" {
-  var index = storing(["div(?x, ?x)", "div(0, ?x)", "div(?x, 0)", "div(?x, ?y)"])
+  var index = index_of_texts(["div(?x, ?x)", "div(0, ?x)", "div(?x, 0)", "div(?x, ?y)"])
   expected: List<Text> = ["div(0, 0): div(?x, ?x) -> 0; div(0, ?x) -> 1; div(?x, 0) -> 2"]
   expect report(index) == expected
 
@@ -87,7 +85,7 @@ test "an ambiguity is listed once, for as long as its overlap isn't stored" {
 }
 
 test "settling ambiguities may raise others" {
-  var index = storing(["f(a, ?x, ?y)", "f(?x, b, ?y)", "f(?x, ?y, c)"])
+  var index = index_of_texts(["f(a, ?x, ?y)", "f(?x, b, ?y)", "f(?x, ?y, c)"])
   expect report(index) == [
     "f(a, b, ?1): f(a, ?x, ?y) -> 0; f(?x, b, ?y) -> 1",
     "f(a, ?1, c): f(a, ?x, ?y) -> 0; f(?x, ?y, c) -> 2",
@@ -105,16 +103,14 @@ test "settling ambiguities may raise others" {
 }
 
 test "ambiguities are ranked as patterns are, and so are their rivals" {
-  expect report(storing(["f(a, ?x)", "f(?x, b)", "f(?x, g(c))"]))
+  expect report(index_of_texts(["f(a, ?x)", "f(?x, b)", "f(?x, g(c))"]))
     == ["f(a, g(c)): f(?x, g(c)) -> 2; f(a, ?x) -> 0", "f(a, b): f(a, ?x) -> 0; f(?x, b) -> 1"]
 }
 
 test "ambiguities that tie go by their newer pattern, and then by their older one" {
-  index = storing(["f(a, ?x)", "g(a, ?x)", "f(c, ?x)", "g(?x, b)", "f(?x, b)"])
+  index = index_of_texts(["f(a, ?x)", "g(a, ?x)", "f(c, ?x)", "g(?x, b)", "f(?x, b)"])
   expect index.ambiguities().map(found => "{found.overlap}") == ["g(a, b)", "f(a, b)", "f(c, b)"]
 }
-
-fn size_of(term: Term<Text>) -> Int { 1 + term.children().sum(size_of) }
 
 // Each variable stands for twice the one before. With `has_cycle`, the first is also the last.
 fn doubling(count: Size, has_cycle: Bool) -> (Term<Text>, Term<Text>) {

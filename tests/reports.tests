@@ -1,29 +1,21 @@
 // Checks that the report is quick on the kinds of rules that people write, and right on them too.
 // A test counts CPU time in steps, so the machine's speed makes no difference.
 
-import patterntree { Bindings, Index, Term, overlap, parse }
+import patterntree { Bindings, Term, overlap, parse }
 import random
 import tasks
+import ./helpers { flags, index_of, size_of }
 
 // Each ambiguity is written with its rivals' places in the list. The time that's allowed is about
 // twice what the report needs, however many patterns there are.
 fn quick_report(patterns: [Term<Text>], time_per_node: Duration = 3us) -> List<Text> {
-  var index = Index<Text, Int>.new()
-  for at, pattern in patterns { index.insert(pattern, at) }
-
+  index = index_of(patterns)
   limit = time_per_node * patterns.sum(size_of)
   found = tasks.isolated(limits: tasks.Limits { cpu: :total(limit) }, () => {
     index.ambiguities().map(each => (each.overlap, each.rivals.map(rival => copy rival.outcome)))
   })
 
   found.map(((term, rivals)) => "{term} {rivals}")
-}
-
-fn size_of(term: Term<Text>) -> Int { 1 + term.children().sum(size_of) }
-
-// A flag is on if its bit is set, and is otherwise a variable of its own.
-fn flags(bits: Int, count: Size) -> List<Text> {
-  List.filled_by(count, at => if (bits >> at) % 2 == 1 { "on" } else { "?v{at}" })
 }
 
 fn user_rules(flag_count: Size) -> List<Term<Text>> {

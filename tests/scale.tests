@@ -1,6 +1,7 @@
 // Sizes and shapes that generated tests don't reach.
 
 import patterntree { Index, Term, parse }
+import ./helpers { flag_pattern, index_of }
 
 fn nested(depth: Size, inner: Str) -> Text { "s(".repeat(depth) + inner + ")".repeat(depth) }
 
@@ -81,21 +82,9 @@ test "one node has 20,000 children, and half are removed" {
   expect left == List.filled_by(10_000, n => 2 * n + 1)
 }
 
-// Bit n of the mask says whether child n is the constant or a variable of its own.
-fn masked(mask: Int, width: Size) -> Term<Int> {
-  :symbol(0, List.filled_by(width, at => if (mask >> at) % 2 == 1 {
-    :symbol(1, [])
-  } else {
-    :variable("v{at}")
-  }))
-}
-
 test "thousands of patterns all match one subject" {
-  var index = Index<Int, Int>.new()
-  for mask in 0..4095 { index.insert(masked(mask, 12), mask) }
-  subject = masked(4095, 12)
-
-  // One of these is an instance of another if it has all of the other's bits.
+  index = index_of(List.filled_by(4095, mask => flag_pattern(mask, 12)))
+  subject = flag_pattern(4095, 12)
   masks = index.matches(subject).map(found => found.outcome)
   places = Map.of_pairs(List.filled_by(masks.size, at => (masks[at], at)))
   expect masks.size == 4095 and places.size == 4095
@@ -108,11 +97,10 @@ test "thousands of patterns all match one subject" {
 }
 
 test "thousands of patterns all match one subject, and priorities favor the general ones" {
-  var index = Index<Int, Int>.new()
-  for mask in 0..8191 { index.insert(masked(mask, 13), mask) }
-  for mask in each(0, 8190)..8191 { index.set_priority(masked(mask, 13), -mask) }
+  var index = index_of(List.filled_by(8191, mask => flag_pattern(mask, 13)))
+  for mask in each(0, 8190)..8191 { index.set_priority(flag_pattern(mask, 13), -mask) }
 
-  subject = masked(8191, 13)
+  subject = flag_pattern(8191, 13)
   masks = index.matches(subject).map(found => found.outcome)
   places = Map.of_pairs(List.filled_by(masks.size, at => (masks[at], at)))
   expect masks.size == 8191 and places.size == 8191

@@ -3,6 +3,7 @@
 
 import patterntree { Index, Term, parse }
 import tasks
+import ./helpers { flag_pattern, index_of }
 
 // A variable stands for just one child, so a rule about lists is stored once for each length.
 test "a symbol's many arities don't slow down a query that has just one of them" {
@@ -113,12 +114,8 @@ test "the report doesn't try every pair, wherever the variables and repeats are"
 // Comparing the matches in pairs would go over this limit. Those that wait for an instance are
 // compared, so lowering 8190, which thousands would wait for, is in scale.tests with no limit.
 test "one priority among thousands of matches doesn't have them all compared" {
-  var index = Index<Int, Int>.new()
-  patterns: List<Term<Int>> = List.filled_by(8192, mask => :symbol(0, List.filled_by(13, at => {
-    if (mask >> at) % 2 == 1 { :symbol(1, []) } else { :variable("v{at}") }
-  })))
-
-  for mask, pattern in patterns { index.insert(pattern, mask) }
+  patterns = List.filled_by(8192, mask => flag_pattern(mask, 13))
+  var index = index_of(patterns)
   (mask, priority) = each((0, -1), (0, 1), (63, -1), (63, 0), (63, 1), (8190, 1))
   index.set_priority(patterns[mask], priority)
   tasks.isolated(limits: tasks.Limits { cpu: :total(10ms) }, () => {
