@@ -22,26 +22,6 @@ fn user_rules(flag_count: Size) -> List<Term<Text>> {
   List.filled_by(20_000, n => parse("msg(opts({flags(n, flag_count).join(", ")}), user({n}))"))
 }
 
-test "optional flags before a user don't slow the report down" {
-  expect quick_report(user_rules(each(12, 16))) == []
-}
-
-test "nor do they when a rule for every user overlaps each of those" {
-  all_on = flags(0xffff, 16).join(", ")
-  rules = user_rules(16) + [parse("msg(opts({all_on}), ?who)")]
-  expect quick_report(rules) == List.filled_by(20_000, n => {
-    // One user has 14 flags on, and so as many symbols as the last rule.
-    rivals = if n == 16_383 { [n, 20_000] } else { [20_000, n] }
-    "msg(opts({all_on}), user({n})) {rivals}"
-  })
-}
-
-test "nor do random flags that are the user's siblings" {
-  var rng = random.new(1)
-  rules = List.filled_by(20_000, n => parse("f({flags(rng.below(1 << 16), 16).join(", ")}, u{n})"))
-  expect quick_report(rules) == []
-}
-
 // Gives the two rules for each number in turn, with that number in place of N.
 fn numbered(count: Size, first: Str, second: Str) -> List<Term<Text>> {
   List.filled_by(2 * count, at => parse([first, second][at % 2].replace("N", "{at / 2}")))
@@ -52,43 +32,9 @@ fn one_for_each(count: Size, term: Str) -> List<Text> {
   List.filled_by(count, n => term.replace("N", "{n}") + " [{2 * n}, {2 * n + 1}]")
 }
 
-test "left and right identity rules don't slow the report down" {
-  count = each(10_000, 50_000)
-  rules = numbered(count, "mul(eN, ?x, ?x)", "mul(?x, eN, ?x)")
-  expect quick_report(rules) == one_for_each(count, "mul(eN, eN, eN)")
-}
-
-test "nor do they inside other symbols" {
-  unit = "unit(group(eN))"
-  rules = numbered(
-    10_000,
-    "rule(holds(eq(mul({unit}, ?x), ?x)), ?p)",
-    "rule(holds(eq(mul(?x, {unit}), ?x)), ?p)",
-  )
-  expect quick_report(rules)
-    == one_for_each(10_000, "rule(holds(eq(mul({unit}, {unit}), {unit})), ?1)")
-}
-
-test "nor do rules of that shape that don't overlap" {
-  expect quick_report(numbered(10_000, "f(aN, ?x, ?x)", "f(?x, bN, ?x)")) == []
-}
-
 // A list that has these items, and then anything.
 fn beginning(items: [Text], rest: Str = "?rest") -> Text {
   items.map(item => "cons({item}, ").join("") + rest + ")".repeat(items.size)
-}
-
-test "a pattern for each length of list doesn't slow the report down" {
-  var rules =
-    List.filled_by(1000, length => parse(beginning(List.filled_by(length, at => "?a{at}"))))
-  expect quick_report(rules) == []
-
-  rules.push(parse("cons(a, ?rest)"))
-  expect quick_report(rules, time_per_node: 5us) == List.filled_by(998, at => {
-    length = 999 - at
-    items = List.filled_by(length, item => if item == 0 { "a" } else { "?{item}" })
-    beginning(items, "?{length}") + " [{length}, 1000]"
-  })
 }
 
 // Shuffles the parts and wraps them in symbols, in a way that depends only on the seed and their
@@ -116,6 +62,77 @@ fn arranged(seed: u64, take parts: List<Text>) -> Text {
 }
 
 const rule_count = 1000
+
+// Each N gives `count` ambiguities.
+test "the report doesn't try every pair, wherever the variables and repeats are" {
+  (first, second, count) = each(
+    ("f(aN, ?x)", "f(aN, b)", 0),
+    ("f(?x, aN)", "f(bN, g(?x))", 0),
+    ("f(aN, ?x, g(h(cN)))", "f(?x, bN, g(h(cN)))", 1),
+    ("f(?x, ?x, aN)", "f(aN, ?y, ?y)", 1),
+    ("f(?x, aN, ?x)", "f(?y, ?y, aN)", 1),
+    ("f(aN, ?z, ?x, ?x)", "f(?w, bN, cN, dN)", 0),
+    ("f(?x, ?x, aN, ?z)", "f(?y, g(?y), ?w, bN)", 0),
+  )
+  index = index_of(numbered(2000, first, second))
+  tasks.isolated(limits: tasks.Limits { cpu: :total(100ms) }, () => {
+    expect index.ambiguities().size == 2000 * count
+  })
+}
+
+test "optional flags before a user don't slow the report down" {
+  expect quick_report(user_rules(each(12, 16))) == []
+}
+
+test "the report is quick when a rule for every user overlaps each rule that has flags" {
+  all_on = flags(0xffff, 16).join(", ")
+  rules = user_rules(16) + [parse("msg(opts({all_on}), ?who)")]
+  expect quick_report(rules) == List.filled_by(20_000, n => {
+    // One user has 14 flags on, and so as many symbols as the last rule.
+    rivals = if n == 16_383 { [n, 20_000] } else { [20_000, n] }
+    "msg(opts({all_on}), user({n})) {rivals}"
+  })
+}
+
+test "random flags that are a user's siblings don't slow the report down" {
+  var rng = random.new(1)
+  rules = List.filled_by(20_000, n => parse("f({flags(rng.below(1 << 16), 16).join(", ")}, u{n})"))
+  expect quick_report(rules) == []
+}
+
+test "left and right identity rules don't slow the report down" {
+  count = each(10_000, 50_000)
+  rules = numbered(count, "mul(eN, ?x, ?x)", "mul(?x, eN, ?x)")
+  expect quick_report(rules) == one_for_each(count, "mul(eN, eN, eN)")
+}
+
+test "identity rules inside other symbols don't slow the report down" {
+  unit = "unit(group(eN))"
+  rules = numbered(
+    10_000,
+    "rule(holds(eq(mul({unit}, ?x), ?x)), ?p)",
+    "rule(holds(eq(mul(?x, {unit}), ?x)), ?p)",
+  )
+  expect quick_report(rules)
+    == one_for_each(10_000, "rule(holds(eq(mul({unit}, {unit}), {unit})), ?1)")
+}
+
+test "rules that look like identities but don't overlap don't slow the report down" {
+  expect quick_report(numbered(10_000, "f(aN, ?x, ?x)", "f(?x, bN, ?x)")) == []
+}
+
+test "a pattern for each length of list doesn't slow the report down" {
+  var rules =
+    List.filled_by(1000, length => parse(beginning(List.filled_by(length, at => "?a{at}"))))
+  expect quick_report(rules) == []
+
+  rules.push(parse("cons(a, ?rest)"))
+  expect quick_report(rules, time_per_node: 5us) == List.filled_by(998, at => {
+    length = 999 - at
+    items = List.filled_by(length, item => if item == 0 { "a" } else { "?{item}" })
+    beginning(items, "?{length}") + " [{length}, 1000]"
+  })
+}
 
 test "if one place tells the rules apart, the report is quick wherever that is" (seed: u64) {
   var rng = random.new(seed)
@@ -149,7 +166,7 @@ test "if one place tells the rules apart, their rivals are quick to find" (seed:
 
 // The last 64 rules generalize all the others, so each overlap has too many matches to compare in
 // pairs. Finding and ranking those is allowed for.
-test "rivals are quick to pick out from dozens of matches too" {
+test "an ambiguity's rivals are quick to pick out from dozens of matches" {
   (all_on, tags) = (flags(0xffff, 16).join(", "), "tags({flags(63, 6).join(", ")})")
   var rules =
     List.filled_by(8000, n => parse("msg(opts({flags(n, 16).join(", ")}), user({n}), {tags})"))
@@ -194,7 +211,7 @@ test "if repeats tell the rules apart, the report is quick wherever those are" (
 }
 
 // Each rule fills in one variable of the one before, with a symbol or with another variable.
-test "rules that are all instances of one another are quick, whatever their shape" (seed: u64) {
+test "the report is quick on a chain of instances, whatever their shape" (seed: u64) {
   var rng = random.new(seed), rules: List<Term<Text>> = [parse("?v0")], names: List<Text> = ["v0"]
   for n in 1..150 {
     name = names.remove(if rng.below(2) == 0 { names.size - 1 } else { rng.below(names.size) })

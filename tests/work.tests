@@ -1,4 +1,6 @@
-// Checks that a call's work depends on the patterns that it reaches, and not on the others.
+// Checks that a call's work depends on the patterns that it reaches, and not on the others. The
+// report's work is in reports.tests.
+//
 // A test counts CPU time in steps, so the machine's speed makes no difference.
 
 import patterntree { Index, Term, parse }
@@ -87,27 +89,6 @@ test "a query for overlaps doesn't try each pattern, wherever the variables and 
   term = parse(query)
   tasks.isolated(limits: tasks.Limits { cpu: :total(100ms) }, () => {
     for _ in 0..100 { expect index.overlaps(term).size == count }
-  })
-}
-
-// Each N gives `count` ambiguities.
-test "the report doesn't try every pair, wherever the variables and repeats are" {
-  (first, second, count) = each(
-    ("f(aN, ?x)", "f(aN, b)", 0),
-    ("f(?x, aN)", "f(bN, g(?x))", 0),
-    ("f(aN, ?x, g(h(cN)))", "f(?x, bN, g(h(cN)))", 1),
-    ("f(?x, ?x, aN)", "f(aN, ?y, ?y)", 1),
-    ("f(?x, aN, ?x)", "f(?y, ?y, aN)", 1),
-    ("f(aN, ?z, ?x, ?x)", "f(?w, bN, cN, dN)", 0),
-    ("f(?x, ?x, aN, ?z)", "f(?y, g(?y), ?w, bN)", 0),
-  )
-  var index = Index<Text, Int>.new()
-  for n in 0..2000 {
-    for pattern in [first, second] { index.insert(parse(pattern.replace("N", "{n}")), n) }
-  }
-
-  tasks.isolated(limits: tasks.Limits { cpu: :total(100ms) }, () => {
-    expect index.ambiguities().size == 2000 * count
   })
 }
 
