@@ -45,6 +45,12 @@ test "a repeated variable matches only equal subtrees" {
     == []
 }
 
+test "an underscore is a name like any other, and not a wildcard" {
+  index = index_of_texts(["f(?_, ?_)"])
+  expect matching(index, "f(a, a)") == ["f(?_, ?_) _=a"] and matching(index, "f(a, b)") == []
+  expect index.get(parse("f(?x, ?x)"))?.outcome == 0
+}
+
 test "an instance outranks its generalization, whichever was stored first" {
   var patterns: List<Str> = ["?x", "pair(?x, ?y)", "pair(?x, ?x)", "pair(f(?x), f(?x))"]
   if each(false, true) { patterns.reverse() }

@@ -114,6 +114,25 @@ test "a failure doesn't wait for the large overlaps that come before it" {
   })
 }
 
+test "if several overlaps are too large, a query fails with the pattern that ranks first" {
+  (left, right) = doubling(17, false)
+  (query, first_ranked) = (tagged(right, "?t"), tagged(left, "g(c)"))
+  expect index_of([tagged(left, "c"), first_ranked]).overlaps(query) fails OverlapTooLarge {
+    left: query,
+    right: first_ranked,
+  }
+}
+
+test "the report fails on an overlap that's too large, even if it's stored" {
+  (left, right) = doubling(17, false)
+  var twins: List<Term<Text>> = [:variable("1")]
+  for at in 0..17 { twins.push(:symbol("g", [twins[at], twins[at]])) }
+  half: Term<Text> = :symbol("h", twins[1..])
+  stored: Term<Text> = :symbol("f", [half, half])
+  expect size_of(stored) == 1_048_537
+  expect index_of([left, right, stored]).ambiguities() fails OverlapTooLarge { left, right }
+}
+
 test "terms that would be huge but don't overlap promptly say so" {
   (left, right) = doubling(60, true)
   tasks.isolated(limits: promptly, () => {
@@ -178,6 +197,15 @@ test "nine overlaps of half a million nodes aren't too large" {
   expect index_of(patterns).overlaps(query).map(found => size_of(found.overlap.term))
     == List.filled(9, 524_252)
   expect index_of(patterns + [query]).ambiguities().size == 9
+}
+
+test "after a failure, the same index answers once its overlaps are within the limit" {
+  (patterns, query) = (swollen_patterns(10), swelling("?t"))
+  var index = index_of(patterns)
+  expect too_large(() => index.overlaps(query).size) is not none
+
+  index.remove(patterns[3])
+  expect index.overlaps(query).map(found => found.outcome) == [0, 1, 2, 4, 5, 6, 7, 8, 9]
 }
 
 test "terms that would swell but don't overlap count for nothing" {

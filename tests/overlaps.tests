@@ -110,6 +110,31 @@ test "ambiguities that tie go by their newer pattern, and then by their older on
   expect index.ambiguities().map(found => "{found.overlap}") == ["g(a, b)", "f(a, b)", "f(c, b)"]
 }
 
+test "storing a pattern again keeps its ambiguity's place, and removing it first doesn't" {
+  var index = index_of_texts(["f(a, ?x)", "g(a, ?x)", "f(?x, b)", "g(?x, b)"])
+  on_g: Text = "g(a, b): g(a, ?x) -> 1; g(?x, b) -> 3"
+  expect report(index) == ["f(a, b): f(a, ?x) -> 0; f(?x, b) -> 2", on_g]
+
+  index.insert(parse("f(?y, b)"), 4)
+  expect report(index) == ["f(a, b): f(a, ?x) -> 0; f(?y, b) -> 4", on_g]
+
+  index.remove(parse("f(?y, b)"))
+  index.insert(parse("f(?y, b)"), 5)
+  expect report(index) == [on_g, "f(a, b): f(a, ?x) -> 0; f(?y, b) -> 5"]
+}
+
+test "a pattern in the first pair that gives an overlap needn't be one of its rivals" {
+  expect report(index_of_texts(["f(a, ?x, ?y)", "f(?x, b, c)", "f(a, b, ?z)"]))
+    == ["f(a, b, c): f(?x, b, c) -> 1; f(a, b, ?z) -> 2"]
+}
+
+test "a priority reorders an ambiguity's rivals, but not the ambiguities" {
+  var index = index_of_texts(["f(a, ?x)", "f(?x, b)", "g(a, ?x)", "g(?x, b)"])
+  index.set_priority(parse("g(?x, b)"), 9)
+  expect report(index)
+    == ["f(a, b): f(a, ?x) -> 0; f(?x, b) -> 1", "g(a, b): g(?x, b) -> 3; g(a, ?x) -> 2"]
+}
+
 // This can't be printed or ordered.
 type Opaque { id: Int }
 
