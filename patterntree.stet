@@ -102,6 +102,9 @@ type Stored<S: Key + Copy + Owned, Outcome: Owned> {
 
 type Hit<S: Key + Copy + Owned, Outcome: Owned> = trie.Hit<Stored<S, Outcome>>
 
+// A pattern's shape, and its leaf if it's stored.
+type Lookup { shape: Shape, leaf: Leaf? }
+
 // A stored pattern, with the variable names that it was stored under, and its outcome.
 pub data Entry<S: Key + Copy + Owned, Outcome: Owned> {
   pattern: read Term<S>,
@@ -219,9 +222,8 @@ pub fn Index.remove(edit self, pattern: Term<S>) -> ignorable Outcome? {
   spec before = @parts()
   proof parts_are_valid(before)
   proof own_symbols_keep_keys(before)
-  steps = shape_of(@symbols, pattern).steps
-  proof steps_find_the_id(before, @symbols, steps, pattern)
-  leaf = try @trie.find(steps)
+  lookup = @look_up(pattern)
+  (leaf, steps) = (try lookup.leaf, lookup.shape.steps[..])
   removed = @trie.remove(steps, leaf)
   if has_roster(steps) { @rosters.remove(steps[0], leaf.id) }
   proof row_is_counted(before.trie.rows, leaf.id)
@@ -243,22 +245,14 @@ pub fn Index.get(self, pattern: Term<S>) -> Entry<S, Outcome>? {
       and identical(entry.outcome, rule.outcome)
   }
 
-  proof parts_are_valid(@parts())
-  proof own_symbols_keep_keys(@parts())
-  steps = shape_of(@symbols, pattern).steps
-  proof steps_find_the_id(@parts(), @symbols, steps, pattern)
-  @trie.value(try @trie.find(steps)).entry()
+  @trie.value(try @look_up(pattern).leaf).entry()
 }
 
 // Returns a pattern's priority, under any variable names, or none if it isn't stored.
 pub fn Index.priority(self, pattern: Term<S>) -> Int? {
   claim result == @rule_for(pattern)?.priority
 
-  proof parts_are_valid(@parts())
-  proof own_symbols_keep_keys(@parts())
-  steps = shape_of(@symbols, pattern).steps
-  proof steps_find_the_id(@parts(), @symbols, steps, pattern)
-  @trie.value(try @trie.find(steps)).priority
+  @trie.value(try @look_up(pattern).leaf).priority
 }
 
 // Sets a pattern's priority, under any variable names, and returns the old one. If the pattern
@@ -271,11 +265,7 @@ pub fn Index.set_priority(edit self, pattern: Term<S>, priority: Int) -> ignorab
     some(rule) => @only_changes(old self, pattern, Rule { ..rule, priority })
   }
 
-  proof parts_are_valid(@parts())
-  proof own_symbols_keep_keys(@parts())
-  steps = shape_of(@symbols, pattern).steps
-  proof steps_find_the_id(@parts(), @symbols, steps, pattern)
-  leaf = try @trie.find(steps)
+  leaf = try @look_up(pattern).leaf
   spec before = @parts()
   replaced = replace(edit @trie.value(leaf).priority, priority)
   proof new_priority_changes_one_rule(before, @parts(), leaf.id, pattern)
@@ -470,9 +460,8 @@ pub fn Index.ambiguities(self) -> List<Ambiguity<S, Outcome>> fails OverlapTooLa
     invariant every each in found { @rule_for(each.1) is none }
 
     term = write_overlap_term(edit graph, patterns[pair.older], patterns[pair.newer])
-    Shape { steps, specificity, .. } = shape_of(@symbols, term)
-    proof steps_find_the_id(@parts(), @symbols, steps, term)
-    if @trie.find(steps) is none and seen.add(steps) { found.push((specificity, term)) }
+    Lookup { shape, leaf } = @look_up(term)
+    if leaf is none and seen.add(shape.steps) { found.push((shape.specificity, term)) }
   }
 
   found.sort_by_int(((specificity, _)) => -specificity)
@@ -487,6 +476,21 @@ pub fn Index.ambiguities(self) -> List<Ambiguity<S, Outcome>> fails OverlapTooLa
   }
 
   ambiguities
+}
+
+// Finds the stored pattern that differs from this one only in its variables' names.
+inline fn Index.look_up(self, pattern: Term<S>) -> Lookup {
+  claim id_of(@trie.values, pattern) == if result.leaf is some(leaf) { leaf.id } else { -1 }
+  claim if result.leaf is some(leaf) {
+    @trie.has(leaf) and @trie.rows[leaf.id].key == result.shape.steps
+  }
+
+  proof parts_are_valid(@parts())
+  proof own_symbols_keep_keys(@parts())
+  shape = shape_of(@symbols, pattern)
+  proof steps_find_the_id(@parts(), @symbols, shape.steps, pattern)
+  leaf = @trie.find(shape.steps)
+  Lookup { shape, leaf }
 }
 
 // Does the work of `most_specific` without the bindings, which would borrow the subject.
