@@ -178,11 +178,11 @@ pub fn Index.insert(edit self, take pattern: Term<S>, take outcome: Outcome) -> 
   if @trie.find(steps) is some(leaf) {
     release_steps(edit @symbols, steps)
     Stored { sequence, priority, .. } = @trie.value(leaf)
-    stored = Stored { pattern, outcome, variable_count, specificity, sequence, priority }
-    replaced = @trie.replace_value(leaf, stored)
+    var swapped = Stored { pattern, outcome, variable_count, specificity, sequence, priority }
+    @trie.edit_value(leaf, (edit stored) => swap(edit stored, edit swapped))
     proof replacing_keeps_agreement(before, acquired, @parts(), leaf.id, old pattern)
     proof one_change_spares_other_rules(before, @parts(), leaf.id, old pattern)
-    return replaced.outcome
+    return swapped.outcome
   }
 
   proof steps_fit_their_pattern(acquired, steps, pattern)
@@ -267,7 +267,8 @@ pub fn Index.set_priority(edit self, pattern: Term<S>, priority: Int) -> ignorab
 
   leaf = try @look_up(pattern).leaf
   spec before = @parts()
-  replaced = replace(edit @trie.value(leaf).priority, priority)
+  replaced = @trie.value(leaf).priority
+  @trie.edit_value(leaf, (edit stored) => stored.priority = priority)
   proof new_priority_changes_one_rule(before, @parts(), leaf.id, pattern)
   replaced
 }

@@ -73,17 +73,18 @@ pub fn Trie.new() -> Trie<T> {
   }
 }
 
-pub fn Trie.value(self, leaf: Leaf) -> edit T {
+pub fn Trie.value(self, leaf: Leaf) -> read T {
   @values[leaf.id] else panic("a Leaf isn't kept once it's removed")
 }
 
-internal fn Trie.replace_value(edit self, leaf: Leaf, take value: T) -> T {
+// This is the only way to change a value. It's done in place, since a T needn't be copyable.
+internal fn Trie.edit_value(edit self, leaf: Leaf, change: fn(edit T)) {
   proved require @is_valid() and @has(leaf)
-  claim @is_valid() and @rows == old @rows
-  claim identical(some(result), (old @values)[leaf.id])
-  claim identical(@values, (old @values).with_item_at(leaf.id, some(old value)))
+  claim @is_valid() and @rows == old @rows and @values[leaf.id] is not none
+  claim identical(@values, (old @values).with_item_at(leaf.id, @values[leaf.id]))
 
-  replace(edit @values[leaf.id], value) else panic("a Leaf isn't kept once it's removed")
+  edit value = @values[leaf.id] else panic("a Leaf isn't kept once it's removed")
+  change(edit value)
 }
 
 internal inline fn Trie.key(self, leaf: Leaf) -> [Step] {
