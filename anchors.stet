@@ -68,15 +68,39 @@ internal fn Trie.anchored_generalizations<T: Owned, S: Key + Copy + Owned>(
   proved require @is_valid() and symbols.is_valid() and @is_anchored_by(anchors)
   claim @are_generalizations(symbols, subject, result)
 
-  if @generalizations(symbols, subject, first_budget) is some(hits) { return hits }
+  if @generalizations_within(symbols, subject, first_budget) is some(hits) { return hits }
 
   steps = anchors_in(symbols, subject)
   count = steps.keys().sum(step => anchors.group(step).size)
-  if @generalizations(symbols, subject, count * budget_per_candidate) is some(hits) { return hits }
+  if @generalizations_within(symbols, subject, count * budget_per_candidate) is some(hits) {
+    return hits
+  }
 
   candidates = anchors.leaves_under(steps)
   proof fitting_keys_are_candidates(self, symbols, anchors, subject, steps, candidates)
   @generalizations_among(symbols, candidates, subject)
+}
+
+type OverBudget {}
+
+// Walks the trie, but gives up if it would have to back up more than `budget` times.
+fn Trie.generalizations_within<T: Owned, S: Key + Copy + Owned>(
+  self,
+  symbols: Symbols<S>,
+  subject: Term<S>,
+  budget: Int,
+) -> List<Hit<T>>? {
+  from self
+  proved require @is_valid() and symbols.is_valid()
+  claim if result is some(hits) { @are_generalizations(symbols, subject, hits) }
+
+  var backups = 0
+  @generalizations(symbols, subject, () => {
+    if backups == budget { fail OverBudget {} }
+    backups += 1
+  }) catch _ {
+    none
+  }
 }
 
 // Gives every anchor that a match for this subject could have.

@@ -7,17 +7,17 @@ pub data Hit<T: Owned> { leaf: Leaf, stored: read T }
 // A child whose step has matched, with the position and the cell that it reads next.
 type Branch { link: Link, position: u32, cell: CellId }
 
-// Finds the leaves that match, in no particular order. This gives up if it would have to back up
-// more than `budget` times.
-internal inline fn Trie.generalizations<T: Owned, S: Key + Copy + Owned>(
+// Finds the leaves that match, in no particular order. This calls `before_backup` each time that it
+// has to back up, and that can end the search by failing.
+internal inline fn Trie.generalizations<T: Owned, S: Key + Copy + Owned, E>(
   self,
   symbols: Symbols<S>,
   subject: Term<S>,
-  budget: Int,
-) -> List<Hit<T>>? {
+  before_backup: fn() fails E,
+) -> List<Hit<T>> fails E {
   from self
   proved require @is_valid() and symbols.is_valid()
-  claim if result is some(hits) { @are_generalizations(symbols, subject, hits) }
+  claim if succeeds { @are_generalizations(symbols, subject, result) }
 
   // About half of an expression's subtrees are leaves, and few patterns match those.
   var hits = List<Hit<T>>()
@@ -28,7 +28,7 @@ internal inline fn Trie.generalizations<T: Owned, S: Key + Copy + Owned>(
 
   var reader = Reader.new(symbols, subject), pending = List<Branch>()
   pending.reserve(16)
-  var branch = Branch { link: @root, position: 0, cell: whole }, backups = 0
+  var branch = Branch { link: @root, position: 0, cell: whole }
   loop {
     invariant reader.reads(symbols, subject) and @are_accepted(symbols, subject, hits)
 
@@ -49,8 +49,7 @@ internal inline fn Trie.generalizations<T: Owned, S: Key + Copy + Owned>(
     }
 
     branch = pending.pop() else return hits
-    if backups == budget { return none }
-    backups += 1
+    before_backup()
   }
 }
 

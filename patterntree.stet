@@ -522,7 +522,7 @@ fn Index.hits(self, subject: Term<S>, anchors: read Anchors? = none) -> List<Hit
 
   hits = match anchors {
     some(own) => @trie.anchored_generalizations(@symbols, own, subject)
-    none => @trie.generalizations(@symbols, subject, Int.max_value()) else panic("it has no limit")
+    none => @trie.generalizations(@symbols, subject, () => {})
   }
 
   proof accepted_keys_are_the_matches(self, subject, hits)
