@@ -10,6 +10,7 @@ part proofs/index
 part proofs/order
 part proofs/priorities
 part proofs/winners
+part report
 part winners
 
 import scan
@@ -443,40 +444,7 @@ pub fn Index.ambiguities(self) -> List<Ambiguity<S, Outcome>> fails OverlapTooLa
     }
   }
 
-  proof parts_are_valid(@parts())
-  proof own_symbols_keep_keys(@parts())
-  var graph = Graph<S>.new(), patterns = List<Side<S>>()
-  var all = @trie.stored_values()
-  all.sort_by_int(stored => stored.sequence)
-  for stored in all { patterns.push(graph.add(@symbols, stored.pattern)) }
-
-  anchors = @trie.anchors(@symbols)
-  pairs = overlapping_pairs(edit graph, @symbols, patterns, id => {
-    hits = @hits(all[id].pattern, anchors)
-    Set.of(hits.map(hit => i32(all.partition_point(each => each.sequence < hit.stored.sequence))))
-  })
-
-  var seen = Set<List<Step>>(), found = List<(Int, Term<S>)>()
-  for pair in pairs {
-    invariant every each in found { @rule_for(each.1) is none }
-
-    term = write_overlap_term(edit graph, patterns[pair.older], patterns[pair.newer])
-    Lookup { shape, leaf } = @look_up(term)
-    if leaf is none and seen.add(shape.steps) { found.push((shape.specificity, term)) }
-  }
-
-  found.sort_by_int(((specificity, _)) => -specificity)
-  var ambiguities = List<Ambiguity<S, Outcome>>()
-  for (_, term) in take found {
-    invariant every each in ambiguities {
-      @rule_for(each.overlap) is none and @are_rivals(each.rivals, each.overlap)
-    }
-
-    rivals = @rivals(term, anchors)
-    ambiguities.push(Ambiguity { overlap: term, rivals })
-  }
-
-  ambiguities
+  @report()
 }
 
 // Finds the stored pattern that differs from this one only in its variables' names.
@@ -494,51 +462,21 @@ inline fn Index.look_up(self, pattern: Term<S>) -> Lookup {
   Lookup { shape, leaf }
 }
 
-// Does the work of `most_specific` without the bindings, which would borrow the subject.
-fn Index.rivals(self, subject: Term<S>, anchors: Anchors) -> List<Entry<S, Outcome>> {
+// Finds the patterns that match, in no particular order.
+fn Index.hits(self, subject: Term<S>) -> List<Hit<S, Outcome>> {
   from self
-  proved require @trie.is_anchored_by(anchors)
-  claim @are_rivals(result, subject)
+  claim @are_distinct_hits(subject, result)
 
-  winners = @ordered_winners(subject, anchors)
-  prove every hit in winners {
-    @gives(hit.stored.pattern, hit.stored.outcome)
-      and @sequence_of(hit.stored.pattern) == hit.stored.sequence
-      and @priority_of(hit.stored.pattern) == hit.stored.priority
-  } by {
-    stored_is_known(@parts(), hit.leaf.id)
-  }
-
-  proof preferred_hits_are_in_order(self, winners)
-  winners.map(hit => hit.stored.entry())
-}
-
-// Finds the patterns that match, in no particular order. Only the report has anchors, since making
-// them reads every pattern.
-fn Index.hits(self, subject: Term<S>, anchors: read Anchors? = none) -> List<Hit<S, Outcome>> {
-  from self
-  proved require @can_use(anchors)
-  claim @are_all_hits(subject, result) and result.all_distinct(hit => hit.leaf.id)
-
-  hits = match anchors {
-    some(own) => @trie.anchored_generalizations(@symbols, own, subject)
-    none => @trie.generalizations(@symbols, subject, () => {})
-  }
-
+  hits = @trie.generalizations(@symbols, subject, () => {})
   proof accepted_keys_are_the_matches(self, subject, hits)
   hits
 }
 
-fn Index.ranked_hits(
-  self,
-  subject: Term<S>,
-  anchors: read Anchors? = none,
-) -> List<Hit<S, Outcome>> {
+fn Index.ranked_hits(self, subject: Term<S>) -> List<Hit<S, Outcome>> {
   from self
-  proved require @can_use(anchors)
   claim @are_all_hits(subject, result) and is_descending(result)
 
-  var hits = @hits(subject, anchors)
+  var hits = @hits(subject)
   hits.sort_by(hit => hit.stored.rank())
   hits
 }

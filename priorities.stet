@@ -61,21 +61,3 @@ inline fn Index.place_for(
 
   place
 }
-
-// No winner is an instance of another, so these go by preference alone.
-fn Index.ordered_winners(
-  self,
-  subject: Term<S>,
-  anchors: read Anchors? = none,
-) -> List<Hit<S, Outcome>> {
-  from self
-  proved require @can_use(anchors)
-  claim @are_all_winners(subject, result) and are_by_preference(result)
-
-  hits = @ranked_hits(subject, anchors)
-  spec all = hits
-  var winners = @winners(hits, anchors)
-  proof winners_have_no_narrower_match(self, subject, all, winners)
-  winners.sort_by(hit => hit.stored.preference())
-  winners
-}

@@ -13,10 +13,6 @@ spec fn is_descending<S: Key + Copy + Owned, Outcome: Owned>(hits: [Hit<S, Outco
   }
 }
 
-spec fn Index.can_use(self, anchors: Anchors?) -> Bool {
-  if anchors is some(own) { @trie.is_anchored_by(own) } else { true }
-}
-
 spec fn Index.is_hit(self, hit: Hit<S, Outcome>, subject: Term<S>) -> Bool {
   @trie.is_hit(hit) and is_instance(subject, hit.stored.pattern)
 }
@@ -27,6 +23,10 @@ spec fn Index.are_all_hits(self, subject: Term<S>, hits: [Hit<S, Outcome>]) -> B
       any hit in hits { hit.leaf.id == id }
     }
   }
+}
+
+spec fn Index.are_distinct_hits(self, subject: Term<S>, hits: [Hit<S, Outcome>]) -> Bool {
+  @are_all_hits(subject, hits) and hits.all_distinct(hit => hit.leaf.id)
 }
 
 spec fn has_pattern<S: Key + Copy + Owned, Outcome: Owned>(

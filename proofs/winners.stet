@@ -51,6 +51,29 @@ spec fn Index.are_all_winners(self, subject: Term<S>, winners: [Hit<S, Outcome>]
     }
 }
 
+spec fn Contest.is_for(self, index: Index<S, Outcome>, subject: Term<S>) -> Bool {
+  identical(@index, index) and @subject == subject and @is_fair()
+}
+
+// Whether the hits so far were judged rightly, and those that are ruled out have lost to a winner.
+spec fn Contest.is_fair(self) -> Bool {
+  if @hits.is_empty() {
+    return @judged == 0 and is_descending(@winners) and @index.are_all_winners(@subject, @winners)
+  }
+
+  @index.are_all_hits(@subject, @hits)
+    and @index.are_ranked_hits(@hits)
+    and are_winners(@hits, @judged, @winners)
+    and @judged <= @hits.size
+    and every later in @judged..@hits.size {
+      @ruled_out.has(@hits[later].leaf.id) == has_instance(@winners, @hits[later].stored.pattern)
+    }
+}
+
+spec fn Contest.has_next_winner(self) -> Bool {
+  @judged < @hits.size and not @ruled_out.has(@hits[@judged].leaf.id)
+}
+
 proof fn stored_instance_is_strict<S: Key + Copy + Owned, Outcome: Owned>(
   index: Index<S, Outcome>,
   specific: Hit<S, Outcome>,
