@@ -27,7 +27,7 @@ import ./meaning {
   preorder, turns_into,
 }
 import ./notation
-import ./overlaps { Tally, is_too_large, overlap_of, write_overlap, write_overlap_term }
+import ./overlaps { Tally, describe_failure, overlap_of, write_overlap, write_overlap_term }
 import ./pairs { overlapping_pairs }
 import ./proofs/composing { instances_chain, renamings_are_alike }
 import ./proofs/matching {
@@ -54,22 +54,15 @@ pub type ParseError = scan.ParseError
 // characters other than spaces, commas, parentheses and question marks.
 pub fn parse(text: Str) -> Term<Text> fails ParseError { notation.parse(text) }
 
-// Two terms whose overlap would have more than a million nodes, and more than they have together.
-// Or else it's one of a call's swollen overlaps, which would have more than five million together.
-// An overlap is swollen if it has more than ten times the nodes of its two terms.
+// Two terms whose overlap is too large, either by itself or together with the others of one call.
+// README.md gives the limits, which are set in overlaps.stet.
 //
 // It's declared here, since `catch` can't name a generic type by an alias.
 pub data OverlapTooLarge<S: Key + Copy + Owned> { left: Term<S>, right: Term<S> }
 
 // This leaves out the terms, since they may be huge and their symbols may not print.
 pub OverlapTooLarge<S: Key + Copy + Owned> is Shown {
-  fn text(self) -> LogLine {
-    if is_too_large(@left, @right) {
-      "the overlap of two terms would have more than a million nodes"
-    } else {
-      "one call's swollen overlaps would have more than five million nodes together"
-    }
-  }
+  fn text(self) -> LogLine { describe_failure(self) }
 }
 
 // Returns the most general common instance of two terms, if they have one. Their variables are
