@@ -4,19 +4,19 @@ import ./graph { Graph, Span, VertexId }
 import ./shapes { Step, first_position, is_repeat, is_variable }
 import ./symbols { Symbols }
 
-// There's a place for each position that the pattern has reached. A search backs up by following
+// There's a bookmark for each position that the pattern has reached. A search backs up by following
 // another step from an earlier position, once it has undone the graph to match.
-pub type Cursor { places: List<Place> }
+pub type Cursor { bookmarks: List<Bookmark> }
 
 // The first of `siblings` is read here. After the last, reading goes on with the next sibling of
-// the place at position `outer`. If there's no such place, the term has ended.
-type Place { siblings: Span, outer: i32? }
+// the bookmark at position `outer`. If there's no such bookmark, the term has ended.
+type Bookmark { siblings: Span, outer: i32? }
 
 pub fn Cursor.new(root: VertexId) -> Cursor {
-  Cursor { places: [Place { siblings: Span { start: root, end: root + 1 }, outer: none }] }
+  Cursor { bookmarks: [Bookmark { siblings: Span { start: root, end: root + 1 }, outer: none }] }
 }
 
-pub fn Cursor.vertex(self, position: Size) -> VertexId { @places[position].siblings.start }
+pub fn Cursor.vertex(self, position: Size) -> VertexId { @bookmarks[position].siblings.start }
 
 // Takes the pattern's step at a position, and returns false if the term clashes with it.
 pub fn Cursor.follow<S: Key + Copy + Owned>(
@@ -26,20 +26,20 @@ pub fn Cursor.follow<S: Key + Copy + Owned>(
   position: Size,
   step: Step,
 ) -> Bool {
-  @places.truncate(position + 1)
+  @bookmarks.truncate(position + 1)
   here = @vertex(position)
-  resumed = if @places[position].has_next() { i32(position) } else { @places[position].outer }
+  resumed = if @bookmarks[position].has_next() { i32(position) } else { @bookmarks[position].outer }
   if not is_variable(step) {
     children = graph.unify_symbol(here, step, symbols.arity(step)) else return false
     if children.start < children.end {
-      @places.push(Place { siblings: children, outer: resumed })
+      @bookmarks.push(Bookmark { siblings: children, outer: resumed })
       return true
     }
   } else if is_repeat(step) and not graph.unify(@vertex(first_position(step)), here) {
     return false
   }
 
-  if resumed is some(at) { @places.push(@places[at].next()) }
+  if resumed is some(at) { @bookmarks.push(@bookmarks[at].next()) }
   true
 }
 
@@ -58,8 +58,8 @@ pub fn Cursor.follow_rest<S: Key + Copy + Owned>(
   true
 }
 
-fn Place.has_next(self) -> Bool { @siblings.start + 1 < @siblings.end }
+fn Bookmark.has_next(self) -> Bool { @siblings.start + 1 < @siblings.end }
 
-fn Place.next(self) -> Place {
-  Place { ..self, siblings: Span { ..@siblings, start: @siblings.start + 1 } }
+fn Bookmark.next(self) -> Bookmark {
+  Bookmark { ..self, siblings: Span { ..@siblings, start: @siblings.start + 1 } }
 }

@@ -5,33 +5,36 @@
 // variable skips the whole of the other group's subtrees at once, and that group stays together. A
 // repeat unifies two parts of each of its patterns, which rules some out and fills in others.
 //
-// The places can be read in any order, and more than once. So a position here counts the steps that
-// a task has taken, and not the subterms before it.
+// The places can be read in any order, and more than once. So the steps that a task has taken are
+// numbered by turn, and a repeat here points to an earlier turn and not to a position in a term.
 
 part places
 
 import random
 import ./graph { Checkpoint, Graph, Side, VertexId }
-import ./nesting { Id, Nesting }
+import ./kinship { Kinship }
 import ./overlaps { Tally }
 import ./shapes { Step, first_position, fresh, is_repeat, is_variable, repeat }
 import ./symbols { Symbols }
 
-pub data Pair { newer: Id, older: Id }
+// A pattern's index in the list that's being searched.
+pub type PatternId = i32
+
+pub data Pair { newer: PatternId, older: PatternId }
 
 // Two groups whose steps have agreed so far, so that any pair of one from each may overlap. They're
 // either the same group, or have no pattern in common. Each pair is in at most one task.
-type Task { left: Group, right: Group, place: Place, position: Size, checkpoint: Checkpoint }
+type Task { left: Group, right: Group, place: Place, turn: Size, checkpoint: Checkpoint }
 
 // The tasks that are left from one split. The last to be done takes the agenda without copying it.
 type Fork { tasks: List<Task>, agenda: Agenda }
 
 // `step` is what these patterns ask of the other group at the task's place.
-type Group { ids: List<Id>, step: Step }
+type Group { ids: List<PatternId>, step: Step }
 
 // A subtree that each of a task's patterns has. It's this many siblings after the vertex that the
-// pattern's trail has at this position.
-type Place { position: i32, offset: i32 }
+// pattern's trail has at this turn.
+type Place { turn: i32, offset: i32 }
 
 // How far each pattern has been read.
 type Readings<S: Key + Copy + Owned> {
@@ -43,7 +46,7 @@ type Readings<S: Key + Copy + Owned> {
   trails: List<List<VertexId>>,
 
   // Where each variable was first read, by its head. One may be left from another task.
-  first_positions: List<Size>,
+  first_turns: List<Size>,
 
   // This only decides how soon the pairs are found, and its seed is fixed.
   rng: random.Rng,
@@ -60,40 +63,40 @@ pub fn overlapping_pairs<S: Key + Copy + Owned>(
   edit graph: Graph<S>,
   symbols: Symbols<S>,
   patterns: [Side<S>],
-  generalizations_of: fn(Id) -> Set<Id>,
+  generalizations_of: fn(PatternId) -> Set<PatternId>,
 ) -> List<Pair> {
   start = graph.checkpoint()
   var readings = Readings {
     symbols,
     patterns,
     trails: patterns.map(pattern => [pattern.root]),
-    first_positions: List.filled(graph.vertex_count(), 0),
+    first_turns: List.filled(graph.vertex_count(), 0),
     rng: random.new(0),
   }
 
   var pairs = List<Pair>(), forks = List<Fork>()
-  var tally = Tally<S>.new(), nesting = Nesting.new(patterns.size)
-  var left = List.filled_by(patterns.size, at => i32(at)), right = copy left, position: Size = 1
-  var agenda = Agenda { unread: [Place { position: 0, offset: 0 }] }
+  var tally = Tally<S>.new(), kinship = Kinship.new(patterns.size)
+  var left = List.filled_by(patterns.size, at => i32(at)), right = copy left, turn: Size = 1
+  var agenda = Agenda { unread: [Place { turn: 0, offset: 0 }] }
   loop {
-    if readings.should_split(left, right, position)
-        and readings.choose(edit graph, edit agenda, left, right, position) is some(place) {
+    if readings.should_split(left, right, turn)
+        and readings.choose(edit graph, edit agenda, left, right, turn) is some(place) {
       checkpoint = graph.checkpoint()
-      ours = readings.parts(graph, left, place, position)
-      theirs = readings.parts(graph, right, place, position)
+      ours = readings.buckets(graph, left, place, turn)
+      theirs = readings.buckets(graph, right, place, turn)
       var tasks = List<Task>()
       split(ours, theirs, left[0] == right[0], (one, other) => {
-        tasks.push(Task { left: one, right: other, place, position, checkpoint })
+        tasks.push(Task { left: one, right: other, place, turn, checkpoint })
       })
 
       if not tasks.is_empty() { forks.push(Fork { tasks, agenda }) }
     } else {
       each_pair(left, right, (older, newer) => {
-        if nesting.has(older, newer) { return }
+        if kinship.are_related(older, newer) { return }
         if not tally.admit(edit graph, patterns[older], patterns[newer]) { return }
 
-        for id in [older, newer] { nesting.note_overlap(id, generalizations_of) }
-        if not nesting.has(older, newer) { pairs.push(Pair { newer, older }) }
+        for id in [older, newer] { kinship.note_overlap(id, generalizations_of) }
+        if not kinship.are_related(older, newer) { pairs.push(Pair { newer, older }) }
       })
     }
 
@@ -102,8 +105,8 @@ pub fn overlapping_pairs<S: Key + Copy + Owned>(
     graph.undo(task.checkpoint)
     left = readings.follow(edit graph, task.left.ids, task, task.right)
     right = readings.follow(edit graph, task.right.ids, task, task.left)
-    position = task.position + 1
-    should_split = readings.should_split(left, right, position)
+    turn = task.turn + 1
+    should_split = readings.should_split(left, right, turn)
     if fork.tasks.is_empty() {
       agenda = take fork.agenda
     } else {
@@ -122,28 +125,28 @@ pub fn overlapping_pairs<S: Key + Copy + Owned>(
 
 // Filling in variables can make a pattern exponentially long, or endless, so reading stops once it
 // could have read two of them twice, as they were written.
-fn Readings.should_split(self, left: [Id], right: [Id], position: Size) -> Bool {
+fn Readings.should_split(self, left: [PatternId], right: [PatternId], turn: Size) -> Bool {
   left.size * right.size > pairs_per_pattern * (left.size + right.size)
-    and position <= 2 * @size_of_two(left, right)
+    and turn <= 2 * @size_of_two(left, right)
 }
 
-fn Readings.size_of_two(self, left: [Id], right: [Id]) -> Int {
+fn Readings.size_of_two(self, left: [PatternId], right: [PatternId]) -> Int {
   @patterns[left[0]].size + @patterns[right[0]].size
 }
 
-fn Readings.vertex(self, id: Id, place: Place) -> VertexId {
-  @trails[id][place.position] + place.offset
+fn Readings.vertex(self, id: PatternId, place: Place) -> VertexId {
+  @trails[id][place.turn] + place.offset
 }
 
 // A pattern's own step at a place, given what has been unified in it.
-fn Readings.step(edit self, graph: Graph<S>, id: Id, place: Place, position: Size) -> Step {
+fn Readings.step(edit self, graph: Graph<S>, id: PatternId, place: Place, turn: Size) -> Step {
   head = graph.head(@vertex(id, place))
   if graph.step(head) != fresh { return graph.step(head) }
 
-  first = @first_positions[head]
-  if 0 < first < position and graph.head(@trails[id][first]) == head { return repeat(first) }
+  first = @first_turns[head]
+  if 0 < first < turn and graph.head(@trails[id][first]) == head { return repeat(first) }
 
-  @first_positions[head] = position
+  @first_turns[head] = turn
   fresh
 }
 
@@ -151,16 +154,16 @@ fn Readings.step(edit self, graph: Graph<S>, id: Id, place: Place, position: Siz
 fn Readings.follow(
   edit self,
   edit graph: Graph<S>,
-  ids: [Id],
+  ids: [PatternId],
   task: Task,
   other: Group,
-) -> List<Id> {
+) -> List<PatternId> {
   from constants
 
   goes_inside = not is_variable(other.step) and @symbols.arity(other.step) > 0
   ids.filter(id => {
     here = @vertex(id, task.place)
-    @trails[id].truncate(task.position)
+    @trails[id].truncate(task.turn)
     @trails[id].push(if goes_inside { graph.children(here).start } else { here })
     if not is_repeat(other.step) { return true }
 
@@ -174,30 +177,36 @@ fn Readings.follow(
   })
 }
 
-// A group's patterns, by their steps at one position.
-type Parts {
-  by_symbol: Map<Step, List<Id>> = Map(),
-  by_variable: Map<Step, List<Id>> = Map(),
-  with_symbols: List<Id> = [],
+// A group's patterns, by their steps at one turn.
+type Buckets {
+  by_symbol: Map<Step, List<PatternId>> = Map(),
+  by_variable: Map<Step, List<PatternId>> = Map(),
+  with_symbols: List<PatternId> = [],
 }
 
-fn Readings.parts(edit self, graph: Graph<S>, ids: [Id], place: Place, position: Size) -> Parts {
-  var parts = Parts {}
+fn Readings.buckets(
+  edit self,
+  graph: Graph<S>,
+  ids: [PatternId],
+  place: Place,
+  turn: Size,
+) -> Buckets {
+  var buckets = Buckets {}
   for id in ids {
-    step = @step(graph, id, place, position)
+    step = @step(graph, id, place, turn)
     if is_variable(step) {
-      parts.by_variable.get_or_insert(step, []).push(id)
+      buckets.by_variable.get_or_insert(step, []).push(id)
     } else {
-      parts.by_symbol.get_or_insert(step, []).push(id)
-      parts.with_symbols.push(id)
+      buckets.by_symbol.get_or_insert(step, []).push(id)
+      buckets.with_symbols.push(id)
     }
   }
 
-  parts
+  buckets
 }
 
 // Gives two groups at a time, which between them have each pair whose steps may agree, just once.
-fn split(left: Parts, right: Parts, is_same: Bool, add: fn(take Group, take Group)) {
+fn split(left: Buckets, right: Buckets, is_same: Bool, add: fn(take Group, take Group)) {
   for step, ids in left.by_symbol {
     if right.by_symbol.get(step) is some(others) {
       add(Group { ids, step }, Group { ids: others, step })
@@ -226,7 +235,8 @@ fn split(left: Parts, right: Parts, is_same: Bool, add: fn(take Group, take Grou
 }
 
 // Gives each pair of one pattern from each group, just once.
-fn each_pair<E>(left: [Id], right: [Id], visit: fn(Id, Id) fails E) fails E {
+fn each_pair<E>(left: [PatternId], right: [PatternId], visit: fn(PatternId, PatternId) fails E)
+    fails E {
   is_same = left.first() == right.first()
   for at, id in left {
     for other in if is_same { right[..at] } else { right } { visit(min(id, other), max(id, other)) }

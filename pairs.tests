@@ -43,7 +43,7 @@ test "splitting finds the same pairs as trying each one" {
 }
 
 // Most places are alike in every term, so the places are read in many orders, and a variable's
-// position differs from one task to the next.
+// turn differs from one task to the next.
 fn variation(edit rng: random.Rng, term: Term<Int>, name_count: Int) -> Term<Int> {
   match rng.below(if term.children().is_empty() { 3 } else { 12 }) {
     0 => :variable("v{rng.below(name_count)}")
@@ -66,6 +66,6 @@ fn check_variations(seed: u64) {
 test "it finds the same pairs among variations on one term" (seed: u64) { check_variations(seed) }
 
 // The last term's last constant has no vertex after it.
-test "a constant is read before a variable that another task read at its position" {
+test "a constant is read before a variable that another task read in the same turn" {
   check_variations(1000)
 }

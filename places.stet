@@ -18,8 +18,13 @@ type Agenda {
 // Choosing looks at every place, which only pays with this many pairs for each.
 const pairs_per_place = 32
 
+// Sampling reads about this many nodes for each pattern, within these limits on its pairs.
+const sampled_nodes_per_pattern = 4
 const fewest_samples = 8
 const most_samples = 64
+
+// A sample is rough, so a place with this share of the most clashes counts as one of the best.
+const near_best_percent = 75
 
 // Notes what's left to read of the place that a task has just followed.
 fn Agenda.advance<S: Key + Copy + Owned>(edit self, symbols: Symbols<S>, task: Task) {
@@ -27,7 +32,7 @@ fn Agenda.advance<S: Key + Copy + Owned>(edit self, symbols: Symbols<S>, task: T
     @skipped.push(task.place)
   } else if not is_variable(task.left.step) {
     for child in reverse 0..symbols.arity(task.left.step) {
-      @unread.push(Place { position: i32(task.position), offset: i32(child) })
+      @unread.push(Place { turn: i32(task.turn), offset: i32(child) })
     }
   }
 }
@@ -37,9 +42,9 @@ fn Readings.choose(
   edit self,
   edit graph: Graph<S>,
   edit agenda: Agenda,
-  left: [Id],
-  right: [Id],
-  position: Size,
+  left: [PatternId],
+  right: [PatternId],
+  turn: Size,
 ) -> Place? {
   from constants
 
@@ -47,17 +52,17 @@ fn Readings.choose(
   is_small = left.size * right.size <= pairs_per_place * count
   while agenda.unread.pop() is some(place) {
     if is_small { return place }
-    if @are_alike(graph, left, place, position) and @are_alike(graph, right, place, position) {
+    if @are_alike(graph, left, place, turn) and @are_alike(graph, right, place, turn) {
       return place
     }
 
     agenda.postponed.push(place)
   }
 
-  // A sample is rough, so the first place that comes near the best is taken.
   clashes = @sample_clashes(edit graph, agenda.skipped + agenda.postponed, left, right)
   most = clashes.max() else 0
-  at = clashes.find_where(each => each > 0 and 4 * each >= 3 * most) else agenda.skipped.size
+  at = clashes.find_where(each => each > 0 and 100 * each >= near_best_percent * most)
+    else agenda.skipped.size
   if at < agenda.skipped.size { return agenda.skipped.remove(at) }
   if agenda.postponed.is_empty() { return none }
 
@@ -69,10 +74,16 @@ fn Readings.choose(
 }
 
 // Whether these patterns all have symbols at a place, or all have the same variable's step.
-fn Readings.are_alike(edit self, graph: Graph<S>, ids: [Id], place: Place, position: Size) -> Bool {
-  first = @step(graph, ids[0], place, position)
+fn Readings.are_alike(
+  edit self,
+  graph: Graph<S>,
+  ids: [PatternId],
+  place: Place,
+  turn: Size,
+) -> Bool {
+  first = @step(graph, ids[0], place, turn)
   ids.all(id => {
-    step = @step(graph, id, place, position)
+    step = @step(graph, id, place, turn)
     step == first or not (is_variable(step) or is_variable(first))
   })
 }
@@ -83,14 +94,14 @@ fn Readings.sample_clashes(
   edit self,
   edit graph: Graph<S>,
   places: [Place],
-  left: [Id],
-  right: [Id],
+  left: [PatternId],
+  right: [PatternId],
 ) -> List<Int> {
   from constants
 
   var clashes = List.filled(places.size, 0)
   start = graph.checkpoint()
-  affordable = 4 * (left.size + right.size) / @size_of_two(left, right)
+  affordable = sampled_nodes_per_pattern * (left.size + right.size) / @size_of_two(left, right)
   for _ in 0..affordable.clamp(fewest_samples, most_samples) {
     (one, other) = (left[@rng.below(left.size)], right[@rng.below(right.size)])
     for at, place in places {

@@ -2,27 +2,26 @@
 //
 // The overlap of such a pair is the instance, so it's stored, and is neither swollen nor too large.
 
-// A pattern's place in the list.
-pub type Id = i32
+import ./pairs { PatternId }
 
-pub type Nesting { overlap_counts: List<Int>, generalizations: List<Set<Id>> }
+pub type Kinship { overlap_counts: List<Int>, generalizations: List<Set<PatternId>> }
 
 // A pattern's generalizations are looked up once it's in this many overlaps. Many never are.
 const overlaps_to_look_up = 2
 
-pub fn Nesting.new(pattern_count: Size) -> Nesting {
-  Nesting {
+pub fn Kinship.new(pattern_count: Size) -> Kinship {
+  Kinship {
     overlap_counts: List.filled(pattern_count, 0),
     generalizations: List.filled(pattern_count, Set()),
   }
 }
 
 // Whether one of the two is known to be an instance of the other.
-pub fn Nesting.has(self, one: Id, other: Id) -> Bool {
+pub fn Kinship.are_related(self, one: PatternId, other: PatternId) -> Bool {
   @generalizations[one].has(other) or @generalizations[other].has(one)
 }
 
-pub fn Nesting.note_overlap(edit self, id: Id, look_up: fn(Id) -> Set<Id>) {
+pub fn Kinship.note_overlap(edit self, id: PatternId, look_up: fn(PatternId) -> Set<PatternId>) {
   @overlap_counts[id] += 1
   if @overlap_counts[id] == overlaps_to_look_up { @generalizations[id] = look_up(id) }
 }
