@@ -2,7 +2,7 @@
 //
 // The overlap of such a pair is the instance, so it's stored, and is neither swollen nor too large.
 
-import ./pairs { PatternId }
+import ./pairs { Pair, PatternId }
 
 pub type Kinship { overlap_counts: List<Int>, generalizations: List<Set<PatternId>> }
 
@@ -17,11 +17,13 @@ pub fn Kinship.new(pattern_count: Size) -> Kinship {
 }
 
 // Whether one of the two is known to be an instance of the other.
-pub fn Kinship.are_related(self, one: PatternId, other: PatternId) -> Bool {
-  @generalizations[one].has(other) or @generalizations[other].has(one)
+pub fn Kinship.are_related(self, pair: Pair) -> Bool {
+  @generalizations[pair.older].has(pair.newer) or @generalizations[pair.newer].has(pair.older)
 }
 
-pub fn Kinship.note_overlap(edit self, id: PatternId, look_up: fn(PatternId) -> Set<PatternId>) {
-  @overlap_counts[id] += 1
-  if @overlap_counts[id] == overlaps_to_look_up { @generalizations[id] = look_up(id) }
+pub fn Kinship.note_overlap(edit self, pair: Pair, look_up: fn(PatternId) -> Set<PatternId>) {
+  for id in [pair.older, pair.newer] {
+    @overlap_counts[id] += 1
+    if @overlap_counts[id] == overlaps_to_look_up { @generalizations[id] = look_up(id) }
+  }
 }

@@ -28,7 +28,7 @@ import ./meaning {
 }
 import ./notation
 import ./overlaps { Tally, describe_failure, overlap_of, write_overlap, write_overlap_term }
-import ./pairs { overlapping_pairs }
+import ./pairs { PatternId, overlapping_pairs }
 import ./proofs/composing { instances_chain, renamings_are_alike }
 import ./proofs/matching {
   only_renamings_share_steps, step_reads_its_subterm, steps_accept_just_instances,

@@ -38,16 +38,10 @@ fn Agenda.advance<S: Key + Copy + Owned>(edit self, symbols: Symbols<S>, task: T
 }
 
 // Takes the next place off the agenda, or returns none if there's none that might help.
-fn Readings.choose(
-  edit self,
-  edit graph: Graph<S>,
-  edit agenda: Agenda,
-  left: [PatternId],
-  right: [PatternId],
-  turn: Size,
-) -> Place? {
+fn Readings.choose(edit self, edit graph: Graph<S>, edit agenda: Agenda, groups: Groups) -> Place? {
   from constants
 
+  Groups { left, right, turn } = groups
   count = agenda.unread.size + agenda.postponed.size + agenda.skipped.size
   is_small = left.size * right.size <= pairs_per_place * count
   while agenda.unread.pop() is some(place) {
@@ -59,7 +53,7 @@ fn Readings.choose(
     agenda.postponed.push(place)
   }
 
-  clashes = @sample_clashes(edit graph, agenda.skipped + agenda.postponed, left, right)
+  clashes = @sample_clashes(edit graph, agenda.skipped + agenda.postponed, groups)
   most = clashes.max() else 0
   at = clashes.find_where(each => each > 0 and 100 * each >= near_best_percent * most)
     else agenda.skipped.size
@@ -94,14 +88,14 @@ fn Readings.sample_clashes(
   edit self,
   edit graph: Graph<S>,
   places: [Place],
-  left: [PatternId],
-  right: [PatternId],
+  groups: Groups,
 ) -> List<Int> {
   from constants
 
+  Groups { left, right, .. } = groups
   var clashes = List.filled(places.size, 0)
   start = graph.checkpoint()
-  affordable = sampled_nodes_per_pattern * (left.size + right.size) / @size_of_two(left, right)
+  affordable = sampled_nodes_per_pattern * (left.size + right.size) / @size_of_two(groups)
   for _ in 0..affordable.clamp(fewest_samples, most_samples) {
     (one, other) = (left[@rng.below(left.size)], right[@rng.below(right.size)])
     for at, place in places {

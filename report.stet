@@ -61,7 +61,7 @@ fn Index.unstored_overlaps(self, anchors: Anchors) -> List<Term<S>> fails Overla
 fn pattern_id<S: Key + Copy + Owned, Outcome: Owned>(
   oldest_first: [read Stored<S, Outcome>],
   stored: Stored<S, Outcome>,
-) -> i32 {
+) -> PatternId {
   i32(oldest_first.partition_point(each => each.sequence < stored.sequence))
 }
 
