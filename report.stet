@@ -2,6 +2,8 @@
 
 part of patterntree
 
+type Unstored<S: Key + Copy + Owned> { overlap: Term<S>, specificity: Int }
+
 fn Index.report(self) -> List<Ambiguity<S, Outcome>> fails OverlapTooLarge<S> {
   claim if succeeds { @are_sound(result) }
 
@@ -11,7 +13,7 @@ fn Index.report(self) -> List<Ambiguity<S, Outcome>> fails OverlapTooLarge<S> {
   anchors = @trie.anchors(@symbols)
 
   var ambiguities = List<Ambiguity<S, Outcome>>()
-  for term in take @unstored_overlaps(anchors) {
+  for Unstored { overlap: term, .. } in take @unstored_overlaps(anchors) {
     invariant @are_sound(ambiguities)
 
     rivals = @rivals(term, anchors)
@@ -22,10 +24,10 @@ fn Index.report(self) -> List<Ambiguity<S, Outcome>> fails OverlapTooLarge<S> {
 }
 
 // Lists each overlap that isn't stored once, in the report's order.
-fn Index.unstored_overlaps(self, anchors: Anchors) -> List<Term<S>> fails OverlapTooLarge<S> {
+fn Index.unstored_overlaps(self, anchors: Anchors) -> List<Unstored<S>> fails OverlapTooLarge<S> {
   proved require @trie.is_anchored_by(anchors)
   claim if succeeds {
-    every term in result { @rule_for(term) is none }
+    every each in result { @rule_for(each.overlap) is none }
   }
 
   var oldest_first = @trie.stored_values()
@@ -39,21 +41,20 @@ fn Index.unstored_overlaps(self, anchors: Anchors) -> List<Term<S>> fails Overla
   })
 
   // Overlaps that differ only in their variables' names have the same steps.
-  var seen = Set<List<Step>>(), found = List<(Int, Term<S>)>()
+  var seen = Set<List<Step>>(), found = List<Unstored<S>>()
   for pair in pairs {
-    invariant every each in found { @rule_for(each.1) is none }
+    invariant every each in found { @rule_for(each.overlap) is none }
 
     term = write_overlap_term(edit graph, patterns[pair.older], patterns[pair.newer])
     Lookup { shape, leaf } = @look_up(term)
-    if leaf is none and seen.add(shape.steps) { found.push((shape.specificity, term)) }
+    if leaf is none and seen.add(shape.steps) {
+      found.push(Unstored { overlap: term, specificity: shape.specificity })
+    }
   }
 
   // The sort is stable, so ties stay in the order of their first pairs.
-  found.sort_by_int(((specificity, _)) => -specificity)
-  var terms = List<Term<S>>()
-  for (_, term) in take found { terms.push(term) }
-
-  terms
+  found.sort_by_int(each => -each.specificity)
+  found
 }
 
 // The search for pairs knows a pattern by its index in `oldest_first`. That isn't its sequence,

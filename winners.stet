@@ -23,7 +23,14 @@ fn Index.ordered_winners(self, subject: Term<S>) -> List<Hit<S, Outcome>> {
   from self
   claim @are_all_winners(subject, result) and are_by_preference(result)
 
-  var contest = @contest(proof_only(subject), @hits(subject))
+  hits = @hits(subject)
+  if hits.size <= 1 {
+    proof lone_hit_wins(self, hits)
+    proof winners_have_no_narrower_match(self, subject, hits, hits)
+    return hits
+  }
+
+  var contest = @contest(proof_only(subject), hits)
   while contest.next_winner() is some(pattern) {
     invariant contest.is_for(self, subject)
 
@@ -48,8 +55,7 @@ inline fn Index.contest(
   if hits.size > max_hits_to_pair { return Contest { hits, index: proof_only(self), subject } }
 
   spec all = hits
-  proof if hits.size <= 1 { lone_hit_wins(self, hits) }
-  winners = if hits.size <= 1 { hits } else { @winners_by_pairs(hits) }
+  winners = @winners_by_pairs(hits)
   proof winners_have_no_narrower_match(self, subject, all, winners)
   Contest { winners, index: proof_only(self), subject }
 }
@@ -87,7 +93,7 @@ inline fn Contest.next_winner(edit self) -> read Term<S>? {
 }
 
 // Adds the next winner, and rules out its generalizations.
-fn Contest.admit(edit self, generals: [Hit<S, Outcome>]) {
+inline fn Contest.admit(edit self, generals: [Hit<S, Outcome>]) {
   proved require @is_fair() and @has_next_winner()
   proved require @index.are_all_hits(@hits[@judged].stored.pattern, generals)
   claim @is_for(old @index, old @subject)
