@@ -168,6 +168,16 @@ pub spec fn is_ranked<S: Key + Copy + Owned, Outcome: Owned>(matches: [Match<S, 
   }
 }
 
+// Whether a pattern has a term's symbol somewhere, with as many children.
+spec fn has_root_of<S: Key + Copy + Owned>(pattern: Term<S>, term: Term<S>) -> Bool {
+  any subterm in preorder(pattern) {
+    subterm is :symbol(symbol, children)
+      and term is :symbol(other, others)
+      and symbol == other
+      and children.size == others.size
+  }
+}
+
 spec fn rule_in<S: Key + Copy + Owned, Outcome: Owned>(
   values: [Stored<S, Outcome>?],
   pattern: Term<S>,

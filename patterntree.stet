@@ -4,6 +4,7 @@ pub module
 
 part candidates
 part contents
+part laws
 part priorities
 part proofs/candidates
 part proofs/index

@@ -1,11 +1,41 @@
-// Laws about several calls, in a user's terms. This file is only here for its proofs.
+// The package's laws, in a user's terms. Each `pub` function here is one, and nothing calls it but
+// another law. laws.stet has two more, and the lemmas in proofs/ are only steps toward a proof.
 
-import ./meaning { fills_in, is_instance, is_renaming, is_strict_instance }
+import ./meaning {
+  Substitution, fills_in, is_instance, is_renaming, is_strict_instance, names, only_renames,
+  turns_into,
+}
 import ./patterntree { Bindings, Index, Match, Term, only_one_is_best }
-import ./proofs/ranking { strict_instance_has_more_constraints }
+import ./proofs/ranking { strict_instance_has_more_constraints, undoable_only_renames }
 
 type Tree = Term<Text>
 type Rules = Index<Text, Int>
+
+// Two patterns count as the same exactly when changing names turns one into the other.
+pub proof fn renaming_changes_just_names<S: Key + Copy + Owned>(a: Term<S>, b: Term<S>) {
+  claim is_renaming(a, b) == any by_name: Substitution<S> {
+    turns_into(a, by_name, b) and only_renames(by_name, names(a))
+  }
+
+  prove every by_name: Substitution<S> {
+    if turns_into(a, by_name, b) { is_renaming(a, b) == only_renames(by_name, names(a)) }
+  } by {
+    undoable_only_renames(a, by_name, b)
+  }
+}
+
+// The definitions fit SPEC.md's example, so the laws about strict instances aren't true for want of
+// any.
+pub proof fn repeating_is_strict(x: Term<Int>, y: Term<Int>) {
+  require x == :variable("x"), y == :variable("y")
+  claim is_strict_instance(pair(x, x), pair(x, y))
+
+  prove turns_into(
+    pair(x, y),
+    SpecMap<Text, Term<Int>>().with_entry("x", x).with_entry("y", x),
+    pair(x, x),
+  )
+}
 
 // Filling a match's bindings into its pattern gives the subject back.
 pub fn rebuilds_subject(index: Rules, subject: Tree) -> Bool {
@@ -161,6 +191,10 @@ pub fn rank_decides(
 
   (all, index.most_specific(subject))
 }
+
+// The rest aren't laws, but words and lemmas for those above.
+
+spec fn pair(left: Term<Int>, right: Term<Int>) -> Term<Int> { :symbol(0, [left, right]) }
 
 // The subtree that's reached by going to each of these children in turn.
 spec fn subtree_at(term: Tree, path: [Int]) -> Tree? {

@@ -203,37 +203,22 @@ proof fn renaming_has_an_inverse<S: Key + Copy + Owned>(by_name: Substitution<S>
   if all.size > 0 { renaming_has_an_inverse(by_name, all[..all.size - 1]) }
 }
 
-// Two patterns are instances of each other exactly when changing names turns one into the other.
-pub proof fn renaming_changes_just_names<S: Key + Copy + Owned>(a: Term<S>, b: Term<S>) {
-  claim is_renaming(a, b) == any by_name: Substitution<S> {
-    turns_into(a, by_name, b) and only_renames(by_name, names(a))
-  }
+// A substitution can be undone exactly when it only renames.
+pub proof fn undoable_only_renames<S: Key + Copy + Owned>(
+  a: Term<S>,
+  by_name: Substitution<S>,
+  b: Term<S>,
+) {
+  require turns_into(a, by_name, b)
+  claim is_renaming(a, b) == only_renames(by_name, names(a))
 
   names_fit(a)
-  prove every by_name: Substitution<S> {
-    if turns_into(a, by_name, b) { is_renaming(a, b) == only_renames(by_name, names(a)) }
-  } by {
-    if only_renames(by_name, names(a)) {
-      renaming_has_an_inverse(by_name, names(a))
-      renaming_is_undone(a, by_name, b, inverse_of(by_name, names(a)))
-    } else {
-      renamings_have_one_count(a, b)
-      instance_is_expansion(a, by_name, b)
-      expansion_adds_constraints(by_name, names(a))
-    }
+  if only_renames(by_name, names(a)) {
+    renaming_has_an_inverse(by_name, names(a))
+    renaming_is_undone(a, by_name, b, inverse_of(by_name, names(a)))
+  } else if is_renaming(a, b) {
+    renamings_have_one_count(a, b)
+    instance_is_expansion(a, by_name, b)
+    expansion_adds_constraints(by_name, names(a))
   }
 }
-
-// The definitions fit SPEC.md's example, so the lemma above isn't true for want of any instances.
-pub proof fn repeating_is_strict(x: Term<Int>, y: Term<Int>) {
-  require x == :variable("x"), y == :variable("y")
-  claim is_strict_instance(pair(x, x), pair(x, y))
-
-  prove turns_into(
-    pair(x, y),
-    SpecMap<Text, Term<Int>>().with_entry("x", x).with_entry("y", x),
-    pair(x, x),
-  )
-}
-
-spec fn pair(left: Term<Int>, right: Term<Int>) -> Term<Int> { :symbol(0, [left, right]) }
