@@ -14,9 +14,7 @@
 11. On rules with optional flags and a user, or left and right identity rules, the report's time grows about in step with their number, however their children are ordered and whatever symbols wrap them.
 
 ## Other rules
-- An index numbers things with 31 bits. So it holds about two billion patterns or symbols, a pattern can have about that many nodes, and all of them together can have several billion. It panics beyond that.
 - An index keeps the room that its tree needed at its largest, for later patterns of about the same sizes.
 - `parse` reads `f()` as the constant `f`. A space is any of Unicode's white space. Other invisible characters, such as a file's byte order mark, are part of a name.
-- The report fails on an overlap that's too large even if it's stored.
 - If several overlaps are each too large, the query's error has the pattern that ranks first, and the report's has any one of those pairs.
 - `OverlapTooLarge` prints a different sentence for each of the two limits.
