@@ -215,7 +215,6 @@ pub fn Index.remove(edit self, pattern: Term<S>) -> ignorable Outcome? {
   }
 
   spec before = @parts()
-  proof parts_are_valid(before)
   proof own_symbols_keep_keys(before)
   lookup = @look_up(pattern)
   (leaf, steps) = (try lookup.leaf, lookup.shape.steps[..])
@@ -448,8 +447,6 @@ inline fn Index.look_up(self, pattern: Term<S>) -> Lookup {
     @trie.has(leaf) and @trie.rows[leaf.id].key == result.shape.steps
   }
 
-  proof parts_are_valid(@parts())
-  proof own_symbols_keep_keys(@parts())
   shape = shape_of(@symbols, pattern)
   proof steps_find_the_id(@parts(), @symbols, shape.steps, pattern)
   leaf = @trie.find(shape.steps)

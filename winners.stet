@@ -31,11 +31,7 @@ fn Index.ordered_winners(self, subject: Term<S>) -> List<Hit<S, Outcome>> {
   }
 
   var contest = @contest(proof_only(subject), hits)
-  while contest.next_winner() is some(pattern) {
-    invariant contest.is_for(self, subject)
-
-    contest.admit(@hits(pattern))
-  }
+  while contest.next_winner() is some(pattern) { contest.admit(@hits(pattern)) }
 
   contest.finish()
 }
@@ -71,6 +67,7 @@ inline fn Contest.next_winner(edit self) -> read Term<S>? {
   }
 
   while @hits.get(@judged) is some(hit) {
+    // Each hit so far has won, or is a generalization of one that has.
     invariant @is_fair()
 
     proof next_hit_is_judged(@index, @hits, @judged, @winners)
